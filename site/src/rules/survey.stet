@@ -1,0 +1,190 @@
+// Turns a sketch into track that can be built: gentle curves, clear of the land's obstacles and of
+// other track.
+import math { pi }
+import shading { Vec2, clamp, sin, smoothstep }
+import ./land
+import ./plan { Draft, Joint, Plan, main_line, siding_lengths, taper_lengths, turnout_lengths }
+import ./pose { Pose, distance }
+
+// These are in radians for each length.
+const sharpest_turn: F32 = 0.16
+const turnout_turn: F32 = 0.2
+
+// Open lines stay `clearance` apart. Sidings and turnouts may come as close as `passing_room`.
+const clearance: F32 = 2
+const passing_room: F32 = 1.2
+const siding_offset: F32 = 0.9
+const shortest_draft = 6
+
+// A line steers for the first point of the stroke that's at least this far ahead.
+const look_ahead: F32 = 3.5
+
+// The nearest joint to a point, within `reach`, where new track could start.
+pub fn start_near(plan: Plan, point: Vec2, reach: F32) -> Joint? {
+  plan.joints_near(point, reach).first_where(joint => can_start_at(plan, joint))
+}
+
+fn can_start_at(plan: Plan, joint: Joint) -> Bool {
+  line = plan.line(joint.line)
+  if line.is_siding { return false }
+  if line.id == main_line and line.size() == 0 { return true }
+  has_room = joint.index == line.size() or joint.index + turnout_lengths <= line.size()
+  has_room and joint.index >= turnout_lengths and is_plain_track(plan, joint, turnout_lengths)
+}
+
+// Whether these lengths have no turnout or siding beside them.
+fn is_plain_track(plan: Plan, from: Joint, lengths: Int) -> Bool {
+  plan.offshoots(from.line).all(offshoot => {
+    end = max(offshoot.end(), offshoot.start + turnout_lengths)
+    end <= from.index or from.index + lengths <= offshoot.start
+  })
+}
+
+// Track that follows a stroke from `start` as well as it can, and stops short of anything in its
+// way. It's none if that leaves too little to be worth building.
+pub fn follow(plan: Plan, start: Joint, stroke: [Vec2]) -> Draft? {
+  is_extension = start.index == plan.line(start.line).size()
+  var poses: List<Pose> = if is_extension {
+    [plan.pose_at(start)]
+  } else {
+    try turnout(plan, start, stroke)
+  }
+
+  if not poses[1..].all(pose => is_clear_of_neighbors(plan, start, pose.at)) { return none }
+
+  var aim = 0
+  loop {
+    here = poses[poses.size - 1]
+    while aim < stroke.size - 1 and is_passed(poses, stroke[aim]) { aim += 1 }
+    target = try stroke.get(aim)
+    if aim == stroke.size - 1 and has_arrived(here, target) { break }
+
+    // This is the bend of the circle that would take the line through its target.
+    bearing = clamp(here.bearing_to(target), -1.5, 1.5)
+    turn =
+      clamp(2 * sin(bearing) / min(distance(here.at, target), 9), -sharpest_turn, sharpest_turn)
+    next = here.after_length(turn)
+    if not has_room_for(plan, start, poses, next.at) { break }
+    poses.push(next)
+  }
+
+  if poses.size <= shortest_draft { return none }
+  Draft { kind: if is_extension { :extension } else { :branch }, start, poses }
+}
+
+fn is_passed(poses: [Pose], point: Vec2) -> Bool {
+  poses[max(poses.size - 6, 0)..].any(pose => distance(pose.at, point) < look_ahead)
+}
+
+// A line doesn't circle back for an end that it has only just missed.
+fn has_arrived(here: Pose, end: Vec2) -> Bool {
+  gap = distance(here.at, end)
+  gap < 0.6 or (gap < 8 and here.bearing_to(end).abs() > 1.5)
+}
+
+// The first lengths of a branch, which peel away from its parent on the side where the stroke goes.
+fn turnout(plan: Plan, start: Joint, stroke: [Vec2]) -> List<Pose>? {
+  parent = plan.line(start.line).poses[start.index..]
+  away = try stroke.first_where(point => parent.all(pose => distance(pose.at, point) > look_ahead))
+  beside = try parent.min_by(pose => distance(pose.at, away))
+  side: F32 = if beside.bearing_to(away) < 0 { -1 } else { 1 }
+  var poses: List<Pose> = [parent[0]]
+  for k in 0..turnout_lengths {
+    parent_turn = parent[k + 1].heading - parent[k].heading
+    poses.push(poses[k].after_length(parent_turn + side * turnout_turn))
+  }
+
+  poses
+}
+
+fn has_room_for(plan: Plan, start: Joint, poses: [Pose], point: Vec2) -> Bool {
+  if poses.size <= turnout_lengths { return is_clear_of_neighbors(plan, start, point) }
+  land.is_open(point)
+    and is_clear_of(poses[..poses.size - 3], point, clearance)
+    and plan.lines.all((_, line) => is_clear_of(line.poses, point, clearance))
+}
+
+// New track can't help being near the track that it starts from, so only the rest counts.
+fn is_clear_of_neighbors(plan: Plan, start: Joint, point: Vec2) -> Bool {
+  land.is_open(point) and plan.joints_near(point, passing_room).all(joint => {
+    is_at_start =
+      joint.line == start.line and (joint.index - start.index).abs() <= 2 * turnout_lengths
+    is_at_start or plan.line(joint.line).anchor() == start
+  })
+}
+
+fn is_clear_of(poses: [Pose], point: Vec2, gap: F32) -> Bool {
+  poses.all(pose => (pose.at - point).length_squared() >= gap * gap)
+}
+
+// Finds a way from the railway to within `reach` of a point. It tries the likeliest starts first,
+// and bows the line out to either side to get round what's in the way.
+pub fn find_way(plan: Plan, goal: Vec2, reach: F32) -> Draft? {
+  var starts = plan.joints_near(goal, 2 * land.east_edge)
+  starts.retain(
+    joint => (joint.index % 3 == 0 or joint.index == plan.line(joint.line).size())
+      and can_start_at(plan, joint)
+  )
+  starts.sort_by(joint => effort(plan, joint, goal))
+  for start in starts[..min(starts.size, 10)] {
+    for bow in [F32(0.06), -0.06, 0.2, -0.2, 0.4, -0.4] {
+      draft =
+        follow(plan, start, bowed_stroke(plan.pose_at(start).offset(3, 0), goal, bow)) else continue
+      if distance(draft.end(), goal) <= reach { return draft }
+    }
+  }
+
+  none
+}
+
+// Roughly how many rails it would take from a joint to a point, counting those for turning.
+fn effort(plan: Plan, start: Joint, goal: Vec2) -> F32 {
+  pose = plan.pose_at(start)
+  to_keep = max(start.index - plan.line(start.line).goal, 0)
+  distance(pose.at, goal) + pose.bearing_to(goal).abs() * 9 + F32(to_keep)
+}
+
+fn bowed_stroke(from: Vec2, to: Vec2, bow: F32) -> List<Vec2> {
+  List.filled_by(40, k => {
+    t = F32(k + 1) / 40
+    from.mix(to, t) + (to - from).perpendicular() * (bow * sin(t * pi))
+  })
+}
+
+// A siding as near to a point as there's room for one.
+pub fn siding_near(plan: Plan, point: Vec2, reach: F32) -> Draft? {
+  for middle in plan.joints_near(point, reach) {
+    start = Joint { ..middle, index: middle.index - siding_lengths / 2 }
+    side: F32 = if plan.pose_at(middle).bearing_to(point) < 0 { -1 } else { 1 }
+    if siding_at(plan, start, side) is some(draft) { return draft }
+    if siding_at(plan, start, -side) is some(draft) { return draft }
+  }
+
+  none
+}
+
+// `side` is 1 for the right of the line, looking away from the port, and -1 for the left.
+fn siding_at(plan: Plan, start: Joint, side: F32) -> Draft? {
+  parent = plan.line(start.line)
+  fits = start.index >= turnout_lengths and start.index + siding_lengths <= parent.goal
+  if parent.is_siding or not fits or not is_plain_track(plan, start, siding_lengths) { return none }
+
+  poses = List.filled_by(siding_lengths + 1, k => beside(parent.poses[start.index + k], k, side))
+  has_room = poses[taper_lengths..poses.size - taper_lengths].all(pose => {
+    land.is_open(pose.at)
+      and plan.lines.all(
+        (id, line) => id == parent.id or is_clear_of(line.poses, pose.at, passing_room)
+      )
+  })
+
+  if not has_room or poses.any(pose => land.needs_trestle(pose.at)) { return none }
+  Draft { kind: :siding, start, poses }
+}
+
+// The pose of a siding's joint, from that of the parent's joint beside it.
+fn beside(parent: Pose, joint: Int, side: F32) -> Pose {
+  from_end = min(joint, siding_lengths - joint)
+  offset = siding_offset * smoothstep(0, F32(taper_lengths), F32(from_end))
+  swing: F32 = if from_end != 1 { 0 } else if joint == 1 { 0.6 } else { -0.6 }
+  Pose { at: parent.offset(0, side * offset), heading: parent.heading + side * swing }
+}

@@ -1,0 +1,71 @@
+import shading { vec2 }
+
+// The main line runs due east, from (19, 0) to (59, 0).
+fn with_main_line() -> Plan {
+  var plan = Plan()
+  plan.adopt(follow(plan, on_main(0), [vec2(59, 0)]) else panic("no main line"))
+  plan
+}
+
+fn on_main(index: Int) -> Joint { Joint { line: main_line, index } }
+
+expect with_main_line().rails_wanted() == 40
+expect follow(Plan(), on_main(0), []) is none
+expect follow(Plan(), on_main(0), [vec2(22, 0)]) is none
+
+test "a branch leaves on the side that's sketched, and ends where the sketch does" {
+  end = vec2(52, each(F32(-14), 14))
+  draft = follow(with_main_line(), on_main(15), [end]) else panic("no branch")
+  expect draft.kind == :branch and draft.poses[3].at.y * end.y > 0
+  expect distance(draft.end(), end) < 1
+}
+
+test "a sketch stops short of a butte" {
+  draft = follow(with_main_line(), on_main(5), [vec2(35, 17), vec2(40, 30)]) else panic("no branch")
+  expect 1 < land.from_buttes(draft.end()) < 3
+}
+
+test "a sketch stops short of another line" {
+  stroke = [vec2(34, -10), vec2(44, -12), vec2(50, -5), vec2(50, 20)]
+  draft = follow(with_main_line(), on_main(5), stroke) else panic("no branch")
+  expect -3.1 < draft.end().y < -1.9
+}
+
+test "a way is found round a butte" {
+  draft = find_way(with_main_line(), vec2(38, 32), 2) else panic("no way")
+  expect distance(draft.end(), vec2(38, 32)) <= 2
+  expect find_way(with_main_line(), vec2(-20, 30), 2) is none
+}
+
+test "a siding lies on the side that's pointed at, and keeps other turnouts off its stretch" {
+  var plan = with_main_line()
+  siding = siding_near(plan, vec2(40, 0.5), 6) else panic("no siding")
+  expect siding.start == on_main(17) and siding.rails() == 9
+  expect distance(siding.poses[4].at, vec2(40, 0.9)) < 0.01
+
+  plan.adopt(siding)
+  expect siding_near(plan, vec2(40, 0.5), 6) is none
+  expect start_near(plan, vec2(41, 0), 9) == on_main(26)
+  expect start_near(plan, vec2(35, 0), 9) == on_main(13)
+  expect follow(plan, on_main(26), [vec2(58, 14)]) is not none
+  expect follow(plan, on_main(13), [vec2(48, -14)]) is not none
+}
+
+test "no scribble gives track that crosses other track, kinks or leaves open ground" (
+  scribbles: [(u8, [(u8, u8); 3]); 6],
+) {
+  var plan = with_main_line()
+  for (from, points) in scribbles {
+    stroke = points.map(((x, y)) => vec2(F32(x) * 0.4, F32(y) * 0.3 - 30))
+    start = start_near(plan, vec2(20 + F32(from % 50), stroke[0].y), 99) else continue
+    draft = follow(plan, start, stroke) else continue
+    for k in 1..draft.poses.size {
+      pose = draft.poses[k]
+      expect land.is_open(pose.at)
+      expect (pose.heading - draft.poses[k - 1].heading).abs() < 0.37
+      if k >= turnout_lengths { expect plan.joints_near(pose.at, 1.2).is_empty() }
+    }
+
+    plan.adopt(draft)
+  }
+}
