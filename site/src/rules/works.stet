@@ -1,0 +1,111 @@
+// The machines that lay and lift the lines. Each works from the rails on its own deck, so it stops
+// whenever the trains fall behind.
+import ./dispatcher { Dispatcher, Spot }
+import ./land
+import ./plan { Line, Plan, siding_lengths, taper_lengths }
+import ./pose { Pose }
+import ./stock { Stock, trainload }
+
+// The work that it takes to lay or lift one length.
+pub const work_per_length = 1000
+
+const most_scars = 4000
+
+// `progress` counts up toward the next length that's laid, or down toward the next that's lifted.
+// `idle_ticks` is how long the line has been finished.
+pub data Machine { progress: Int = 0, is_working: Bool = false, idle_ticks: Int = 0 }
+
+// Where a length of track used to lie.
+pub data Scar { from: Pose, to: Pose }
+
+pub type Works { machines: Map<Int, Machine> = Map(), pub readonly scars: List<Scar> = [] }
+
+pub fn Works.new() -> Works { Works {} }
+
+pub fn Works.machine(self, line: Int) -> Machine { @machines.get(line) else Machine {} }
+
+// How many rails a line still needs to be brought. If it's negative, there are some to take away.
+pub fn shortfall(plan: Plan, stock: Stock, line: Int) -> Int {
+  lengths_needed(plan, stock, plan.line(line)) - stock.laid(line) - stock.deck(line)
+}
+
+// How much of a line should be in the ground for now. That's more than its goal if trains still
+// need it to fetch the rails from farther out.
+pub fn lengths_needed(plan: Plan, stock: Stock, line: Line) -> Int {
+  laid = stock.laid(line.id)
+  if line.goal >= laid { return line.goal }
+  if line.is_siding and line.anchor() is some(end) {
+    is_useful = laid == siding_lengths
+      and plan.line(end.line).goal < end.index
+      and stock.laid(end.line) > end.index + trainload
+    return if is_useful { laid } else { line.goal }
+  }
+
+  in_use = plan.offshoots(line.id).filter(it => stock.laid(it.id) + stock.deck(it.id) > 0)
+  max(line.goal, in_use.map(offshoot => offshoot.end()).max() else 0)
+}
+
+// Whether the track is laid all the way from the port to where this line starts.
+pub fn is_reachable(stock: Stock, line: Line) -> Bool {
+  anchor = line.anchor() else return true
+  stock.laid(anchor.line) >= anchor.index
+}
+
+pub fn Works.step(edit self, edit plan: Plan, edit stock: Stock, dispatcher: Dispatcher) {
+  for id, line in plan.lines {
+    (needed, laid) = (lengths_needed(plan, stock, line), stock.laid(id))
+    edit machine = @machines.get_or_insert(id, Machine {})
+    machine.idle_ticks = if line.goal == laid and stock.deck(id) == 0 {
+      machine.idle_ticks + 1
+    } else {
+      0
+    }
+
+    machine.is_working = if needed > laid {
+      stock.deck(id) > 0
+    } else {
+      needed < laid and can_lift(stock, dispatcher, line)
+    }
+
+    if not machine.is_working { continue }
+    machine.progress += if needed > laid { pace(line, laid) } else { -2 * pace(line, laid - 1) }
+    if machine.progress >= work_per_length and stock.lay(id) { machine.progress = 0 }
+    if machine.progress <= -work_per_length and stock.lift(id) {
+      machine.progress = 0
+      @scars.push(Scar { from: line.poses[laid - 1], to: line.poses[laid] })
+    }
+  }
+
+  if @scars.size > most_scars { @scars.remove_range(0, @scars.size - most_scars) }
+  for id in plan.lines.keys() { plan.trim(id, stock.share(id)) }
+  @machines.retain((id, _) => plan.lines.has(id))
+}
+
+// The work that's done on a length in one tick.
+fn pace(line: Line, index: Int) -> Int {
+  if line.is_siding {
+    30
+  } else if land.needs_trestle(line.poses[index].offset(0.5, 0)) {
+    6
+  } else {
+    15
+  }
+}
+
+// Track is never lifted from under a train, or from in front of one that's been cleared over it.
+fn can_lift(stock: Stock, dispatcher: Dispatcher, line: Line) -> Bool {
+  laid = stock.laid(line.id)
+  if stock.deck(line.id) == trainload { return false }
+  if line.is_siding and laid == siding_lengths { return can_close(dispatcher, line) }
+  not dispatcher.is_held(Spot { line: line.id, index: laid - 1 })
+}
+
+// Closing a siding would strand a train that's counting on passing another there. So it waits
+// until it's empty, and a work train has the place beside it.
+fn can_close(dispatcher: Dispatcher, siding: Line) -> Bool {
+  end = siding.anchor() else return false
+  beside = Spot { line: end.line, index: end.index - taper_lengths - 1 }
+  dispatcher.runs.any(
+    run => run.place.kind == :works and run.is_outbound and run.far_end() == beside
+  ) and dispatcher.runs.all(run => run.held.all(length => length.spot.line != siding.id))
+}
