@@ -1,0 +1,46 @@
+import shading { vec2 }
+import ./plan { main_line }
+import ./survey
+
+// The main line is 40 long, and has siding 7 beside it from joint 17 to joint 26.
+fn sample() -> Plan {
+  var plan = Plan()
+  plan.adopt(survey.follow(plan, joint(0), [vec2(59, 0)]) else panic("no main line"))
+  plan.adopt(survey.siding_near(plan, vec2(40, 0.5), 6) else panic("no siding"))
+  plan
+}
+
+fn joint(index: Int) -> Joint { Joint { line: main_line, index } }
+fn spot(line: Int, index: Int) -> Spot { Spot { line, index } }
+fn ends(leg: Leg) -> (Spot, Spot) { (leg.way[0].spot, leg.way[leg.way.size - 1].spot) }
+
+const loops = [Loop { siding: 7, fork: joint(17) }]
+
+test "with no loop, a train needs the whole line to itself" {
+  leg = leg_out(sample(), [], 2, spot(2, 4), joint(40)) else panic("no leg")
+  expect leg.place.kind == :works and ends(leg) == (spot(2, 5), spot(main_line, 39))
+  home = leg_home(sample(), [], 2, spot(main_line, 35))
+  expect home.place.kind == :yard and ends(home) == (spot(main_line, 34), spot(2, 0))
+}
+
+test "trains that meet at a loop have legs with no block in common" {
+  out = leg_out(sample(), loops, 2, spot(2, 4), joint(40)) else panic("no leg")
+  home = leg_home(sample(), loops, 3, spot(main_line, 35))
+  expect out.place.kind == :siding and ends(out).1 == spot(main_line, 23)
+  expect home.place.kind == :siding and ends(home).1 == spot(7, 2)
+  expect out.way.all(one => home.way.all(other => one.block != other.block))
+}
+
+test "a train leaves a loop by its near end" {
+  home = leg_home(sample(), loops, 3, spot(7, 2))
+  expect home.way[..3].map(length => length.spot) == [spot(7, 1), spot(7, 0), spot(main_line, 16)]
+  expect home.way[0].block == spot(main_line, 18)
+}
+
+test "no train is sent to wait behind one that's on a loop's far points" {
+  (stop, is_on_points) = each((29, true), (30, true), (31, false))
+  var dispatcher = Dispatcher()
+  expect dispatcher.clear(0, leg_out(sample(), [], 0, spot(0, 4), joint(stop)) else panic("no leg"))
+  second = leg_out(sample(), loops, 1, spot(1, 4), joint(40)) else panic("no leg")
+  expect would_shut_in(dispatcher, loops, second) == is_on_points
+}
