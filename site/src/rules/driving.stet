@@ -1,0 +1,88 @@
+// How a train gets from one place to the next.
+part of railway
+
+// These are in the dispatcher's steps and in ticks.
+pub const top_speed = 1050
+const acceleration = 9
+
+// A train asks for its next leg before it has to brake, so it needn't slow down if the line's free.
+const braking_steps = top_speed * top_speed / (2 * acceleration) + 2 * steps_per_length
+
+// A homeward train that has waited this long has the right of way over outbound ones. Otherwise a
+// stream of those could keep it waiting for ever.
+const overdue_ticks = 20 * ticks_per_second
+
+// Asks the dispatcher for each train's next leg, starting with the one that has waited longest.
+fn Railway.clear_trains(edit self) {
+  loops = routes.open_loops(@plan, @stock)
+  var kept_free = Set<Spot>()
+  for id in every_train().sorted_by(it => -@trains[it].waited) {
+    if @dispatcher.runs[id].steps_left() > braking_steps { continue }
+    leg = @next_leg(id, loops) else continue
+    is_homeward = @trains[id].stage == :homeward
+    if not is_homeward and leg.way.any(length => kept_free.has(length.block)) { continue }
+    is_cleared = @dispatcher.clear(id, leg)
+    if not is_cleared and is_homeward and @trains[id].waited > overdue_ticks {
+      for length in leg.way { kept_free.add(length.block) }
+    }
+  }
+}
+
+fn Railway.next_leg(self, id: TrainId, loops: [Loop]) -> Leg? {
+  run = @dispatcher.runs[id]
+  match @trains[id].stage {
+    :homeward if run.place.kind != :yard => routes.leg_home(@plan, loops, id, run.far_end())
+    :outbound | :working => {
+      errand = try @trains[id].errand
+      leg = try routes.leg_out(@plan, loops, id, run.far_end(), try @stop_for(errand))
+      is_taken = leg.place.kind == :works and @has_other_train_at_works(id, errand)
+      if is_taken or routes.would_shut_in(@dispatcher, loops, leg) { none } else { leg }
+    }
+    else => none
+  }
+}
+
+fn Railway.has_other_train_at_works(self, id: TrainId, errand: Errand) -> Bool {
+  every_train().any(
+    other => other != id
+      and @trains[other].errand == errand
+      and @dispatcher.runs[other].place.kind == :works
+  )
+}
+
+// Goes as fast as it can while still being able to stop in its place.
+fn Railway.drive(edit self, id: TrainId) {
+  left = @dispatcher.runs[id].steps_left()
+  stoppable = F64(2 * acceleration * left).sqrt().to_int_clamped(0, top_speed)
+  speed = min(@trains[id].speed + acceleration, stoppable)
+  @trains[id].speed = speed
+  @dispatcher.roll(id, speed)
+
+  is_held_up = left == 0 and @trains[id].stage is :outbound | :homeward
+  @trains[id].waited = if is_held_up { @trains[id].waited + 1 } else { 0 }
+  if left == 0 and @ticks % ticks_per_round == 0 { @end_trip_if_over(id) }
+}
+
+fn Railway.end_trip_if_over(edit self, id: TrainId) {
+  match (@trains[id].stage, @dispatcher.runs[id].place.kind) {
+    (:homeward, :yard) => @turn(id, :unloading)
+    (:finishing, _) => @turn(id, :homeward)
+    (:outbound, :works) => @begin(id, :working)
+    (:outbound, :siding) if not @has_stop_ahead(id) => @begin(id, :working)
+    (:outbound, :yard) if not @has_stop_ahead(id) => @begin(id, :unloading)
+    else => {}
+  }
+}
+
+// An errand can be called off while a train is on its way, or its stop can move back past the
+// train.
+fn Railway.has_stop_ahead(self, id: TrainId) -> Bool {
+  errand = @trains[id].errand else return false
+  stop = @stop_for(errand) else return false
+  routes.leg_out(@plan, [], id, @dispatcher.runs[id].far_end(), stop) is not none
+}
+
+fn Railway.turn(edit self, id: TrainId, next: Stage) {
+  @dispatcher.turn(id)
+  @begin(id, next)
+}

@@ -1,0 +1,143 @@
+// What the trains are sent to do, and their work at each end of the trip.
+part of railway
+
+// How long the port's crane takes over a wagonload, and a machine's hoist over one rail.
+pub const crane_ticks = 70
+pub const hoist_ticks = 18
+
+// A train that's had nothing to do for this long goes home, so that it doesn't block the line.
+const patience_ticks = 12 * ticks_per_second
+
+// A machine's hoist reaches a train that's this many lengths behind it.
+const hoist_reach = 2
+
+// The train that has rested longest takes the errand that has the fewest trains on it.
+fn Railway.hand_out_errand(edit self) {
+  resting = every_train().filter(id => @trains[id].stage == :resting)
+  id = resting.max_by(it => @trains[it].ticks) else return
+  errands = @errands().filter(errand => not @is_leaving_for(errand))
+  errand = errands.min_by(it => @trains_on(it).size) else return
+  @trains[id].errand = errand
+  @begin(id, if errand is :supply(_) { :loading } else { :outbound })
+}
+
+fn every_train() -> List<TrainId> { List.filled_by(train_count, id => id) }
+
+// The errands that need another train. Sidings come first, since they speed up all the rest.
+fn Railway.errands(self) -> List<Errand> {
+  var errands = List<Errand>()
+  for id in @plan.lines.keys().sorted_by(it => (not @plan.line(it).is_siding, it)) {
+    if @stock.heap > 0 and @rails_to_send(id) > 0 and is_reachable(@stock, @plan.line(id)) {
+      errands.push(:supply(id))
+    }
+
+    room = @trains_on(:salvage(id)).sum(train => trainload - @stock.loads[train])
+    if -shortfall(@plan, @stock, id) > room { errands.push(:salvage(id)) }
+  }
+
+  errands
+}
+
+// The trains that have this errand still to do.
+fn Railway.trains_on(self, errand: Errand) -> List<TrainId> {
+  every_train().filter(
+    id => @trains[id].errand == errand and @trains[id].stage is :loading | :outbound | :working
+  )
+}
+
+// Only one train at a time queues in the yard for an errand, which leaves the others free.
+fn Railway.is_leaving_for(self, errand: Errand) -> Bool {
+  @trains_on(errand).any(id => @dispatcher.runs[id].place.kind == :yard)
+}
+
+// What a line needs, less what's already on its way there.
+fn Railway.rails_to_send(self, line: Int) -> Int {
+  if not @plan.lines.has(line) { return 0 }
+  shortfall(@plan, @stock, line) - @trains_on(:supply(line)).sum(id => @stock.loads[id])
+}
+
+// Where a train stops for an errand, or none if there's no longer any need to go.
+fn Railway.stop_for(self, errand: Errand) -> Joint? {
+  match errand {
+    :supply(id) => {
+      line = try @plan.lines.get(id)
+      if shortfall(@plan, @stock, id) <= 0 or not is_reachable(@stock, line) { return none }
+      stop_behind(line, @stock.laid(id))
+    }
+    :salvage(id) => {
+      line = try @plan.lines.get(id)
+      if shortfall(@plan, @stock, id) >= 0 { return none }
+
+      // The train leaves the machine room to fill its deck.
+      full_at = @stock.laid(id) + @stock.deck(id) - trainload
+      stop_behind(line, min(@stock.laid(id), max(full_at, lengths_needed(@plan, @stock, line))))
+    }
+  }
+}
+
+// A siding is worked on from the line beside it.
+fn stop_behind(line: Line, end_of_track: Int) -> Joint {
+  if line.is_siding and line.fork is some(fork) {
+    return Joint { ..fork, index: fork.index + siding_lengths - taper_lengths }
+  }
+
+  Joint { line: line.id, index: end_of_track }
+}
+
+// Whether a train is near enough to a line's machine to pass it rails.
+pub fn Railway.is_at_machine(self, id: TrainId, line: Int) -> Bool {
+  run = @dispatcher.runs[id]
+  if not @plan.lines.has(line) or run.steps_left() > hoist_reach * steps_per_length { return false }
+  way = routes.way_from_port(@plan, id, stop_behind(@plan.line(line), @stock.laid(line)))
+  way[way.size - 1 - hoist_reach..].any(length => length.spot == run.far_end())
+}
+
+// Does a tick of whatever a train does while it's standing.
+fn Railway.attend(edit self, id: TrainId) {
+  @trains[id].ticks += 1
+  (stage, ticks) = (@trains[id].stage, @trains[id].ticks)
+  errand = @trains[id].errand else return
+  match stage {
+    :loading if ticks == crane_ticks => @load_wagon(id, errand)
+    :working if ticks % hoist_ticks == 0 => @work(id, errand)
+    :unloading if ticks == crane_ticks or @stock.loads[id] == 0 => @unload_wagon(id)
+    else => {}
+  }
+}
+
+fn Railway.load_wagon(edit self, id: TrainId, errand: Errand) {
+  :supply(line) = errand else panic("only a supply train is loaded")
+  for _ in 0..wagonload {
+    if @rails_to_send(line) > 0 { @stock.load(id) }
+  }
+
+  wants_more = @rails_to_send(line) > 0 and @stock.heap > 0 and @stock.loads[id] < trainload
+  @begin(
+    id,
+    if wants_more { :loading } else if @stock.loads[id] > 0 { :outbound } else { :resting },
+  )
+}
+
+fn Railway.unload_wagon(edit self, id: TrainId) {
+  for _ in 0..wagonload { @stock.unload(id) }
+  @begin(id, if @stock.loads[id] > 0 { :unloading } else { :resting })
+}
+
+fn Railway.work(edit self, id: TrainId, errand: Errand) {
+  is_done = match errand {
+    :supply(_) => @stock.loads[id] == 0
+    :salvage(_) => @stock.loads[id] == trainload
+  }
+
+  if is_done or @stop_for(errand) is none or @trains[id].ticks > patience_ticks {
+    @begin(id, :finishing)
+    return
+  }
+
+  has_moved_a_load = match errand {
+    :supply(line) => @is_at_machine(id, line) and @stock.deliver(id, line)
+    :salvage(line) => @is_at_machine(id, line) and @stock.collect(id, line)
+  }
+
+  if has_moved_a_load { @trains[id].ticks = 0 }
+}

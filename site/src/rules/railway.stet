@@ -1,0 +1,84 @@
+// The whole railway, which moves on one tick at a time. Its parts are errands.stet, which finds
+// work for the trains, and driving.stet, which takes them there and back.
+import ./dispatcher { Dispatcher, Leg, Spot, steps_per_length }
+import ./plan { Draft, Joint, Line, Plan, siding_lengths, taper_lengths }
+import ./routes { Loop }
+import ./stock { Stock, TrainId, starting_rails, train_count, trainload, wagonload }
+import ./works { Works, is_reachable, lengths_needed, shortfall }
+
+part errands, driving
+
+pub const ticks_per_second = 60
+
+// How often errands are handed out, and waiting trains ask the dispatcher again.
+const ticks_per_round = 10
+
+pub type Errand = supply(line: Int) | salvage(line: Int)
+
+// A train that's `finishing` has done its work, and is coming to a stand so that it can turn.
+pub type Stage = resting | loading | outbound | working | finishing | homeward | unloading
+
+// `ticks` counts from the start of the stage, or from the last load that was moved. `waited` is
+// how long the train has stood waiting for the dispatcher.
+pub data Train {
+  stage: Stage = :resting,
+  errand: Errand? = none,
+  speed: Int = 0,
+  ticks: Int = 0,
+  waited: Int = 0,
+}
+
+// All that a player can do.
+pub type Order = build(Draft) | lift(Joint) | keep(Joint)
+
+pub type Railway {
+  pub readonly plan: Plan,
+  pub readonly stock: Stock,
+  pub readonly dispatcher: Dispatcher,
+  pub readonly works: Works,
+  pub readonly trains: List<Train>,
+  pub readonly ticks: Int = 0,
+}
+
+pub fn Railway.new() -> Railway {
+  Railway {
+    plan: Plan(),
+    stock: Stock(),
+    dispatcher: Dispatcher(),
+    works: Works(),
+    trains: List.filled(train_count, Train {}),
+  }
+}
+
+// The order has to have been made from the plan as it stands, since a tick may trim that.
+pub fn Railway.obey(edit self, order: Order) {
+  match order {
+    :build(draft) => @plan.adopt(draft)
+    :lift(joint) => @plan.abandon(joint)
+    :keep(joint) => @plan.keep(joint)
+  }
+}
+
+// The rails that will be left once all the work is done. It's negative if there aren't enough.
+pub fn Railway.spare_rails(self) -> Int { starting_rails - @plan.rails_wanted() }
+
+pub fn Railway.tick(edit self) {
+  @works.step(edit @plan, edit @stock, @dispatcher)
+  if @ticks % ticks_per_round == 0 {
+    @hand_out_errand()
+    @clear_trains()
+  }
+
+  for id in 0..train_count {
+    @drive(id)
+    @attend(id)
+  }
+
+  @ticks += 1
+}
+
+fn Railway.begin(edit self, id: TrainId, stage: Stage) {
+  edit train = @trains[id]
+  (train.stage, train.ticks) = (stage, 0)
+  if stage == :resting { train.errand = none }
+}

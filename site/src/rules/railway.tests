@@ -1,0 +1,93 @@
+import random
+import shading { vec2 }
+import ./plan { main_line }
+import ./survey
+import ./watching { add_siding, build_to, finish, run }
+
+test "a sketched line and its branch are built from the heap" {
+  var railway = Railway()
+  build_to(edit railway, 70, 0)
+  build_to(edit railway, 55, -22)
+  finish(edit railway)
+  expect railway.plan.lines.size == 2
+  expect railway.stock.tally().in_ground == railway.plan.rails_wanted() > 70
+}
+
+test "a long line is built much sooner with sidings, though they take rails too" {
+  var plain = Railway()
+  build_to(edit plain, 170, 0)
+  var looped = copy plain
+  for x in [F32(45), 80, 110, 140] { add_siding(edit looped, x, 3) }
+  (without, with_sidings) = (finish(edit plain), finish(edit looped))
+  expect with_sidings < without * 3 / 4
+}
+
+test "lifting everything brings every rail back to the heap" {
+  var railway = Railway()
+  build_to(edit railway, 90, 0)
+  add_siding(edit railway, 45, 0)
+  build_to(edit railway, 85, -25)
+  finish(edit railway)
+  laid = railway.stock.tally().in_ground
+
+  railway.obey(:lift(Joint { line: main_line, index: 0 }))
+  finish(edit railway)
+  expect railway.stock.heap == 300 and railway.works.scars.size == laid
+  expect railway.plan.lines.size == 1
+}
+
+test "a line that the heap can't finish is finished with the rails of a lifted one" {
+  var railway = Railway()
+  build_to(edit railway, 185, 0)
+  build_to(edit railway, 100, -50)
+  build_to(edit railway, 60, 52)
+  build_to(edit railway, 185, 52)
+  finish(edit railway)
+  expect railway.stock.tally().in_ground == 300 < railway.plan.rails_wanted()
+
+  railway.obey(:lift(Joint { line: main_line + 1, index: 0 }))
+  railway.obey(:lift(Joint { line: main_line + 2, index: 0 }))
+  finish(edit railway)
+  expect railway.stock.tally().in_ground == railway.plan.rails_wanted()
+}
+
+type Whim = build | add_siding | lift | keep
+
+fn order_for(plan: Plan, whim: Whim, x: F32, y: F32) -> Order? {
+  point = vec2(x, y)
+  match whim {
+    :build => :build(try survey.find_way(plan, point, 9))
+    :add_siding => :build(try survey.siding_near(plan, point, 60))
+    :lift => {
+      joint = try plan.joints_near(point, 60).first()
+      :lift(if plan.line(joint.line).is_siding { Joint { ..joint, index: 0 } } else { joint })
+    }
+    :keep => {
+      joint = try plan.joints_near(point, 60).first()
+      :keep(Joint { ..joint, index: plan.line(joint.line).size() })
+    }
+  }
+}
+
+const whims: [Whim; _] = [:build, :build, :build, :add_siding, :add_siding, :lift, :lift, :keep]
+
+fn play_at_random(seed: u32) {
+  var railway = Railway(), dice = random.new(seed)
+  for _ in 0..24 {
+    (x, y) = (F32(25 + dice.below(70)), F32(dice.below(60) - 30))
+    if order_for(railway.plan, whims[dice.below(whims.size)], x, y) is some(order) {
+      railway.obey(order)
+    }
+
+    run(edit railway, dice.below(25))
+  }
+
+  finish(edit railway)
+}
+
+test "whatever a player orders, no train comes to harm and the work gets done" (seed: u32) {
+  play_at_random(seed)
+}
+
+// In this game, one salvage train after another once stopped in the way of a homeward one.
+test "a stream of outbound trains doesn't keep another from getting home" { play_at_random(11) }

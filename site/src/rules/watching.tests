@@ -1,0 +1,82 @@
+// Runs a railway for a test, and watches for the harm that must never come to it. These checks go
+// by where things are on the map, and not by the dispatcher's own reckoning.
+import shading { Vec2, vec2 }
+import ./dispatcher { steps_per_length, train_lengths }
+import ./plan { main_line }
+import ./pose { distance }
+import ./railway { Railway, ticks_per_second }
+import ./stock { TrainId, train_count }
+import ./survey
+import ./works
+
+pub fn build_to(edit railway: Railway, x: F32, y: F32) {
+  railway.obey(:build(survey.find_way(railway.plan, vec2(x, y), 2) else panic("there's no way")))
+}
+
+pub fn add_siding(edit railway: Railway, x: F32, y: F32) {
+  railway.obey(
+    :build(survey.siding_near(railway.plan, vec2(x, y), 15) else panic("there's no room"))
+  )
+}
+
+pub fn run(edit railway: Railway, seconds: Int) {
+  for tick in 0..seconds * ticks_per_second {
+    railway.tick()
+    if tick % 12 == 0 { expect_no_harm(railway) }
+  }
+}
+
+// Runs until no more can be laid or lifted, and returns how many seconds that took.
+pub fn finish(edit railway: Railway) -> ignorable Int {
+  for seconds in 0..3600 {
+    if is_finished(railway) { return seconds }
+    run(edit railway, 1)
+  }
+
+  panic("the work wasn't done in an hour")
+}
+
+fn is_finished(railway: Railway) -> Bool {
+  stock = railway.stock
+  stock.tally().on_wagons == 0
+    and railway.plan.lines.all(
+      (id, line) => stock.laid(id) == line.goal or (stock.laid(id) < line.goal and stock.heap == 0)
+    )
+}
+
+fn expect_no_harm(railway: Railway) {
+  var on_the_map = railway.stock.heap + railway.stock.loads.sum()
+  for id, line in railway.plan.lines {
+    on_the_map += railway.stock.laid(id) + railway.stock.deck(id)
+    expect railway.stock.laid(id) == 0 or works.is_reachable(railway.stock, line)
+  }
+
+  expect on_the_map == 300
+
+  bodies = List.filled_by(train_count, id => body_of(railway, id))
+  for id, train in railway.dispatcher.runs {
+    expect train.held.all(
+      it => it.spot.line == id or it.spot.index < railway.stock.laid(it.spot.line)
+    )
+    for k in 1..bodies[id].size {
+      expect 0.2 < distance(bodies[id][k - 1], bodies[id][k]) < 0.8
+    }
+
+    for other in bodies[..id] {
+      expect other.all(theirs => bodies[id].all(own => distance(own, theirs) > 0.65))
+    }
+  }
+}
+
+// Points along a train. They stop short of its ends, since trains may stand buffer to buffer.
+fn body_of(railway: Railway, id: TrainId) -> List<Vec2> {
+  train = railway.dispatcher.runs[id]
+  List.filled_by(2 * train_lengths - 1, k => {
+    steps = train.rolled + (k + 1) * steps_per_length / 2
+    t = F32(steps % steps_per_length) / F32(steps_per_length)
+    railway.plan.pose_on(
+      train.held[steps / steps_per_length].spot,
+      if train.is_outbound { t } else { 1 - t },
+    ).at
+  })
+}
