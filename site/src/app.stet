@@ -4,12 +4,12 @@ import gpu
 import graphics
 import shading { vec2 }
 import extra/gestures
-import ./camera { Camera }
+import ./game { Game }
 import ./picture/picture { Picture }
 
 var screen: HTMLCanvasElement? = none
 var has_gpu: Bool? = none
-var camera = Camera()
+var game = Game()
 var pointers = gestures.Pointers()
 
 // A browser may take its GPU away, as after a long sleep, and then have none for a while.
@@ -29,12 +29,16 @@ task play {
   run while @has_gpu == true and @screen is some(canvas)
 
   picture = Picture()
-  start = await Window.next_frame()
+  var last_frame = await Window.next_frame()
   loop {
     now = await Window.next_frame()
+
+    // A hidden tab gets no frames, so the gap is limited.
+    @game.advance(min(now - last_frame, 250) / 1000)
+    last_frame = now
     graphics.resize_to_display(canvas)
-    @camera.resize(vec2(F32(canvas.client_width), F32(canvas.client_height)))
-    picture.draw(canvas, @camera, F32((now - start) / 1000))
+    @game.camera.resize(vec2(F32(canvas.client_width), F32(canvas.client_height)))
+    picture.draw(canvas, @game)
   }
 }
 
@@ -45,10 +49,10 @@ view Page() {
       aria-label="A port beside a wide prairie"
       on.mount={@screen = element}
       on.pointerdown={@pointers.press(event)}
-      on.pointermove={if @pointers.move(event) is some(motion) { @camera.follow(motion) }}
+      on.pointermove={if @pointers.move(event) is some(motion) { @game.camera.follow(motion) }}
       on.pointerup={@pointers.lift(event)}
       on.pointercancel={@pointers.cancel(event)}
-      on.wheel.prevent={@camera.follow(gestures.wheel(event, always_zooms: true))}
+      on.wheel.prevent={@game.camera.follow(gestures.wheel(event, always_zooms: true))}
     ></canvas>
     if @has_gpu == false { <p class="alert no-gpu">"This page needs WebGPU."</p> }
   </main>

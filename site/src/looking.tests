@@ -1,37 +1,100 @@
 // Helps a test to open the page with a GPU, and look at places in the world.
-import shading { Vec2, vec2 }
+import shading { Vec2, round, vec2 }
 import test_tabs { BrowserTab, TestColor, css, open_blank_tab, wait }
-import ./camera { Camera }
+import extra/gestures
+import ./game { Game }
 
-// `camera` is the test's own, and is moved as the page's should be.
-pub data Viewer { tab: BrowserTab, camera: Camera }
+const frames_per_second = 4
+
+// `twin` is the test's own game. It's played in step with the page's, to know where things should
+// be.
+pub data Viewer { tab: BrowserTab, twin: Game }
 
 pub fn Viewer.new() -> Viewer {
   tab = open_blank_tab()
   tab.add_gpu()
-  tab.set_frame_rate(4)
+  tab.resize(1024, 640)
+  tab.set_frame_rate(frames_per_second)
   tab.visit("/")
-  viewer = Viewer { tab, camera: Camera() }
-  viewer.draw()
+
+  // The page's clock starts at its first frame.
+  wait(1s / frames_per_second)
+  tab.set_gpu_drawing(false)
+  var viewer = Viewer { tab, twin: Game() }
+  viewer.twin.camera.resize(vec2(1024, 640))
+  viewer.next_frame()
   viewer
 }
 
+fn Viewer.next_frame(edit self) {
+  wait(1s / frames_per_second)
+  @twin.advance(1 / F64(frames_per_second))
+}
+
+pub fn Viewer.wait(edit self, seconds: Int) {
+  for _ in 0..seconds * frames_per_second { @next_frame() }
+}
+
 // A test's GPU is slow, so it only draws when asked to.
-pub fn Viewer.draw(self) {
+pub fn Viewer.draw(edit self) {
   @tab.set_gpu_drawing(true)
-  wait(500ms)
+  @next_frame()
   @tab.set_gpu_drawing(false)
 }
 
+pub fn Viewer.point_at(self, point: Vec2) {
+  pixel = @twin.camera.pixel_of(point)
+  @tab.point_at(css("canvas"), F64(pixel.x), F64(pixel.y))
+}
+
+// Drags a point to the middle of the window, and turns the wheel until the scale is about right.
+pub fn Viewer.look_at(edit self, point: Vec2, scale: F32) {
+  loop {
+    shift = (@twin.camera.window / 2 - @twin.camera.pixel_of(point)).map(round)
+    @drag_map(shift.min(vec2(150, 150)).max(vec2(-150, -150)))
+    if shift.max_abs_component() <= 150 { break }
+  }
+
+  while not (scale * 0.85 < @twin.camera.scale < scale * 1.18) {
+    turn = PointerEvent {
+      x: 512,
+      y: 320,
+      dy: if @twin.camera.scale < scale { -2000 } else { 2000 },
+    }
+
+    @tab.point_at(css("canvas"), turn.x, turn.y)
+    @tab.scroll_by(css("canvas"), 0, turn.dy)
+    @twin.camera.follow(gestures.wheel(turn, always_zooms: true))
+  }
+}
+
+// Takes hold of the map somewhere that's well away from any track.
+fn Viewer.drag_map(edit self, pixels: Vec2) {
+  camera = @twin.camera
+  open_ground = [vec2(512, 170), vec2(512, 460), vec2(400, 320)].first_where(
+    pixel => @twin.railway.plan.joints_near(camera.point_under(pixel), 60 / camera.scale).is_empty()
+  )
+
+  (grip, shift) = ((open_ground else panic("there's track everywhere")).to_f64(), pixels.to_f64())
+  @tab.point_at(css("canvas"), grip.x, grip.y)
+  @tab.pointer_down()
+  @tab.point_at(css("canvas"), grip.x + 40, grip.y)
+  @tab.point_at(css("canvas"), grip.x + shift.x, grip.y + shift.y)
+  @tab.pointer_up()
+  @twin.camera.follow(gestures.Motion { x: 0, y: 0, dx: shift.x, dy: shift.y })
+}
+
 pub fn Viewer.color_at(self, point: Vec2) -> TestColor {
-  pixel = @camera.pixel_of(point)
+  pixel = @twin.camera.pixel_of(point)
   @tab.color_at(css("canvas"), F64(pixel.x), F64(pixel.y))
 }
 
 pub fn is_water(color: TestColor) -> Bool { color.b > color.r + 30 and color.g > color.r + 20 }
 
 pub fn is_grass(color: TestColor) -> Bool {
-  color.g > color.b + 30 and color.g > color.r - 36 and color.b < 110
+  color.g > color.b + 40 and color.g > color.r - 45 and color.b < 110
 }
 
-pub fn is_red(color: TestColor) -> Bool { color.r > color.g + 40 and color.r > color.b + 40 }
+pub fn is_red(color: TestColor) -> Bool { color.r > color.g + 50 and color.r > color.b + 50 }
+pub fn is_white(color: TestColor) -> Bool { min(color.r, min(color.g, color.b)) > 170 }
+pub fn is_tie(color: TestColor) -> Bool { color.b < color.g < color.r < 110 }

@@ -143,19 +143,12 @@ fn with_plants(color: Rgb, at: Vec2, patch: F32, sky: Sky) -> Rgb {
   center = (cell + vec2(fract(chance * 37), fract(chance * 91)) * 0.56 + 0.22) / 1.6
   gap = (at - center).length()
   is_near = smoothstep(0.22, 0.08, sky.pixel)
-  if chance < (patch - 0.47) * 1.3 {
-    return color.mix(
-      lush_grass * 0.7,
-      sky.cover(gap - 0.06 - fract(chance * 53) * 0.07) * 0.6 * is_near,
-    )
-  }
-
+  spikes = sin((at.y - center.y).atan2(at.x - center.x + 0.0001) * 7 + chance * 400) * 0.035
+  sage = sky.cover(gap - 0.06 - fract(chance * 53) * 0.04 - spikes)
+    * saturate((patch - 0.42 - chance * 0.6) * 20)
+  bloom = sky.cover(gap - 0.045 - spikes * 0.3) * saturate((0.42 - patch - chance * 0.25) * 30)
   flower = if fract(chance * 17) < 0.6 { yellow_flower } else { violet_flower }
-  if chance < (0.38 - patch) * 3 {
-    color.mix(flower, sky.cover(gap - 0.05) * is_near)
-  } else {
-    color
-  }
+  color.mix(lush_grass * 0.7, sage * 0.65 * is_near).mix(flower, bloom * is_near)
 }
 
 fn rock(from_edge: F32, grain: F32) -> Rgb {

@@ -1,26 +1,44 @@
-// Draws a frame.
+// Draws a frame: first where the light falls, and then the world from the ground up.
 import browser
 import graphics as g
-import shading { black }
-import ../camera { Camera }
+import shading { black, rgb, transparent }
+import ../game { Game }
 import ./ground { Ground }
+import ./lighting { Lighting }
+import ./marks
 import ./sky { Sky }
+import ./track
 
 // What's kept on the GPU from frame to frame. It can all be made again if the GPU is lost.
 pub type Picture { ground: Ground }
 
 pub fn Picture.new() -> Picture { Picture { ground: Ground() } }
 
-pub fn Picture.draw(self, canvas: HTMLCanvasElement, camera: Camera, time: F32) {
+pub fn Picture.draw(self, canvas: HTMLCanvasElement, game: Game) {
   var frame = g.Frame.new(canvas)
-  view = camera.view()
-  sky = Sky(time, view.size.y / F32(frame.height))
+  railway = game.railway
+  view = game.camera.view()
+  sky = Sky(F32(game.seconds), view.size.y / F32(frame.height))
+
+  map = frame.render_to_texture(frame.width, frame.height, transparent, (edit pass) => {
+    pass.camera = view
+    pass.fill(pixel => {
+      at = pixel.position_2d()
+      rgb(0, 0, max(@ground.shade_at(at, sky), sky.cloud_over(at)))
+    })
+  })
+
+  lighting = Lighting { sky, map }
   frame.render_to_screen(black, (edit pass) => {
     pass.camera = view
     pass.fill(pixel => {
       at = pixel.position_2d()
-      shade = max(@ground.shade_at(at, sky), sky.cloud_over(at))
-      @ground.color_at(at, sky) * sky.light(@ground.slope_at(at), shade)
+      lighting.on_ground(pixel, @ground.color_at(at, sky).opaque(), slope: @ground.slope_at(at))
+        .rgb()
     })
+
+    track.draw_scars(edit pass, railway.works.scars, lighting)
+    track.draw(edit pass, track.laid_track(railway), lighting)
+    track.draw_marks(edit pass, marks.work_to_do(railway), sky)
   })
 }

@@ -39,6 +39,13 @@ pub fn along_curve(poses: [Pose], along: F32) -> Pose {
   poses[index].toward(poses[index + 1], along - F32(index))
 }
 
+// One length of track.
+pub data Span { from: Pose, to: Pose }
+
+pub fn spans(poses: [Pose]) -> List<Span> {
+  List.filled_by(max(poses.size - 1, 0), k => Span { from: poses[k], to: poses[k + 1] })
+}
+
 pub fn distance(from: Vec2, to: Vec2) -> F32 { (to - from).length() }
 
 test "a curve passes through its poses, and carries straight on past them" {

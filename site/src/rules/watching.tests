@@ -2,7 +2,6 @@
 // by where things are on the map, and not by the dispatcher's own reckoning.
 import shading { Vec2, vec2 }
 import ./dispatcher { steps_per_length, train_lengths }
-import ./plan { main_line }
 import ./pose { distance }
 import ./railway { Railway, ticks_per_second }
 import ./stock { TrainId, train_count }

@@ -3,7 +3,7 @@
 import ./dispatcher { Dispatcher, Spot }
 import ./land
 import ./plan { Line, Plan, siding_lengths, taper_lengths }
-import ./pose { Pose }
+import ./pose { Span }
 import ./stock { Stock, trainload }
 
 // The work that it takes to lay or lift one length.
@@ -15,10 +15,8 @@ const most_scars = 4000
 // `idle_ticks` is how long the line has been finished.
 pub data Machine { progress: Int = 0, is_working: Bool = false, idle_ticks: Int = 0 }
 
-// Where a length of track used to lie.
-pub data Scar { from: Pose, to: Pose }
-
-pub type Works { machines: Map<Int, Machine> = Map(), pub readonly scars: List<Scar> = [] }
+// `scars` has where lengths of track used to lie, oldest first.
+pub type Works { machines: Map<Int, Machine> = Map(), pub readonly scars: List<Span> = [] }
 
 pub fn Works.new() -> Works { Works {} }
 
@@ -72,7 +70,7 @@ pub fn Works.step(edit self, edit plan: Plan, edit stock: Stock, dispatcher: Dis
     if machine.progress >= work_per_length and stock.lay(id) { machine.progress = 0 }
     if machine.progress <= -work_per_length and stock.lift(id) {
       machine.progress = 0
-      @scars.push(Scar { from: line.poses[laid - 1], to: line.poses[laid] })
+      @scars.push(Span { from: line.poses[laid - 1], to: line.poses[laid] })
     }
   }
 

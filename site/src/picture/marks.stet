@@ -1,0 +1,27 @@
+// What's painted over the map to show the plan.
+import shading { Rgba, srgb }
+import ../rules/pose { Pose, spans }
+import ../rules/railway { Railway }
+import ./track { Mark }
+
+const chalk = srgb(0xfffdf4)
+const warning = srgb(0xf0402c)
+
+fn along(poses: [Pose], color: Rgba, width: F32, gaps: F32 = 0) -> List<Mark> {
+  spans(poses).map(span => Mark { span, color, width, gaps })
+}
+
+// White dashes where track is to be laid, and red ones where it's to be lifted.
+pub fn work_to_do(railway: Railway) -> List<Mark> {
+  var marks = List<Mark>()
+  for id, line in railway.plan.lines {
+    laid = railway.stock.laid(id)
+    marks += if laid < line.goal {
+      along(line.poses[laid..line.goal + 1], chalk.with_alpha(0.9), 0.16, gaps: 0.45)
+    } else {
+      along(line.poses[line.goal..laid + 1], warning.with_alpha(0.95), 0.24, gaps: 0.45)
+    }
+  }
+
+  marks
+}
