@@ -1,9 +1,10 @@
 import shading { vec2 }
 import test_tabs { open_tab }
-import ./looking { Viewer, is_grass, is_red, is_tie, is_water, is_white }
+import ./looking { Viewer, is_grass, is_red, is_tie, is_water, is_white, nearest_livery }
 
 import ./rules/dispatcher { Spot }
 import ./rules/plan { main_line }
+import ./rules/stock { train_count }
 
 with test_tabs
 
@@ -25,7 +26,9 @@ test "track has ties and two rails as far as it's laid, and is dashed beyond tha
   set_time_limit(2m)
   var viewer = Viewer()
   end = viewer.twin.railway.stock.laid(main_line)
-  laid = viewer.twin.railway.plan.pose_on(Spot { line: main_line, index: end - 9 }, 0.375)
+  free_spot = Spot { line: main_line, index: end - 4 }
+  expect not viewer.twin.railway.dispatcher.is_held(free_spot)
+  laid = viewer.twin.railway.plan.pose_on(free_spot, 0.375)
   planned = viewer.twin.railway.plan.pose_on(Spot { line: main_line, index: end + 6 }, 0.5)
   viewer.look_at(laid.at, 90)
   viewer.draw()
@@ -36,4 +39,19 @@ test "track has ties and two rails as far as it's laid, and is dashed beyond tha
   viewer.look_at(planned.at, 90)
   viewer.draw()
   expect is_white(viewer.color_at(planned.at)) and is_grass(viewer.color_at(planned.offset(0.5, 0)))
+}
+
+test "each train is drawn in its own color, where the dispatcher has it" {
+  set_time_limit(2m)
+  var viewer = Viewer()
+  viewer.look_at(vec2(28, 0), 21)
+  for _ in 0..2 {
+    viewer.draw()
+    for id in 0..train_count {
+      cab = viewer.twin.railway.pose_along(id, 0.94)
+      expect nearest_livery(viewer.color_at(cab.at)) == id
+    }
+
+    viewer.wait(4)
+  }
 }

@@ -1,8 +1,9 @@
 // Helps a test to open the page with a GPU, and look at places in the world.
-import shading { Vec2, round, vec2 }
+import shading { Vec2, round, vec2, vec3 }
 import test_tabs { BrowserTab, TestColor, css, open_blank_tab, wait }
 import extra/gestures
 import ./game { Game }
+import ./liveries { liveries }
 
 const frames_per_second = 4
 
@@ -17,12 +18,9 @@ pub fn Viewer.new() -> Viewer {
   tab.set_frame_rate(frames_per_second)
   tab.visit("/")
 
-  // The page's clock starts at its first frame.
-  wait(1s / frames_per_second)
-  tab.set_gpu_drawing(false)
   var viewer = Viewer { tab, twin: Game() }
   viewer.twin.camera.resize(vec2(1024, 640))
-  viewer.next_frame()
+  viewer.draw()
   viewer
 }
 
@@ -98,3 +96,14 @@ pub fn is_grass(color: TestColor) -> Bool {
 pub fn is_red(color: TestColor) -> Bool { color.r > color.g + 50 and color.r > color.b + 50 }
 pub fn is_white(color: TestColor) -> Bool { min(color.r, min(color.g, color.b)) > 170 }
 pub fn is_tie(color: TestColor) -> Bool { color.b < color.g < color.r < 110 }
+
+// The train whose paint is most like this color, however brightly it's lit, if any is much like it.
+pub fn nearest_livery(color: TestColor) -> Int? {
+  seen = vec3(F32(color.r), F32(color.g), F32(color.b)).normalize_or_zero()
+  gaps = liveries.map(it => {
+    paint = vec3(F32(it.color >> 16), F32((it.color >> 8) & 255), F32(it.color & 255))
+    (paint.normalize_or_zero() - seen).length()
+  })
+
+  gaps.find_where(gap => gap == gaps.min() and gap < 0.22)
+}

@@ -1,6 +1,8 @@
-// What's painted over the map to show the plan.
+// What's painted over the map to show the plan, and the dispatcher's work.
 import shading { Rgba, srgb }
-import ../rules/pose { Pose, spans }
+import ../rules/pose { Pose, Span, spans }
+import ../rules/dispatcher { train_lengths }
+import ./trains { paints }
 import ../rules/railway { Railway }
 import ./track { Mark }
 
@@ -20,6 +22,24 @@ pub fn work_to_do(railway: Railway) -> List<Mark> {
       along(line.poses[laid..line.goal + 1], chalk.with_alpha(0.9), 0.16, gaps: 0.45)
     } else {
       along(line.poses[line.goal..laid + 1], warning.with_alpha(0.95), 0.24, gaps: 0.45)
+    }
+  }
+
+  marks
+}
+
+// The track that each train holds is lined in its color, and its place is a wide band at the end.
+pub fn reservations(railway: Railway) -> List<Mark> {
+  var marks = List<Mark>()
+  for id, run in railway.dispatcher.runs {
+    for k in train_lengths..run.held.size {
+      spot = run.held[k].spot
+      span = Span { from: railway.plan.pose_on(spot, 0), to: railway.plan.pose_on(spot, 1) }
+      marks.push(if k < run.held.size - train_lengths {
+        Mark { span, color: paints[id].with_alpha(0.8), width: 0.1 }
+      } else {
+        Mark { span, color: paints[id].with_alpha(0.4), width: 0.8, gaps: 0.12 }
+      })
     }
   }
 

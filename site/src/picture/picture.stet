@@ -1,5 +1,6 @@
 // Draws a frame: first where the light falls, and then the world from the ground up.
 import browser
+import gpu
 import graphics as g
 import shading { black, rgb, transparent }
 import ../game { Game }
@@ -8,6 +9,8 @@ import ./lighting { Lighting }
 import ./marks
 import ./sky { Sky }
 import ./track
+import ./shapes { Scene }
+import ./trains
 
 // What's kept on the GPU from frame to frame. It can all be made again if the GPU is lost.
 pub type Picture { ground: Ground }
@@ -20,12 +23,19 @@ pub fn Picture.draw(self, canvas: HTMLCanvasElement, game: Game) {
   view = game.camera.view()
   sky = Sky(F32(game.seconds), view.size.y / F32(frame.height))
 
+  var scene = Scene {}
+  trains.add_all(edit scene, railway)
+  moving = gpu.Buffer.of(scene.shapes)
+
   map = frame.render_to_texture(frame.width, frame.height, transparent, (edit pass) => {
     pass.camera = view
     pass.fill(pixel => {
       at = pixel.position_2d()
       rgb(0, 0, max(@ground.shade_at(at, sky), sky.cloud_over(at)))
     })
+
+    shapes.cast_shadows(edit pass, moving, sky)
+    shapes.shine(edit pass, scene.lamps, sky)
   })
 
   lighting = Lighting { sky, map }
@@ -39,6 +49,7 @@ pub fn Picture.draw(self, canvas: HTMLCanvasElement, game: Game) {
 
     track.draw_scars(edit pass, railway.works.scars, lighting)
     track.draw(edit pass, track.laid_track(railway), lighting)
-    track.draw_marks(edit pass, marks.work_to_do(railway), sky)
+    track.draw_marks(edit pass, marks.reservations(railway) + marks.work_to_do(railway), sky)
+    shapes.draw(edit pass, moving, lighting)
   })
 }

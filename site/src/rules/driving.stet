@@ -86,3 +86,13 @@ fn Railway.turn(edit self, id: TrainId, next: Stage) {
   @dispatcher.turn(id)
   @begin(id, next)
 }
+
+// The place on the track that's under a train, this many lengths from its end that's nearer the port.
+pub fn Railway.pose_along(self, id: TrainId, along: F32) -> Pose {
+  run = @dispatcher.runs[id]
+  from_tail = if run.is_outbound { along } else { F32(train_lengths) - along }
+  lengths = F32(run.rolled) / F32(steps_per_length) + from_tail
+  index = lengths.floor().to_int_clamped(0, run.held.size - 1)
+  t = lengths - F32(index)
+  @plan.pose_on(run.held[index].spot, if run.is_outbound { t } else { 1 - t })
+}
