@@ -1,6 +1,6 @@
 import shading { vec2 }
 import test_tabs { open_tab }
-import ./looking { Viewer, is_grass, is_red, is_tie, is_water, is_white, nearest_livery }
+import ./looking { Viewer, is_grass, is_ochre, is_red, is_tie, is_water, is_white, nearest_livery }
 
 import ./rules/dispatcher { Spot }
 import ./rules/plan { main_line }
@@ -52,6 +52,22 @@ test "each train is drawn in its own color, where the dispatcher has it" {
       expect nearest_livery(viewer.color_at(cab.at)) == id
     }
 
+    viewer.wait(4)
+  }
+}
+
+test "the machine creeps along just ahead of the end of track" {
+  set_time_limit(2m)
+  var viewer = Viewer(), laid_before = 0
+  viewer.look_at(vec2(56, -6), 40)
+  for _ in 0..2 {
+    viewer.draw()
+    railway = copy viewer.twin.railway
+    end = Spot { line: main_line, index: railway.stock.laid(main_line) }
+    machine = railway.plan.pose_on(end, F32(railway.works.machine(main_line).progress) / 1000)
+    expect is_ochre(viewer.color_at(machine.offset(2.35, 0.33)))
+    expect end.index > laid_before
+    laid_before = end.index
     viewer.wait(4)
   }
 }

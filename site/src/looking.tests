@@ -96,6 +96,7 @@ pub fn is_grass(color: TestColor) -> Bool {
 pub fn is_red(color: TestColor) -> Bool { color.r > color.g + 50 and color.r > color.b + 50 }
 pub fn is_white(color: TestColor) -> Bool { min(color.r, min(color.g, color.b)) > 170 }
 pub fn is_tie(color: TestColor) -> Bool { color.b < color.g < color.r < 110 }
+pub fn is_ochre(color: TestColor) -> Bool { color.r > color.g + 40 and color.g > color.b + 90 }
 
 // The train whose paint is most like this color, however brightly it's lit, if any is much like it.
 pub fn nearest_livery(color: TestColor) -> Int? {

@@ -35,11 +35,13 @@ pub fn reservations(railway: Railway) -> List<Mark> {
     for k in train_lengths..run.held.size {
       spot = run.held[k].spot
       span = Span { from: railway.plan.pose_on(spot, 0), to: railway.plan.pose_on(spot, 1) }
-      marks.push(if k < run.held.size - train_lengths {
-        Mark { span, color: paints[id].with_alpha(0.8), width: 0.1 }
-      } else {
-        Mark { span, color: paints[id].with_alpha(0.4), width: 0.8, gaps: 0.12 }
-      })
+      marks.push(
+        if k < run.held.size - train_lengths {
+          Mark { span, color: paints[id].with_alpha(0.8), width: 0.1 }
+        } else {
+          Mark { span, color: paints[id].with_alpha(0.4), width: 0.8, gaps: 0.12 }
+        }
+      )
     }
   }
 

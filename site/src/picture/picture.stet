@@ -6,6 +6,7 @@ import shading { black, rgb, transparent }
 import ../game { Game }
 import ./ground { Ground }
 import ./lighting { Lighting }
+import ./machines
 import ./marks
 import ./sky { Sky }
 import ./track
@@ -25,6 +26,7 @@ pub fn Picture.draw(self, canvas: HTMLCanvasElement, game: Game) {
 
   var scene = Scene {}
   trains.add_all(edit scene, railway)
+  machines.add_all(edit scene, railway)
   moving = gpu.Buffer.of(scene.shapes)
 
   map = frame.render_to_texture(frame.width, frame.height, transparent, (edit pass) => {

@@ -1,7 +1,9 @@
 // Everything that stands on the ground is put together from a few simple forms, seen from above.
 import gpu
 import graphics as g
-import shading { Quad, Rgb, Rgba, Vec2, floor, fract, noise, rgba, saturate, sign, sin, smoothstep, vec2 }
+import shading {
+  Quad, Rgb, Rgba, Vec2, floor, fract, noise, rgba, saturate, sign, sin, smoothstep, vec2,
+}
 import ../rules/pose { Pose }
 import ./lighting { Lighting }
 import ./sky { Sky }
@@ -20,8 +22,25 @@ pub data Lamp { at: Vec2, reach: F32 }
 // Later shapes cover earlier ones.
 pub data Scene { shapes: List<Shape> = [], lamps: List<Lamp> = [] }
 
-pub fn Scene.add(edit self, form: Form, pose: Pose, size: Vec2, color: Rgb, top: F32 = 0, base: F32 = 0, alpha: F32 = 1) {
-  @shapes.push(Shape { form, at: pose.at, forward: pose.forward(), half: size / 2, color: color.with_alpha(alpha), base, top })
+pub fn Scene.add(
+  edit self,
+  form: Form,
+  pose: Pose,
+  size: Vec2,
+  color: Rgb,
+  top: F32 = 0,
+  base: F32 = 0,
+  alpha: F32 = 1,
+) {
+  @shapes.push(Shape {
+    form,
+    at: pose.at,
+    forward: pose.forward(),
+    half: size / 2,
+    color: color.with_alpha(alpha),
+    base,
+    top,
+  })
 }
 
 // A lamp lights what's around it after dark.
@@ -31,7 +50,12 @@ pub fn Scene.add_lamp(edit self, at: Vec2, reach: F32) { @lamps.push(Lamp { at, 
 fn Shape.outside(self, local: Vec2) -> F32 {
   rounding = min(@half.x, @half.y) * (if @form is :dome | :bush | :puff { 1 } else { 0.06 })
   corner = local.abs() - @half + rounding
-  lobes = if @form == :bush { (noise(local * 2.6 / @half.x + @at * 9) - 0.7) * @half.x * -0.4 } else { 0 }
+  lobes = if @form == :bush {
+    (noise(local * 2.6 / @half.x + @at * 9) - 0.7) * @half.x * -0.4
+  } else {
+    0
+  }
+
   corner.max(Vec2.zero()).length() + min(max(corner.x, corner.y), 0) - rounding + lobes
 }
 
@@ -69,7 +93,11 @@ fn Shape.surface(self, local: Vec2, sky: Sky) -> Rgb {
 fn Shape.color_at(self, pixel: g.Fragment, lighting: Lighting) -> Rgba {
   local = @to_local(pixel.position_2d() - @at)
   cover = if @form == :puff {
-    smoothstep(1, 0.55, local.length() / @half.x + noise(local * 2.5 / @half.x + @forward * 9) * 0.35)
+    smoothstep(
+      1,
+      0.55,
+      local.length() / @half.x + noise(local * 2.5 / @half.x + @forward * 9) * 0.35,
+    )
   } else {
     lighting.sky.cover(@outside(local))
   }
@@ -106,17 +134,32 @@ fn Shape.shadow_quad(self, sky: Sky) -> Quad {
 
 pub fn draw(edit pass: g.RenderPass, shapes: gpu.Buffer<Shape>, lighting: Lighting) {
   margin = vec2(1, 1) * (lighting.sky.pixel + 0.1)
-  pass.draw_quads(shapes, :alpha, shape => shape.quad(shape.at, margin), (pixel, shape) => shape.color_at(pixel, lighting))
+  pass.draw_quads(
+    shapes,
+    :alpha,
+    shape => shape.quad(shape.at, margin),
+    (pixel, shape) => shape.color_at(pixel, lighting),
+  )
 }
 
 // These two draw on the map that a Lighting reads.
 pub fn cast_shadows(edit pass: g.RenderPass, shapes: gpu.Buffer<Shape>, sky: Sky) {
-  pass.draw_quads(shapes, :max, shape => shape.shadow_quad(sky), (pixel, shape) => rgba(shape.shadow_at(pixel.position_2d(), sky), 0, 0, 0))
+  pass.draw_quads(
+    shapes,
+    :max,
+    shape => shape.shadow_quad(sky),
+    (pixel, shape) => rgba(shape.shadow_at(pixel.position_2d(), sky), 0, 0, 0),
+  )
 }
 
 pub fn shine(edit pass: g.RenderPass, lamps: [Lamp], sky: Sky) {
-  pass.draw_quads(gpu.Buffer.of(lamps), :add, lamp => Quad.square(lamp.at, lamp.reach), (pixel, lamp) => {
-    nearness = saturate(1 - (pixel.position_2d() - lamp.at).length() / lamp.reach)
-    rgba(0, nearness * nearness * nearness * sky.night, 0, 1)
-  })
+  pass.draw_quads(
+    gpu.Buffer.of(lamps),
+    :add,
+    lamp => Quad.square(lamp.at, lamp.reach),
+    (pixel, lamp) => {
+      nearness = saturate(1 - (pixel.position_2d() - lamp.at).length() / lamp.reach)
+      rgba(0, nearness * nearness * nearness * sky.night, 0, 1)
+    },
+  )
 }

@@ -29,7 +29,12 @@ pub fn laid_track(railway: Railway) -> List<Span> {
     track += spans(List.filled_by(yard.road_lengths + 1, k => yard.pose_on_road(road, F32(k))))
   }
 
-  for id, line in railway.plan.lines { track += spans(line.poses[..railway.stock.laid(id) + 1]) }
+  for id, line in railway.plan.lines {
+    // A length that's being lifted is drawn on its machine's hook.
+    in_hand = if railway.works.machine(id).progress < 0 { 1 } else { 0 }
+    track += spans(line.poses[..railway.stock.laid(id) - in_hand + 1])
+  }
+
   track
 }
 

@@ -27,7 +27,9 @@ pub fn vehicle(railway: Railway, id: TrainId, along: F32) -> Pose {
   Pose { at: back.at.mix(front.at, 0.5), heading: back.heading + back.bearing_to(front.at) }
 }
 
-pub fn chimney(railway: Railway, id: TrainId) -> Vec2 { vehicle(railway, id, engine_at).offset(0.4, 0) }
+pub fn chimney(railway: Railway, id: TrainId) -> Vec2 {
+  vehicle(railway, id, engine_at).offset(0.4, 0)
+}
 
 pub fn add_all(edit scene: Scene, railway: Railway) {
   for id in 0..train_count {
@@ -71,7 +73,14 @@ pub fn add_stack(edit scene: Scene, pose: Pose, rails: Int, base: F32 = 0) {
     depth = F32(rails - 1 - layer)
     shift = (depth - F32(rails - 1) / 2) * 0.018
     top = base + 0.25 + F32(layer) * 0.08
-    scene.add(:panel, pose.moved(shift, shift), vec2(0.84, 0.52), fresh_timber / (1 + depth * 0.3), top: top, base: base)
+    scene.add(
+      :panel,
+      pose.moved(shift, shift),
+      vec2(0.84, 0.52),
+      fresh_timber / (1 + depth * 0.3),
+      top: top,
+      base: base,
+    )
   }
 }
 

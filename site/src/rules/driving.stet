@@ -87,7 +87,8 @@ fn Railway.turn(edit self, id: TrainId, next: Stage) {
   @begin(id, next)
 }
 
-// The place on the track that's under a train, this many lengths from its end that's nearer the port.
+// The place on the track that's under a train, this many lengths from its end that's nearer the
+// port.
 pub fn Railway.pose_along(self, id: TrainId, along: F32) -> Pose {
   run = @dispatcher.runs[id]
   from_tail = if run.is_outbound { along } else { F32(train_lengths) - along }

@@ -12,7 +12,7 @@ pub const work_per_length = 1000
 const most_scars = 4000
 
 // `progress` counts up toward the next length that's laid, or down toward the next that's lifted.
-// `idle_ticks` is how long the line has been finished.
+// `idle_ticks` is how long it's been since there was anything to do.
 pub data Machine { progress: Int = 0, is_working: Bool = false, idle_ticks: Int = 0 }
 
 // `scars` has where lengths of track used to lie, oldest first.
@@ -53,7 +53,7 @@ pub fn Works.step(edit self, edit plan: Plan, edit stock: Stock, dispatcher: Dis
   for id, line in plan.lines {
     (needed, laid) = (lengths_needed(plan, stock, line), stock.laid(id))
     edit machine = @machines.get_or_insert(id, Machine {})
-    machine.idle_ticks = if line.goal == laid and stock.deck(id) == 0 {
+    machine.idle_ticks = if needed == laid and stock.deck(id) == 0 {
       machine.idle_ticks + 1
     } else {
       0
@@ -65,6 +65,8 @@ pub fn Works.step(edit self, edit plan: Plan, edit stock: Stock, dispatcher: Dis
       needed < laid and can_lift(stock, dispatcher, line)
     }
 
+    // If the orders change, a rail that's in hand is put back.
+    if machine.progress * (needed - laid) <= 0 { machine.progress = 0 }
     if not machine.is_working { continue }
     machine.progress += if needed > laid { pace(line, laid) } else { -2 * pace(line, laid - 1) }
     if machine.progress >= work_per_length and stock.lay(id) { machine.progress = 0 }

@@ -67,3 +67,14 @@ test "a line isn't lifted past a branch that still has rails" {
   site.work()
   expect site.stock.laid(main_line) == 6
 }
+
+test "a rail that's half lifted is put back if the line is kept after all" {
+  var site = Site(7)
+  site.work()
+  site.plan.abandon(Joint { line: main_line, index: 4 })
+  site.works.step(edit site.plan, edit site.stock, site.dispatcher)
+  expect site.works.machine(main_line).progress < 0
+  site.plan.keep(Joint { line: main_line, index: 7 })
+  site.work()
+  expect site.stock.laid(main_line) == 7 and site.works.machine(main_line).progress == 0
+}
