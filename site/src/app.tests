@@ -4,6 +4,7 @@ import ./looking { Viewer, is_grass, is_ochre, is_red, is_tie, is_water, is_whit
 
 import ./rules/dispatcher { Spot }
 import ./rules/plan { main_line }
+import ./picture/port
 import ./rules/stock { train_count }
 
 with test_tabs
@@ -70,4 +71,21 @@ test "the machine creeps along just ahead of the end of track" {
     laid_before = end.index
     viewer.wait(4)
   }
+}
+
+test "the heap and the wagons show the rails that they have" {
+  set_time_limit(2m)
+  var viewer = Viewer()
+  viewer.look_at(vec2(12, -3.5), 40)
+  viewer.draw()
+  railway = viewer.twin.railway
+  stacks = railway.stock.heap.ceil_div(5)
+  expect viewer.sees_rails_at(port.stack_pose(0))
+    and viewer.sees_rails_at(port.stack_pose(stacks - 1))
+  expect not viewer.sees_rails_at(port.stack_pose(stacks))
+
+  in_yard = [0, 1, 2, 3, 4, 5].filter(id => railway.pose_along(id, 0).at.x == 5)
+  loaded = in_yard.filter(id => viewer.sees_rails_at(railway.pose_along(id, 2.5)))
+  expect 0 < loaded.size < in_yard.size
+  expect loaded == in_yard.filter(id => railway.stock.loads[id] > 0)
 }

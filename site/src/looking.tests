@@ -3,6 +3,7 @@ import shading { Vec2, round, vec2, vec3 }
 import test_tabs { BrowserTab, TestColor, css, open_blank_tab, wait }
 import extra/gestures
 import ./game { Game }
+import ./rules/pose { Pose }
 import ./liveries { liveries }
 
 const frames_per_second = 4
@@ -85,6 +86,15 @@ fn Viewer.drag_map(edit self, pixels: Vec2) {
 pub fn Viewer.color_at(self, point: Vec2) -> TestColor {
   pixel = @twin.camera.pixel_of(point)
   @tab.color_at(css("canvas"), F64(pixel.x), F64(pixel.y))
+}
+
+// Whether there's the fresh timber of a stack of rails here. Its ties have gaps, so this tries a
+// few points.
+pub fn Viewer.sees_rails_at(self, stack: Pose) -> Bool {
+  [F32(0), 0.07, 0.14].any(ahead => {
+    color = @color_at(stack.offset(ahead, 0))
+    color.r > color.g + 35 and color.g > color.b + 35
+  })
 }
 
 pub fn is_water(color: TestColor) -> Bool { color.b > color.r + 30 and color.g > color.r + 20 }

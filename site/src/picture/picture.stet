@@ -10,13 +10,18 @@ import ./machines
 import ./marks
 import ./sky { Sky }
 import ./track
-import ./shapes { Scene }
+import ./port
+import ./shapes { Scene, Shape }
 import ./trains
 
 // What's kept on the GPU from frame to frame. It can all be made again if the GPU is lost.
-pub type Picture { ground: Ground }
+pub type Picture { ground: Ground, paving: gpu.Buffer<Shape> }
 
-pub fn Picture.new() -> Picture { Picture { ground: Ground() } }
+pub fn Picture.new() -> Picture {
+  var flat = Scene {}
+  port.add_paving(edit flat)
+  Picture { ground: Ground(), paving: gpu.Buffer.of(flat.shapes) }
+}
 
 pub fn Picture.draw(self, canvas: HTMLCanvasElement, game: Game) {
   var frame = g.Frame.new(canvas)
@@ -25,7 +30,11 @@ pub fn Picture.draw(self, canvas: HTMLCanvasElement, game: Game) {
   sky = Sky(F32(game.seconds), view.size.y / F32(frame.height))
 
   var scene = Scene {}
+  port.add_buildings(edit scene)
+  port.add_ships(edit scene, sky.time)
+  port.add_heap(edit scene, railway.stock.heap)
   trains.add_all(edit scene, railway)
+  port.add_crane(edit scene, railway)
   machines.add_all(edit scene, railway)
   moving = gpu.Buffer.of(scene.shapes)
 
@@ -49,6 +58,7 @@ pub fn Picture.draw(self, canvas: HTMLCanvasElement, game: Game) {
         .rgb()
     })
 
+    shapes.draw_flat(edit pass, @paving, lighting)
     track.draw_scars(edit pass, railway.works.scars, lighting)
     track.draw(edit pass, track.laid_track(railway), lighting)
     track.draw_marks(edit pass, marks.reservations(railway) + marks.work_to_do(railway), sky)

@@ -11,7 +11,7 @@ import ./track { half_gauge, steel }
 
 // A `barrel` lies on its side, and a `panel` is a length of track that hasn't been laid. A `light`
 // shines by itself.
-pub type Form = slab | planks | roof | barrel | dome | panel | bush | puff | light
+pub type Form = slab | planks | cobbles | roof | barrel | dome | hull | panel | bush | puff | light
 
 // `half` is half its length and width. It casts the shadow of something that reaches from `base`
 // to `top` above the ground.
@@ -48,15 +48,21 @@ pub fn Scene.add_lamp(edit self, at: Vec2, reach: F32) { @lamps.push(Lamp { at, 
 
 // How far a point is outside the shape. `local` is measured along it and across it.
 fn Shape.outside(self, local: Vec2) -> F32 {
-  rounding = min(@half.x, @half.y) * (if @form is :dome | :bush | :puff { 1 } else { 0.06 })
-  corner = local.abs() - @half + rounding
-  lobes = if @form == :bush {
-    (noise(local * 2.6 / @half.x + @at * 9) - 0.7) * @half.x * -0.4
-  } else {
-    0
+  if @form == :hull {
+    // It's pointed at the bow, and cut off at the stern.
+    along = (local.x / @half.x + 0.15).abs() / 1.15
+    return max(local.y.abs() - @half.y * (1 - along * along * along), local.x.abs() - @half.x)
   }
 
-  corner.max(Vec2.zero()).length() + min(max(corner.x, corner.y), 0) - rounding + lobes
+  rounding = min(@half.x, @half.y) * (if @form is :dome | :bush | :puff { 1 } else { 0.06 })
+  corner = local.abs() - @half + rounding
+  wear: F32 = match @form {
+    :bush => noise(local * 2.6 / @half.x + @at * 9) * @half.x * 0.35
+    :cobbles => noise(local * 0.6) * 0.9 + noise((local * 4).map(floor)) * 0.5
+    else => 0
+  }
+
+  corner.max(Vec2.zero()).length() + min(max(corner.x, corner.y), 0) - rounding + wear
 }
 
 fn Shape.to_local(self, offset: Vec2) -> Vec2 { vec2(offset.dot(@forward), @forward.cross(offset)) }
@@ -78,7 +84,11 @@ fn Shape.surface(self, local: Vec2, sky: Sky) -> Rgb {
   color = @color.rgb()
   match @form {
     :planks => color * (1 + (noise(@at + floor(local.x * 6) * 1.7) - 0.5) * 0.6 * detail)
-    :roof => color * (1 + sin(local.y * 55) * 0.09 * smoothstep(0.05, 0.02, sky.pixel))
+    :cobbles => color
+      * (0.84 + noise(local * 0.5) * 0.3 + (noise((local * 4).map(floor)) - 0.5) * 0.14 * detail)
+    :hull => color * (1 + sin(local.y * 40) * 0.1 * detail)
+    :roof => color
+      * (0.9 - sign(local.y) * 0.13 + sin(local.y * 55) * 0.09 * smoothstep(0.05, 0.02, sky.pixel))
     :barrel => color + smoothstep(0.5, 0, (local.y / @half.y + 0.25).abs()) * 0.06
     :bush => color * (0.6 + noise(local * 6 + @at) * 0.8)
     :panel => {
@@ -139,6 +149,21 @@ pub fn draw(edit pass: g.RenderPass, shapes: gpu.Buffer<Shape>, lighting: Lighti
     :alpha,
     shape => shape.quad(shape.at, margin),
     (pixel, shape) => shape.color_at(pixel, lighting),
+  )
+}
+
+// Draws shapes that lie flat, so that the shadows of the others fall on them.
+pub fn draw_flat(edit pass: g.RenderPass, shapes: gpu.Buffer<Shape>, lighting: Lighting) {
+  sky = lighting.sky
+  pass.draw_quads(
+    shapes,
+    :alpha,
+    shape => shape.quad(shape.at, vec2(sky.pixel, sky.pixel)),
+    (pixel, shape) => {
+      local = shape.to_local(pixel.position_2d() - shape.at)
+      cover = shape.color.a * sky.cover(shape.outside(local))
+      lighting.on_ground(pixel, shape.surface(local, sky).with_alpha(cover))
+    },
   )
 }
 

@@ -58,7 +58,7 @@ fn add_engine(edit scene: Scene, pose: Pose, paint: Rgb) {
 
 fn add_tender(edit scene: Scene, pose: Pose, paint: Rgb) {
   scene.add(:slab, pose, vec2(0.58, 0.6), paint * 0.6, top: 0.45)
-  scene.add(:bush, pose.moved(0.04), vec2(0.48, 0.48), iron)
+  scene.add(:bush, pose.moved(0.04), vec2(0.54, 0.54), iron)
 }
 
 fn add_wagon(edit scene: Scene, pose: Pose) {
