@@ -11,11 +11,14 @@ const patience_ticks = 12 * ticks_per_second
 // A machine's hoist reaches a train that's this many lengths behind it.
 const hoist_reach = 2
 
+// While there's building to do, no more trains than this go for grain.
+const grain_trains_while_building = 1
+
 // The train that has rested longest takes the errand that has the fewest trains on it.
 fn Railway.hand_out_errand(edit self) {
   resting = every_train().filter(id => @trains[id].stage == :resting)
   id = resting.max_by(it => @trains[it].ticks) else return
-  errands = @errands().filter(errand => not @is_leaving_for(errand))
+  errands = (@building_errands() + @grain_errands()).filter(errand => not @is_leaving_for(errand))
   errand = errands.min_by(it => @trains_on(it).size) else return
   @trains[id].errand = errand
   @begin(id, if errand is :supply(_) { :loading } else { :outbound })
@@ -24,7 +27,7 @@ fn Railway.hand_out_errand(edit self) {
 fn every_train() -> List<TrainId> { List.filled_by(train_count, id => id) }
 
 // The errands that need another train. Sidings come first, since they speed up all the rest.
-fn Railway.errands(self) -> List<Errand> {
+fn Railway.building_errands(self) -> List<Errand> {
   var errands = List<Errand>()
   for id in @plan.lines.keys().sorted_by(it => (not @plan.line(it).is_siding, it)) {
     if @stock.heap > 0 and @rails_to_send(id) > 0 and is_reachable(@stock, @plan.line(id)) {
@@ -36,6 +39,20 @@ fn Railway.errands(self) -> List<Errand> {
   }
 
   errands
+}
+
+fn Railway.grain_errands(self) -> List<Errand> {
+  is_building = @trains.any(train => train.errand is some(:supply(_) | :salvage(_)))
+  fetching = @trains.count(train => train.errand is some(:harvest(_)))
+  if is_building and fetching >= grain_trains_while_building { return [] }
+
+  var ready = List<Int>()
+  for id, town in @towns {
+    spoken_for = @trains_on(:harvest(id)).sum(train => wagons_per_train - @trains[train].grain)
+    if town.stop is not none and town.grain - spoken_for >= wagons_per_train { ready.push(id) }
+  }
+
+  ready.sorted_by(id => @towns[id].grain_sent).map(id => Errand.harvest(id))
 }
 
 // The trains that have this errand still to do.
@@ -59,6 +76,7 @@ fn Railway.rails_to_send(self, line: Int) -> Int {
 // Where a train stops for an errand, or none if there's no longer any need to go.
 fn Railway.stop_for(self, errand: Errand) -> Joint? {
   match errand {
+    :harvest(town) => @towns[town].stop
     :supply(id) => {
       line = try @plan.lines.get(id)
       if shortfall(@plan, @stock, id) <= 0 or not is_reachable(@stock, line) { return none }
@@ -97,10 +115,11 @@ fn Railway.attend(edit self, id: TrainId) {
   @trains[id].ticks += 1
   (stage, ticks) = (@trains[id].stage, @trains[id].ticks)
   errand = @trains[id].errand else return
+  handling_ticks = if errand is :harvest(_) { crane_ticks } else { hoist_ticks }
   match stage {
     :loading if ticks == crane_ticks => @load_wagon(id, errand)
-    :working if ticks % hoist_ticks == 0 => @work(id, errand)
-    :unloading if ticks == crane_ticks or @stock.loads[id] == 0 => @unload_wagon(id)
+    :working if ticks % handling_ticks == 0 => @work(id, errand)
+    :unloading if ticks == crane_ticks or @is_empty(id) => @unload_wagon(id)
     else => {}
   }
 }
@@ -120,13 +139,21 @@ fn Railway.load_wagon(edit self, id: TrainId, errand: Errand) {
 
 fn Railway.unload_wagon(edit self, id: TrainId) {
   for _ in 0..wagonload { @stock.unload(id) }
-  @begin(id, if @stock.loads[id] > 0 { :unloading } else { :resting })
+  if @trains[id].grain > 0 {
+    @trains[id].grain -= 1
+    @grain_shipped += 1
+  }
+
+  @begin(id, if @is_empty(id) { :resting } else { :unloading })
 }
+
+fn Railway.is_empty(self, id: TrainId) -> Bool { @stock.loads[id] == 0 and @trains[id].grain == 0 }
 
 fn Railway.work(edit self, id: TrainId, errand: Errand) {
   is_done = match errand {
     :supply(_) => @stock.loads[id] == 0
     :salvage(_) => @stock.loads[id] == trainload
+    :harvest(town) => @trains[id].grain == wagons_per_train or not @is_in_town(id, town)
   }
 
   if is_done or @stop_for(errand) is none or @trains[id].ticks > patience_ticks {
@@ -137,7 +164,20 @@ fn Railway.work(edit self, id: TrainId, errand: Errand) {
   has_moved_a_load = match errand {
     :supply(line) => @is_at_machine(id, line) and @stock.deliver(id, line)
     :salvage(line) => @is_at_machine(id, line) and @stock.collect(id, line)
+    :harvest(town) => @load_grain(id, town)
   }
 
   if has_moved_a_load { @trains[id].ticks = 0 }
+}
+
+fn Railway.is_in_town(self, id: TrainId, town: Int) -> Bool {
+  distance(@plan.pose_on(@dispatcher.runs[id].far_end(), 1).at, townsites[town].at) <= towns.reach
+}
+
+fn Railway.load_grain(edit self, id: TrainId, town: Int) -> Bool {
+  if @towns[town].grain == 0 { return false }
+  @towns[town].grain -= 1
+  @towns[town].grain_sent += 1
+  @trains[id].grain += 1
+  true
 }

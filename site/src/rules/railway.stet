@@ -1,10 +1,14 @@
 // The whole railway, which moves on one tick at a time. Its parts are errands.stet, which finds
 // work for the trains, and driving.stet, which takes them there and back.
 import ./dispatcher { Dispatcher, Leg, Spot, steps_per_length, train_lengths }
-import ./pose { Pose }
+import ./pose { Pose, distance }
 import ./plan { Draft, Joint, Line, Plan, siding_lengths, taper_lengths }
 import ./routes { Loop }
-import ./stock { Stock, TrainId, starting_rails, train_count, trainload, wagonload }
+import ./stock {
+  Stock, TrainId, starting_rails, train_count, trainload, wagonload, wagons_per_train,
+}
+import ./land { townsites }
+import ./towns { Town, granary_size }
 import ./works { Works, is_reachable, lengths_needed, shortfall }
 
 part errands, driving
@@ -14,7 +18,10 @@ pub const ticks_per_second = 60
 // How often errands are handed out, and waiting trains ask the dispatcher again.
 const ticks_per_round = 10
 
-pub type Errand = supply(line: Int) | salvage(line: Int)
+// How long a town takes to grow a wagonload of grain.
+const growing_ticks = 30 * ticks_per_second
+
+pub type Errand = supply(line: Int) | salvage(line: Int) | harvest(town: Int)
 
 // A train that's `finishing` has done its work, and is coming to a stand so that it can turn.
 pub type Stage = resting | loading | outbound | working | finishing | homeward | unloading
@@ -24,6 +31,7 @@ pub type Stage = resting | loading | outbound | working | finishing | homeward |
 pub data Train {
   stage: Stage = :resting,
   errand: Errand? = none,
+  grain: Int = 0,
   speed: Int = 0,
   ticks: Int = 0,
   waited: Int = 0,
@@ -38,6 +46,8 @@ pub type Railway {
   pub readonly dispatcher: Dispatcher,
   pub readonly works: Works,
   pub readonly trains: List<Train>,
+  pub readonly towns: List<Town>,
+  pub readonly grain_shipped: Int = 0,
   pub readonly ticks: Int = 0,
 }
 
@@ -48,6 +58,7 @@ pub fn Railway.new() -> Railway {
     dispatcher: Dispatcher(),
     works: Works(),
     trains: List.filled(train_count, Train {}),
+    towns: List.filled(townsites.size, Town {}),
   }
 }
 
@@ -66,6 +77,7 @@ pub fn Railway.spare_rails(self) -> Int { starting_rails - @plan.rails_wanted() 
 pub fn Railway.tick(edit self) {
   @works.step(edit @plan, edit @stock, @dispatcher)
   if @ticks % ticks_per_round == 0 {
+    @tend_towns()
     @hand_out_errand()
     @clear_trains()
   }
@@ -76,6 +88,14 @@ pub fn Railway.tick(edit self) {
   }
 
   @ticks += 1
+}
+
+fn Railway.tend_towns(edit self) {
+  for id, edit town in @towns {
+    town.stop = towns.find_stop(id, @plan, @stock)
+    if town.stop is not none { town.has_been_reached = true }
+    if @ticks % growing_ticks == 0 { town.grain = min(town.grain + 1, granary_size) }
+  }
 }
 
 fn Railway.begin(edit self, id: TrainId, stage: Stage) {

@@ -51,6 +51,20 @@ test "a line that the heap can't finish is finished with the rails of a lifted o
   expect railway.stock.tally().in_ground == railway.plan.rails_wanted()
 }
 
+test "a town sends its grain to the port while a line serves it, and no longer" {
+  var railway = Railway()
+  build_to(edit railway, 50, -8)
+  run(edit railway, 1)
+  expect not railway.towns[0].has_been_reached
+  run(edit railway, 150)
+  expect railway.grain_shipped >= 9 and railway.towns.count(town => town.has_been_reached) == 1
+
+  sent = railway.towns[0].grain_sent
+  railway.obey(:lift(Joint { line: main_line, index: 10 }))
+  run(edit railway, 300)
+  expect railway.grain_shipped == sent and railway.towns[0].grain == 9
+}
+
 type Whim = build | add_siding | lift | keep
 
 fn order_for(plan: Plan, whim: Whim, x: F32, y: F32) -> Order? {

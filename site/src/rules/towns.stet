@@ -1,0 +1,32 @@
+// The towns on the prairie. Each grows grain, which it can only send to the port once a line passes
+// close by.
+import ./land { townsites }
+import ./plan { Joint, Plan }
+import ./stock { Stock }
+
+// A line serves a town if it comes this close.
+pub const reach: F32 = 6
+
+// Grain is counted in wagonloads.
+pub const granary_size = 9
+
+// `stop` is where trains call, while a line serves the town.
+pub data Town {
+  stop: Joint? = none,
+  grain: Int = granary_size,
+  grain_sent: Int = 0,
+  has_been_reached: Bool = false,
+}
+
+// The nearest joint to a town that's laid, and is to stay so.
+pub fn find_stop(town: Int, plan: Plan, stock: Stock) -> Joint? {
+  planned_stops(town, plan).first_where(joint => joint.index <= stock.laid(joint.line))
+}
+
+// The joints that will serve a town once the work is done, nearest first.
+pub fn planned_stops(town: Int, plan: Plan) -> List<Joint> {
+  plan.joints_near(townsites[town].at, reach).filter(joint => {
+    line = plan.line(joint.line)
+    not line.is_siding and 0 < joint.index <= line.goal
+  })
+}
