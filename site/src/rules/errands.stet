@@ -178,6 +178,7 @@ fn Railway.load_grain(edit self, id: TrainId, town: Int) -> Bool {
   if @towns[town].grain == 0 { return false }
   @towns[town].grain -= 1
   @towns[town].grain_sent += 1
+  @towns[town].sent_lately += 1
   @trains[id].grain += 1
   true
 }

@@ -93,7 +93,7 @@ pub fn Railway.tick(edit self) {
 fn Railway.tend_towns(edit self) {
   for id, edit town in @towns {
     town.stop = towns.find_stop(id, @plan, @stock)
-    if town.stop is not none { town.has_been_reached = true }
+    if town.stop is not none { town.last_served = @ticks } else { town.sent_lately = 0 }
     if @ticks % growing_ticks == 0 { town.grain = min(town.grain + 1, granary_size) }
   }
 }

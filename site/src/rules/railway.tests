@@ -55,9 +55,9 @@ test "a town sends its grain to the port while a line serves it, and no longer" 
   var railway = Railway()
   build_to(edit railway, 50, -8)
   run(edit railway, 1)
-  expect not railway.towns[0].has_been_reached
+  expect not railway.towns[0].has_been_reached()
   run(edit railway, 150)
-  expect railway.grain_shipped >= 9 and railway.towns.count(town => town.has_been_reached) == 1
+  expect railway.grain_shipped >= 9 and railway.towns.count(town => town.has_been_reached()) == 1
 
   sent = railway.towns[0].grain_sent
   railway.obey(:lift(Joint { line: main_line, index: 10 }))

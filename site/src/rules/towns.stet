@@ -10,13 +10,17 @@ pub const reach: F32 = 6
 // Grain is counted in wagonloads.
 pub const granary_size = 9
 
-// `stop` is where trains call, while a line serves the town.
+// `stop` is where trains call, while a line serves the town, and `last_served` is the latest tick
+// when one did. `sent_lately` starts again from 0 if the town is cut off.
 pub data Town {
   stop: Joint? = none,
   grain: Int = granary_size,
   grain_sent: Int = 0,
-  has_been_reached: Bool = false,
+  sent_lately: Int = 0,
+  last_served: Int? = none,
 }
+
+pub fn Town.has_been_reached(self) -> Bool { @last_served is not none }
 
 // The nearest joint to a town that's laid, and is to stay so.
 pub fn find_stop(town: Int, plan: Plan, stock: Stock) -> Joint? {
