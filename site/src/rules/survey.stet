@@ -55,7 +55,7 @@ pub fn follow(plan: Plan, start: Joint, stroke: [Vec2]) -> Draft? {
   var aim = 0
   loop {
     here = poses[poses.size - 1]
-    while aim < stroke.size - 1 and is_passed(poses, stroke[aim]) { aim += 1 }
+    while aim < stroke.size - 1 and not is_worth_aiming_at(plan, poses, stroke[aim]) { aim += 1 }
     target = try stroke.get(aim)
     if aim == stroke.size - 1 and has_arrived(here, target) { break }
 
@@ -72,8 +72,13 @@ pub fn follow(plan: Plan, start: Joint, stroke: [Vec2]) -> Draft? {
   Draft { kind: if is_extension { :extension } else { :branch }, start, poses }
 }
 
-fn is_passed(poses: [Pose], point: Vec2) -> Bool {
-  poses[max(poses.size - 6, 0)..].any(pose => distance(pose.at, point) < look_ahead)
+// A hand turns more sharply than a train, and a line that chased its every point would go in
+// circles.
+fn is_worth_aiming_at(plan: Plan, poses: [Pose], point: Vec2) -> Bool {
+  here = poses[poses.size - 1]
+  is_clear_of(poses[max(poses.size - 6, 0)..], point, look_ahead)
+    and 2 * sin(min(here.bearing_to(point).abs(), 1.5)) < sharpest_turn * distance(here.at, point)
+    and plan.lines.all((_, line) => is_clear_of(line.poses, point, clearance))
 }
 
 // A line doesn't circle back for an end that it has only just missed.

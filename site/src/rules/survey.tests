@@ -1,4 +1,4 @@
-import shading { vec2 }
+import shading { cos, direction, vec2 }
 
 // The main line runs due east, from (19, 0) to (59, 0).
 fn with_main_line() -> Plan {
@@ -18,6 +18,22 @@ test "a branch leaves on the side that's sketched, and ends where the sketch doe
   draft = follow(with_main_line(), on_main(15), [end]) else panic("no branch")
   expect draft.kind == :branch and draft.poses[3].at.y * end.y > 0
   expect distance(draft.end(), end) < 1
+}
+
+test "a stroke that's drawn straight out from the line, at any angle, is followed to its end" {
+  (from, heading) = (vec2(50, 0), direction(each(F32(-0.3), -0.9, -1.57, -2.2, -2.5)))
+  stroke = List.filled_by(50, k => from + heading * (F32(k) * 0.5))
+  draft = follow(with_main_line(), on_main(31), stroke) else panic("no branch")
+  expect distance(draft.end(), stroke[49]) < 2
+
+  // The stroke is 25 long, and a half turn takes 20 more.
+  expect draft.rails() <= 45
+}
+
+test "a winding stroke is followed closely" {
+  stroke = List.filled_by(120, k => vec2(59 + F32(k) * 0.5, 6 - 6 * cos(F32(k) * 0.07)))
+  draft = follow(with_main_line(), on_main(40), stroke) else panic("no extension")
+  expect stroke.all(point => draft.poses.any(pose => distance(pose.at, point) < 1.2))
 }
 
 test "a sketch stops short of a butte" {
