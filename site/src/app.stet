@@ -4,13 +4,14 @@ import gpu
 import graphics
 import shading { vec2 }
 import extra/gestures
+import widgets/toasts
 import ./game { Game }
+import ./panels/toolbar { Toolbar }
 import ./picture/picture { Picture }
 
 var screen: HTMLCanvasElement? = none
 var has_gpu: Bool? = none
 var game = Game()
-var pointers = gestures.Pointers()
 
 // A browser may take its GPU away, as after a long sleep, and then have none for a while.
 task find_gpu {
@@ -36,6 +37,7 @@ task play {
     // A hidden tab gets no frames, so the gap is limited.
     @game.advance(min(now - last_frame, 250) / 1000)
     last_frame = now
+    for item in @game.take_news() { toasts.show(item) }
     graphics.resize_to_display(canvas)
     @game.camera.resize(vec2(F32(canvas.client_width), F32(canvas.client_height)))
     picture.draw(canvas, @game)
@@ -48,12 +50,15 @@ view Page() {
       role="img"
       aria-label="A port beside a wide prairie"
       on.mount={@screen = element}
-      on.pointerdown={@pointers.press(event)}
-      on.pointermove={if @pointers.move(event) is some(motion) { @game.camera.follow(motion) }}
-      on.pointerup={@pointers.lift(event)}
-      on.pointercancel={@pointers.cancel(event)}
-      on.wheel.prevent={@game.camera.follow(gestures.wheel(event, always_zooms: true))}
+      on.pointerdown={@game.press(event)}
+      on.pointermove={@game.move(event)}
+      on.pointerup={@game.release(event)}
+      on.pointercancel={@game.cancel(event)}
+      on.pointerleave={@game.cancel(event)}
+      on.wheel.prevent={@game.pan(gestures.wheel(event, always_zooms: true))}
     ></canvas>
+    <Toolbar game={edit @game}/>
+    <toasts.ToastList/>
     if @has_gpu == false { <p class="alert no-gpu">"This page needs WebGPU."</p> }
   </main>
 }

@@ -89,3 +89,32 @@ test "the heap and the wagons show the rails that they have" {
   expect 0 < loaded.size < in_yard.size
   expect loaded == in_yard.filter(id => railway.stock.loads[id] > 0)
 }
+
+test "a branch is sketched, built and lifted, and leaves a pale scar" {
+  set_time_limit(4m)
+  var viewer = Viewer()
+  viewer.look_at(vec2(30, -3), 40)
+  viewer.point_at(vec2(24, 0))
+  viewer.press()
+  viewer.point_at(vec2(34, -7))
+  viewer.draw()
+  some(:build(draft)) = viewer.twin.proposal() else panic("nothing's proposed")
+  middle = draft.poses[6].toward(draft.poses[7], 0.375).at
+  expect is_white(viewer.color_at(middle))
+
+  viewer.release()
+  while viewer.twin.railway.works.machine(main_line + 2).idle_ticks < 200 { viewer.wait(1) }
+  viewer.draw()
+  expect is_tie(viewer.color_at(middle))
+
+  viewer.choose(:lift)
+  viewer.point_at(draft.poses[5].at)
+  viewer.draw()
+  expect is_red(viewer.color_at(middle))
+
+  viewer.click(draft.poses[5].at)
+  while viewer.twin.railway.plan.lines.has(main_line + 2) { viewer.wait(1) }
+  viewer.draw()
+  (scar, beside) = (viewer.color_at(middle), viewer.color_at(middle - vec2(1, 1)))
+  expect is_grass(beside) and scar.b > beside.b + 40 and scar.r > beside.r
+}

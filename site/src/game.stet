@@ -1,18 +1,29 @@
-// A game in progress: the railway, its clock, and the view of it.
-import shading { vec2 }
+// A game in progress: the railway, its clock, the view of it, and what the player's hand is doing.
+import shading { Vec2, vec2 }
+import extra/gestures { Motion }
+import ./tools { Tool }
 import ./camera { Camera }
-import ./rules/plan { Joint, main_line }
+import ./rules/plan { Joint, Order, main_line }
 import ./rules/railway { Railway, ticks_per_second }
 import ./rules/survey
 
 // The first line is already under way when the page opens.
 const head_start_seconds = 52
 
-// `seconds` is the time that the viewer has watched for.
+// The pointer touches track that's within this many pixels.
+const grip_pixels: F32 = 24
+
+// `seconds` is the time that the viewer has watched for. `stroke` is the sketch that's being drawn,
+// in the world's units, and `pointer` is in pixels.
 pub type Game {
   pub readonly railway: Railway,
   pub camera: Camera,
   pub readonly seconds: F64 = 0,
+  pub tool: Tool = :sketch,
+  pub readonly stroke: List<Vec2> = [],
+  pub readonly pointer: Vec2? = none,
+  pointers: gestures.Pointers = gestures.Pointers(),
+  news: List<Text> = [],
   ticks_owed: F64 = 0,
 }
 
@@ -35,4 +46,69 @@ pub fn Game.advance(edit self, seconds: F64) {
     @railway.tick()
     @ticks_owed -= 1
   }
+}
+
+// What the player hasn't yet been told.
+pub fn Game.take_news(edit self) -> List<Text> { replace(edit @news, []) }
+
+// ## The pointer
+
+fn pixel_of(event: PointerEvent) -> Vec2 { vec2(F32(event.x), F32(event.y)) }
+fn Game.grip(self) -> F32 { max(grip_pixels / @camera.scale, 1) }
+
+// A drag from the track is a sketch, and any other drag moves the map, as does a second finger.
+pub fn Game.press(edit self, event: PointerEvent) {
+  if event.button != 0 { return }
+  @pointers.press(event)
+  point = @camera.point_under(pixel_of(event))
+  is_on_track = not @railway.plan.joints_near(point, @grip()).is_empty()
+  @stroke = if @tool == :sketch and is_on_track and @pointers.count() == 1 { [point] } else { [] }
+}
+
+pub fn Game.move(edit self, event: PointerEvent) {
+  @pointer = pixel_of(event)
+  (motion, point) = (@pointers.move(event), @camera.point_under(pixel_of(event)))
+  if @stroke.last() is some(last) {
+    if (point - last).length() > 0.4 { @stroke.push(point) }
+  } else if motion is some(drag) {
+    @pan(drag)
+  }
+}
+
+pub fn Game.release(edit self, event: PointerEvent) {
+  is_click = @pointers.lift(event)
+  stroke = replace(edit @stroke, [])
+  if is_click and not stroke.is_empty() {
+    @news.push("Drag away from the track to sketch a branch.")
+  } else if is_click {
+    @give(@tool.order_at(@railway.plan, @camera.point_under(pixel_of(event)), @grip()))
+  } else if not stroke.is_empty() {
+    @give(tools.order_for_stroke(@railway.plan, stroke))
+  }
+
+  // Nothing more is proposed until the pointer moves, so that the player can see what they did.
+  @pointer = none
+}
+
+pub fn Game.cancel(edit self, event: PointerEvent) {
+  @pointers.cancel(event)
+  (@stroke, @pointer) = ([], none)
+}
+
+pub fn Game.pan(edit self, motion: Motion) { @camera.follow(motion) }
+
+// The order that the player is about to give. Finding a way to a click is too slow to do for
+// every frame, so that one isn't shown beforehand.
+pub fn Game.proposal(self) -> Order? {
+  if @tool == :sketch { return tools.order_for_stroke(@railway.plan, @stroke) }
+  @tool.order_at(@railway.plan, @camera.point_under(try @pointer), @grip())
+}
+
+fn Game.give(edit self, order: Order?) {
+  given = order else {
+    @news.push(@tool.refusal)
+    return
+  }
+
+  @railway.obey(given)
 }

@@ -3,6 +3,7 @@ import shading { Vec2, round, vec2, vec3 }
 import test_tabs { BrowserTab, TestColor, css, open_blank_tab, wait }
 import extra/gestures
 import ./game { Game }
+import ./tools { Tool }
 import ./rules/pose { Pose }
 import ./liveries { liveries }
 
@@ -10,7 +11,7 @@ const frames_per_second = 4
 
 // `twin` is the test's own game. It's played in step with the page's, to know where things should
 // be.
-pub data Viewer { tab: BrowserTab, twin: Game }
+pub data Viewer { tab: BrowserTab, twin: Game, pointer: PointerEvent = PointerEvent {} }
 
 pub fn Viewer.new() -> Viewer {
   tab = open_blank_tab()
@@ -41,9 +42,33 @@ pub fn Viewer.draw(edit self) {
   @tab.set_gpu_drawing(false)
 }
 
-pub fn Viewer.point_at(self, point: Vec2) {
-  pixel = @twin.camera.pixel_of(point)
-  @tab.point_at(css("canvas"), F64(pixel.x), F64(pixel.y))
+pub fn Viewer.choose(edit self, tool: Tool) {
+  @tab.click(tool.label)
+  @twin.tool = tool
+}
+
+pub fn Viewer.point_at(edit self, point: Vec2) { @move_to(@twin.camera.pixel_of(point).map(round)) }
+
+fn Viewer.move_to(edit self, pixel: Vec2) {
+  @pointer = PointerEvent { x: F64(pixel.x), y: F64(pixel.y) }
+  @tab.point_at(css("canvas"), @pointer.x, @pointer.y)
+  @twin.move(@pointer)
+}
+
+pub fn Viewer.press(edit self) {
+  @tab.pointer_down()
+  @twin.press(@pointer)
+}
+
+pub fn Viewer.release(edit self) {
+  @tab.pointer_up()
+  @twin.release(@pointer)
+}
+
+pub fn Viewer.click(edit self, point: Vec2) {
+  @point_at(point)
+  @press()
+  @release()
 }
 
 // Drags a point to the middle of the window, and turns the wheel until the scale is about right.
@@ -63,7 +88,7 @@ pub fn Viewer.look_at(edit self, point: Vec2, scale: F32) {
 
     @tab.point_at(css("canvas"), turn.x, turn.y)
     @tab.scroll_by(css("canvas"), 0, turn.dy)
-    @twin.camera.follow(gestures.wheel(turn, always_zooms: true))
+    @twin.pan(gestures.wheel(turn, always_zooms: true))
   }
 }
 
@@ -74,13 +99,13 @@ fn Viewer.drag_map(edit self, pixels: Vec2) {
     pixel => @twin.railway.plan.joints_near(camera.point_under(pixel), 60 / camera.scale).is_empty()
   )
 
-  (grip, shift) = ((open_ground else panic("there's track everywhere")).to_f64(), pixels.to_f64())
-  @tab.point_at(css("canvas"), grip.x, grip.y)
-  @tab.pointer_down()
-  @tab.point_at(css("canvas"), grip.x + 40, grip.y)
-  @tab.point_at(css("canvas"), grip.x + shift.x, grip.y + shift.y)
-  @tab.pointer_up()
-  @twin.camera.follow(gestures.Motion { x: 0, y: 0, dx: shift.x, dy: shift.y })
+  // The detour keeps a short drag from being taken for a click.
+  grip = open_ground else panic("there's track everywhere")
+  @move_to(grip)
+  @press()
+  @move_to(grip + vec2(40, 0))
+  @move_to(grip + pixels)
+  @release()
 }
 
 pub fn Viewer.color_at(self, point: Vec2) -> TestColor {

@@ -1,11 +1,13 @@
 // What's painted over the map to show the plan, and the dispatcher's work.
-import shading { Rgba, srgb }
+import shading { Rgba, Vec2, srgb }
 import ../rules/pose { Pose, Span, spans }
 import ../rules/dispatcher { train_lengths }
 import ./trains { paints }
 import ../rules/railway { Railway }
+import ../game { Game }
 import ./track { Mark }
 
+const pencil = srgb(0x1c2a3a)
 const chalk = srgb(0xfffdf4)
 const warning = srgb(0xf0402c)
 
@@ -46,4 +48,30 @@ pub fn reservations(railway: Railway) -> List<Mark> {
   }
 
   marks
+}
+
+// What would change if the player let go now: white for track that they'd gain, and red for track
+// that they'd lose or that the heap can't pay for.
+pub fn proposal(game: Game) -> List<Mark> {
+  var marks = pencil_line(game.stroke), spare = game.railway.spare_rails()
+  order = game.proposal() else return marks
+  for id, line in game.railway.plan.after(order).lines {
+    before = game.railway.plan.lines.get(id)?.goal else 0
+    for span in spans(line.poses[min(before, line.goal)..max(before, line.goal) + 1]) {
+      spare -= 1
+      color = if line.goal < before or spare < 0 { warning } else { chalk }
+      marks.push(Mark { span, color: pencil.with_alpha(0.45), width: 0.6 })
+      marks.push(Mark { span, color: color.opaque(), width: 0.36 })
+    }
+  }
+
+  marks
+}
+
+fn pencil_line(stroke: [Vec2]) -> List<Mark> {
+  List.filled_by(max(stroke.size - 1, 0), k => {
+    heading = Pose { at: stroke[k], heading: 0 }.bearing_to(stroke[k + 1])
+    span = Span { from: Pose { at: stroke[k], heading }, to: Pose { at: stroke[k + 1], heading } }
+    Mark { span, color: pencil.with_alpha(0.6), width: 0.08 }
+  })
 }

@@ -63,5 +63,6 @@ pub fn Picture.draw(self, canvas: HTMLCanvasElement, game: Game) {
     track.draw(edit pass, track.laid_track(railway), lighting)
     track.draw_marks(edit pass, marks.reservations(railway) + marks.work_to_do(railway), sky)
     shapes.draw(edit pass, moving, lighting)
+    track.draw_marks(edit pass, marks.proposal(game), sky)
   })
 }

@@ -3,8 +3,8 @@
 // lines to towns that have had their turn.
 import shading { sign, vec2 }
 import ./land { townsites }
-import ./plan { Draft, Joint, Line, Plan, siding_lengths }
-import ./railway { Order, Railway }
+import ./plan { Draft, Joint, Line, Order, Plan, siding_lengths }
+import ./railway { Railway }
 import ./survey
 import ./towns { granary_size, planned_stops }
 
@@ -24,7 +24,7 @@ pub fn next_order(railway: Railway) -> Order? {
   if work_left(railway) > work_in_hand { return none }
 
   draft = next_line(railway) else return :lift(try least_useful_end(railway, sparing: none))
-  if cost_of(plan, draft) <= railway.spare_rails() { return :build(draft) }
+  if plan.cost_of(:build(draft)) + siding_lengths <= railway.spare_rails() { return :build(draft) }
   :lift(try least_useful_end(railway, sparing: draft.start))
 }
 
@@ -32,13 +32,6 @@ fn work_left(railway: Railway) -> Int {
   var left = 0
   for id, line in railway.plan.lines { left += (line.goal - railway.stock.laid(id)).abs() }
   left
-}
-
-// The rails for a draft, for any track that it saves from being lifted, and for one siding.
-fn cost_of(plan: Plan, draft: Draft) -> Int {
-  var after = copy plan
-  after.adopt(draft)
-  after.rails_wanted() - plan.rails_wanted() + siding_lengths
 }
 
 // A line to the town that has gone longest without one, and of those the nearest to the port.

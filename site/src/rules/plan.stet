@@ -40,6 +40,9 @@ pub data Draft { kind: DraftKind, start: Joint, poses: List<Pose> }
 pub fn Draft.rails(self) -> Int { @poses.size - 1 }
 pub fn Draft.end(self) -> Vec2 { @poses[@poses.size - 1].at }
 
+// All that a player can do.
+pub type Order = build(Draft) | lift(Joint) | keep(Joint)
+
 pub type Plan { pub readonly lines: Map<Int, Line>, next_id: Int = main_line + 1 }
 
 pub fn Plan.new() -> Plan {
@@ -96,6 +99,24 @@ pub fn Plan.joints_near(self, point: Vec2, reach: F32) -> List<Joint> {
 
   found.sorted_by(((gap, _)) => gap).map(((_, joint)) => joint)
 }
+
+pub fn Plan.obey(edit self, order: Order) {
+  match order {
+    :build(draft) => @adopt(draft)
+    :lift(joint) => @abandon(joint)
+    :keep(joint) => @keep(joint)
+  }
+}
+
+// The plan as an order would leave it.
+pub fn Plan.after(self, order: Order) -> Plan {
+  var changed = self
+  changed.obey(order)
+  changed
+}
+
+// How many more rails would be wanted after an order. It's negative if some would be freed.
+pub fn Plan.cost_of(self, order: Order) -> Int { @after(order).rails_wanted() - @rails_wanted() }
 
 // Adds a draft, and keeps the track that leads to it even if that was to be lifted.
 pub fn Plan.adopt(edit self, draft: Draft) {

@@ -2,7 +2,7 @@
 // work for the trains, and driving.stet, which takes them there and back.
 import ./dispatcher { Dispatcher, Leg, Spot, steps_per_length, train_lengths }
 import ./pose { Pose, distance }
-import ./plan { Draft, Joint, Line, Plan, siding_lengths, taper_lengths }
+import ./plan { Joint, Line, Order, Plan, siding_lengths, taper_lengths }
 import ./routes { Loop }
 import ./stock {
   Stock, TrainId, starting_rails, train_count, trainload, wagonload, wagons_per_train,
@@ -37,9 +37,6 @@ pub data Train {
   waited: Int = 0,
 }
 
-// All that a player can do.
-pub type Order = build(Draft) | lift(Joint) | keep(Joint)
-
 pub type Railway {
   pub readonly plan: Plan,
   pub readonly stock: Stock,
@@ -63,13 +60,7 @@ pub fn Railway.new() -> Railway {
 }
 
 // The order has to have been made from the plan as it stands, since a tick may trim that.
-pub fn Railway.obey(edit self, order: Order) {
-  match order {
-    :build(draft) => @plan.adopt(draft)
-    :lift(joint) => @plan.abandon(joint)
-    :keep(joint) => @plan.keep(joint)
-  }
-}
+pub fn Railway.obey(edit self, order: Order) { @plan.obey(order) }
 
 // The rails that will be left once all the work is done. It's negative if there aren't enough.
 pub fn Railway.spare_rails(self) -> Int { starting_rails - @plan.rails_wanted() }

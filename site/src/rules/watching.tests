@@ -51,7 +51,8 @@ fn expect_no_harm(railway: Railway) {
   }
 
   expect on_the_map == 300
-  expect railway.towns.sum(it => it.grain_sent) == railway.grain_shipped + railway.trains.sum(it => it.grain)
+  expect railway.towns.sum(it => it.grain_sent)
+    == railway.grain_shipped + railway.trains.sum(it => it.grain)
 
   bodies = List.filled_by(train_count, id => body_of(railway, id))
   for id, train in railway.dispatcher.runs {

@@ -1,0 +1,58 @@
+fn event_at(game: Game, x: F32, y: F32, finger: Int = 0) -> PointerEvent {
+  pixel = game.camera.pixel_of(vec2(x, y)).to_f64()
+  PointerEvent { x: pixel.x, y: pixel.y, id: finger }
+}
+
+fn click(edit game: Game, tool: Tool, x: F32, y: F32) {
+  game.tool = tool
+  event = event_at(game, x, y)
+  game.press(event)
+  game.release(event)
+}
+
+test "a drag from the track sketches a branch, and leaves the map where it is" {
+  var game = Game()
+  (from, to, center) = (event_at(game, 26, 0.5), event_at(game, 40, -15), game.camera.center)
+  game.press(from)
+  game.move(to)
+  proposed = game.railway.plan.after(game.proposal() else panic("nothing's proposed"))
+  game.release(to)
+  expect game.railway.plan == proposed and game.camera.center == center
+  expect not game.railway.plan.joints_near(vec2(40, -15), 1).is_empty()
+}
+
+test "a drag from open ground moves the map, and builds nothing" {
+  var game = Game()
+  (from, to, plan) = (event_at(game, 30, 10), event_at(game, 40, -15), copy game.railway.plan)
+  game.press(from)
+  game.move(to)
+  game.release(to)
+  expect game.railway.plan == plan
+  expect (game.camera.point_under(pixel_of(to)) - vec2(30, 10)).length() < 0.01
+}
+
+test "a second finger calls off a sketch" {
+  var game = Game()
+  (to, plan) = (event_at(game, 40, -15), copy game.railway.plan)
+  game.press(event_at(game, 26, 0.5))
+  game.move(to)
+  game.press(event_at(game, 20, 20, finger: 1))
+  game.release(to)
+  expect game.railway.plan == plan
+}
+
+test "a second click with the lift tool keeps what the first gave up" {
+  var game = Game()
+  wanted = game.railway.plan.rails_wanted()
+  click(edit game, :lift, 29, 1)
+  expect game.railway.plan.rails_wanted() == 10
+  click(edit game, :lift, 29, 1)
+  expect game.railway.plan.rails_wanted() == wanted
+}
+
+test "a click that can do nothing says why" {
+  var game = Game()
+  (tool, plan) = (each(Tool.sketch, Tool.siding, Tool.lift), copy game.railway.plan)
+  click(edit game, tool, -8, 15)
+  expect game.take_news() == [tool.refusal] and game.railway.plan == plan
+}
