@@ -31,3 +31,33 @@ canvas { position: fixed; inset: 0; width: 100%; height: 100%; touch-action: non
 .toolbar .segmented { background: #e9dfc6; }
 .hint { margin: 0; padding: 0.15rem 0.8rem; border-radius: 1rem; color: white; background: #241c10b0; text-align: center; }
 .toasts { --toasts-inset: auto 0.75rem 7rem auto; }
+
+.ledger, .board { position: fixed; top: 0.75rem; font-size: 13px; font-variant-numeric: tabular-nums; }
+.ledger { left: 0.75rem; width: 17.5rem; }
+.ledger header, .counts { display: flex; justify-content: space-between; align-items: baseline; }
+.ledger h1 { margin: 0; font-size: 1.45rem; }
+.ledger p { margin: 0.3rem 0 0; }
+.heap { --share: #a8641f; }
+.wagons { --share: #b3321f; }
+.ground { --share: #3c4854; }
+.shares { display: flex; height: 0.55rem; margin: 0.35rem 0; border-radius: 3px; overflow: hidden; }
+.shares span { background: var(--share); }
+.shares .heap { background: #d39a55; }
+.counts { margin: 0; padding: 0 0 0.35rem; list-style: none; border-bottom: 1px solid #0002; }
+.counts b { display: block; font-size: 1.2rem; line-height: 1.1; color: var(--share); }
+
+.board { right: 0.75rem; width: 16rem; padding: 0.4rem; }
+.board button { display: flex; align-items: center; gap: 0.45rem; width: 100%; padding: 0.1rem 0.45rem; border-radius: 6px; }
+.board button:hover, .board button[aria-pressed=true] { background: #e9dfc6; }
+.board i { width: 0.7rem; height: 0.7rem; border-radius: 50%; }
+.board span { margin-left: auto; }
+.board .waiting { color: #b3321f; }
+
+/* On a phone, the board shrinks to a dot for each train. */
+@media (max-width: 600px) {
+  .ledger { padding-block: 0.4rem; }
+  .board { width: auto; }
+  .board button { padding: 0.4rem; }
+  .board b, .board span { position: absolute; width: 1px; overflow: hidden; opacity: 0; }
+  .hint { font-size: 12px; }
+}

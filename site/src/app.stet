@@ -4,14 +4,21 @@ import gpu
 import graphics
 import shading { vec2 }
 import extra/gestures
+import widgets/shortcuts
 import widgets/toasts
+import widgets/tooltips
+import ./commands
 import ./game { Game }
+import ./panels/help { Help }
+import ./panels/board { Board }
+import ./panels/ledger { Ledger }
 import ./panels/toolbar { Toolbar }
 import ./picture/picture { Picture }
 
 var screen: HTMLCanvasElement? = none
 var has_gpu: Bool? = none
 var game = Game()
+var listener = shortcuts.Listener()
 
 // A browser may take its GPU away, as after a long sleep, and then have none for a while.
 task find_gpu {
@@ -44,8 +51,18 @@ task play {
   }
 }
 
+fn press_key(event: KeyEvent) {
+  if @listener.press(event, commands.keys()) is some(command) { command.run(edit @game) }
+
+  // No control here has a use for the arrow keys, so they move the map wherever the focus is.
+  (for_map, window) = (KeyEvent { ..event, target_is_self: true }, @game.camera.window.to_f64())
+  if gestures.key(for_map, window.x, window.y) is some(motion) { @game.pan(motion) }
+}
+
 view Page() {
-  <main class="light">
+  var shows_help = false
+
+  <main class="light" on.keydown={press_key(event)}>
     <canvas
       role="img"
       aria-label="A port beside a wide prairie"
@@ -57,7 +74,17 @@ view Page() {
       on.pointerleave={@game.cancel(event)}
       on.wheel.prevent={@game.pan(gestures.wheel(event, always_zooms: true))}
     ></canvas>
-    <Toolbar game={edit @game}/>
+    <Ledger tally={@game.railway.stock.tally()} spare_rails={@game.railway.spare_rails()}/>
+    <Board
+      reports={board.reports(@game.railway)}
+      followed={if @game.focus is :train(id) { id } else { none }}
+      on.follow={
+        @game.focus = if @game.focus == :train(value) { :whole_railway } else { :train(value) }
+      }
+    />
+    <tooltips.Tooltips/>
+    <Toolbar game={edit @game} on.help={@shows_help = true}/>
+    if @shows_help { <Help on.close={@shows_help = false}/> }
     <toasts.ToastList/>
     if @has_gpu == false { <p class="alert no-gpu">"This page needs WebGPU."</p> }
   </main>

@@ -1,5 +1,5 @@
 import shading { vec2 }
-import test_tabs { open_tab }
+import test_tabs { css, open_tab }
 import ./looking { Viewer, is_grass, is_ochre, is_red, is_tie, is_water, is_white, nearest_livery }
 
 import ./rules/dispatcher { Spot }
@@ -16,7 +16,7 @@ test "a browser with no GPU is told so" {
 test "the land is drawn where the survey takes it to be" {
   set_time_limit(2m)
   var viewer = Viewer()
-  viewer.look_at(vec2(30, 5), 12)
+  viewer.look_at(vec2(30, 5), 10)
   viewer.draw()
   expect is_water(viewer.color_at(vec2(-8, 18))) and is_water(viewer.color_at(vec2(66.5, 0)))
   expect is_grass(viewer.color_at(vec2(30, -12)))
@@ -101,8 +101,11 @@ test "a branch is sketched, built and lifted, and leaves a pale scar" {
   some(:build(draft)) = viewer.twin.proposal() else panic("nothing's proposed")
   middle = draft.poses[6].toward(draft.poses[7], 0.375).at
   expect is_white(viewer.color_at(middle))
+  expect viewer.tab.is_visible("This takes 13 rails, which leaves 221 to spare.")
 
   viewer.release()
+  viewer.choose(:fastest)
+  expect not viewer.tab.is_checked("Engineer")
   while viewer.twin.railway.works.machine(main_line + 2).idle_ticks < 200 { viewer.wait(1) }
   viewer.draw()
   expect is_tie(viewer.color_at(middle))
@@ -110,11 +113,59 @@ test "a branch is sketched, built and lifted, and leaves a pale scar" {
   viewer.choose(:lift)
   viewer.point_at(draft.poses[5].at)
   viewer.draw()
-  expect is_red(viewer.color_at(middle))
+  expect is_red(viewer.color_at(middle)) and viewer.tab.is_visible("This frees 13 rails.")
 
   viewer.click(draft.poses[5].at)
   while viewer.twin.railway.plan.lines.has(main_line + 2) { viewer.wait(1) }
   viewer.draw()
   (scar, beside) = (viewer.color_at(middle), viewer.color_at(middle - vec2(1, 1)))
   expect is_grass(beside) and scar.b > beside.b + 40 and scar.r > beside.r
+}
+
+test "the panels say where the rails are, and what each train is doing" {
+  tab = open_tab("/")
+  expect tab.texts(css(".counts li")) == ["243 in the heap", "20 on wagons", "37 in the ground"]
+  expect tab.is_visible("300 rails") and tab.is_visible("234 to spare once the plan is built")
+  expect tab.texts(css(".board span")) == [
+    "In the yard",
+    "In the yard",
+    "Waiting 7 s",
+    "Waiting 16 s",
+    "At the end of track",
+    "Waiting 2 s",
+  ]
+}
+
+test "a click on a train's name follows it" {
+  set_time_limit(2m)
+  var viewer = Viewer()
+  viewer.tab.click(css(".board button", showing: "Goldfinch"))
+  viewer.twin.focus = :train(2)
+  viewer.wait(4)
+  viewer.draw()
+  expect viewer.twin.camera.scale > 35
+  expect nearest_livery(viewer.color_at(viewer.twin.railway.pose_along(2, 0.94).at)) == 2
+
+  tally = viewer.twin.railway.stock.tally()
+  expect viewer.tab.texts(css(".counts b"))
+    == ["{tally.in_heap}", "{tally.on_wagons}", "{tally.in_ground}"]
+}
+
+test "a key picks a tool, and the help opens and closes" {
+  tab = open_tab("/")
+  tab.press("s")
+  expect tab.attribute("Add a siding", "aria-pressed") == "true"
+  expect tab.is_visible("Click a line to add a siding, where trains can pass.")
+  tab.click("Help")
+  expect tab.has_text(css("dialog"), "The port has 300 rails")
+  tab.click("Close")
+  expect tab.count(css("dialog")) == 0
+}
+
+test "an arrow key takes over the camera, even after a button was pressed" {
+  tab = open_tab("/")
+  if each(true, false) { tab.click("Pause") }
+  expect tab.attribute("Show the whole railway", "aria-pressed") == "true"
+  tab.press("left")
+  expect tab.attribute("Show the whole railway", "aria-pressed") == "false"
 }

@@ -1,5 +1,5 @@
 // What part of the world the window shows.
-import shading { Camera2d, Vec2, clamp, vec2 }
+import shading { Camera2d, Vec2, exp, mix, vec2 }
 import extra/gestures { Motion }
 
 // The window never shows anything outside this.
@@ -35,6 +35,14 @@ pub fn Camera.follow(edit self, motion: Motion) {
   @scale *= F32(motion.scale)
   @stay_in_bounds()
   @center += held - @point_under(pixel)
+  @stay_in_bounds()
+}
+
+// Eases toward showing all of a frame.
+pub fn Camera.drift(edit self, frame: Camera2d, seconds: F32) {
+  share = 1 - exp(seconds * -1.8)
+  @center = @center.mix(frame.top_left + frame.size / 2, share)
+  @scale = 1 / mix(1 / @scale, (frame.size / @window).max_abs_component(), share)
   @stay_in_bounds()
 }
 

@@ -1,11 +1,13 @@
 // A game in progress: the railway, its clock, the view of it, and what the player's hand is doing.
 import shading { Vec2, vec2 }
 import extra/gestures { Motion }
+import ./focus { Focus }
 import ./tools { Tool }
 import ./camera { Camera }
 import ./rules/plan { Joint, Order, main_line }
 import ./rules/railway { Railway, ticks_per_second }
 import ./rules/survey
+import ./rules/engineer
 
 // The first line is already under way when the page opens.
 const head_start_seconds = 52
@@ -13,12 +15,25 @@ const head_start_seconds = 52
 // The pointer touches track that's within this many pixels.
 const grip_pixels: F32 = 24
 
+// How often the chief engineer looks over the railway.
+const engineer_ticks = 2 * ticks_per_second
+
+pub table Pace | speed: Int {
+  paused       | 0
+  normal       | 1
+  fast         | 3
+  fastest      | 8
+}
+
 // `seconds` is the time that the viewer has watched for. `stroke` is the sketch that's being drawn,
 // in the world's units, and `pointer` is in pixels.
 pub type Game {
   pub readonly railway: Railway,
   pub camera: Camera,
   pub readonly seconds: F64 = 0,
+  pub pace: Pace = :normal,
+  pub has_engineer: Bool = true,
+  pub focus: Focus = :whole_railway,
   pub tool: Tool = :sketch,
   pub readonly stroke: List<Vec2> = [],
   pub readonly pointer: Vec2? = none,
@@ -41,11 +56,22 @@ fn opening() -> Railway {
 
 pub fn Game.advance(edit self, seconds: F64) {
   @seconds += seconds
-  @ticks_owed += seconds * F64(ticks_per_second)
+  @ticks_owed += seconds * F64(ticks_per_second * @pace.speed)
   while @ticks_owed >= 0.5 {
-    @railway.tick()
+    @tick()
     @ticks_owed -= 1
   }
+
+  // The map holds still under the player's hand.
+  if @pointers.count() == 0 and @focus.frame(@railway) is some(frame) {
+    @camera.drift(frame, F32(seconds))
+  }
+}
+
+fn Game.tick(edit self) {
+  @railway.tick()
+  is_engineers_turn = @has_engineer and @stroke.is_empty() and @railway.ticks % engineer_ticks == 0
+  if is_engineers_turn and engineer.next_order(@railway) is some(order) { @railway.obey(order) }
 }
 
 // What the player hasn't yet been told.
@@ -95,7 +121,10 @@ pub fn Game.cancel(edit self, event: PointerEvent) {
   (@stroke, @pointer) = ([], none)
 }
 
-pub fn Game.pan(edit self, motion: Motion) { @camera.follow(motion) }
+pub fn Game.pan(edit self, motion: Motion) {
+  @focus = :by_hand
+  @camera.follow(motion)
+}
 
 // The order that the player is about to give. Finding a way to a click is too slow to do for
 // every frame, so that one isn't shown beforehand.
@@ -106,9 +135,12 @@ pub fn Game.proposal(self) -> Order? {
 
 fn Game.give(edit self, order: Order?) {
   given = order else {
-    @news.push(@tool.refusal)
+    @news.push(tools.refusal(@tool))
     return
   }
 
   @railway.obey(given)
+  if replace(edit @has_engineer, false) {
+    @news.push("The chief engineer leaves the railway to you.")
+  }
 }

@@ -54,5 +54,22 @@ test "a click that can do nothing says why" {
   var game = Game()
   (tool, plan) = (each(Tool.sketch, Tool.siding, Tool.lift), copy game.railway.plan)
   click(edit game, tool, -8, 15)
-  expect game.take_news() == [tool.refusal] and game.railway.plan == plan
+  expect game.take_news() == [tools.refusal(tool)] and game.railway.plan == plan
+}
+
+test "the pace sets how many ticks pass in a second" {
+  var game = Game()
+  (pace, ticks) = each((Pace.paused, 0), (Pace.normal, 60), (Pace.fastest, 480))
+  before = game.railway.ticks
+  game.pace = pace
+  for _ in 0..144 { game.advance(1 / 144.0) }
+  expect game.railway.ticks - before == ticks
+}
+
+test "the engineer only gives orders while it's in charge" {
+  var game = Game()
+  plan = copy game.railway.plan
+  game.has_engineer = each(true, false)
+  game.advance(60)
+  expect (game.railway.plan != plan) == game.has_engineer
 }

@@ -3,7 +3,7 @@ import shading { Vec2, round, vec2, vec3 }
 import test_tabs { BrowserTab, TestColor, css, open_blank_tab, wait }
 import extra/gestures
 import ./game { Game }
-import ./tools { Tool }
+import ./commands { Command }
 import ./rules/pose { Pose }
 import ./liveries { liveries }
 
@@ -42,9 +42,9 @@ pub fn Viewer.draw(edit self) {
   @tab.set_gpu_drawing(false)
 }
 
-pub fn Viewer.choose(edit self, tool: Tool) {
-  @tab.click(tool.label)
-  @twin.tool = tool
+pub fn Viewer.choose(edit self, command: Command) {
+  @tab.click(command.label)
+  command.run(edit @twin)
 }
 
 pub fn Viewer.point_at(edit self, point: Vec2) { @move_to(@twin.camera.pixel_of(point).map(round)) }

@@ -5,10 +5,18 @@ import ./rules/pose { distance }
 
 import ./rules/survey
 
-pub table Tool | label: Str | hint: Str | refusal: Str {
-  sketch       | "Sketch"   | "Drag out from the track to sketch a branch, or click where it should go." | "No line can be laid that way."
-  siding       | "Siding"   | "Click a line to add a siding, where trains can pass." | "A siding needs nine lengths of plain track, on dry land."
-  lift         | "Lift"     | "Click a line to lift it from there outward. Click it again to keep it." | "There's no track there to lift."
+pub type Tool = sketch | siding | lift
+
+pub table hint(tool: Tool) -> Str {
+  :sketch => "Drag out from the track to sketch a branch, or click where it should go."
+  :siding => "Click a line to add a siding, where trains can pass."
+  :lift   => "Click a line to lift it from there outward. Click it again to keep it."
+}
+
+pub table refusal(tool: Tool) -> Str {
+  :sketch => "No line can be laid that way."
+  :siding => "A siding needs nine lengths of plain track, on dry land."
+  :lift   => "There's no track there to lift."
 }
 
 // Turnouts and sidings need room, so they slide this far along the track to find it.
