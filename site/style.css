@@ -53,6 +53,20 @@ canvas { position: fixed; inset: 0; width: 100%; height: 100%; touch-action: non
 .board span { margin-left: auto; }
 .board .waiting { color: #b3321f; }
 
+.signpost {
+  position: fixed;
+  translate: -50% -50%;
+  padding: 0 0.5rem;
+  border-radius: 4px;
+  font: italic 15px/1.4 var(--font-heading);
+  white-space: nowrap;
+  color: white;
+  background: #241c10a0;
+  pointer-events: none;
+}
+
+.signpost.served { color: #241c10; background: #faf4e4e8; }
+
 /* On a phone, the board shrinks to a dot for each train. */
 @media (max-width: 600px) {
   .ledger { padding-block: 0.4rem; }

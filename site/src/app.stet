@@ -9,6 +9,7 @@ import widgets/toasts
 import widgets/tooltips
 import ./commands
 import ./game { Game }
+import ./panels/signposts { Signposts }
 import ./panels/help { Help }
 import ./panels/board { Board }
 import ./panels/ledger { Ledger }
@@ -36,7 +37,7 @@ task find_gpu {
 task play {
   run while @has_gpu == true and @screen is some(canvas)
 
-  picture = Picture()
+  var picture = Picture(@game.railway)
   var last_frame = await Window.next_frame()
   loop {
     now = await Window.next_frame()
@@ -74,7 +75,13 @@ view Page() {
       on.pointerleave={@game.cancel(event)}
       on.wheel.prevent={@game.pan(gestures.wheel(event, always_zooms: true))}
     ></canvas>
-    <Ledger tally={@game.railway.stock.tally()} spare_rails={@game.railway.spare_rails()}/>
+    <Signposts shown={signposts.in_view(@game.railway.towns, @game.camera)}/>
+    <Ledger
+      tally={@game.railway.stock.tally()}
+      spare_rails={@game.railway.spare_rails()}
+      towns_reached={@game.railway.towns_reached()}
+      grain_shipped={@game.railway.grain_shipped}
+    />
     <Board
       reports={board.reports(@game.railway)}
       followed={if @game.focus is :train(id) { id } else { none }}

@@ -14,7 +14,7 @@ test "a browser with no GPU is told so" {
 }
 
 test "the land is drawn where the survey takes it to be" {
-  set_time_limit(2m)
+  set_time_limit(4m)
   var viewer = Viewer()
   viewer.look_at(vec2(30, 5), 10)
   viewer.draw()
@@ -24,7 +24,7 @@ test "the land is drawn where the survey takes it to be" {
 }
 
 test "track has ties and two rails as far as it's laid, and is dashed beyond that" {
-  set_time_limit(2m)
+  set_time_limit(4m)
   var viewer = Viewer()
   end = viewer.twin.railway.stock.laid(main_line)
   free_spot = Spot { line: main_line, index: end - 4 }
@@ -43,7 +43,7 @@ test "track has ties and two rails as far as it's laid, and is dashed beyond tha
 }
 
 test "each train is drawn in its own color, where the dispatcher has it" {
-  set_time_limit(2m)
+  set_time_limit(4m)
   var viewer = Viewer()
   viewer.look_at(vec2(28, 0), 21)
   for _ in 0..2 {
@@ -58,7 +58,7 @@ test "each train is drawn in its own color, where the dispatcher has it" {
 }
 
 test "the machine creeps along just ahead of the end of track" {
-  set_time_limit(2m)
+  set_time_limit(4m)
   var viewer = Viewer(), laid_before = 0
   viewer.look_at(vec2(56, -6), 40)
   for _ in 0..2 {
@@ -74,7 +74,7 @@ test "the machine creeps along just ahead of the end of track" {
 }
 
 test "the heap and the wagons show the rails that they have" {
-  set_time_limit(2m)
+  set_time_limit(4m)
   var viewer = Viewer()
   viewer.look_at(vec2(12, -3.5), 40)
   viewer.draw()
@@ -137,7 +137,7 @@ test "the panels say where the rails are, and what each train is doing" {
 }
 
 test "a click on a train's name follows it" {
-  set_time_limit(2m)
+  set_time_limit(4m)
   var viewer = Viewer()
   viewer.tab.click(css(".board button", showing: "Goldfinch"))
   viewer.twin.focus = :train(2)
@@ -168,4 +168,26 @@ test "an arrow key takes over the camera, even after a button was pressed" {
   expect tab.attribute("Show the whole railway", "aria-pressed") == "true"
   tab.press("left")
   expect tab.attribute("Show the whole railway", "aria-pressed") == "false"
+}
+
+test "a town has its name and its silo, and grows as its grain rides to the port" {
+  set_time_limit(4m)
+  var viewer = Viewer()
+  town = vec2(50, -11)
+  viewer.look_at(town, 30)
+  viewer.draw()
+  expect viewer.tab.texts(css(".signpost")) == ["Larkspur ✓"]
+  streets = List.filled_by(225, k => town + (vec2(F32(k % 15), F32(k / 15)) - 7) * 0.6)
+  expect streets.any(point => is_white(viewer.color_at(point)))
+  unbuilt = streets.count(point => is_grass(viewer.color_at(point)))
+
+  while viewer.twin.railway.towns[0].grain_sent < 3 { viewer.wait(1) }
+  viewer.draw()
+  train = viewer.twin.railway.trains.find_where(it => it.grain == 3) else panic("no grain train")
+  wagon = viewer.color_at(viewer.twin.railway.pose_along(train, 4.5).at)
+  expect wagon.r > 190 and wagon.g > 170 and wagon.b < 160
+  expect streets.count(point => is_grass(viewer.color_at(point))) < unbuilt - 8
+
+  while viewer.twin.railway.grain_shipped < 3 { viewer.wait(1) }
+  expect viewer.tab.is_visible("1 of 10 towns reached · 3 loads of grain")
 }

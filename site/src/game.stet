@@ -7,6 +7,7 @@ import ./camera { Camera }
 import ./rules/plan { Joint, Order, main_line }
 import ./rules/railway { Railway, ticks_per_second }
 import ./rules/survey
+import ./rules/land { townsites }
 import ./rules/engineer
 
 // The first line is already under way when the page opens.
@@ -69,7 +70,17 @@ pub fn Game.advance(edit self, seconds: F64) {
 }
 
 fn Game.tick(edit self) {
+  was_reached = @railway.towns.map(town => town.has_been_reached())
   @railway.tick()
+  for id, town in @railway.towns {
+    if town.has_been_reached() and not was_reached[id] {
+      @news.push("The railway has reached {townsites[id].name}.")
+      if @railway.towns_reached() == townsites.size {
+        @news.push("That's every town on the prairie!")
+      }
+    }
+  }
+
   is_engineers_turn = @has_engineer and @stroke.is_empty() and @railway.ticks % engineer_ticks == 0
   if is_engineers_turn and engineer.next_order(@railway) is some(order) { @railway.obey(order) }
 }

@@ -73,3 +73,11 @@ test "the engineer only gives orders while it's in charge" {
   game.advance(60)
   expect (game.railway.plan != plan) == game.has_engineer
 }
+
+test "the player is told once when a town is first reached" {
+  var game = Game()
+  click(edit game, :sketch, 94, -3)
+  expect game.take_news() == ["The chief engineer leaves the railway to you."]
+  game.advance(300)
+  expect game.take_news() == ["The railway has reached Two Forks."]
+}

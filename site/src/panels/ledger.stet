@@ -1,7 +1,8 @@
-// Where the rails are.
+// Where the rails are, and what they've achieved.
+import ../rules/land { townsites }
 import ../rules/stock { Tally, starting_rails }
 
-pub view Ledger(tally: Tally, spare_rails: Int) {
+pub view Ledger(tally: Tally, spare_rails: Int, towns_reached: Int, grain_shipped: Int) {
   <section class="panel ledger" aria-label="Rails">
     <header>
       <h1>"End of Track"</h1>
@@ -22,6 +23,9 @@ pub view Ledger(tally: Tally, spare_rails: Int) {
     } else {
       <p class="spare">"{spare_rails} to spare once the plan is built"</p>
     }
+    <p class="score">
+      "{towns_reached} of {townsites.size} towns reached · {grain_shipped.with_noun("load", "loads")} of grain"
+    </p>
   </section>
 }
 

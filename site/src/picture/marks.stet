@@ -1,10 +1,13 @@
 // What's painted over the map to show the plan, and the dispatcher's work.
+import math { tau }
 import shading { Rgba, Vec2, srgb }
 import ../rules/pose { Pose, Span, spans }
 import ../rules/dispatcher { train_lengths }
 import ./trains { paints }
 import ../rules/railway { Railway }
 import ../game { Game }
+import ../rules/land { townsites }
+import ../rules/towns
 import ./track { Mark }
 
 const pencil = srgb(0x1c2a3a)
@@ -74,4 +77,19 @@ fn pencil_line(stroke: [Vec2]) -> List<Mark> {
     span = Span { from: Pose { at: stroke[k], heading }, to: Pose { at: stroke[k + 1], heading } }
     Mark { span, color: pencil.with_alpha(0.6), width: 0.08 }
   })
+}
+
+// A ring shows how near a line has to come to each town that has none.
+pub fn town_rings(railway: Railway) -> List<Mark> {
+  var marks = List<Mark>()
+  for id, town in railway.towns {
+    if town.stop is not none { continue }
+    ring = List.filled_by(
+      41,
+      k => Pose { at: townsites[id].at, heading: F32(k) * tau / 40 }.moved(0, -towns.reach),
+    )
+    marks += along(ring, chalk.with_alpha(0.6), 0.1, gaps: 0.65)
+  }
+
+  marks
 }

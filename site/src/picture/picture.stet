@@ -4,65 +4,96 @@ import gpu
 import graphics as g
 import shading { black, rgb, transparent }
 import ../game { Game }
+import ../rules/railway { Railway }
 import ./ground { Ground }
 import ./lighting { Lighting }
 import ./machines
 import ./marks
+import ./port
+import ./scenery { Scenery }
+import ./shapes { Lamp, Scene, Shape }
 import ./sky { Sky }
 import ./track
-import ./port
-import ./shapes { Scene, Shape }
 import ./trains
 
-// What's kept on the GPU from frame to frame. It can all be made again if the GPU is lost.
-pub type Picture { ground: Ground, paving: gpu.Buffer<Shape> }
+// What's kept from frame to frame. The rules depend on none of it, so it can all be made again if
+// the GPU is lost.
+pub type Picture { ground: Ground, trees: List<Shape>, scenery: Scenery }
 
-pub fn Picture.new() -> Picture {
-  var flat = Scene {}
-  port.add_paving(edit flat)
-  Picture { ground: Ground(), paving: gpu.Buffer.of(flat.shapes) }
+pub fn Picture.new(railway: Railway) -> Picture {
+  trees = scenery.wild_trees()
+  Picture { ground: Ground(), scenery: Scenery(railway, trees), trees }
 }
 
-pub fn Picture.draw(self, canvas: HTMLCanvasElement, game: Game) {
+pub fn Picture.draw(edit self, canvas: HTMLCanvasElement, game: Game) {
+  if not @scenery.suits(game.railway) { @scenery = Scenery(game.railway, @trees) }
+
   var frame = g.Frame.new(canvas)
-  railway = game.railway
   view = game.camera.view()
   sky = Sky(F32(game.seconds), view.size.y / F32(frame.height))
+  scene = @moving_things(game.railway, sky)
+  moving = gpu.Buffer.of(scene.shapes)
+  map = frame.render_to_texture(frame.width, frame.height, transparent, (edit pass) => {
+    pass.camera = view
+    @draw_light(edit pass, moving, scene.lamps, sky)
+  })
 
+  frame.render_to_screen(black, (edit pass) => {
+    pass.camera = view
+    @draw_world(edit pass, game, moving, Lighting { sky, map })
+  })
+}
+
+fn Picture.moving_things(self, railway: Railway, sky: Sky) -> Scene {
   var scene = Scene {}
-  port.add_buildings(edit scene)
   port.add_ships(edit scene, sky.time)
   port.add_heap(edit scene, railway.stock.heap)
   trains.add_all(edit scene, railway)
   port.add_crane(edit scene, railway)
   machines.add_all(edit scene, railway)
-  moving = gpu.Buffer.of(scene.shapes)
+  scene
+}
 
-  map = frame.render_to_texture(frame.width, frame.height, transparent, (edit pass) => {
-    pass.camera = view
-    pass.fill(pixel => {
-      at = pixel.position_2d()
-      rgb(0, 0, max(@ground.shade_at(at, sky), sky.cloud_over(at)))
-    })
-
-    shapes.cast_shadows(edit pass, moving, sky)
-    shapes.shine(edit pass, scene.lamps, sky)
+fn Picture.draw_light(
+  self,
+  edit pass: g.RenderPass,
+  moving: gpu.Buffer<Shape>,
+  lamps: [Lamp],
+  sky: Sky,
+) {
+  pass.fill(pixel => {
+    at = pixel.position_2d()
+    rgb(0, 0, max(@ground.shade_at(at, sky), sky.cloud_over(at)))
   })
 
-  lighting = Lighting { sky, map }
-  frame.render_to_screen(black, (edit pass) => {
-    pass.camera = view
-    pass.fill(pixel => {
-      at = pixel.position_2d()
-      lighting.on_ground(pixel, @ground.color_at(at, sky).opaque(), slope: @ground.slope_at(at))
-        .rgb()
-    })
+  shapes.cast_shadows(edit pass, @scenery.standing, sky)
+  shapes.cast_shadows(edit pass, moving, sky)
+  if sky.night > 0 { shapes.shine(edit pass, @scenery.lamps + lamps, sky) }
+}
 
-    shapes.draw_flat(edit pass, @paving, lighting)
-    track.draw_scars(edit pass, railway.works.scars, lighting)
-    track.draw(edit pass, track.laid_track(railway), lighting)
-    track.draw_marks(edit pass, marks.reservations(railway) + marks.work_to_do(railway), sky)
-    shapes.draw(edit pass, moving, lighting)
-    track.draw_marks(edit pass, marks.proposal(game), sky)
+fn Picture.draw_world(
+  self,
+  edit pass: g.RenderPass,
+  game: Game,
+  moving: gpu.Buffer<Shape>,
+  lighting: Lighting,
+) {
+  railway = game.railway
+  sky = lighting.sky
+  pass.fill(pixel => {
+    at = pixel.position_2d()
+    lighting.on_ground(pixel, @ground.color_at(at, sky).opaque(), slope: @ground.slope_at(at)).rgb()
   })
+
+  shapes.draw_flat(edit pass, @scenery.flat, lighting)
+  track.draw_scars(edit pass, railway.works.scars, lighting)
+  track.draw(edit pass, track.laid_track(railway), lighting)
+  track.draw_marks(
+    edit pass,
+    marks.town_rings(railway) + marks.reservations(railway) + marks.work_to_do(railway),
+    sky,
+  )
+  shapes.draw(edit pass, @scenery.standing, lighting)
+  shapes.draw(edit pass, moving, lighting)
+  track.draw_marks(edit pass, marks.proposal(game), sky)
 }

@@ -11,7 +11,19 @@ import ./track { half_gauge, steel }
 
 // A `barrel` lies on its side, and a `panel` is a length of track that hasn't been laid. A `light`
 // shines by itself.
-pub type Form = slab | planks | cobbles | roof | barrel | dome | hull | panel | bush | puff | light
+pub type Form =
+  | slab
+  | planks
+  | cobbles
+  | furrows
+  | roof
+  | barrel
+  | dome
+  | hull
+  | panel
+  | bush
+  | puff
+  | light
 
 // `half` is half its length and width. It casts the shadow of something that reaches from `base`
 // to `top` above the ground.
@@ -86,6 +98,10 @@ fn Shape.surface(self, local: Vec2, sky: Sky) -> Rgb {
     :planks => color * (1 + (noise(@at + floor(local.x * 6) * 1.7) - 0.5) * 0.6 * detail)
     :cobbles => color
       * (0.84 + noise(local * 0.5) * 0.3 + (noise((local * 4).map(floor)) - 0.5) * 0.14 * detail)
+    :furrows => color * (
+      0.88 + noise(local + @at) * 0.16
+        + sin(local.y * 21) * 0.18 * smoothstep(0.14, 0.07, sky.pixel)
+    )
     :hull => color * (1 + sin(local.y * 40) * 0.1 * detail)
     :roof => color
       * (0.9 - sign(local.y) * 0.13 + sin(local.y * 55) * 0.09 * smoothstep(0.05, 0.02, sky.pixel))

@@ -11,6 +11,7 @@ pub const iron = srgb(0x26262c)
 pub const brass = srgb(0xf0c060)
 pub const lamp_glass = srgb(0xfff0b8)
 const fresh_timber = srgb(0xc98a4b)
+const wheat = srgb(0xf5dc8c)
 const wagon_floor = srgb(0x8c3b2a)
 
 pub const paints: List<Rgb> = liveries.map(livery => srgb(livery.color))
@@ -37,6 +38,10 @@ pub fn add_all(edit scene: Scene, railway: Railway) {
     for wagon in 0..wagons_per_train {
       pose = vehicle(railway, id, wagon_at(wagon))
       add_wagon(edit scene, pose)
+      if wagon < railway.trains[id].grain {
+        scene.add(:dome, pose, vec2(0.82, 0.54), wheat, top: 0.5)
+      }
+
       add_stack(edit scene, pose, (railway.stock.loads[id] - wagon * wagonload).clamp(0, wagonload))
     }
 

@@ -65,6 +65,8 @@ pub fn Railway.obey(edit self, order: Order) { @plan.obey(order) }
 // The rails that will be left once all the work is done. It's negative if there aren't enough.
 pub fn Railway.spare_rails(self) -> Int { starting_rails - @plan.rails_wanted() }
 
+pub fn Railway.towns_reached(self) -> Int { @towns.count(town => town.has_been_reached()) }
+
 pub fn Railway.tick(edit self) {
   @works.step(edit @plan, edit @stock, @dispatcher)
   if @ticks % ticks_per_round == 0 {
