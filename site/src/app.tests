@@ -1,9 +1,12 @@
 import shading { vec2 }
 import test_tabs { css, open_tab }
-import ./looking { Viewer, is_grass, is_ochre, is_red, is_tie, is_water, is_white, nearest_livery }
+import ./looking {
+  Viewer, is_grass, is_ochre, is_red, is_dark_brown, is_water, is_white, nearest_livery,
+}
 
 import ./rules/dispatcher { Spot }
 import ./rules/plan { main_line }
+import ./picture/machines
 import ./picture/port
 import ./rules/stock { train_count }
 
@@ -33,7 +36,7 @@ test "track has ties and two rails as far as it's laid, and is dashed beyond tha
   planned = viewer.twin.railway.plan.pose_on(Spot { line: main_line, index: end + 6 }, 0.5)
   viewer.look_at(laid.at, 90)
   viewer.draw()
-  expect is_tie(viewer.color_at(laid.at)) and is_grass(viewer.color_at(laid.offset(0, 0.8)))
+  expect is_dark_brown(viewer.color_at(laid.at)) and is_grass(viewer.color_at(laid.offset(0, 0.8)))
   expect is_white(viewer.color_at(laid.offset(0, 0.18)))
     and is_white(viewer.color_at(laid.offset(0, -0.18)))
 
@@ -108,7 +111,7 @@ test "a branch is sketched, built and lifted, and leaves a pale scar" {
   expect not viewer.tab.is_checked("Engineer")
   while viewer.twin.railway.works.machine(main_line + 2).idle_ticks < 200 { viewer.wait(1) }
   viewer.draw()
-  expect is_tie(viewer.color_at(middle))
+  expect is_dark_brown(viewer.color_at(middle))
 
   viewer.choose(:lift)
   viewer.point_at(draft.poses[5].at)
@@ -190,4 +193,39 @@ test "a town has its name and its silo, and grows as its grain rides to the port
 
   while viewer.twin.railway.grain_shipped < 3 { viewer.wait(1) }
   expect viewer.tab.is_visible("1 of 10 towns reached · 3 loads of grain")
+}
+
+test "bison graze, the machine smokes, and a signal clears for its train" {
+  set_time_limit(4m)
+  var viewer = Viewer()
+  viewer.look_at(vec2(40, 1), 48)
+  signal = viewer.twin.railway.plan.line(main_line + 1).poses[2].offset(0, 0.75)
+  past_signal = Spot { line: main_line + 1, index: 1 }
+  while viewer.twin.railway.stock.laid(main_line + 1) < 9 { viewer.wait(1) }
+  viewer.draw()
+  expect is_red(viewer.color_at(signal))
+    and is_dark_brown(viewer.color_at(viewer.twin.herds.bison[0].pose.at))
+
+  while not viewer.twin.railway.dispatcher.is_held(past_signal) { viewer.wait(1) }
+  viewer.draw()
+  expect viewer.color_at(signal).g > viewer.color_at(signal).r + 80
+
+  while viewer.twin.railway.stock.deck(main_line) < 4 { viewer.wait(1) }
+  viewer.wait(2)
+  chimney = machines.chimney(viewer.twin.railway, viewer.twin.railway.plan.line(main_line))
+  viewer.look_at(chimney, 48)
+  viewer.draw()
+  downwind =
+    List.filled_by(25, k => chimney + vec2(F32(k % 5) * 0.15 - 0.2, 0.2 + F32(k / 5) * 0.05))
+  expect downwind.count(point => viewer.color_at(point).b > 130) > 10
+}
+
+test "night falls, and the lamps light the port" {
+  set_time_limit(4m)
+  var viewer = Viewer()
+  viewer.choose(:pause)
+  while viewer.twin.seconds < 215 { viewer.wait(1) }
+  viewer.draw()
+  (prairie, by_lamp) = (viewer.color_at(vec2(22, 12)), viewer.color_at(vec2(5.5, 4.9)))
+  expect prairie.r < prairie.b < 110 and by_lamp.r > max(by_lamp.b, 140)
 }

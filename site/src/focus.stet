@@ -21,10 +21,10 @@ fn around(point: Vec2) -> Camera2d { Camera2d { top_left: point - close_up / 2, 
 
 // The margins leave room for the ships, and for the panels above and below.
 fn whole(railway: Railway) -> Camera2d {
-  var low = vec2(-9, -18), high = vec2(50, 18)
+  var low = vec2(-12, -22), high = vec2(50, 22)
   for _, line in railway.plan.lines {
     for pose in line.poses {
-      (low, high) = (low.min(pose.at - vec2(5, 16)), high.max(pose.at + vec2(7, 16)))
+      (low, high) = (low.min(pose.at - vec2(5, 16)), high.max(pose.at + vec2(7, 22)))
     }
   }
 

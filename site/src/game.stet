@@ -2,6 +2,7 @@
 import shading { Vec2, vec2 }
 import extra/gestures { Motion }
 import ./focus { Focus }
+import ./herds { Herds }
 import ./tools { Tool }
 import ./camera { Camera }
 import ./rules/plan { Joint, Order, main_line }
@@ -30,6 +31,7 @@ pub table Pace | speed: Int {
 // in the world's units, and `pointer` is in pixels.
 pub type Game {
   pub readonly railway: Railway,
+  pub readonly herds: Herds = Herds(),
   pub camera: Camera,
   pub readonly seconds: F64 = 0,
   pub pace: Pace = :normal,
@@ -63,10 +65,21 @@ pub fn Game.advance(edit self, seconds: F64) {
     @ticks_owed -= 1
   }
 
+  @herds.step(min(F32(seconds) * F32(@pace.speed), 0.25), @moving_trains())
+
   // The map holds still under the player's hand.
   if @pointers.count() == 0 and @focus.frame(@railway) is some(frame) {
     @camera.drift(frame, F32(seconds))
   }
+}
+
+fn Game.moving_trains(self) -> List<Vec2> {
+  var places = List<Vec2>()
+  for id, train in @railway.trains {
+    if train.speed > 0 { places.push(@railway.pose_along(id, 2.5).at) }
+  }
+
+  places
 }
 
 fn Game.tick(edit self) {

@@ -125,12 +125,12 @@ pub fn Viewer.sees_rails_at(self, stack: Pose) -> Bool {
 pub fn is_water(color: TestColor) -> Bool { color.b > color.r + 30 and color.g > color.r + 20 }
 
 pub fn is_grass(color: TestColor) -> Bool {
-  color.g > color.b + 40 and color.g > color.r - 45 and color.b < 110
+  color.g * 2 > color.b * 3 and color.g > color.r - 45 and color.b < 110
 }
 
 pub fn is_red(color: TestColor) -> Bool { color.r > color.g + 50 and color.r > color.b + 50 }
 pub fn is_white(color: TestColor) -> Bool { min(color.r, min(color.g, color.b)) > 170 }
-pub fn is_tie(color: TestColor) -> Bool { color.b < color.g < color.r < 110 }
+pub fn is_dark_brown(color: TestColor) -> Bool { color.b < color.g < color.r < 110 }
 pub fn is_ochre(color: TestColor) -> Bool { color.r > color.g + 40 and color.g > color.b + 90 }
 
 // The train whose paint is most like this color, however brightly it's lit, if any is much like it.

@@ -44,11 +44,9 @@ pub fn add_all(edit scene: Scene, railway: Railway) {
       add_buffers(edit scene, line.poses[railway.stock.laid(id)])
     }
 
-    if presence == 0 { continue }
-
-    first = scene.shapes.size
-    add_works(edit scene, railway, line)
-    for edit shape in scene.shapes[first..] { shape.color.a *= presence }
+    if presence > 0 {
+      scene.add_faded(presence, (edit part) => add_works(edit part, railway, line))
+    }
   }
 
   add_hoisted_rails(edit scene, railway)
@@ -59,28 +57,30 @@ pub fn add_buffers(edit scene: Scene, pose: Pose) {
   scene.add(:slab, pose.moved(0.08), vec2(0.16, 0.24), boom_white)
 }
 
-// There's no room for a machine beside the line, so a gang lays a siding by hand.
+// There's no room for a machine beside another line. So the gang lays a siding or a turnout by
+// hand, from a stack that's out of the trains' way.
 fn add_works(edit scene: Scene, railway: Railway, line: Line) {
   (machine, along) = (railway.works.machine(line.id), end_of_track(railway, line))
   pose = along_curve(line.poses, along)
-  add_gang(edit scene, pose, along)
-  if not line.is_siding { add_crawler(edit scene, pose, along) }
+  room = if line.is_siding { 0 } else { smoothstep(1.5, 3, along) }
+  deck = pose.moved(deck_at * room, line.side * (1 - room))
+  add_gang(edit scene, pose, along, if room < 1 { line.side } else { none })
+  scene.add_faded(room, (edit part) => add_crawler(edit part, pose, along))
   add_stack(
     edit scene,
-    pose.moved(deck_at),
+    deck,
     railway.stock.deck(line.id) - (if machine.progress > 0 { 1 } else { 0 }),
   )
 
   // The rail in hand goes from the deck to its bed, or the other way if it's being lifted.
   (t, bed) = (fract(along), along_curve(line.poses, floor(along) + 0.5))
-  carried = between(pose.moved(deck_at), bed, smoothstep(0.25, 0.85, t))
+  carried = between(deck, bed, smoothstep(0.25, 0.85, t))
   if machine.progress != 0 {
     add_stack(edit scene, carried, 1, base: 0.6 * smoothstep(1, 0.7, t))
   }
 
-  if not line.is_siding {
-    add_boom(edit scene, pose, between(pose.moved(-0.5), carried, smoothstep(0, 0.25, t)))
-  }
+  trolley = between(pose.moved(-0.5), carried, smoothstep(0, 0.25, t))
+  scene.add_faded(room, (edit part) => add_boom(edit part, pose, trolley))
 
   scene.add_lamp(pose.offset(0.5, 0), 5.5)
 }
@@ -118,11 +118,11 @@ fn add_boom(edit scene: Scene, pose: Pose, trolley: Pose) {
   scene.add(:slab, trolley, vec2(0.18, 1.12), buffer_red, top: 1.2, base: 1.1)
 }
 
-// The gang walks on both sides, and swings its hammers in time with the work.
-fn add_gang(edit scene: Scene, pose: Pose, along: F32) {
+// The gang walks on both sides if it can, and swings its hammers in time with the work.
+fn add_gang(edit scene: Scene, pose: Pose, along: F32, safe_side: F32?) {
   for hand in 0..6 {
-    side: F32 = if hand % 2 == 0 { 1 } else { -1 }
-    at = pose.offset(0.3 - F32(hand) * 0.3 + sin(along * 3 + F32(hand * 5)) * 0.1, side * 0.9)
+    side = safe_side else F32(hand % 2 * 2 - 1)
+    at = pose.offset(-0.6 - F32(hand) * 0.33 + sin(along * 3 + F32(hand * 5)) * 0.1, side * 0.9)
     worker = Pose { at, heading: pose.heading - side * 1.4 }
     scene.add(
       :slab,

@@ -14,11 +14,14 @@ import ./scenery { Scenery }
 import ./shapes { Lamp, Scene, Shape }
 import ./sky { Sky }
 import ./track
+import ./bison
+import ./signals
+import ./smoke { Smoke }
 import ./trains
 
 // What's kept from frame to frame. The rules depend on none of it, so it can all be made again if
 // the GPU is lost.
-pub type Picture { ground: Ground, trees: List<Shape>, scenery: Scenery }
+pub type Picture { ground: Ground, trees: List<Shape>, scenery: Scenery, smoke: Smoke = Smoke() }
 
 pub fn Picture.new(railway: Railway) -> Picture {
   trees = scenery.wild_trees()
@@ -27,11 +30,12 @@ pub fn Picture.new(railway: Railway) -> Picture {
 
 pub fn Picture.draw(edit self, canvas: HTMLCanvasElement, game: Game) {
   if not @scenery.suits(game.railway) { @scenery = Scenery(game.railway, @trees) }
+  @smoke.catch_up(game.railway)
 
   var frame = g.Frame.new(canvas)
   view = game.camera.view()
   sky = Sky(F32(game.seconds), view.size.y / F32(frame.height))
-  scene = @moving_things(game.railway, sky)
+  scene = @moving_things(game, sky)
   moving = gpu.Buffer.of(scene.shapes)
   map = frame.render_to_texture(frame.width, frame.height, transparent, (edit pass) => {
     pass.camera = view
@@ -44,13 +48,17 @@ pub fn Picture.draw(edit self, canvas: HTMLCanvasElement, game: Game) {
   })
 }
 
-fn Picture.moving_things(self, railway: Railway, sky: Sky) -> Scene {
+fn Picture.moving_things(self, game: Game, sky: Sky) -> Scene {
+  railway = game.railway
   var scene = Scene {}
+  bison.add_all(edit scene, game.herds, sky.time)
+  signals.add_all(edit scene, railway)
   port.add_ships(edit scene, sky.time)
   port.add_heap(edit scene, railway.stock.heap)
   trains.add_all(edit scene, railway)
   port.add_crane(edit scene, railway)
   machines.add_all(edit scene, railway)
+  @smoke.add_to(edit scene)
   scene
 }
 

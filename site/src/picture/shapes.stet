@@ -55,6 +55,13 @@ pub fn Scene.add(
   })
 }
 
+// Adds some shapes, and makes them all partly clear.
+pub fn Scene.add_faded(edit self, alpha: F32, add: fn(edit Scene)) {
+  first = @shapes.size
+  add(edit self)
+  for edit shape in @shapes[first..] { shape.color.a *= alpha }
+}
+
 // A lamp lights what's around it after dark.
 pub fn Scene.add_lamp(edit self, at: Vec2, reach: F32) { @lamps.push(Lamp { at, reach }) }
 
@@ -66,7 +73,8 @@ fn Shape.outside(self, local: Vec2) -> F32 {
     return max(local.y.abs() - @half.y * (1 - along * along * along), local.x.abs() - @half.x)
   }
 
-  rounding = min(@half.x, @half.y) * (if @form is :dome | :bush | :puff { 1 } else { 0.06 })
+  rounding =
+    min(@half.x, @half.y) * (if @form is :dome | :bush | :puff | :light { 1 } else { 0.06 })
   corner = local.abs() - @half + rounding
   wear: F32 = match @form {
     :bush => noise(local * 2.6 / @half.x + @at * 9) * @half.x * 0.35

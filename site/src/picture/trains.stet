@@ -72,11 +72,12 @@ fn add_wagon(edit scene: Scene, pose: Pose) {
   scene.add(:planks, pose, vec2(0.84, 0.58), wagon_floor)
 }
 
-// Rails travel ready-made, with their ties. Each lies a little askew, so that they can be counted.
+// Rails travel ready-made, with their ties. Each lies a little askew, to show the depth of the
+// stack.
 pub fn add_stack(edit scene: Scene, pose: Pose, rails: Int, base: F32 = 0) {
   for layer in 0..rails {
     depth = F32(rails - 1 - layer)
-    shift = (depth - F32(rails - 1) / 2) * 0.018
+    shift = (depth - F32(rails - 1) / 2) * (0.07 / F32(max(rails, 4)))
     top = base + 0.25 + F32(layer) * 0.08
     scene.add(
       :panel,

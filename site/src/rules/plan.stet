@@ -1,6 +1,6 @@
 // The railway as it's been sketched: a tree of lines that grows from the port. How much of each
 // line has been laid is in the stock.
-import shading { Vec2 }
+import shading { Vec2, sign }
 import ./dispatcher { Spot }
 import ./pose { Pose, along_curve, distance }
 import ./stock { Share, train_count }
@@ -22,7 +22,15 @@ pub data Joint { line: Int, index: Int }
 
 // `poses` has one for each joint, and `fork` is the joint of the line that this one leaves. `goal`
 // is how many of its lengths are wanted. Any that are laid beyond that are to be lifted.
-pub data Line { id: Int, fork: Joint?, poses: List<Pose>, goal: Int, is_siding: Bool = false }
+// `side` is 1 if it leaves to the right, and -1 if to the left.
+pub data Line {
+  id: Int,
+  fork: Joint?,
+  poses: List<Pose>,
+  goal: Int,
+  is_siding: Bool = false,
+  side: F32 = 1,
+}
 
 pub fn Line.size(self) -> Int { @poses.size - 1 }
 
@@ -135,6 +143,7 @@ pub fn Plan.adopt(edit self, draft: Draft) {
     poses: draft.poses,
     goal: 0,
     is_siding: draft.kind == :siding,
+    side: sign(@line(draft.start.line).poses[draft.start.index + 2].bearing_to(draft.poses[2].at)),
   }
 
   @keep(Joint { line: id, index: draft.rails() })
