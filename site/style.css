@@ -30,6 +30,8 @@ canvas { position: fixed; inset: 0; width: 100%; height: 100%; touch-action: non
 .toolbar .panel { padding: 0.4rem 0.6rem; justify-content: center; gap: 0.4rem 0.9rem; }
 .toolbar .segmented { background: #e9dfc6; }
 .hint { margin: 0; padding: 0.15rem 0.8rem; border-radius: 1rem; color: white; background: #241c10b0; text-align: center; }
+dialog, .toast { background: #faf4e4; }
+dialog p { color: inherit; }
 .toasts { --toasts-inset: auto 0.75rem 7rem auto; }
 
 .ledger, .board { position: fixed; top: 0.75rem; font-size: 13px; font-variant-numeric: tabular-nums; }

@@ -17,7 +17,7 @@ test "a browser with no GPU is told so" {
 }
 
 test "the land is drawn where the survey takes it to be" {
-  set_time_limit(4m)
+  set_time_limit(6m)
   var viewer = Viewer()
   viewer.look_at(vec2(30, 5), 10)
   viewer.draw()
@@ -27,7 +27,7 @@ test "the land is drawn where the survey takes it to be" {
 }
 
 test "track has ties and two rails as far as it's laid, and is dashed beyond that" {
-  set_time_limit(4m)
+  set_time_limit(6m)
   var viewer = Viewer()
   end = viewer.twin.railway.stock.laid(main_line)
   free_spot = Spot { line: main_line, index: end - 4 }
@@ -46,7 +46,7 @@ test "track has ties and two rails as far as it's laid, and is dashed beyond tha
 }
 
 test "each train is drawn in its own color, where the dispatcher has it" {
-  set_time_limit(4m)
+  set_time_limit(6m)
   var viewer = Viewer()
   viewer.look_at(vec2(28, 0), 21)
   for _ in 0..2 {
@@ -61,7 +61,7 @@ test "each train is drawn in its own color, where the dispatcher has it" {
 }
 
 test "the machine creeps along just ahead of the end of track" {
-  set_time_limit(4m)
+  set_time_limit(6m)
   var viewer = Viewer(), laid_before = 0
   viewer.look_at(vec2(56, -6), 40)
   for _ in 0..2 {
@@ -77,7 +77,7 @@ test "the machine creeps along just ahead of the end of track" {
 }
 
 test "the heap and the wagons show the rails that they have" {
-  set_time_limit(4m)
+  set_time_limit(6m)
   var viewer = Viewer()
   viewer.look_at(vec2(12, -3.5), 40)
   viewer.draw()
@@ -94,7 +94,7 @@ test "the heap and the wagons show the rails that they have" {
 }
 
 test "a branch is sketched, built and lifted, and leaves a pale scar" {
-  set_time_limit(4m)
+  set_time_limit(6m)
   var viewer = Viewer()
   viewer.look_at(vec2(30, -3), 40)
   viewer.point_at(vec2(24, 0))
@@ -127,21 +127,18 @@ test "a branch is sketched, built and lifted, and leaves a pale scar" {
 
 test "the panels say where the rails are, and what each train is doing" {
   tab = open_tab("/")
-  expect tab.texts(css(".counts li")) == ["243 in the heap", "20 on wagons", "37 in the ground"]
+  expect tab.texts(css(".counts li")) == ["268 in the heap", "23 on wagons", "9 in the ground"]
   expect tab.is_visible("300 rails") and tab.is_visible("234 to spare once the plan is built")
   expect tab.texts(css(".board span")) == [
+    "In the yard", "Out with 12 rails", "Loading rails", "In the yard", "In the yard",
     "In the yard",
-    "In the yard",
-    "Waiting 7 s",
-    "Waiting 16 s",
-    "At the end of track",
-    "Waiting 2 s",
   ]
 }
 
 test "a click on a train's name follows it" {
-  set_time_limit(4m)
+  set_time_limit(6m)
   var viewer = Viewer()
+  expect viewer.tab.texts(css(".board .waiting")) == ["Waiting 8 s", "Waiting 16 s", "Waiting 2 s"]
   viewer.tab.click(css(".board button", showing: "Goldfinch"))
   viewer.twin.focus = :train(2)
   viewer.wait(4)
@@ -174,7 +171,7 @@ test "an arrow key takes over the camera, even after a button was pressed" {
 }
 
 test "a town has its name and its silo, and grows as its grain rides to the port" {
-  set_time_limit(4m)
+  set_time_limit(6m)
   var viewer = Viewer()
   town = vec2(50, -11)
   viewer.look_at(town, 30)
@@ -196,7 +193,7 @@ test "a town has its name and its silo, and grows as its grain rides to the port
 }
 
 test "bison graze, the machine smokes, and a signal clears for its train" {
-  set_time_limit(4m)
+  set_time_limit(6m)
   var viewer = Viewer()
   viewer.look_at(vec2(40, 1), 48)
   signal = viewer.twin.railway.plan.line(main_line + 1).poses[2].offset(0, 0.75)
@@ -221,11 +218,22 @@ test "bison graze, the machine smokes, and a signal clears for its train" {
 }
 
 test "night falls, and the lamps light the port" {
-  set_time_limit(4m)
+  set_time_limit(6m)
   var viewer = Viewer()
   viewer.choose(:pause)
   while viewer.twin.seconds < 215 { viewer.wait(1) }
   viewer.draw()
   (prairie, by_lamp) = (viewer.color_at(vec2(22, 12)), viewer.color_at(vec2(5.5, 4.9)))
   expect prairie.r < prairie.b < 110 and by_lamp.r > max(by_lamp.b, 140)
+}
+
+test "the game goes on from where it was if the GPU is lost and comes back" {
+  set_time_limit(6m)
+  var viewer = Viewer()
+  viewer.choose(:pause)
+  counts = viewer.tab.texts(css(".counts b"))
+  viewer.tab.lose_gpu(missing_for: 1s)
+  viewer.tab.set_gpu_drawing(true)
+  viewer.wait(3)
+  expect viewer.tab.texts(css(".counts b")) == counts and is_water(viewer.color_at(vec2(-8, 18)))
 }

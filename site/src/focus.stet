@@ -8,19 +8,20 @@ pub type Focus = by_hand | whole_railway | end_of_track | train(TrainId)
 const close_up = vec2(26, 17)
 
 // The least that should be in the window, or none if the camera should stay where it is.
-pub fn Focus.frame(self, railway: Railway) -> Camera2d? {
+pub fn Focus.frame(self, railway: Railway, window: Vec2) -> Camera2d? {
   match self {
     :by_hand => none
-    :whole_railway => whole(railway)
-    :end_of_track => working_end(railway).map(around) else whole(railway)
+    :whole_railway => whole(railway, window)
+    :end_of_track => working_end(railway).map(around) else whole(railway, window)
     :train(id) => around(railway.pose_along(id, 2.5).at)
   }
 }
 
 fn around(point: Vec2) -> Camera2d { Camera2d { top_left: point - close_up / 2, size: close_up } }
 
-// The margins leave room for the ships, and for the panels above and below.
-fn whole(railway: Railway) -> Camera2d {
+// The margins leave room for the ships, and for the panels above and below. A window that's wider
+// than the railway shows more prairie, and not more sea.
+fn whole(railway: Railway, window: Vec2) -> Camera2d {
   var low = vec2(-12, -22), high = vec2(50, 22)
   for _, line in railway.plan.lines {
     for pose in line.poses {
@@ -28,7 +29,8 @@ fn whole(railway: Railway) -> Camera2d {
     }
   }
 
-  Camera2d { top_left: low, size: high - low }
+  size = high - low
+  Camera2d { top_left: low, size: vec2(max(size.x, size.y * window.x / window.y), size.y) }
 }
 
 // The end of the oldest line that's still being laid or lifted.

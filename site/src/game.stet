@@ -12,7 +12,7 @@ import ./rules/land { townsites }
 import ./rules/engineer
 
 // The first line is already under way when the page opens.
-const head_start_seconds = 52
+const head_start_seconds = 18
 
 // The pointer touches track that's within this many pixels.
 const grip_pixels: F32 = 24
@@ -68,7 +68,7 @@ pub fn Game.advance(edit self, seconds: F64) {
   @herds.step(min(F32(seconds) * F32(@pace.speed), 0.25), @moving_trains())
 
   // The map holds still under the player's hand.
-  if @pointers.count() == 0 and @focus.frame(@railway) is some(frame) {
+  if @pointers.count() == 0 and @focus.frame(@railway, @camera.window) is some(frame) {
     @camera.drift(frame, F32(seconds))
   }
 }

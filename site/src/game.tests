@@ -70,12 +70,14 @@ test "the engineer only gives orders while it's in charge" {
   var game = Game()
   plan = copy game.railway.plan
   game.has_engineer = each(true, false)
-  game.advance(60)
+  game.advance(120)
   expect (game.railway.plan != plan) == game.has_engineer
 }
 
 test "the player is told once when a town is first reached" {
   var game = Game()
+  game.advance(34)
+  expect game.take_news() == ["The railway has reached Larkspur."]
   click(edit game, :sketch, 94, -3)
   expect game.take_news() == ["The chief engineer leaves the railway to you."]
   game.advance(300)

@@ -23,6 +23,9 @@ pub fn Viewer.new() -> Viewer {
   var viewer = Viewer { tab, twin: Game() }
   viewer.twin.camera.resize(vec2(1024, 640))
   viewer.draw()
+
+  // By now the line has reached its first town, and a siding is being laid.
+  viewer.wait(34)
   viewer
 }
 

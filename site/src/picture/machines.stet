@@ -1,6 +1,7 @@
 // The machine at each end of track. It crawls ahead of the rails on its own treads, and its boom
 // reaches back to take rails from a train and set them down.
 import shading { Vec2, floor, fract, mix, saturate, sin, smoothstep, srgb, vec2 }
+import ../rules/land
 import ../rules/plan { Line }
 import ../rules/pose { Pose, along_curve }
 import ../rules/railway { Railway, hoist_ticks }
@@ -12,6 +13,7 @@ import ./trains { add_stack, brass, iron, lamp_glass }
 const ochre = srgb(0xf2a71b)
 const boom_white = srgb(0xf4ead2)
 const buffer_red = srgb(0xc8281e)
+const raft_wood = srgb(0xa88a62)
 const denim = srgb(0x33507e)
 const straw = srgb(0xf1dfa8)
 
@@ -64,6 +66,7 @@ fn add_works(edit scene: Scene, railway: Railway, line: Line) {
   pose = along_curve(line.poses, along)
   room = if line.is_siding { 0 } else { smoothstep(1.5, 3, along) }
   deck = pose.moved(deck_at * room, line.side * (1 - room))
+  add_raft(edit scene, pose)
   add_gang(edit scene, pose, along, if room < 1 { line.side } else { none })
   scene.add_faded(room, (edit part) => add_crawler(edit part, pose, along))
   add_stack(
@@ -87,6 +90,15 @@ fn add_works(edit scene: Scene, railway: Railway, line: Line) {
 
 fn between(from: Pose, to: Pose, t: F32) -> Pose {
   Pose { at: from.at.mix(to.at, t), heading: mix(from.heading, to.heading, t) }
+}
+
+// The machine and its gang cross the river on a raft.
+fn add_raft(edit scene: Scene, pose: Pose) {
+  afloat = smoothstep(2, 1.4, land.from_river(pose.at))
+  scene.add(:planks, pose.moved(1.6), vec2(3, 2.2), raft_wood, alpha: afloat)
+  for side in [F32(-0.9), 0.9] {
+    scene.add(:planks, pose.moved(-1.2, side), vec2(2.7, 0.4), raft_wood, alpha: afloat)
+  }
 }
 
 fn add_crawler(edit scene: Scene, pose: Pose, along: F32) {
