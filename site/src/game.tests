@@ -83,3 +83,11 @@ test "the player is told once when a town is first reached" {
   game.advance(300)
   expect game.take_news() == ["The railway has reached Two Forks."]
 }
+
+test "a click with the siding tool adds a siding there, for nine rails" {
+  var game = Game()
+  spare = game.railway.spare_rails()
+  click(edit game, :siding, 56, -5)
+  expect game.railway.spare_rails() == spare - 9
+  expect (game.railway.plan.line(main_line + 2).poses[4].at - vec2(56, -5)).length() < 1
+}

@@ -4,8 +4,8 @@ import shading { Vec2, noise, sin, smoothstep, vec2 }
 import ./pose { distance }
 
 // Lines can be laid as far east as this, and this far north or south of the port.
-pub const east_edge: F32 = 190
-pub const half_height: F32 = 58
+pub const east_edge: F32 = 246
+pub const half_height: F32 = 96
 
 pub data Townsite { name: Literal, at: Vec2 }
 

@@ -100,6 +100,7 @@ fn play_at_random(seed: u32) {
 }
 
 test "whatever a player orders, no train comes to harm and the work gets done" (seed: u32) {
+  set_time_limit(5m)
   play_at_random(seed)
 }
 

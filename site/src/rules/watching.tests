@@ -4,7 +4,7 @@ import shading { Vec2, vec2 }
 import ./dispatcher { steps_per_length, train_lengths }
 import ./pose { distance }
 import ./railway { Railway, ticks_per_second }
-import ./stock { TrainId, train_count }
+import ./stock { Stock, TrainId, train_count }
 import ./survey
 import ./works
 
@@ -19,9 +19,15 @@ pub fn add_siding(edit railway: Railway, x: F32, y: F32) {
 }
 
 pub fn run(edit railway: Railway, seconds: Int) {
-  for tick in 0..seconds * ticks_per_second {
+  var before = copy railway.stock
+  for tick in 1..=seconds * ticks_per_second {
     railway.tick()
-    if tick % 12 == 0 { expect_no_harm(railway) }
+    if tick % 12 != 0 { continue }
+    expect_all_accounted_for(railway)
+    expect_rails_to_have_ridden(railway, before)
+    expect_trains_apart_and_on_track(railway)
+    expect_real_places(railway)
+    before = railway.stock
   }
 }
 
@@ -43,7 +49,7 @@ fn is_finished(railway: Railway) -> Bool {
     )
 }
 
-fn expect_no_harm(railway: Railway) {
+fn expect_all_accounted_for(railway: Railway) {
   var on_the_map = railway.stock.heap + railway.stock.loads.sum()
   for id, line in railway.plan.lines {
     on_the_map += railway.stock.laid(id) + railway.stock.deck(id)
@@ -53,7 +59,35 @@ fn expect_no_harm(railway: Railway) {
   expect on_the_map == 300
   expect railway.towns.sum(it => it.grain_sent)
     == railway.grain_shipped + railway.trains.sum(it => it.grain)
+}
 
+// A line only gains or loses rails while a train is near its end.
+fn expect_rails_to_have_ridden(railway: Railway, before: Stock) {
+  for id, line in railway.plan.lines {
+    laid = railway.stock.laid(id)
+    if laid + railway.stock.deck(id) == before.laid(id) + before.deck(id) { continue }
+    bodies = List.filled_by(train_count, train => body_of(railway, train))
+    expect bodies.any(body => body.any(point => distance(point, line.poses[laid].at) < 6))
+  }
+}
+
+// A train's place is on its own road, or at a finished siding, unless it's been sent there to work.
+fn expect_real_places(railway: Railway) {
+  for id, train in railway.dispatcher.runs {
+    middle = railway.plan.pose_on(train.place.lengths[2].spot, 0.5).at
+    expect match train.place.kind {
+      :yard => train.place.lengths.all(it => it.spot.line == id and it.spot.index < 5)
+      :siding => railway.plan.lines.any(
+        (siding, line) => line.is_siding
+          and railway.stock.laid(siding) == 9
+          and distance(line.poses[4].at, middle) < 1.2
+      )
+      :works => railway.trains[id].errand is not none
+    }
+  }
+}
+
+fn expect_trains_apart_and_on_track(railway: Railway) {
   bodies = List.filled_by(train_count, id => body_of(railway, id))
   for id, train in railway.dispatcher.runs {
     expect train.held.all(
