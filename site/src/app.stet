@@ -66,7 +66,7 @@ view Page() {
   <main class="light" on.keydown={press_key(event)}>
     <canvas
       role="img"
-      aria-label="A port beside a wide prairie"
+      aria-label="A railway being built from a port across a wide prairie. Drag out from the track to sketch a branch."
       on.mount={@screen = element}
       on.pointerdown={@game.press(event)}
       on.pointermove={@game.move(event)}

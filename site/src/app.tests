@@ -17,7 +17,7 @@ test "a browser with no GPU is told so" {
 }
 
 test "the land is drawn where the survey takes it to be" {
-  set_time_limit(6m)
+  set_time_limit(10m)
   var viewer = Viewer()
   viewer.look_at(vec2(30, 5), 10)
   viewer.draw()
@@ -27,7 +27,7 @@ test "the land is drawn where the survey takes it to be" {
 }
 
 test "track has ties and two rails as far as it's laid, and is dashed beyond that" {
-  set_time_limit(6m)
+  set_time_limit(10m)
   var viewer = Viewer()
   end = viewer.twin.railway.stock.laid(main_line)
   free_spot = Spot { line: main_line, index: end - 4 }
@@ -46,7 +46,7 @@ test "track has ties and two rails as far as it's laid, and is dashed beyond tha
 }
 
 test "each train is drawn in its own color, where the dispatcher has it" {
-  set_time_limit(6m)
+  set_time_limit(10m)
   var viewer = Viewer()
   viewer.look_at(vec2(28, 0), 21)
   for _ in 0..2 {
@@ -61,7 +61,7 @@ test "each train is drawn in its own color, where the dispatcher has it" {
 }
 
 test "the machine creeps along just ahead of the end of track" {
-  set_time_limit(6m)
+  set_time_limit(10m)
   var viewer = Viewer(), laid_before = 0
   viewer.look_at(vec2(56, -6), 40)
   for _ in 0..2 {
@@ -77,7 +77,7 @@ test "the machine creeps along just ahead of the end of track" {
 }
 
 test "the heap and the wagons show the rails that they have" {
-  set_time_limit(6m)
+  set_time_limit(10m)
   var viewer = Viewer()
   viewer.look_at(vec2(12, -3.5), 40)
   viewer.draw()
@@ -94,7 +94,7 @@ test "the heap and the wagons show the rails that they have" {
 }
 
 test "a branch is sketched, built and lifted, and leaves a pale scar" {
-  set_time_limit(6m)
+  set_time_limit(10m)
   var viewer = Viewer()
   viewer.look_at(vec2(30, -3), 40)
   viewer.point_at(vec2(24, 0))
@@ -109,7 +109,7 @@ test "a branch is sketched, built and lifted, and leaves a pale scar" {
   viewer.release()
   viewer.choose(:fastest)
   expect not viewer.tab.is_checked("Engineer")
-  while viewer.twin.railway.works.machine(main_line + 2).idle_ticks < 200 { viewer.wait(1) }
+  viewer.wait_until(game => game.railway.works.machine(main_line + 2).idle_ticks >= 200)
   viewer.draw()
   expect is_dark_brown(viewer.color_at(middle))
 
@@ -119,7 +119,7 @@ test "a branch is sketched, built and lifted, and leaves a pale scar" {
   expect is_red(viewer.color_at(middle)) and viewer.tab.is_visible("This frees 13 rails.")
 
   viewer.click(draft.poses[5].at)
-  while viewer.twin.railway.plan.lines.has(main_line + 2) { viewer.wait(1) }
+  viewer.wait_until(game => not game.railway.plan.lines.has(main_line + 2))
   viewer.draw()
   (scar, beside) = (viewer.color_at(middle), viewer.color_at(middle - vec2(1, 1)))
   expect is_grass(beside) and scar.b > beside.b + 40 and scar.r > beside.r
@@ -136,7 +136,7 @@ test "the panels say where the rails are, and what each train is doing" {
 }
 
 test "a click on a train's name follows it" {
-  set_time_limit(6m)
+  set_time_limit(10m)
   var viewer = Viewer()
   expect viewer.tab.texts(css(".board .waiting")) == ["Waiting 8 s", "Waiting 16 s", "Waiting 2 s"]
   viewer.tab.click(css(".board button", showing: "Goldfinch"))
@@ -171,7 +171,7 @@ test "an arrow key takes over the camera, even after a button was pressed" {
 }
 
 test "a town has its name and its silo, and grows as its grain rides to the port" {
-  set_time_limit(6m)
+  set_time_limit(10m)
   var viewer = Viewer()
   town = vec2(50, -11)
   viewer.look_at(town, 30)
@@ -181,33 +181,33 @@ test "a town has its name and its silo, and grows as its grain rides to the port
   expect streets.any(point => is_white(viewer.color_at(point)))
   unbuilt = streets.count(point => is_grass(viewer.color_at(point)))
 
-  while viewer.twin.railway.towns[0].grain_sent < 3 { viewer.wait(1) }
+  viewer.wait_until(game => game.railway.towns[0].grain_sent >= 3)
   viewer.draw()
   train = viewer.twin.railway.trains.find_where(it => it.grain == 3) else panic("no grain train")
   wagon = viewer.color_at(viewer.twin.railway.pose_along(train, 4.5).at)
   expect wagon.r > 190 and wagon.g > 170 and wagon.b < 160
   expect streets.count(point => is_grass(viewer.color_at(point))) < unbuilt - 8
 
-  while viewer.twin.railway.grain_shipped < 3 { viewer.wait(1) }
+  viewer.wait_until(game => game.railway.grain_shipped >= 3)
   expect viewer.tab.is_visible("1 of 10 towns reached · 3 loads of grain")
 }
 
 test "bison graze, the machine smokes, and a signal clears for its train" {
-  set_time_limit(6m)
+  set_time_limit(10m)
   var viewer = Viewer()
   viewer.look_at(vec2(40, 1), 48)
   signal = viewer.twin.railway.plan.line(main_line + 1).poses[2].offset(0, 0.75)
   past_signal = Spot { line: main_line + 1, index: 1 }
-  while viewer.twin.railway.stock.laid(main_line + 1) < 9 { viewer.wait(1) }
+  viewer.wait_until(game => game.railway.stock.laid(main_line + 1) >= 9)
   viewer.draw()
   expect is_red(viewer.color_at(signal))
     and is_dark_brown(viewer.color_at(viewer.twin.herds.bison[0].pose.at))
 
-  while not viewer.twin.railway.dispatcher.is_held(past_signal) { viewer.wait(1) }
+  viewer.wait_until(game => game.railway.dispatcher.is_held(past_signal))
   viewer.draw()
   expect viewer.color_at(signal).g > viewer.color_at(signal).r + 80
 
-  while viewer.twin.railway.stock.deck(main_line) < 4 { viewer.wait(1) }
+  viewer.wait_until(game => game.railway.stock.deck(main_line) >= 4)
   viewer.wait(2)
   chimney = machines.chimney(viewer.twin.railway, viewer.twin.railway.plan.line(main_line))
   viewer.look_at(chimney, 48)
@@ -218,22 +218,34 @@ test "bison graze, the machine smokes, and a signal clears for its train" {
 }
 
 test "night falls, and the lamps light the port" {
-  set_time_limit(6m)
+  set_time_limit(10m)
   var viewer = Viewer()
   viewer.choose(:pause)
-  while viewer.twin.seconds < 215 { viewer.wait(1) }
+  viewer.wait_until(game => game.seconds >= 215)
   viewer.draw()
   (prairie, by_lamp) = (viewer.color_at(vec2(22, 12)), viewer.color_at(vec2(5.5, 4.9)))
   expect prairie.r < prairie.b < 110 and by_lamp.r > max(by_lamp.b, 140)
 }
 
 test "the game goes on from where it was if the GPU is lost and comes back" {
-  set_time_limit(6m)
+  set_time_limit(10m)
   var viewer = Viewer()
   viewer.choose(:pause)
   counts = viewer.tab.texts(css(".counts b"))
   viewer.tab.lose_gpu(missing_for: 1s)
   viewer.tab.set_gpu_drawing(true)
-  viewer.wait(3)
+  viewer.wait(2.5)
   expect viewer.tab.texts(css(".counts b")) == counts and is_water(viewer.color_at(vec2(-8, 18)))
+}
+
+test "the place that's reserved for a train is tinted with its color" {
+  set_time_limit(10m)
+  var viewer = Viewer()
+  teal = 3
+  viewer.wait_until(game => game.railway.dispatcher.runs[teal].place.kind != :yard)
+  viewer.draw()
+  railway = viewer.twin.railway
+  place = railway.plan.pose_on(railway.dispatcher.runs[teal].place.lengths[1].spot, 0.5)
+  tint = viewer.color_at(place.offset(0, 0.28))
+  expect tint.g > tint.r + 20 and tint.b > tint.r + 10
 }

@@ -24,24 +24,33 @@ pub fn Viewer.new() -> Viewer {
   viewer.twin.camera.resize(vec2(1024, 640))
   viewer.draw()
 
-  // By now the line has reached its first town, and a siding is being laid.
-  viewer.wait(34)
+  // This hurries on until the line has reached its first town, and a siding is being laid.
+  viewer.choose(:fastest)
+  viewer.wait(4.25)
+  viewer.choose(:normal)
   viewer
 }
 
-fn Viewer.next_frame(edit self) {
-  wait(1s / frames_per_second)
-  @twin.advance(1 / F64(frames_per_second))
+// Plays the twin on until something is so, and then lets the page catch up.
+pub fn Viewer.wait_until(edit self, condition: fn(Game) -> Bool) {
+  var frames = 0
+  while not condition(@twin) {
+    @twin.advance(1 / F64(frames_per_second))
+    frames += 1
+  }
+
+  wait(1s * frames / frames_per_second)
 }
 
-pub fn Viewer.wait(edit self, seconds: Int) {
-  for _ in 0..seconds * frames_per_second { @next_frame() }
+pub fn Viewer.wait(edit self, seconds: F64) {
+  end = @twin.seconds + seconds
+  @wait_until(game => game.seconds >= end)
 }
 
 // A test's GPU is slow, so it only draws when asked to.
 pub fn Viewer.draw(edit self) {
   @tab.set_gpu_drawing(true)
-  @next_frame()
+  @wait(1 / F64(frames_per_second))
   @tab.set_gpu_drawing(false)
 }
 
