@@ -9,10 +9,10 @@ import widgets/toasts
 import widgets/tooltips
 import ./commands
 import ./game { Game }
-import ./panels/signposts { Signposts }
-import ./panels/help { Help }
 import ./panels/board { Board }
+import ./panels/help { Help }
 import ./panels/ledger { Ledger }
+import ./panels/signposts { Signposts }
 import ./panels/toolbar { Toolbar }
 import ./picture/picture { Picture }
 

@@ -4,10 +4,10 @@ import ./looking {
   Viewer, is_grass, is_ochre, is_red, is_dark_brown, is_water, is_white, nearest_livery,
 }
 
-import ./rules/dispatcher { Spot }
-import ./rules/plan { main_line }
 import ./picture/machines
 import ./picture/port
+import ./rules/dispatcher { Spot }
+import ./rules/plan { main_line }
 import ./rules/stock { train_count }
 
 with test_tabs

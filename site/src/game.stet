@@ -1,15 +1,15 @@
 // A game in progress: the railway, its clock, the view of it, and what the player's hand is doing.
 import shading { Vec2, vec2 }
 import extra/gestures { Motion }
+import ./camera { Camera }
 import ./focus { Focus }
 import ./herds { Herds }
-import ./tools { Tool }
-import ./camera { Camera }
+import ./rules/engineer
+import ./rules/land { townsites }
 import ./rules/plan { Joint, Order, main_line }
 import ./rules/railway { Railway, ticks_per_second }
 import ./rules/survey
-import ./rules/land { townsites }
-import ./rules/engineer
+import ./tools { Tool }
 
 // The first line is already under way when the page opens.
 const head_start_seconds = 18

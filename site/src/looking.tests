@@ -2,10 +2,10 @@
 import shading { Vec2, round, vec2, vec3 }
 import test_tabs { BrowserTab, TestColor, css, open_blank_tab, wait }
 import extra/gestures
-import ./game { Game }
 import ./commands { Command }
-import ./rules/pose { Pose }
+import ./game { Game }
 import ./liveries { liveries }
+import ./rules/pose { Pose }
 
 const frames_per_second = 4
 

@@ -1,14 +1,14 @@
 // What's painted over the map to show the plan, and the dispatcher's work.
 import math { tau }
 import shading { Rgba, Vec2, srgb }
-import ../rules/pose { Pose, Span, spans }
-import ../rules/dispatcher { train_lengths }
-import ./trains { paints }
-import ../rules/railway { Railway }
 import ../game { Game }
+import ../rules/dispatcher { train_lengths }
 import ../rules/land { townsites }
+import ../rules/pose { Pose, Span, spans }
+import ../rules/railway { Railway }
 import ../rules/towns
 import ./track { Mark }
+import ./trains { paints }
 
 const pencil = srgb(0x1c2a3a)
 const chalk = srgb(0xfffdf4)

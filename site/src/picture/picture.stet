@@ -5,6 +5,7 @@ import graphics as g
 import shading { black, rgb, transparent }
 import ../game { Game }
 import ../rules/railway { Railway }
+import ./bison
 import ./ground { Ground }
 import ./lighting { Lighting }
 import ./machines
@@ -12,11 +13,10 @@ import ./marks
 import ./port
 import ./scenery { Scenery }
 import ./shapes { Lamp, Scene, Shape }
-import ./sky { Sky }
-import ./track
-import ./bison
 import ./signals
+import ./sky { Sky }
 import ./smoke { Smoke }
+import ./track
 import ./trains
 
 // What's kept from frame to frame. The rules depend on none of it, so it can all be made again if

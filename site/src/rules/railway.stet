@@ -1,8 +1,8 @@
 // The whole railway, which moves on one tick at a time. Its parts are errands.stet, which finds
 // work for the trains, and driving.stet, which takes them there and back.
 import ./dispatcher { Dispatcher, Leg, Spot, steps_per_length, train_lengths }
-import ./pose { Pose, distance }
 import ./plan { Joint, Line, Order, Plan, siding_lengths, taper_lengths }
+import ./pose { Pose, distance }
 import ./routes { Loop }
 import ./stock {
   Stock, TrainId, starting_rails, train_count, trainload, wagonload, wagons_per_train,

@@ -65,6 +65,18 @@ test "a town sends its grain to the port while a line serves it, and no longer" 
   expect railway.grain_shipped == sent and railway.towns[0].grain == 9
 }
 
+test "a salvage train that comes early waits for the machine to reach it" {
+  var railway = Railway()
+  build_to(edit railway, 31, 0)
+  finish(edit railway)
+  run(edit railway, 10)
+  railway.obey(:lift(Joint { line: main_line, index: 0 }))
+  while railway.trains.all(train => train.stage != :working) { railway.tick() }
+  expect railway.stock.laid(main_line) > 4
+  while railway.stock.loads.sum() == 0 { railway.tick() }
+  expect railway.stock.laid(main_line) <= 2
+}
+
 type Whim = build | add_siding | lift | keep
 
 fn order_for(plan: Plan, whim: Whim, x: F32, y: F32) -> Order? {
