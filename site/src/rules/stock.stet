@@ -26,6 +26,7 @@ pub type Stock {
 
 pub fn Stock.new() -> Stock {
   claim result.heap == starting_rails
+  claim every line: Int { result.share(line) == Share {} }
 
   Stock { heap: starting_rails, loads: List.filled(train_count, 0) }
 }
@@ -48,6 +49,14 @@ pub fn Stock.tally(self) -> Tally {
   }
 }
 
+pub spec fn keeps_other_trains(before: Stock, after: Stock, train: TrainId) -> Bool {
+  every other in 0..train_count { other == train or after.loads[other] == before.loads[other] }
+}
+
+pub spec fn keeps_other_lines(before: Stock, after: Stock, line: Int) -> Bool {
+  every other: Int { other == line or after.share(other) == before.share(other) }
+}
+
 // Moves a rail from the heap to a train. Like each move below, it returns false and does nothing
 // if there's no rail to take, or no room for it.
 pub fn Stock.load(edit self, train: TrainId) -> ignorable Bool {
@@ -56,6 +65,8 @@ pub fn Stock.load(edit self, train: TrainId) -> ignorable Bool {
     @heap == old @heap - 1 and @loads[train] == old @loads[train] + 1
   }
 
+  claim keeps_other_trains(old self, self, train)
+  claim identical(@shares, old @shares)
   claim result or identical(self, old self)
 
   if @heap == 0 or @loads[train] == trainload { return false }
@@ -71,6 +82,8 @@ pub fn Stock.unload(edit self, train: TrainId) -> ignorable Bool {
     @heap == old @heap + 1 and @loads[train] == old @loads[train] - 1
   }
 
+  claim keeps_other_trains(old self, self, train)
+  claim identical(@shares, old @shares)
   claim result or identical(self, old self)
 
   if @loads[train] == 0 { return false }
@@ -86,6 +99,8 @@ pub fn Stock.deliver(edit self, train: TrainId, line: Int) -> ignorable Bool {
     @deck(line) == old @deck(line) + 1 and @loads[train] == old @loads[train] - 1
   }
 
+  claim keeps_other_trains(old self, self, train) and keeps_other_lines(old self, self, line)
+  claim @heap == old @heap and @laid(line) == old @laid(line)
   claim result or identical(self, old self)
 
   share = @share(line)
@@ -102,6 +117,8 @@ pub fn Stock.collect(edit self, train: TrainId, line: Int) -> ignorable Bool {
     @deck(line) == old @deck(line) - 1 and @loads[train] == old @loads[train] + 1
   }
 
+  claim keeps_other_trains(old self, self, train) and keeps_other_lines(old self, self, line)
+  claim @heap == old @heap and @laid(line) == old @laid(line)
   claim result or identical(self, old self)
 
   share = @share(line)
@@ -118,6 +135,8 @@ pub fn Stock.lay(edit self, line: Int) -> ignorable Bool {
     @laid(line) == old @laid(line) + 1 and @deck(line) == old @deck(line) - 1
   }
 
+  claim keeps_other_lines(old self, self, line)
+  claim @heap == old @heap and @loads == old @loads
   claim result or identical(self, old self)
 
   share = @share(line)
@@ -133,6 +152,8 @@ pub fn Stock.lift(edit self, line: Int) -> ignorable Bool {
     @laid(line) == old @laid(line) - 1 and @deck(line) == old @deck(line) + 1
   }
 
+  claim keeps_other_lines(old self, self, line)
+  claim @heap == old @heap and @loads == old @loads
   claim result or identical(self, old self)
 
   share = @share(line)
