@@ -86,6 +86,7 @@ pub fn Dispatcher.clear(edit self, train: TrainId, leg: Leg) -> Bool {
 
   claim result or identical(self, old self)
   claim @runs[train].rolled == old @runs[train].rolled
+  claim @runs[train].is_outbound == old @runs[train].is_outbound
   claim every other in 0..train_count { other == train or @runs[other] == (old @runs)[other] }
 
   held = @runs[train].held + leg.way
@@ -116,7 +117,12 @@ pub fn Dispatcher.is_held(self, spot: Spot) -> Bool {
 }
 
 // How far the train may still go. It's 0 once the train is standing in its place.
-pub fn Run.steps_left(self) -> Int { (@held.size - train_lengths) * steps_per_length - @rolled }
+pub fn Run.steps_left(self) -> Int {
+  // The track behind the train, under it and ahead of it is all that it holds.
+  claim @rolled + train_lengths * steps_per_length + result == @held.size * steps_per_length
+
+  (@held.size - train_lengths) * steps_per_length - @rolled
+}
 
 // The last length of the train's place.
 pub fn Run.far_end(self) -> Spot { @held[@held.size - 1].spot }
@@ -128,6 +134,7 @@ pub fn Dispatcher.roll(edit self, train: TrainId, speed: Speed) {
   claim @runs[train].steps_left() == max(old @runs[train].steps_left() - speed, 0)
   claim ends_with(old @runs[train].held, @runs[train].held)
   claim @runs[train].place == old @runs[train].place
+  claim @runs[train].is_outbound == old @runs[train].is_outbound
   claim every other in 0..train_count { other == train or @runs[other] == (old @runs)[other] }
 
   edit run = @runs[train]
@@ -142,6 +149,8 @@ pub fn Dispatcher.roll(edit self, train: TrainId, speed: Speed) {
 pub fn Dispatcher.turn(edit self, train: TrainId) {
   require @runs[train].held.size == train_lengths
   claim @runs[train].held == (old @runs[train].held).reversed()
+  claim @runs[train].is_outbound != old @runs[train].is_outbound
+  claim @runs[train].place.kind == old @runs[train].place.kind
   claim every other in 0..train_count { other == train or @runs[other] == (old @runs)[other] }
 
   run = @runs[train]
