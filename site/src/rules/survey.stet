@@ -43,6 +43,10 @@ fn is_plain_track(plan: Plan, from: Joint, lengths: Int) -> Bool {
 // Track that follows a stroke from `start` as well as it can, and stops short of anything in its
 // way. It's none if that leaves too little to be worth building.
 pub fn follow(plan: Plan, start: Joint, stroke: [Vec2]) -> Draft? {
+  claim if result is some(draft) {
+    draft.start == start and is_on_open_land(draft.poses) and keeps_its_distance(plan, draft.poses)
+  }
+
   is_extension = start.index == plan.line(start.line).size()
   var poses: List<Pose> = if is_extension {
     [plan.pose_at(start)]
@@ -54,6 +58,8 @@ pub fn follow(plan: Plan, start: Joint, stroke: [Vec2]) -> Draft? {
 
   var aim = 0
   loop {
+    invariant is_on_open_land(poses) and keeps_its_distance(plan, poses)
+
     here = poses[poses.size - 1]
     while aim < stroke.size - 1 and not is_worth_aiming_at(plan, poses, stroke[aim]) { aim += 1 }
     target = try stroke.get(aim)
@@ -70,6 +76,26 @@ pub fn follow(plan: Plan, start: Joint, stroke: [Vec2]) -> Draft? {
 
   if poses.size <= shortest_draft { return none }
   Draft { kind: if is_extension { :extension } else { :branch }, start, poses }
+}
+
+spec fn is_on_open_land(poses: [Pose]) -> Bool {
+  every joint in 1..poses.size { land.is_open(poses[joint].at) }
+}
+
+// Once it's past its turnout, a line never comes back near itself, or near any other line.
+spec fn keeps_its_distance(plan: Plan, poses: [Pose]) -> Bool {
+  every joint in turnout_lengths + 1..poses.size {
+    is_two_lengths_from(poses[joint].at, poses[..joint - 3])
+      and is_two_lengths_from_lines(poses[joint].at, plan)
+  }
+}
+
+spec fn is_two_lengths_from_lines(point: Vec2, plan: Plan) -> Bool {
+  every _, line in plan.lines { is_two_lengths_from(point, line.poses) }
+}
+
+spec fn is_two_lengths_from(point: Vec2, poses: [Pose]) -> Bool {
+  every pose in poses { (pose.at - point).length_squared() >= 4 }
 }
 
 // A hand turns more sharply than a train, and a line that chased its every point would go in
@@ -89,6 +115,8 @@ fn has_arrived(here: Pose, end: Vec2) -> Bool {
 
 // The first lengths of a branch, which peel away from its parent on the side where the stroke goes.
 fn turnout(plan: Plan, start: Joint, stroke: [Vec2]) -> List<Pose>? {
+  claim if result is some(found) { found.size == turnout_lengths + 1 }
+
   parent = plan.line(start.line).poses[start.index..]
   away = try stroke.first_where(point => parent.all(pose => distance(pose.at, point) > look_ahead))
   beside = try parent.min_by(pose => distance(pose.at, away))
@@ -103,6 +131,11 @@ fn turnout(plan: Plan, start: Joint, stroke: [Vec2]) -> List<Pose>? {
 }
 
 fn has_room_for(plan: Plan, start: Joint, poses: [Pose], point: Vec2) -> Bool {
+  claim if result { land.is_open(point) }
+  claim if result and poses.size > turnout_lengths {
+    is_two_lengths_from(point, poses[..poses.size - 3]) and is_two_lengths_from_lines(point, plan)
+  }
+
   if poses.size <= turnout_lengths { return is_clear_of_neighbors(plan, start, point) }
   land.is_open(point)
     and is_clear_of(poses[..poses.size - 3], point, clearance)
