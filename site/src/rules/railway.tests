@@ -77,6 +77,27 @@ test "a salvage train that comes early waits for the machine to reach it" {
   expect railway.stock.laid(main_line) <= 2
 }
 
+test "lifted rails stay on their wagons until the train is back at the buffers" {
+  var railway = Railway()
+  build_to(edit railway, 70, 0)
+  finish(edit railway)
+  (heap, laid) = (railway.stock.heap, railway.stock.laid(main_line))
+  railway.obey(:lift(Joint { line: main_line, index: laid - 12 }))
+  run(edit railway, 1)
+  id = railway.trains.find_where(train => train.errand == :salvage(main_line))
+    else panic("no salvage train")
+  while railway.trains[id].stage != :homeward { railway.tick() }
+  expect railway.pose_along(id, 0).at.x > 50
+
+  while railway.pose_along(id, 0).at.x > 5 {
+    expect railway.stock.loads[id] == 12 and railway.stock.heap == heap
+    railway.tick()
+  }
+
+  run(edit railway, 4)
+  expect railway.stock.loads[id] == 0 and railway.stock.heap == heap + 12
+}
+
 type Whim = build | add_siding | lift | keep
 
 fn order_for(plan: Plan, whim: Whim, x: F32, y: F32) -> Order? {

@@ -19,15 +19,24 @@ pub fn add_siding(edit railway: Railway, x: F32, y: F32) {
 }
 
 pub fn run(edit railway: Railway, seconds: Int) {
-  var before = copy railway.stock
+  var before = copy railway.stock, last_seen = middles_of_trains(railway)
   for tick in 1..=seconds * ticks_per_second {
     railway.tick()
+    if railway.stock != before {
+      expect_heap_to_deal_in_the_yard(railway, before)
+      expect_rails_to_have_ridden(railway, before)
+      before = railway.stock
+    }
+
     if tick % 12 != 0 { continue }
     expect_all_accounted_for(railway)
-    expect_rails_to_have_ridden(railway, before)
     expect_trains_apart_and_on_track(railway)
     expect_real_places(railway)
-    before = railway.stock
+
+    // No train jumps. At full speed, one has gone about a length and a quarter.
+    for id, middle in middles_of_trains(railway) {
+      expect distance(replace(edit last_seen[id], middle), middle) < 1.6
+    }
   }
 }
 
@@ -61,13 +70,36 @@ fn expect_all_accounted_for(railway: Railway) {
     == railway.grain_shipped + railway.trains.sum(it => it.grain)
 }
 
-// A line only gains or loses rails while a train is near its end.
+// The heap loses just what's gained by the trains that stand at the buffers, under the crane.
+fn expect_heap_to_deal_in_the_yard(railway: Railway, before: Stock) {
+  var taken = 0
+  for id in 0..train_count {
+    gain = railway.stock.loads[id] - before.loads[id]
+    if gain != 0 and is_under_crane(railway, id) { taken += gain }
+  }
+
+  expect railway.stock.heap == before.heap - taken
+}
+
+fn is_under_crane(railway: Railway, id: TrainId) -> Bool {
+  railway.trains[id].speed == 0
+    and body_of(railway, id).all(point => 5.49 < point.x < 9.51 and point.y.abs() < 3)
+}
+
+// A line gains just what's lost by the trains that were sent to it and are near its end.
 fn expect_rails_to_have_ridden(railway: Railway, before: Stock) {
   for id, line in railway.plan.lines {
     laid = railway.stock.laid(id)
-    if laid + railway.stock.deck(id) == before.laid(id) + before.deck(id) { continue }
-    bodies = List.filled_by(train_count, train => body_of(railway, train))
-    expect bodies.any(body => body.any(point => distance(point, line.poses[laid].at) < 6))
+    var brought = 0
+    for train in 0..train_count {
+      given = before.loads[train] - railway.stock.loads[train]
+      some(:supply(sent_to) | :salvage(sent_to)) = railway.trains[train].errand else continue
+      if given == 0 or sent_to != id or is_under_crane(railway, train) { continue }
+      expect body_of(railway, train).any(point => distance(point, line.poses[laid].at) < 6)
+      brought += given
+    }
+
+    expect laid + railway.stock.deck(id) == before.laid(id) + before.deck(id) + brought
   }
 }
 
@@ -101,6 +133,10 @@ fn expect_trains_apart_and_on_track(railway: Railway) {
       expect other.all(theirs => bodies[id].all(own => distance(own, theirs) > 0.65))
     }
   }
+}
+
+fn middles_of_trains(railway: Railway) -> List<Vec2> {
+  List.filled_by(train_count, id => body_of(railway, id)[train_lengths - 1])
 }
 
 // Points along a train. They stop short of its ends, since trains may stand buffer to buffer.
