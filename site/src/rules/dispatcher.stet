@@ -1,6 +1,8 @@
 // The dispatcher, who knows where each train is and what track it may use. A train can only move
 // through this module, so its rules hold however the trains are routed or driven.
-import ./stock { TrainId, train_count }
+import ./network
+import ./plan { Plan }
+import ./stock { Stock, TrainId, train_count }
 
 // A train covers this many lengths of track.
 pub const train_lengths = 5
@@ -71,15 +73,16 @@ fn standing_in_yard(road: Int) -> Run {
   Run { held: lengths, place: Place { kind: :yard, lengths } }
 }
 
-// Lets a train onto a leg, if the leg ends in its place and all of it is free. The way and the
-// place are reserved together, or not at all.
-pub fn Dispatcher.clear(edit self, train: TrainId, leg: Leg) -> Bool {
+// Lets a train onto a leg, if the leg is real track that ends in its place and all of it is free.
+// The way and the place are reserved together, or not at all.
+pub fn Dispatcher.clear(edit self, train: TrainId, leg: Leg, plan: Plan, stock: Stock) -> Bool {
+  spec is_sound = network.is_sound_leg(plan, stock, train, old @runs[train], leg)
   spec wanted = old @runs[train].held + leg.way
   spec is_free = every other in 0..train_count {
     other == train or are_apart(leg.way, (old @runs)[other].held)
   }
 
-  claim result == (is_free and ends_with(wanted, leg.place.lengths))
+  claim result == (is_sound and is_free and ends_with(wanted, leg.place.lengths))
   claim if result {
     @runs[train].held == wanted and @runs[train].place == leg.place
   }
@@ -92,6 +95,7 @@ pub fn Dispatcher.clear(edit self, train: TrainId, leg: Leg) -> Bool {
   held = @runs[train].held + leg.way
   if held[held.size - train_lengths..] != leg.place.lengths { return false }
   if @train_in_the_way(train, leg.way) is not none { return false }
+  if not network.can_run(plan, stock, train, @runs[train], leg) { return false }
   @runs[train] = Run { ..@runs[train], held, place: leg.place }
   true
 }

@@ -21,7 +21,7 @@ fn Railway.clear_trains(edit self) {
     leg = @next_leg(id, loops) else continue
     is_homeward = @trains[id].stage == :homeward
     if not is_homeward and leg.way.any(length => kept_free.has(length.block)) { continue }
-    is_cleared = @dispatcher.clear(id, leg)
+    is_cleared = @dispatcher.clear(id, leg, @plan, @stock)
     if not is_cleared and is_homeward and @trains[id].waited > overdue_ticks {
       for length in leg.way { kept_free.add(length.block) }
     }

@@ -1,14 +1,7 @@
-import shading { vec2 }
+import ./laid_out { branch, laid_out, roll_to_place }
 import ./plan { main_line }
-import ./survey
 
-// The main line is 40 long, and has siding 7 beside it from joint 17 to joint 26.
-fn sample() -> Plan {
-  var plan = Plan()
-  plan.adopt(survey.follow(plan, joint(0), [vec2(59, 0)]) else panic("no main line"))
-  plan.adopt(survey.siding_near(plan, vec2(40, 0.5), 6) else panic("no siding"))
-  plan
-}
+fn sample() -> Plan { laid_out().0 }
 
 fn joint(index: Int) -> Joint { Joint { line: main_line, index } }
 fn spot(line: Int, index: Int) -> Spot { Spot { line, index } }
@@ -40,7 +33,38 @@ test "a train leaves a loop by its near end" {
 test "no train is sent to wait behind one that's on a loop's far points" {
   (stop, is_on_points) = each((29, true), (30, true), (31, false))
   var dispatcher = Dispatcher()
-  expect dispatcher.clear(0, leg_out(sample(), [], 0, spot(0, 4), joint(stop)) else panic("no leg"))
-  second = leg_out(sample(), loops, 1, spot(1, 4), joint(40)) else panic("no leg")
+  (plan, stock) = laid_out()
+  first = leg_out(plan, [], 0, spot(0, 4), joint(stop)) else panic("no leg")
+  expect dispatcher.clear(0, first, plan, stock)
+  second = leg_out(plan, loops, 1, spot(1, 4), joint(40)) else panic("no leg")
   expect would_shut_in(dispatcher, loops, second) == is_on_points
+}
+
+test "the dispatcher clears every leg to any joint, and every leg home again" {
+  (plan, stock) = laid_out()
+  var dispatcher = Dispatcher()
+  line = each(main_line, branch)
+  for index in 0..=stock.laid(line) {
+    stop = Joint { line, index }
+    while dispatcher.runs[2].place.kind != :works {
+      leg = leg_out(plan, loops, 2, dispatcher.runs[2].far_end(), stop) else panic("no leg")
+      expect dispatcher.clear(2, leg, plan, stock)
+    }
+
+    roll_to_place(edit dispatcher, 2)
+    expect plan.pose_on(dispatcher.runs[2].far_end(), 1).at == plan.pose_at(stop).at
+    dispatcher.turn(2)
+    while dispatcher.runs[2].place.kind != :yard {
+      expect dispatcher.clear(
+        2,
+        leg_home(plan, loops, 2, dispatcher.runs[2].far_end()),
+        plan,
+        stock,
+      )
+    }
+
+    roll_to_place(edit dispatcher, 2)
+    dispatcher.turn(2)
+    expect dispatcher == Dispatcher()
+  }
 }

@@ -1,6 +1,6 @@
 import shading { vec2 }
-import ./dispatcher { Leg, Length, Place }
 import ./plan { Joint, main_line }
+import ./routes
 import ./survey
 
 data Site { plan: Plan, stock: Stock, works: Works, dispatcher: Dispatcher }
@@ -45,12 +45,10 @@ test "lifting leaves a scar for each length, from the end of track backward" {
 test "a machine doesn't lift track that a train holds" {
   var site = Site(12)
   site.work()
-  way = List.filled_by(8, index => {
-    spot = Spot { line: main_line, index }
-    Length { spot, block: spot }
-  })
-
-  expect site.dispatcher.clear(1, Leg { way, place: Place { kind: :works, lengths: way[3..] } })
+  stop = Joint { line: main_line, index: 8 }
+  leg = routes.leg_out(site.plan, [], 1, site.dispatcher.runs[1].far_end(), stop)
+    else panic("no leg")
+  expect site.dispatcher.clear(1, leg, site.plan, site.stock)
   site.plan.abandon(Joint { line: main_line, index: 0 })
   site.work()
   expect site.stock.laid(main_line) == 8
