@@ -7,6 +7,20 @@ import ./yard
 
 // ## What the words mean
 
+// A line only has rails while its parent is laid as far as where they meet. That parent then has
+// rails too, and so on back to the port.
+pub spec fn is_joined_to_port(plan: Plan, stock: Stock) -> Bool {
+  every id: Int {
+    stock.laid(id) + stock.deck(id) == 0 or has_track_to(plan, stock, id)
+  }
+}
+
+pub spec fn has_track_to(plan: Plan, stock: Stock, id: Int) -> Bool {
+  line = plan.lines.get(id) else return false
+  fork = line.fork else return true
+  stock.laid(fork.line) >= fork.index + (if line.is_siding { siding_lengths } else { 0 })
+}
+
 // Whether a leg carries on from the track that a train holds, over laid track with no break in it,
 // to a real place.
 pub spec fn is_sound_leg(plan: Plan, stock: Stock, train: TrainId, run: Run, leg: Leg) -> Bool {

@@ -52,6 +52,30 @@ pub fn Draft.end(self) -> Vec2 { @poses[@poses.size - 1].at }
 pub type Order = build(Draft) | lift(Joint) | keep(Joint)
 
 pub type Plan { pub readonly lines: Map<Int, Line>, next_id: Int = main_line + 1 }
+  claim @lines.has(main_line)
+  claim every id, line in @lines { line.id == id and main_line <= id < @next_id }
+  // Every line but the main one leaves an older line, so they all lead back to the port.
+  claim every id, line in @lines {
+    if line.fork is some(fork) {
+      main_line <= fork.line < id and fork.index > 0
+    } else {
+      id == main_line
+    }
+  }
+  // Nothing leaves a siding.
+  claim every _, line in @lines {
+    if line.fork is some(fork) and @lines.get(fork.line) is some(parent) { not parent.is_siding }
+  }
+
+// The line is in both plans or in neither, and joins the others in the same way.
+pub spec fn is_same_line(before: Plan, after: Plan, id: Int) -> Bool {
+  was = before.lines.get(id) else return not after.lines.has(id)
+  after.lines.get(id) is some(line) and line.fork == was.fork and line.is_siding == was.is_siding
+}
+
+pub spec fn keeps_lines(before: Plan, after: Plan) -> Bool {
+  every id: Int { not before.lines.has(id) or is_same_line(before, after, id) }
+}
 
 pub fn Plan.new() -> Plan {
   var lines = Map<Int, Line>()
@@ -69,6 +93,12 @@ pub fn Offshoot.end(self) -> Int {
 }
 
 pub fn Plan.offshoots(self, parent: Int) -> List<Offshoot> {
+  claim every id, line in @lines {
+    if line.fork is some(fork) and fork.line == parent {
+      result.has(Offshoot { id, start: fork.index, is_siding: line.is_siding })
+    }
+  }
+
   var found = List<Offshoot>()
   for id, line in @lines {
     if line.fork is some(fork) and fork.line == parent {
@@ -109,6 +139,8 @@ pub fn Plan.joints_near(self, point: Vec2, reach: F32) -> List<Joint> {
 }
 
 pub fn Plan.obey(edit self, order: Order) {
+  claim keeps_lines(old self, self)
+
   match order {
     :build(draft) => @adopt(draft)
     :lift(joint) => @abandon(joint)
@@ -128,6 +160,10 @@ pub fn Plan.cost_of(self, order: Order) -> Int { @after(order).rails_wanted() - 
 
 // Adds a draft, and keeps the track that leads to it even if that was to be lifted.
 pub fn Plan.adopt(edit self, draft: Draft) {
+  require not @line(draft.start.line).is_siding
+  require draft.kind == :extension or draft.start.index > 0
+  claim keeps_lines(old self, self)
+
   if draft.kind == :extension {
     edit line = @lines[draft.start.line]
     line.poses.extend(draft.poses[1..])
@@ -151,6 +187,8 @@ pub fn Plan.adopt(edit self, draft: Draft) {
 
 // Wants all the track from the port to this joint, with the sidings along the part that's spared.
 pub fn Plan.keep(edit self, joint: Joint) {
+  claim keeps_lines(old self, self)
+
   old_goal = @line(joint.line).goal
   @lines[joint.line].goal = max(old_goal, joint.index)
   for offshoot in @offshoots(joint.line) {
@@ -164,6 +202,8 @@ pub fn Plan.keep(edit self, joint: Joint) {
 
 // Gives up all the track beyond this joint, with everything that leaves it there.
 pub fn Plan.abandon(edit self, joint: Joint) {
+  claim keeps_lines(old self, self)
+
   @lines[joint.line].goal = min(@line(joint.line).goal, joint.index)
   for offshoot in @offshoots(joint.line) {
     if offshoot.end() > joint.index { @abandon(Joint { line: offshoot.id, index: 0 }) }
@@ -173,6 +213,10 @@ pub fn Plan.abandon(edit self, joint: Joint) {
 // Forgets the lengths of a line that are neither laid nor wanted, and the line itself once it has
 // no rails. A siding keeps its whole shape until it's gone, in case it's wanted again.
 pub fn Plan.trim(edit self, id: Int, share: Share) {
+  claim every other: Int {
+    is_same_line(old self, self, other) or (other == id and share.laid == 0 and share.deck == 0)
+  }
+
   size = max(@line(id).goal, share.laid)
   if size == 0 and share.deck == 0 and id != main_line {
     _ = @lines.swap_remove(id)

@@ -1,6 +1,7 @@
 // The whole railway, which moves on one tick at a time. Its parts are errands.stet, which finds
 // work for the trains, and driving.stet, which takes them there and back.
 import ./dispatcher { Dispatcher, Leg, Spot, steps_per_length, train_lengths }
+import ./network { is_joined_to_port }
 import ./plan { Joint, Line, Order, Plan, siding_lengths, taper_lengths }
 import ./pose { Pose, distance }
 import ./routes { Loop }
@@ -47,6 +48,7 @@ pub type Railway {
   pub readonly grain_shipped: Int = 0,
   pub readonly ticks: Int = 0,
 }
+  claim is_joined_to_port(@plan, @stock)
 
 pub fn Railway.new() -> Railway {
   Railway {

@@ -2,6 +2,7 @@
 // whenever the trains fall behind.
 import ./dispatcher { Dispatcher, Spot }
 import ./land
+import ./network { is_joined_to_port }
 import ./plan { Line, Plan, siding_lengths, taper_lengths }
 import ./pose { Span }
 import ./stock { Stock, trainload }
@@ -30,6 +31,12 @@ pub fn shortfall(plan: Plan, stock: Stock, line: Int) -> Int {
 // How much of a line should be in the ground for now. That's more than its goal if trains still
 // need it to fetch the rails from farther out.
 pub fn lengths_needed(plan: Plan, stock: Stock, line: Line) -> Int {
+  claim line.is_siding or result >= stock.laid(line.id) or every id, other in plan.lines {
+    if stock.laid(id) + stock.deck(id) > 0 and other.fork is some(fork) and fork.line == line.id {
+      result >= fork.index + (if other.is_siding { siding_lengths } else { 0 })
+    }
+  }
+
   laid = stock.laid(line.id)
   if line.goal >= laid { return line.goal }
   if line.is_siding and line.anchor() is some(end) {
@@ -50,7 +57,12 @@ pub fn is_reachable(stock: Stock, line: Line) -> Bool {
 }
 
 pub fn Works.step(edit self, edit plan: Plan, edit stock: Stock, dispatcher: Dispatcher) {
+  proved require is_joined_to_port(plan, stock)
+  claim is_joined_to_port(plan, stock)
+
   for id, line in plan.lines {
+    invariant is_joined_to_port(plan, stock)
+
     (needed, laid) = (lengths_needed(plan, stock, line), stock.laid(id))
     edit machine = @machines.get_or_insert(id, Machine {})
     machine.idle_ticks = if needed == laid and stock.deck(id) == 0 {
@@ -77,7 +89,12 @@ pub fn Works.step(edit self, edit plan: Plan, edit stock: Stock, dispatcher: Dis
   }
 
   if @scars.size > most_scars { @scars.remove_range(0, @scars.size - most_scars) }
-  for id in plan.lines.keys() { plan.trim(id, stock.share(id)) }
+  for id in plan.lines.keys() {
+    invariant is_joined_to_port(plan, stock)
+
+    plan.trim(id, stock.share(id))
+  }
+
   @machines.retain((id, _) => plan.lines.has(id))
 }
 
