@@ -57,13 +57,24 @@ spec fn ends_with(lengths: [Length], ending: [Length]) -> Bool {
   lengths.size >= ending.size and lengths[lengths.size - ending.size..] == ending
 }
 
+// The train is standing at the very start of a road in the yard, and is facing out.
+pub spec fn Run.is_at_buffers(self, road: Int) -> Bool {
+  @held.size == train_lengths
+    and @is_outbound
+    and @place.kind == :yard
+    and network.covers(@place, road, 0, true)
+}
+
 // Each train has a road of its own in the port's yard, whose line has the train's number.
 pub fn Dispatcher.new() -> Dispatcher {
+  claim every train in 0..train_count { result.runs[train].is_at_buffers(train) }
+
   Dispatcher { runs: List.filled_by(train_count, train => standing_in_yard(train)) }
 }
 
 fn standing_in_yard(road: Int) -> Run {
   claim every length in result.held { length.spot.line == road and length.block.line == road }
+  claim result.is_at_buffers(road)
 
   lengths = List.filled_by(train_lengths, index => {
     spot = Spot { line: road, index }

@@ -84,6 +84,13 @@ fn Railway.has_stop_ahead(self, id: TrainId) -> Bool {
 
 fn Railway.turn(edit self, id: TrainId, next: Stage) {
   @dispatcher.turn(id)
+  proof network.train_survives_turning(
+    @plan,
+    @stock,
+    id,
+    old @dispatcher.runs[id],
+    @dispatcher.runs[id],
+  )
   @begin(id, next)
 }
 

@@ -1,8 +1,8 @@
 // Which lengths of track are laid, which of them meet, and where a train may stand. The dispatcher
 // checks each leg against this, so the routes needn't be trusted.
-import ./dispatcher { Leg, Length, Place, Run, Spot, train_lengths }
-import ./plan { Joint, Plan, main_line, siding_lengths, taper_lengths }
-import ./stock { Stock, TrainId }
+import ./dispatcher { Dispatcher, Leg, Length, Place, Run, Spot, train_lengths }
+import ./plan { Joint, Line, Plan, is_same_line, main_line, siding_lengths, taper_lengths }
+import ./stock { Stock, TrainId, train_count }
 import ./yard
 
 // ## What the words mean
@@ -19,6 +19,16 @@ pub spec fn has_track_to(plan: Plan, stock: Stock, id: Int) -> Bool {
   line = plan.lines.get(id) else return false
   fork = line.fork else return true
   stock.laid(fork.line) >= fork.index + (if line.is_siding { siding_lengths } else { 0 })
+}
+
+pub spec fn are_trains_on_track(plan: Plan, stock: Stock, dispatcher: Dispatcher) -> Bool {
+  every train in 0..train_count { is_on_track(plan, stock, train, dispatcher.runs[train]) }
+}
+
+// All that a train holds is one run of laid track, and its place is a real one.
+pub spec fn is_on_track(plan: Plan, stock: Stock, train: TrainId, run: Run) -> Bool {
+  is_path(plan, stock, train, run.held, run.is_outbound)
+    and is_real_place(plan, stock, train, run.place, run.is_outbound)
 }
 
 // Whether a leg carries on from the track that a train holds, over laid track with no break in it,
@@ -110,8 +120,12 @@ pub spec fn is_at_siding(
 ) -> Bool {
   siding_fork(plan, id) is some(fork)
     and stock.laid(id) >= siding_lengths
-    and (covers(place, id, taper_lengths, is_outbound)
-      or covers(place, fork.line, fork.index + taper_lengths, is_outbound))
+    and is_between_tapers(place, id, fork, is_outbound)
+}
+
+spec fn is_between_tapers(place: Place, siding: Int, fork: Joint, is_outbound: Bool) -> Bool {
+  covers(place, siding, taper_lengths, is_outbound)
+    or covers(place, fork.line, fork.index + taper_lengths, is_outbound)
 }
 
 // Whether a place is the lengths of a line from `first` outward, in the order that it's entered.
@@ -119,6 +133,20 @@ pub spec fn covers(place: Place, line: Int, first: Int, is_outbound: Bool) -> Bo
   every at, length in place.lengths {
     length.spot.line == line
       and length.spot.index == first + (if is_outbound { at } else { train_lengths - 1 - at })
+  }
+}
+
+// No train holds the line's last length, or has a place that would stop being a siding without it.
+pub spec fn can_spare_last_length(stock: Stock, dispatcher: Dispatcher, line: Line) -> Bool {
+  laid = stock.laid(line.id)
+  every run in dispatcher.runs {
+    (every length in run.held { length.spot.line != line.id or length.spot.index != laid - 1 })
+      and if line.is_siding
+          and laid == siding_lengths
+          and run.place.kind == :siding
+          and line.fork is some(fork) {
+            not is_between_tapers(run.place, line.id, fork, run.is_outbound)
+          }
   }
 }
 
@@ -195,4 +223,79 @@ fn lies_from(place: Place, line: Int, first: Int, is_outbound: Bool) -> Bool {
   }
 
   true
+}
+
+// ## Lemmas
+
+// A change of plan leaves the trains on track, if it leaves alone the lines that are laid.
+pub proof fn trains_survive_replanning(
+  before: Plan,
+  after: Plan,
+  stock: Stock,
+  dispatcher: Dispatcher,
+) {
+  require are_trains_on_track(before, stock, dispatcher)
+  require every id: Int { stock.laid(id) == 0 or is_same_line(before, after, id) }
+  claim are_trains_on_track(after, stock, dispatcher)
+
+  prove every id: Int {
+    if id < main_line or stock.laid(id) > 0 {
+      fork_of(after, id) == fork_of(before, id)
+        and siding_fork(after, id) == siding_fork(before, id)
+    }
+  }
+
+  prove every train in 0..train_count {
+    is_on_track(after, stock, train, dispatcher.runs[train])
+  } by {
+    run = dispatcher.runs[train]
+    prove every at in 1..run.held.size {
+      follows(after, run.held[at - 1].spot, run.held[at].spot, run.is_outbound)
+    } by {
+      prove is_laid(before, stock, train, run.held[at - 1].spot)
+      prove is_laid(before, stock, train, run.held[at].spot)
+      prove follows(before, run.held[at - 1].spot, run.held[at].spot, run.is_outbound)
+    }
+
+    prove every id, _ in before.lines {
+      if is_at_siding(before, stock, id, run.place, run.is_outbound) {
+        after.lines.has(id) and is_at_siding(after, stock, id, run.place, run.is_outbound)
+      }
+    }
+  }
+}
+
+// So does laying track, and lifting a length that they can spare.
+pub proof fn trains_survive_work(plan: Plan, before: Stock, after: Stock, dispatcher: Dispatcher) {
+  require are_trains_on_track(plan, before, dispatcher)
+  require every id, line in plan.lines {
+    after.laid(id) >= before.laid(id)
+      or (after.laid(id) == before.laid(id) - 1 and can_spare_last_length(before, dispatcher, line))
+  }
+
+  claim are_trains_on_track(plan, after, dispatcher)
+}
+
+// Track is as good for going back over.
+pub proof fn train_survives_turning(
+  plan: Plan,
+  stock: Stock,
+  train: TrainId,
+  before: Run,
+  after: Run,
+) {
+  require is_on_track(plan, stock, train, before) and before.held.size == train_lengths
+  require after.held == before.held.reversed() and after.place.kind == before.place.kind
+  require after.is_outbound != before.is_outbound
+  claim is_on_track(plan, stock, train, after)
+
+  prove every at in 0..train_lengths {
+    after.place.lengths[at] == before.place.lengths[train_lengths - 1 - at]
+  }
+
+  prove every id, _ in plan.lines {
+    if is_at_siding(plan, stock, id, before.place, before.is_outbound) {
+      is_at_siding(plan, stock, id, after.place, after.is_outbound)
+    }
+  }
 }

@@ -1,7 +1,7 @@
 // The whole railway, which moves on one tick at a time. Its parts are errands.stet, which finds
 // work for the trains, and driving.stet, which takes them there and back.
 import ./dispatcher { Dispatcher, Leg, Spot, steps_per_length, train_lengths }
-import ./network { is_joined_to_port }
+import ./network { are_trains_on_track, is_joined_to_port }
 import ./plan { Joint, Line, Order, Plan, siding_lengths, taper_lengths }
 import ./pose { Pose, distance }
 import ./routes { Loop }
@@ -49,6 +49,7 @@ pub type Railway {
   pub readonly ticks: Int = 0,
 }
   claim is_joined_to_port(@plan, @stock)
+  claim are_trains_on_track(@plan, @stock, @dispatcher)
 
 pub fn Railway.new() -> Railway {
   Railway {
@@ -62,7 +63,10 @@ pub fn Railway.new() -> Railway {
 }
 
 // The order has to have been made from the plan as it stands, since a tick may trim that.
-pub fn Railway.obey(edit self, order: Order) { @plan.obey(order) }
+pub fn Railway.obey(edit self, order: Order) {
+  @plan.obey(order)
+  proof network.trains_survive_replanning(old @plan, @plan, @stock, @dispatcher)
+}
 
 // The rails that will be left once all the work is done. It's negative if there aren't enough.
 pub fn Railway.spare_rails(self) -> Int { starting_rails - @plan.rails_wanted() }

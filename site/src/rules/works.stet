@@ -2,7 +2,7 @@
 // whenever the trains fall behind.
 import ./dispatcher { Dispatcher, Spot }
 import ./land
-import ./network { is_joined_to_port }
+import ./network { are_trains_on_track, is_joined_to_port }
 import ./plan { Line, Plan, siding_lengths, taper_lengths }
 import ./pose { Span }
 import ./stock { Stock, trainload }
@@ -57,45 +57,58 @@ pub fn is_reachable(stock: Stock, line: Line) -> Bool {
 }
 
 pub fn Works.step(edit self, edit plan: Plan, edit stock: Stock, dispatcher: Dispatcher) {
-  proved require is_joined_to_port(plan, stock)
-  claim is_joined_to_port(plan, stock)
+  proved require is_joined_to_port(plan, stock) and are_trains_on_track(plan, stock, dispatcher)
+  claim is_joined_to_port(plan, stock) and are_trains_on_track(plan, stock, dispatcher)
 
-  for id, line in plan.lines {
-    invariant is_joined_to_port(plan, stock)
+  for id, _ in plan.lines {
+    invariant is_joined_to_port(plan, stock) and are_trains_on_track(plan, stock, dispatcher)
 
-    (needed, laid) = (lengths_needed(plan, stock, line), stock.laid(id))
-    edit machine = @machines.get_or_insert(id, Machine {})
-    machine.idle_ticks = if needed == laid and stock.deck(id) == 0 {
-      machine.idle_ticks + 1
-    } else {
-      0
-    }
-
-    machine.is_working = if needed > laid {
-      stock.deck(id) > 0
-    } else {
-      needed < laid and can_lift(stock, dispatcher, line)
-    }
-
-    // If the orders change, a rail that's in hand is put back.
-    if machine.progress * (needed - laid) <= 0 { machine.progress = 0 }
-    if not machine.is_working { continue }
-    machine.progress += if needed > laid { pace(line, laid) } else { -2 * pace(line, laid - 1) }
-    if machine.progress >= work_per_length and stock.lay(id) { machine.progress = 0 }
-    if machine.progress <= -work_per_length and stock.lift(id) {
-      machine.progress = 0
-      @scars.push(Span { from: line.poses[laid - 1], to: line.poses[laid] })
-    }
+    @run_machine(plan, edit stock, dispatcher, id)
   }
 
   if @scars.size > most_scars { @scars.remove_range(0, @scars.size - most_scars) }
   for id in plan.lines.keys() {
-    invariant is_joined_to_port(plan, stock)
+    invariant is_joined_to_port(plan, stock) and are_trains_on_track(plan, stock, dispatcher)
 
+    spec untrimmed = plan
     plan.trim(id, stock.share(id))
+    proof network.trains_survive_replanning(untrimmed, plan, stock, dispatcher)
   }
 
   @machines.retain((id, _) => plan.lines.has(id))
+}
+
+fn Works.run_machine(edit self, plan: Plan, edit stock: Stock, dispatcher: Dispatcher, id: Int) {
+  proved require is_joined_to_port(plan, stock) and are_trains_on_track(plan, stock, dispatcher)
+  claim is_joined_to_port(plan, stock)
+  claim are_trains_on_track(plan, stock, dispatcher) by {
+    network.trains_survive_work(plan, old stock, stock, dispatcher)
+  }
+
+  line = plan.line(id)
+  (needed, laid) = (lengths_needed(plan, stock, line), stock.laid(id))
+  edit machine = @machines.get_or_insert(id, Machine {})
+  machine.idle_ticks = if needed == laid and stock.deck(id) == 0 {
+    machine.idle_ticks + 1
+  } else {
+    0
+  }
+
+  machine.is_working = if needed > laid {
+    stock.deck(id) > 0
+  } else {
+    needed < laid and can_lift(stock, dispatcher, line)
+  }
+
+  // If the orders change, a rail that's in hand is put back.
+  if machine.progress * (needed - laid) <= 0 { machine.progress = 0 }
+  if not machine.is_working { return }
+  machine.progress += if needed > laid { pace(line, laid) } else { -2 * pace(line, laid - 1) }
+  if machine.progress >= work_per_length and stock.lay(id) { machine.progress = 0 }
+  if machine.progress <= -work_per_length and stock.lift(id) {
+    machine.progress = 0
+    @scars.push(Span { from: line.poses[laid - 1], to: line.poses[laid] })
+  }
 }
 
 // The work that's done on a length in one tick.
@@ -111,6 +124,8 @@ fn pace(line: Line, index: Int) -> Int {
 
 // Track is never lifted from under a train, or from in front of one that's been cleared over it.
 fn can_lift(stock: Stock, dispatcher: Dispatcher, line: Line) -> Bool {
+  claim if result { network.can_spare_last_length(stock, dispatcher, line) }
+
   laid = stock.laid(line.id)
   if stock.deck(line.id) == trainload { return false }
   if line.is_siding and laid == siding_lengths { return can_close(dispatcher, line) }
