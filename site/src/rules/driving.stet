@@ -29,6 +29,11 @@ fn Railway.clear_trains(edit self) {
 }
 
 fn Railway.next_leg(self, id: TrainId, loops: [Loop]) -> Leg? {
+  claim if result is some(leg) {
+    @trains[id].stage == :homeward
+      or (@trains[id].stage is :outbound | :working and leg.place.kind != :yard)
+  }
+
   run = @dispatcher.runs[id]
   match @trains[id].stage {
     :homeward if run.place.kind != :yard => routes.leg_home(@plan, loops, id, run.far_end())
@@ -52,6 +57,8 @@ fn Railway.has_other_train_at_works(self, id: TrainId, errand: Errand) -> Bool {
 
 // Goes as fast as it can while still being able to stop in its place.
 fn Railway.drive(edit self, id: TrainId) {
+  claim identical(@stock, old @stock) and @leaves_others_alone(old self, id)
+
   left = @dispatcher.runs[id].steps_left()
   stoppable = F64(2 * acceleration * left).sqrt().to_int_clamped(0, top_speed)
   speed = min(@trains[id].speed + acceleration, stoppable)
@@ -64,12 +71,14 @@ fn Railway.drive(edit self, id: TrainId) {
 }
 
 fn Railway.end_trip_if_over(edit self, id: TrainId) {
+  proved require @dispatcher.runs[id].steps_left() == 0
+
   match (@trains[id].stage, @dispatcher.runs[id].place.kind) {
     (:homeward, :yard) => @turn(id, :unloading)
     (:finishing, _) => @turn(id, :homeward)
-    (:outbound, :works) => @begin(id, :working)
-    (:outbound, :siding) if not @has_stop_ahead(id) => @begin(id, :working)
-    (:outbound, :yard) if not @has_stop_ahead(id) => @begin(id, :unloading)
+    (:outbound, :works) => @trains[id].begin(:working)
+    (:outbound, :siding) if not @has_stop_ahead(id) => @trains[id].begin(:working)
+    (:outbound, :yard) if not @has_stop_ahead(id) => @trains[id].begin(:unloading)
     else => {}
   }
 }
@@ -83,6 +92,12 @@ fn Railway.has_stop_ahead(self, id: TrainId) -> Bool {
 }
 
 fn Railway.turn(edit self, id: TrainId, next: Stage) {
+  proved require if @trains[id].stage == :homeward {
+    next == :unloading and @dispatcher.runs[id].place.kind == :yard
+  } else {
+    next == :homeward
+  }
+
   @dispatcher.turn(id)
   proof network.train_survives_turning(
     @plan,
@@ -91,7 +106,7 @@ fn Railway.turn(edit self, id: TrainId, next: Stage) {
     old @dispatcher.runs[id],
     @dispatcher.runs[id],
   )
-  @begin(id, next)
+  @trains[id].begin(next)
 }
 
 // The place on the track that's under a train, this many lengths from its end that's nearer the

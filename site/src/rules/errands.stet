@@ -21,7 +21,7 @@ fn Railway.hand_out_errand(edit self) {
   errands = (@building_errands() + @grain_errands()).filter(errand => not @is_leaving_for(errand))
   errand = errands.min_by(it => @trains_on(it).size) else return
   @trains[id].errand = errand
-  @begin(id, if errand is :supply(_) { :loading } else { :outbound })
+  @trains[id].begin(if errand is :supply(_) { :loading } else { :outbound })
 }
 
 fn every_train() -> List<TrainId> { List.filled_by(train_count, id => id) }
@@ -104,6 +104,10 @@ fn stop_behind(line: Line, end_of_track: Int) -> Joint {
 
 // Whether a train is near enough to a line's machine to pass it rails.
 pub fn Railway.is_at_machine(self, id: TrainId, line: Int) -> Bool {
+  claim if result {
+    is_by_machine(@plan, @dispatcher.runs[id], line, @stock.laid(line))
+  }
+
   run = @dispatcher.runs[id]
   if not @plan.lines.has(line) or run.steps_left() > hoist_reach * steps_per_length { return false }
   way = routes.way_from_port(@plan, id, stop_behind(@plan.line(line), @stock.laid(line)))
@@ -112,6 +116,8 @@ pub fn Railway.is_at_machine(self, id: TrainId, line: Int) -> Bool {
 
 // Does a tick of whatever a train does while it's standing.
 fn Railway.attend(edit self, id: TrainId) {
+  claim @has_only_attended(old self, id)
+
   @trains[id].ticks += 1
   (stage, ticks) = (@trains[id].stage, @trains[id].ticks)
   errand = @trains[id].errand else return
@@ -125,31 +131,39 @@ fn Railway.attend(edit self, id: TrainId) {
 }
 
 fn Railway.load_wagon(edit self, id: TrainId, errand: Errand) {
+  proved require @trains[id].stage == :loading
+  claim @has_only_attended(old self, id)
+
   :supply(line) = errand else panic("only a supply train is loaded")
   for _ in 0..wagonload {
     if @rails_to_send(line) > 0 { @stock.load(id) }
   }
 
   wants_more = @rails_to_send(line) > 0 and @stock.heap > 0 and @stock.loads[id] < trainload
-  @begin(
-    id,
-    if wants_more { :loading } else if @stock.loads[id] > 0 { :outbound } else { :resting },
+  @trains[id].begin(
+    if wants_more { :loading } else if @stock.loads[id] > 0 { :outbound } else { :resting }
   )
 }
 
 fn Railway.unload_wagon(edit self, id: TrainId) {
+  proved require @trains[id].stage == :unloading
+  claim @has_only_attended(old self, id)
+
   for _ in 0..wagonload { @stock.unload(id) }
   if @trains[id].grain > 0 {
     @trains[id].grain -= 1
     @grain_shipped += 1
   }
 
-  @begin(id, if @is_empty(id) { :resting } else { :unloading })
+  @trains[id].begin(if @is_empty(id) { :resting } else { :unloading })
 }
 
 fn Railway.is_empty(self, id: TrainId) -> Bool { @stock.loads[id] == 0 and @trains[id].grain == 0 }
 
 fn Railway.work(edit self, id: TrainId, errand: Errand) {
+  proved require @trains[id].stage == :working and @trains[id].errand == errand
+  claim @has_only_attended(old self, id)
+
   is_done = match errand {
     :supply(_) => @stock.loads[id] == 0
     :salvage(_) => @stock.loads[id] == trainload
@@ -157,7 +171,7 @@ fn Railway.work(edit self, id: TrainId, errand: Errand) {
   }
 
   if is_done or @stop_for(errand) is none or @trains[id].ticks > patience_ticks {
-    @begin(id, :finishing)
+    @trains[id].begin(:finishing)
     return
   }
 

@@ -2,7 +2,7 @@
 // checks each leg against this, so the routes needn't be trusted.
 import ./dispatcher { Dispatcher, Leg, Length, Place, Run, Spot, train_lengths }
 import ./plan { Joint, Line, Plan, is_same_line, main_line, siding_lengths, taper_lengths }
-import ./stock { Stock, TrainId, train_count }
+import ./stock { Stock, TrainId, rails_on, train_count }
 import ./yard
 
 // ## What the words mean
@@ -10,9 +10,7 @@ import ./yard
 // A line only has rails while its parent is laid as far as where they meet. That parent then has
 // rails too, and so on back to the port.
 pub spec fn is_joined_to_port(plan: Plan, stock: Stock) -> Bool {
-  every id: Int {
-    stock.laid(id) + stock.deck(id) == 0 or has_track_to(plan, stock, id)
-  }
+  every id: Int { rails_on(stock, id) == 0 or has_track_to(plan, stock, id) }
 }
 
 pub spec fn has_track_to(plan: Plan, stock: Stock, id: Int) -> Bool {
@@ -84,6 +82,21 @@ spec fn starts_at(plan: Plan, spot: Spot, line: Int, joint: Int) -> Bool {
     and fork_of(plan, spot.line) is some(fork)
     and fork.line == line
     and fork.index == joint
+}
+
+// How many lengths lie between this one and a joint, if it's on the way there from the port.
+pub spec fn lengths_short(plan: Plan, spot: Spot, line: Int, joint: Int) -> Int? {
+  decreases line
+
+  if spot.line == line {
+    return if spot.index < joint { joint - spot.index - 1 } else { none }
+  }
+
+  if fork_of(plan, line) is some(fork) {
+    return joint + try lengths_short(plan, spot, fork.line, fork.index)
+  }
+
+  if spot.line < main_line { joint + yard.road_lengths - spot.index - 1 } else { none }
 }
 
 pub spec fn fork_of(plan: Plan, id: Int) -> Joint? {

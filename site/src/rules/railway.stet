@@ -1,18 +1,18 @@
 // The whole railway, which moves on one tick at a time. Its parts are errands.stet, which finds
 // work for the trains, and driving.stet, which takes them there and back.
-import ./dispatcher { Dispatcher, Leg, Spot, steps_per_length, train_lengths }
+import ./dispatcher { Dispatcher, Leg, Run, Spot, steps_per_length, train_lengths }
 import ./network { are_trains_on_track, is_joined_to_port }
 import ./plan { Joint, Line, Order, Plan, siding_lengths, taper_lengths }
 import ./pose { Pose, distance }
 import ./routes { Loop }
 import ./stock {
-  Stock, TrainId, starting_rails, train_count, trainload, wagonload, wagons_per_train,
+  Stock, TrainId, rails_on, starting_rails, train_count, trainload, wagonload, wagons_per_train,
 }
 import ./land { townsites }
 import ./towns { Town, granary_size }
 import ./works { Works, is_reachable, lengths_needed, shortfall }
 
-part errands, driving
+part errands, driving, haulage
 
 pub const ticks_per_second = 60
 
@@ -38,6 +38,11 @@ pub data Train {
   waited: Int = 0,
 }
 
+fn Train.begin(edit self, stage: Stage) {
+  (@stage, @ticks) = (stage, 0)
+  if stage == :resting { @errand = none }
+}
+
 pub type Railway {
   pub readonly plan: Plan,
   pub readonly stock: Stock,
@@ -47,9 +52,20 @@ pub type Railway {
   pub readonly towns: List<Town>,
   pub readonly grain_shipped: Int = 0,
   pub readonly ticks: Int = 0,
-}
+} where trains.size == train_count
   claim is_joined_to_port(@plan, @stock)
   claim are_trains_on_track(@plan, @stock, @dispatcher)
+  claim every id in 0..train_count { suits(@trains[id].stage, @dispatcher.runs[id], id) }
+  claim every pub method { @has_only_hauled(old @stock) }
+
+// A train faces the port just while it's going home, and only rests, loads or unloads in the yard.
+spec fn suits(stage: Stage, run: Run, id: TrainId) -> Bool {
+  run.is_outbound == (stage != :homeward) and match stage {
+    :resting | :loading | :unloading => run.is_at_buffers(id)
+    :working => run.place.kind != :yard
+    else => true
+  }
+}
 
 pub fn Railway.new() -> Railway {
   Railway {
@@ -82,8 +98,13 @@ pub fn Railway.tick(edit self) {
   }
 
   for id in 0..train_count {
+    invariant @has_only_hauled(old @stock)
+    invariant every later in id..train_count { @stock.loads[later] == (old @stock).loads[later] }
+
+    spec undriven = self
     @drive(id)
     @attend(id)
+    proof hauling_adds_up(old @stock, undriven, self, id)
   }
 
   @ticks += 1
@@ -95,10 +116,4 @@ fn Railway.tend_towns(edit self) {
     if town.stop is not none { town.last_served = @ticks } else { town.sent_lately = 0 }
     if @ticks % growing_ticks == 0 { town.grain = min(town.grain + 1, granary_size) }
   }
-}
-
-fn Railway.begin(edit self, id: TrainId, stage: Stage) {
-  edit train = @trains[id]
-  (train.stage, train.ticks) = (stage, 0)
-  if stage == :resting { train.errand = none }
 }

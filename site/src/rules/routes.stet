@@ -3,12 +3,19 @@
 // will soon be going home too, and each has a road waiting in the yard, so nobody is stuck for
 // good.
 import ./dispatcher { Dispatcher, Leg, Length, Place, PlaceKind, Spot, train_lengths }
+import ./network
 import ./plan { Joint, Line, Plan, siding_lengths, taper_lengths, turnout_lengths }
 import ./stock { Stock, TrainId }
 import ./yard
 
 // All the track from the buffers of a train's road to a joint.
 pub fn way_from_port(plan: Plan, train: TrainId, to: Joint) -> List<Length> {
+  require to.index >= 0
+  claim every at, length in result {
+    length.spot.line <= to.line
+      and network.lengths_short(plan, length.spot, to.line, to.index) == result.size - 1 - at
+  }
+
   line = plan.line(to.line)
   var way = if line.fork is some(fork) {
     way_from_port(plan, train, fork)

@@ -49,6 +49,8 @@ pub fn Stock.tally(self) -> Tally {
   }
 }
 
+pub spec fn rails_on(stock: Stock, line: Int) -> Int { stock.laid(line) + stock.deck(line) }
+
 pub spec fn keeps_other_trains(before: Stock, after: Stock, train: TrainId) -> Bool {
   every other in 0..train_count { other == train or after.loads[other] == before.loads[other] }
 }

@@ -5,7 +5,7 @@ import ./land
 import ./network { are_trains_on_track, is_joined_to_port }
 import ./plan { Line, Plan, siding_lengths, taper_lengths }
 import ./pose { Span }
-import ./stock { Stock, trainload }
+import ./stock { Stock, rails_on, trainload }
 
 // The work that it takes to lay or lift one length.
 pub const work_per_length = 1000
@@ -56,12 +56,21 @@ pub fn is_reachable(stock: Stock, line: Line) -> Bool {
   stock.laid(anchor.line) >= anchor.index
 }
 
+// A machine only moves rails between its own deck and the ground.
+pub spec fn keeps_rails_on_their_lines(before: Stock, after: Stock) -> Bool {
+  after.heap == before.heap
+    and after.loads == before.loads
+    and every line: Int { rails_on(after, line) == rails_on(before, line) }
+}
+
 pub fn Works.step(edit self, edit plan: Plan, edit stock: Stock, dispatcher: Dispatcher) {
   proved require is_joined_to_port(plan, stock) and are_trains_on_track(plan, stock, dispatcher)
+  claim keeps_rails_on_their_lines(old stock, stock)
   claim is_joined_to_port(plan, stock) and are_trains_on_track(plan, stock, dispatcher)
 
   for id, _ in plan.lines {
     invariant is_joined_to_port(plan, stock) and are_trains_on_track(plan, stock, dispatcher)
+    invariant keeps_rails_on_their_lines(old stock, stock)
 
     @run_machine(plan, edit stock, dispatcher, id)
   }
@@ -80,6 +89,7 @@ pub fn Works.step(edit self, edit plan: Plan, edit stock: Stock, dispatcher: Dis
 
 fn Works.run_machine(edit self, plan: Plan, edit stock: Stock, dispatcher: Dispatcher, id: Int) {
   proved require is_joined_to_port(plan, stock) and are_trains_on_track(plan, stock, dispatcher)
+  claim keeps_rails_on_their_lines(old stock, stock)
   claim is_joined_to_port(plan, stock)
   claim are_trains_on_track(plan, stock, dispatcher) by {
     network.trains_survive_work(plan, old stock, stock, dispatcher)
