@@ -14,9 +14,20 @@ const overdue_ticks = 20 * ticks_per_second
 
 // Asks the dispatcher for each train's next leg, starting with the one that has waited longest.
 fn Railway.clear_trains(edit self) {
+  // A train is only sent to stand on single track if its work is there.
+  claim every id in 0..train_count {
+    place = @dispatcher.runs[id].place
+    place == (old @dispatcher).runs[id].place or (old self).is_fit_place(id, place)
+  }
+
   loops = routes.open_loops(@plan, @stock)
   var kept_free = Set<Spot>()
   for id in every_train().sorted_by(it => -@trains[it].waited) {
+    invariant every train in 0..train_count {
+      place = @dispatcher.runs[train].place
+      place == (old @dispatcher).runs[train].place or (old self).is_fit_place(train, place)
+    }
+
     if @dispatcher.runs[id].steps_left() > braking_steps { continue }
     leg = @next_leg(id, loops) else continue
     is_homeward = @trains[id].stage == :homeward
@@ -28,7 +39,22 @@ fn Railway.clear_trains(edit self) {
   }
 }
 
+// The dispatcher checks sidings and the yard, but doesn't know where a train's work is. A salvage
+// train stops up to a trainload short, to leave the machine some track to lift.
+spec fn Railway.is_fit_place(self, id: TrainId, place: Place) -> Bool {
+  if place.kind != :works { return true }
+  errand = @trains[id].errand else return false
+  match errand {
+    :supply(line) => @lengths_to_machine(place, line) == 0
+    :salvage(line) => @lengths_to_machine(place, line) is some(gap) and gap <= trainload
+    :harvest(town) => @towns.get(town)?.stop is some(stop)
+      and network.lengths_short(@plan, place.lengths[train_lengths - 1].spot, stop.line, stop.index)
+        == 0
+  }
+}
+
 fn Railway.next_leg(self, id: TrainId, loops: [Loop]) -> Leg? {
+  claim if result is some(leg) { @is_fit_place(id, leg.place) }
   claim if result is some(leg) {
     @trains[id].stage == :homeward
       or (@trains[id].stage is :outbound | :working and leg.place.kind != :yard)

@@ -104,9 +104,7 @@ fn stop_behind(line: Line, end_of_track: Int) -> Joint {
 
 // Whether a train is near enough to a line's machine to pass it rails.
 pub fn Railway.is_at_machine(self, id: TrainId, line: Int) -> Bool {
-  claim if result {
-    is_by_machine(@plan, @dispatcher.runs[id], line, @stock.laid(line))
-  }
+  claim if result { @is_by_machine(@dispatcher.runs[id], line) }
 
   run = @dispatcher.runs[id]
   if not @plan.lines.has(line) or run.steps_left() > hoist_reach * steps_per_length { return false }

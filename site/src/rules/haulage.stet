@@ -27,20 +27,25 @@ spec fn Railway.berth(self, id: TrainId) -> Berth? {
   run = @dispatcher.runs[id]
   if run.is_at_buffers(id) { return :heap }
   some(:supply(line) | :salvage(line)) = @trains[id].errand else return none
-  if is_by_machine(@plan, run, line, @stock.laid(line)) { :machine(line) } else { none }
+  if @is_by_machine(run, line) { :machine(line) } else { none }
 }
 
-// The train has at most two lengths left to go, to a place that's at most two short of the end of
-// track. A siding's machine is served from the line beside it instead.
-spec fn is_by_machine(plan: Plan, run: Run, line: Int, laid: Int) -> Bool {
-  front = run.held[run.held.size - 1].spot
-  gap = if network.siding_fork(plan, line) is some(fork) {
-    network.lengths_short(plan, front, fork.line, fork.index + siding_lengths - taper_lengths)
-  } else {
-    network.lengths_short(plan, front, line, laid)
-  }
+// The train has at most two lengths left to go, to a place that's at most two short of the machine.
+spec fn Railway.is_by_machine(self, run: Run, line: Int) -> Bool {
+  run.steps_left() <= 2 * steps_per_length
+    and @lengths_to_machine(run.place, line) is some(gap)
+    and gap <= 2
+}
 
-  run.steps_left() <= 2 * steps_per_length and gap is some(lengths) and lengths <= 2
+// From the front of a place to a line's end of track. A siding's machine is served from the place
+// beside the loop instead.
+spec fn Railway.lengths_to_machine(self, place: Place, line: Int) -> Int? {
+  front = place.lengths[train_lengths - 1].spot
+  if network.siding_fork(@plan, line) is some(fork) {
+    network.lengths_short(@plan, front, fork.line, fork.index + siding_lengths - taper_lengths)
+  } else {
+    network.lengths_short(@plan, front, line, @stock.laid(line))
+  }
 }
 
 // ## One train's part in a tick

@@ -1,6 +1,6 @@
 // The whole railway, which moves on one tick at a time. Its parts are errands.stet, which finds
 // work for the trains, and driving.stet, which takes them there and back.
-import ./dispatcher { Dispatcher, Leg, Run, Spot, steps_per_length, train_lengths }
+import ./dispatcher { Dispatcher, Leg, Place, Run, Spot, steps_per_length, train_lengths }
 import ./network { are_trains_on_track, is_joined_to_port }
 import ./plan { Joint, Line, Order, Plan, siding_lengths, taper_lengths }
 import ./pose { Pose, distance }
@@ -90,6 +90,8 @@ pub fn Railway.spare_rails(self) -> Int { starting_rails - @plan.rails_wanted() 
 pub fn Railway.towns_reached(self) -> Int { @towns.count(town => town.has_been_reached()) }
 
 pub fn Railway.tick(edit self) {
+  claim never uses Dispatcher.clear except [Railway.clear_trains]
+
   @works.step(edit @plan, edit @stock, @dispatcher)
   if @ticks % ticks_per_round == 0 {
     @tend_towns()

@@ -82,6 +82,11 @@ fn leg_along(route: [Length], from: Int, kind: PlaceKind) -> Leg {
 // The leg from a length to the next loop on the way to `stop`, or else to `stop` itself. It's none
 // if that length isn't on the way there.
 pub fn leg_out(plan: Plan, loops: [Loop], train: TrainId, from: Spot, stop: Joint) -> Leg? {
+  claim if result is some(leg) and leg.place.kind != :siding {
+    front = leg.place.lengths[train_lengths - 1].spot
+    leg.place.kind == :works and network.lengths_short(plan, front, stop.line, stop.index) == 0
+  }
+
   route = way_from_port(plan, train, stop)
   next = 1 + try route.find_where(length => length.spot == from)
   for at in next..route.size - 1 {
