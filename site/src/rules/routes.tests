@@ -1,5 +1,8 @@
 import ./laid_out { branch, laid_out, roll_to_place }
 import ./plan { main_line }
+import ./pose { distance }
+import ./stock { train_count }
+import ./tangles { Doodle, tangle }
 
 fn sample() -> Plan { laid_out().0 }
 
@@ -67,4 +70,42 @@ test "the dispatcher clears every leg to any joint, and every leg home again" {
     dispatcher.turn(2)
     expect dispatcher == Dispatcher()
   }
+}
+
+// Each length of the plan and the yard, once.
+fn all_lengths(plan: Plan) -> List<Length> {
+  var lengths = List<Length>()
+  for road in 0..train_count { lengths += way_from_port(plan, road, joint(0)) }
+  for id, line in plan.lines {
+    way = way_from_port(plan, 0, Joint { line: id, index: line.size() })
+    lengths += way.filter(length => length.spot.line == id)
+  }
+
+  lengths
+}
+
+// A cab is the widest part of a train.
+const train_width: F32 = 0.66
+
+// Whether trains on these lengths would touch side to side. Trains may stand buffer to buffer, so
+// one length's near end isn't compared with the other's far end.
+fn would_scrape(plan: Plan, one: Spot, other: Spot) -> Bool {
+  [F32(0), 0.5, 1].any(
+    t => distance(plan.pose_on(one, t).at, plan.pose_on(other, t).at) < train_width
+  )
+}
+
+test "lengths that are too close for trains to pass share a block" (doodles: [Doodle; 8]) {
+  plan = tangle(doodles)
+  lengths = all_lengths(plan)
+  middles = lengths.map(length => plan.pose_on(length.spot, 0.5).at)
+  var unmarked = List<(Length, Length)>()
+  for at, one in lengths {
+    for earlier, other in lengths[..at] {
+      if one.block == other.block or distance(middles[at], middles[earlier]) > 2 { continue }
+      if would_scrape(plan, one.spot, other.spot) { unmarked.push((one, other)) }
+    }
+  }
+
+  expect unmarked == []
 }

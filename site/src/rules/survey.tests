@@ -1,5 +1,6 @@
 import shading { cos, direction, vec2 }
 import ./crossings { crossings }
+import ./tangles { Doodle, looped_stroke, tangle }
 
 // The main line runs due east, from (19, 0) to (59, 0).
 fn with_main_line() -> Plan {
@@ -46,19 +47,6 @@ test "a sketch stops short of another line" {
   stroke = [vec2(34, -10), vec2(44, -12), vec2(50, -5), vec2(50, 20)]
   draft = follow(with_main_line(), on_main(5), stroke) else panic("no branch")
   expect -3.1 < draft.end().y < -1.9
-}
-
-// A stroke that runs straight on from a pose, makes three quarters of a circle, and comes back over
-// itself. It turns right if the radius is positive.
-fn looped_stroke(from: Pose, straight: Int, radius: F32) -> List<Vec2> {
-  bend = (1.5 * pi * radius.abs()).round().to_int_clamped(0, 200)
-  var stroke = List<Vec2>(), pen = copy from
-  for k in 0..2 * straight + bend {
-    pen = pen.after_length(if straight <= k < straight + bend { 1 / radius } else { 0 })
-    stroke.push(pen.at)
-  }
-
-  stroke
 }
 
 test "a sketch that loops back over itself stops short of itself" {
@@ -118,18 +106,7 @@ test "no scribble gives track that crosses other track, kinks or leaves open gro
   expect crossings(plan) == []
 }
 
-test "no tangle of loops and sidings has a crossing" (loops: [(u8, u8, u8, Bool); 8]) {
-  var plan = with_main_line()
-  for (from, straight, radius, turns_right) in loops {
-    joints = plan.joints_near(vec2(59, 0), 999)
-    near = plan.pose_at(joints[from % joints.size]).at
-    start = start_near(plan, near, 99) else continue
-    side: F32 = if turns_right { 1 } else { -1 }
-    pen = plan.pose_at(start).after_length(side * 0.6)
-    stroke = looped_stroke(pen, 8 + straight % 20, side * F32(4 + radius % 10))
-    if follow(plan, start, stroke) is some(draft) { plan.adopt(draft) }
-    if siding_near(plan, stroke[stroke.size - 1], 99) is some(siding) { plan.adopt(siding) }
-  }
-
+test "no tangle of loops and sidings has a crossing" (doodles: [Doodle; 8]) {
+  plan = tangle(doodles)
   expect plan.lines.size > 1 and crossings(plan) == []
 }

@@ -1,0 +1,40 @@
+// Plans that are as crowded and as twisted as a player could make them.
+import math { pi }
+import shading { Vec2, vec2 }
+import ./plan { Joint, Plan, main_line }
+import ./pose { Pose }
+import ./survey
+
+// A stroke that runs straight on from a pose, makes three quarters of a circle, and comes back over
+// itself. It turns right if the radius is positive.
+pub fn looped_stroke(from: Pose, straight: Int, radius: F32) -> List<Vec2> {
+  bend = (1.5 * pi * radius.abs()).round().to_int_clamped(0, 200)
+  var stroke = List<Vec2>(), pen = copy from
+  for k in 0..2 * straight + bend {
+    pen = pen.after_length(if straight <= k < straight + bend { 1 / radius } else { 0 })
+    stroke.push(pen.at)
+  }
+
+  stroke
+}
+
+pub data Doodle { from: u8, straight: u8, radius: u8, turns_right: Bool }
+
+// A main line, with a loop and a siding for each doodle that there's room for.
+pub fn tangle(doodles: [Doodle]) -> Plan {
+  var plan = Plan()
+  port = Joint { line: main_line, index: 0 }
+  plan.adopt(survey.follow(plan, port, [vec2(59, 0)]) else panic("no main line"))
+  for doodle in doodles {
+    joints = plan.joints_near(vec2(59, 0), 999)
+    near = plan.pose_at(joints[doodle.from % joints.size]).at
+    start = survey.start_near(plan, near, 99) else continue
+    side: F32 = if doodle.turns_right { 1 } else { -1 }
+    pen = plan.pose_at(start).after_length(side * 0.6)
+    stroke = looped_stroke(pen, 8 + doodle.straight % 20, side * F32(4 + doodle.radius % 10))
+    if survey.follow(plan, start, stroke) is some(draft) { plan.adopt(draft) }
+    if survey.siding_near(plan, stroke[stroke.size - 1], 99) is some(siding) { plan.adopt(siding) }
+  }
+
+  plan
+}
