@@ -191,6 +191,8 @@ fn bowed_stroke(from: Vec2, to: Vec2, bow: F32) -> List<Vec2> {
 
 // A siding as near to a point as there's room for one.
 pub fn siding_near(plan: Plan, point: Vec2, reach: F32) -> Draft? {
+  claim if result is some(draft) { is_well_sited(plan, draft) }
+
   for middle in plan.joints_near(point, reach) {
     start = Joint { ..middle, index: middle.index - siding_lengths / 2 }
     side: F32 = if plan.pose_at(middle).bearing_to(point) < 0 { -1 } else { 1 }
@@ -201,8 +203,22 @@ pub fn siding_near(plan: Plan, point: Vec2, reach: F32) -> Draft? {
   none
 }
 
+// A siding keeps off the river, and its loop is on open land with room to pass any other line.
+spec fn is_well_sited(plan: Plan, siding: Draft) -> Bool {
+  siding.poses.size == siding_lengths + 1
+    and (every pose in siding.poses { not land.needs_trestle(pose.at) })
+    and every pose in siding.poses[taper_lengths..=siding_lengths - taper_lengths] {
+      land.is_open(pose.at) and every _, line in plan.lines {
+        line.id == siding.start.line
+          or every other in line.poses { (other.at - pose.at).length_squared() >= 1.44 }
+      }
+    }
+}
+
 // `side` is 1 for the right of the line, looking away from the port, and -1 for the left.
 fn siding_at(plan: Plan, start: Joint, side: F32) -> Draft? {
+  claim if result is some(draft) { is_well_sited(plan, draft) }
+
   parent = plan.line(start.line)
   fits = start.index >= turnout_lengths and start.index + siding_lengths <= parent.goal
   if parent.is_siding or not fits or not is_plain_track(plan, start, siding_lengths) { return none }

@@ -85,6 +85,20 @@ test "a siding lies on the side that's pointed at, and keeps other turnouts off 
   expect follow(plan, on_main(13), [vec2(48, -14)]) is not none
 }
 
+test "there's no siding on a trestle, though there's room on the bank" {
+  var plan = with_main_line()
+  plan.adopt(follow(plan, on_main(40), [vec2(90, 0)]) else panic("no extension"))
+  expect siding_near(plan, vec2(67, 0), 3) is none and siding_near(plan, vec2(80, 0), 3) is not none
+}
+
+test "a siding goes on the other side if a line runs close by" {
+  var plan = with_main_line()
+  alongside = List.filled_by(30, k => plan.pose_at(on_main(5 + k)).moved(0, min(F32(k) / 2, 2)))
+  plan.adopt(Draft { kind: :branch, start: on_main(5), poses: alongside })
+  siding = siding_near(plan, vec2(40, 0.5), 1) else panic("no siding")
+  expect distance(siding.poses[4].at, vec2(40, -0.9)) < 0.01
+}
+
 test "no scribble gives track that crosses other track, kinks or leaves open ground" (
   scribbles: [(u8, [(u8, u8); 3]); 6],
 ) {
