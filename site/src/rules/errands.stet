@@ -165,7 +165,7 @@ fn Railway.work(edit self, id: TrainId, errand: Errand) {
   is_done = match errand {
     :supply(_) => @stock.loads[id] == 0
     :salvage(_) => @stock.loads[id] == trainload
-    :harvest(town) => @trains[id].grain == wagons_per_train or not @is_in_town(id, town)
+    :harvest(town) => @trains[id].grain == wagons_per_train or not @has_place_in_town(id, town)
   }
 
   if is_done or @stop_for(errand) is none or @trains[id].ticks > patience_ticks {
@@ -176,14 +176,19 @@ fn Railway.work(edit self, id: TrainId, errand: Errand) {
   has_moved_a_load = match errand {
     :supply(line) => @is_at_machine(id, line) and @stock.deliver(id, line)
     :salvage(line) => @is_at_machine(id, line) and @stock.collect(id, line)
-    :harvest(town) => @load_grain(id, town)
+    :harvest(town) => @is_in_town(id, town) and @load_grain(id, town)
   }
 
   if has_moved_a_load { @trains[id].ticks = 0 }
 }
 
-fn Railway.is_in_town(self, id: TrainId, town: Int) -> Bool {
+fn Railway.has_place_in_town(self, id: TrainId, town: Int) -> Bool {
   distance(@plan.pose_on(@dispatcher.runs[id].far_end(), 1).at, townsites[town].at) <= towns.reach
+}
+
+// A train whose errand was called off, and then put back on, is at work before it has got there.
+fn Railway.is_in_town(self, id: TrainId, town: Int) -> Bool {
+  distance(@pose_along(id, F32(train_lengths)).at, townsites[town].at) <= towns.reach
 }
 
 fn Railway.load_grain(edit self, id: TrainId, town: Int) -> Bool {

@@ -65,6 +65,31 @@ test "a town sends its grain to the port while a line serves it, and no longer" 
   expect railway.grain_shipped == sent and railway.towns[0].grain == 9
 }
 
+fn leaving_for_two_forks(railway: Railway) -> TrainId? {
+  railway.trains_on(:harvest(3))
+    .first_where(id => railway.dispatcher.runs[id].place.kind == :siding)
+}
+
+test "a grain train that's called off and then sent on takes no grain until it's in town" {
+  var railway = Railway()
+  build_to(edit railway, 96, -3)
+  build_to(edit railway, 125, -8)
+  add_siding(edit railway, 45, 3)
+  finish(edit railway)
+  while leaving_for_two_forks(railway) is none { railway.tick() }
+  id = leaving_for_two_forks(railway) else panic("no grain train")
+
+  railway.obey(:lift(Joint { line: main_line, index: 60 }))
+  while railway.trains[id].stage == :outbound { railway.tick() }
+  expect railway.pose_along(id, 5).at.x < 50
+
+  railway.obey(:keep(Joint { line: main_line, index: railway.plan.line(main_line).size() }))
+  run(edit railway, 3)
+  expect railway.trains[id].grain == 0
+  run(edit railway, 15)
+  expect railway.trains[id].grain == 3
+}
+
 test "a salvage train that comes early waits for the machine to reach it" {
   var railway = Railway()
   build_to(edit railway, 31, 0)

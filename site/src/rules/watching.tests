@@ -2,6 +2,7 @@
 // by where things are on the map, and not by the dispatcher's own reckoning.
 import shading { Vec2, vec2 }
 import ./dispatcher { steps_per_length, train_lengths }
+import ./land { townsites }
 import ./pose { distance }
 import ./railway { Railway, ticks_per_second }
 import ./stock { Stock, TrainId, train_count }
@@ -20,12 +21,19 @@ pub fn add_siding(edit railway: Railway, x: F32, y: F32) {
 
 pub fn run(edit railway: Railway, seconds: Int) {
   var before = copy railway.stock, last_seen = middles_of_trains(railway)
+  var grain = railway.trains.map(train => train.grain)
   for tick in 1..=seconds * ticks_per_second {
     railway.tick()
     if railway.stock != before {
       expect_heap_to_deal_in_the_yard(railway, before)
       expect_rails_to_have_ridden(railway, before)
       before = railway.stock
+    }
+
+    for id, train in railway.trains {
+      if train.grain < grain[id] { expect is_under_crane(railway, id) }
+      if train.grain > grain[id] { expect has_come_to_its_town(railway, id) }
+      grain[id] = train.grain
     }
 
     if tick % 12 != 0 { continue }
@@ -84,6 +92,13 @@ fn expect_heap_to_deal_in_the_yard(railway: Railway, before: Stock) {
 fn is_under_crane(railway: Railway, id: TrainId) -> Bool {
   railway.trains[id].speed == 0
     and body_of(railway, id).all(point => 5.49 < point.x < 9.51 and point.y.abs() < 3)
+}
+
+// A town is served from six lengths away, and the body stops half a length short of the train's
+// end.
+fn has_come_to_its_town(railway: Railway, id: TrainId) -> Bool {
+  railway.trains[id].errand is some(:harvest(town))
+    and body_of(railway, id).any(point => distance(point, townsites[town].at) < 6.51)
 }
 
 // A line gains just what's lost by the trains that were sent to it and are near its end.
