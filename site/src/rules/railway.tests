@@ -123,12 +123,16 @@ test "lifted rails stay on their wagons until the train is back at the buffers" 
   expect railway.stock.loads[id] == 0 and railway.stock.heap == heap + 12
 }
 
-type Whim = build | add_siding | lift | keep
+type Whim = build | scribble | add_siding | lift | keep
 
 fn order_for(plan: Plan, whim: Whim, x: F32, y: F32) -> Order? {
   point = vec2(x, y)
   match whim {
     :build => :build(try survey.find_way(plan, point, 9))
+    :scribble => {
+      stroke = [point, vec2(x + y, y / 2), vec2(120 - x, -y)]
+      :build(try survey.follow(plan, try survey.start_near(plan, point, 60), stroke))
+    }
     :add_siding => :build(try survey.siding_near(plan, point, 60))
     :lift => {
       joint = try plan.joints_near(point, 60).first()
@@ -141,17 +145,29 @@ fn order_for(plan: Plan, whim: Whim, x: F32, y: F32) -> Order? {
   }
 }
 
-const whims: [Whim; _] = [:build, :build, :build, :add_siding, :add_siding, :lift, :lift, :keep]
+// How a player behaves. Each wait between two orders is less than `patience` seconds.
+data Habits { whims: List<Whim>, orders: Int, patience: Int }
 
-fn play_at_random(seed: u32) {
+const steady = Habits {
+  whims: [:build, :build, :build, :add_siding, :add_siding, :lift, :lift, :keep],
+  orders: 24,
+  patience: 25,
+}
+
+const restless = Habits {
+  whims: [:scribble, :scribble, :add_siding, :lift, :lift, :keep, :keep],
+  orders: 150,
+  patience: 5,
+}
+
+fn play_at_random(seed: u32, habits: Habits) {
   var railway = Railway(), dice = random.new(seed)
-  for _ in 0..24 {
+  for _ in 0..habits.orders {
     (x, y) = (F32(25 + dice.below(70)), F32(dice.below(60) - 30))
-    if order_for(railway.plan, whims[dice.below(whims.size)], x, y) is some(order) {
-      railway.obey(order)
-    }
+    whim = habits.whims[dice.below(habits.whims.size)]
+    if order_for(railway.plan, whim, x, y) is some(order) { railway.obey(order) }
 
-    run(edit railway, dice.below(25))
+    run(edit railway, dice.below(habits.patience))
   }
 
   finish(edit railway)
@@ -159,8 +175,15 @@ fn play_at_random(seed: u32) {
 
 test "whatever a player orders, no train comes to harm and the work gets done" (seed: u32) {
   set_time_limit(5m)
-  play_at_random(seed)
+  play_at_random(seed, steady)
+}
+
+test "that holds too for a player who scribbles, and keeps changing their mind" (seed: u32) {
+  set_time_limit(5m)
+  play_at_random(seed, restless)
 }
 
 // In this game, one salvage train after another once stopped in the way of a homeward one.
-test "a stream of outbound trains doesn't keep another from getting home" { play_at_random(11) }
+test "a stream of outbound trains doesn't keep another from getting home" {
+  play_at_random(11, steady)
+}

@@ -144,6 +144,10 @@ fn expect_trains_apart_and_on_track(railway: Railway) {
       expect 0.2 < distance(bodies[id][k - 1], bodies[id][k]) < 0.8
     }
 
+    // The engine is drawn at the end that's nearer the port, whichever way the train is going.
+    engine = bodies[id][if train.is_outbound { 0 } else { bodies[id].size - 1 }]
+    expect distance(railway.pose_along(id, 0.5).at, engine) < 0.01
+
     for other in bodies[..id] {
       expect other.all(theirs => bodies[id].all(own => distance(own, theirs) > 0.65))
     }
