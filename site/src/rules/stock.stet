@@ -41,6 +41,7 @@ pub data Tally { in_heap: Int, on_wagons: Int, in_ground: Int }
 pub fn Stock.tally(self) -> Tally {
   claim result.in_heap + result.on_wagons + result.in_ground == starting_rails
   claim result.in_heap >= 0 and result.on_wagons >= 0 and result.in_ground >= 0
+  claim result.in_heap == @heap and result.in_ground == @shares.keys().sum(line => @laid(line))
 
   Tally {
     in_heap: @heap,
