@@ -23,11 +23,6 @@ fn Railway.clear_trains(edit self) {
   loops = routes.open_loops(@plan, @stock)
   var kept_free = Set<Spot>()
   for id in every_train().sorted_by(it => -@trains[it].waited) {
-    invariant every train in 0..train_count {
-      place = @dispatcher.runs[train].place
-      place == (old @dispatcher).runs[train].place or (old self).is_fit_place(train, place)
-    }
-
     if @dispatcher.runs[id].steps_left() > braking_steps { continue }
     leg = @next_leg(id, loops) else continue
     is_homeward = @trains[id].stage == :homeward

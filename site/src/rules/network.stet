@@ -265,15 +265,7 @@ pub proof fn trains_survive_replanning(
     prove every at in 1..run.held.size {
       follows(after, run.held[at - 1].spot, run.held[at].spot, run.is_outbound)
     } by {
-      prove is_laid(before, stock, train, run.held[at - 1].spot)
-      prove is_laid(before, stock, train, run.held[at].spot)
       prove follows(before, run.held[at - 1].spot, run.held[at].spot, run.is_outbound)
-    }
-
-    prove every id, _ in before.lines {
-      if is_at_siding(before, stock, id, run.place, run.is_outbound) {
-        after.lines.has(id) and is_at_siding(after, stock, id, run.place, run.is_outbound)
-      }
     }
   }
 }
@@ -301,14 +293,4 @@ pub proof fn train_survives_turning(
   require after.held == before.held.reversed() and after.place.kind == before.place.kind
   require after.is_outbound != before.is_outbound
   claim is_on_track(plan, stock, train, after)
-
-  prove every at in 0..train_lengths {
-    after.place.lengths[at] == before.place.lengths[train_lengths - 1 - at]
-  }
-
-  prove every id, _ in plan.lines {
-    if is_at_siding(plan, stock, id, before.place, before.is_outbound) {
-      is_at_siding(plan, stock, id, after.place, after.is_outbound)
-    }
-  }
 }

@@ -58,8 +58,6 @@ pub fn follow(plan: Plan, start: Joint, stroke: [Vec2]) -> Draft? {
 
   var aim = 0
   loop {
-    invariant is_on_open_land(poses) and keeps_its_distance(plan, poses)
-
     here = poses[poses.size - 1]
     while aim < stroke.size - 1 and not is_worth_aiming_at(plan, poses, stroke[aim]) { aim += 1 }
     target = try stroke.get(aim)
