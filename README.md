@@ -6,7 +6,7 @@ A port holds 300 rails beside a wide prairie. You sketch a railway, and a machin
     stet prove   # proves the claims
     stet test    # runs the tests, which take some minutes since they draw in software
 
-- **Sketch:** drag out from the track, or click where a line should go. It stops short of buttes, lakes and other lines, and bridges the river.
+- **Sketch:** drag out from the track, or click where a line should go. It stops short of buttes, lakes, other lines and itself, and bridges the river.
 - **Siding:** click a line to spend nine rails on a place where trains can pass.
 - **Lift:** click a line to take it up from there outward. Its rails ride back to the heap, and leave a pale scar. Click again to keep it.
 - **Watch:** drag open ground to move the map, scroll or pinch to zoom, and click a train's name to ride along. The track that a train has reserved shows in its color. The chief engineer plays until you give an order, and a switch hands the railway back.
@@ -15,21 +15,50 @@ A "rail" is one length of track with its ties. A machine's deck counts as a wago
 
 ## The rules
 
-**Proved,** in site/src/rules/stock.stet and dispatcher.stet. No other file can move a rail or a train except through these two.
+### Proved
+
+Each file that's named here is in site/src/rules.
+
+**Rails** (stock.stet and haulage.stet)
 
 - The rails in the heap, on wagons and in the ground always add up to 300, and none of those counts is negative.
-- Each move takes one rail from the heap, a train, a machine's deck or the ground, and gives one to the next of those or the one before. A move is refused just when there's no rail to take, or no room for it.
+- Each move takes one rail from the heap, a train, a machine's deck or the ground, gives one to the next of those or the one before, and leaves every other count alone. A move is refused just when there's no rail to take, or no room for it.
+- In any tick or order, the heap gains or loses just what's handed over by trains that stand at their buffers in the yard. A line gains or loses just what's handed over by trains that were sent to it, and are within four lengths of its end of track (for a siding, of the stop beside its loop). No other train's load changes.
+
+**Track** (network.stet, and the claims on Railway)
+
+- A line only has rails, laid or on its deck, while it's in the plan and the track is laid all the way to it from the port.
+- All that a train holds is one unbroken run of laid track, in the direction that it faces. It stays so whatever is lifted or ordered.
+
+**Trains** (dispatcher.stet and driving.stet)
+
 - A train is always wholly on track that's reserved for it, and that track ends in a place that's long enough for the whole train.
-- The dispatcher reserves a way and the place at its far end together, or not at all. It agrees just when the way ends in that place and no other train holds any of it.
+- That place is its own road in the yard, a finished siding, or its work. A siding isn't closed while it's a train's place. When a train is sent to its work, that's at the end of track, up to a trainload short of it for lifting, or at its town's stop.
+- The dispatcher reserves a way and the place at its far end together, or not at all. It agrees just when the way carries on from the train over laid track, ends in that place, and is held by no other train, and a place that's called a siding or the yard really is one.
 - No two trains ever hold the same length of track, or lengths that are marked as too close to pass.
+- Clearing or moving a train doesn't change which way it faces, and turning it does. It faces the port just while it's going home.
 
-**Only tested,** mostly by watching random games, and four hours of the engineer's:
+**Sketches** (survey.stet)
 
-- Each place that a train asks for is really its road in the yard or a finished siding, unless it's going there to work.
-- The right lengths are marked as too close, so trains keep apart on the map too. The proofs know only the lengths' names, and not where they lie.
-- Trains only hold laid track, laid track stays joined to the port, and a line only gains or loses rails while a train is near its end.
-- Trains don't get stuck: all the work that the heap can pay for gets done.
-- Sketched lines don't cross each other, and sidings get a long line built sooner.
+- Each new joint of a sketch is on open land. From the fifth on, each is at least two lengths from every joint that was already planned, and from the sketch's own, apart from the three just behind it.
+- No joint of a siding is on the river. Those of its loop are on open land, and at least 1.2 lengths from those of any line but its parent.
+
+### Where the proofs stop
+
+The proofs of rails, track and trains know each length by its name, and which lengths meet. They don't know where any of it lies on the map. The survey's proofs are about joints, and not the track between them, and they take land.stet's word for what's open. No proof says that anything gets done, or covers a call that panics.
+
+These are checked as the game runs, and it panics if one fails: a train only turns when it's standing in its place, no branch leaves a siding or the very start of a line, and a line or a joint that's looked up exists. An order has to be made from the plan as it stands, and nothing proves that it was.
+
+### Only tested
+
+Most of these are checked on the map, by watching random games and four hours of the engineer's, or on randomly tangled plans.
+
+- Lengths that are said to meet do touch, and the right lengths are marked as too close. So trains keep apart on the map too, and none jumps.
+- A train at its buffers is under the crane, and one that serves a machine is near it.
+- A town's stop is in the town. Grain is only loaded there, and only unloaded in the yard.
+- Trains don't get stuck: the dispatcher accepts the routes that they ask for, and all the work that the heap can pay for gets done.
+- No line crosses itself or another, turnouts and sidings included.
+- Sidings get a long line built sooner, and each length that's lifted leaves a scar.
 - The picture shows the land, track, trains, reserved places, loads, heap, machines, scars, towns, signals, smoke, bison and lamps in their places, and the panels give the right numbers. It has only been run on a software GPU.
 
 ## The code
