@@ -50,6 +50,17 @@ test "a second click with the lift tool keeps what the first gave up" {
   expect game.railway.plan.rails_wanted() == wanted
 }
 
+test "a second click keeps a line that wasn't laid yet, though the clock has run" {
+  var game = Game()
+  wanted = game.railway.plan.rails_wanted()
+  click(edit game, :lift, 29, 1)
+  game.advance(0.1)
+
+  // A finger seldom lands on the same joint twice.
+  click(edit game, :lift, each(F32(29), 28, 30), 1)
+  expect game.railway.plan.rails_wanted() == wanted
+}
+
 test "a click that can do nothing says why" {
   var game = Game()
   (tool, plan) = (each(Tool.sketch, Tool.siding, Tool.lift), copy game.railway.plan)
