@@ -1,3 +1,5 @@
+import ./rules/pose { Span, spans }
+
 fn event_at(game: Game, x: F32, y: F32, finger: Int = 0) -> PointerEvent {
   pixel = game.camera.pixel_of(vec2(x, y)).to_f64()
   PointerEvent { x: pixel.x, y: pixel.y, id: finger }
@@ -59,6 +61,33 @@ test "a second click keeps a line that wasn't laid yet, though the clock has run
   // A finger seldom lands on the same joint twice.
   click(edit game, :lift, each(F32(29), 28, 30), 1)
   expect game.railway.plan.rails_wanted() == wanted
+}
+
+// All the track that will be in the ground once the work is done.
+fn wanted_track(game: Game) -> List<Span> {
+  lines = game.railway.plan.lines.values().sorted_by(line => line.id)
+  lines.flat_map(line => spans(line.poses[..line.goal + 1]))
+}
+
+test "wherever and whenever track is lifted, a second click brings back all that was given up" (
+  slips: [(u8, u8, u8); 3],
+) {
+  var game = Game()
+  click(edit game, :sketch, 42, -38)
+  click(edit game, :sketch, 66, 19)
+  click(edit game, :siding, 42, -25)
+  wanted = wanted_track(game)
+  for (length, before, between) in slips {
+    span = wanted[length % wanted.size]
+    point = span.from.toward(span.to, 0.75).at
+    game.advance(F64(before) / 8)
+    click(edit game, :lift, point.x, point.y)
+    expect wanted_track(game).size < wanted.size
+
+    game.advance(F64(between) / 8)
+    click(edit game, :lift, point.x, point.y)
+    expect wanted_track(game).size == wanted.size and wanted_track(game) == wanted
+  }
 }
 
 test "a click that can do nothing says why" {
