@@ -9,7 +9,7 @@ import ./rules/land { townsites }
 import ./rules/plan { Joint, Order, main_line }
 import ./rules/railway { Railway, ticks_per_second }
 import ./rules/survey
-import ./tools { Tool }
+import ./tools { Lift, Tool }
 
 // The first line is already under way when the page opens.
 const head_start_seconds = 18
@@ -28,7 +28,8 @@ pub table Pace | speed: Int {
 }
 
 // `seconds` is the time that the viewer has watched for. `stroke` is the sketch that's being drawn,
-// in the world's units, and `pointer` is in pixels.
+// in the world's units, and `pointer` is in pixels. `last_lift` is the player's, and can be taken
+// back until anyone gives another order.
 pub type Game {
   pub readonly railway: Railway,
   pub readonly herds: Herds = Herds(),
@@ -41,6 +42,7 @@ pub type Game {
   pub readonly stroke: List<Vec2> = [],
   pub readonly pointer: Vec2? = none,
   pointers: gestures.Pointers = gestures.Pointers(),
+  last_lift: Lift? = none,
   news: List<Text> = [],
   ticks_owed: F64 = 0,
 }
@@ -95,7 +97,10 @@ fn Game.tick(edit self) {
   }
 
   is_engineers_turn = @has_engineer and @stroke.is_empty() and @railway.ticks % engineer_ticks == 0
-  if is_engineers_turn and engineer.next_order(@railway) is some(order) { @railway.obey(order) }
+  if is_engineers_turn and engineer.next_order(@railway) is some(order) {
+    @last_lift = none
+    @railway.obey(order)
+  }
 }
 
 // What the player hasn't yet been told.
@@ -131,7 +136,7 @@ pub fn Game.release(edit self, event: PointerEvent) {
   if is_click and not stroke.is_empty() {
     @news.push("Drag away from the track to sketch a branch.")
   } else if is_click {
-    @give(@tool.order_at(@railway.plan, @camera.point_under(pixel_of(event)), @grip()))
+    @give(@order_at(pixel_of(event)))
   } else if not stroke.is_empty() {
     @give(tools.order_for_stroke(@railway.plan, stroke))
   }
@@ -154,7 +159,17 @@ pub fn Game.pan(edit self, motion: Motion) {
 // every frame, so that one isn't shown beforehand.
 pub fn Game.proposal(self) -> Order? {
   if @tool == :sketch { return tools.order_for_stroke(@railway.plan, @stroke) }
-  @tool.order_at(@railway.plan, @camera.point_under(try @pointer), @grip())
+  @order_at(try @pointer)
+}
+
+// The order that a click on this pixel would give.
+fn Game.order_at(self, pixel: Vec2) -> Order? {
+  point = @camera.point_under(pixel)
+  if @tool == :lift and @last_lift is some(lift) and lift.is_under(point, @grip()) {
+    return :restore(lift.before)
+  }
+
+  @tool.order_at(@railway.plan, point, @grip())
 }
 
 fn Game.give(edit self, order: Order?) {
@@ -163,6 +178,7 @@ fn Game.give(edit self, order: Order?) {
     return
   }
 
+  @last_lift = if given is :lift(cut) { Lift { cut, before: @railway.plan } } else { none }
   @railway.obey(given)
   if replace(edit @has_engineer, false) {
     @news.push("The chief engineer leaves the railway to you.")

@@ -90,6 +90,23 @@ test "wherever and whenever track is lifted, a second click brings back all that
   }
 }
 
+test "after another order, a click keeps what's left of a lifted line, and that order stands" {
+  var game = Game()
+  game.advance(30)
+  click(edit game, :lift, 45, -3)
+  if each(true, false) {
+    click(edit game, :sketch, 42, -38)
+  } else {
+    game.has_engineer = true
+    while not game.railway.plan.lines.has(main_line + 2) { game.advance(1) }
+  }
+
+  plan = copy game.railway.plan
+  order = Tool.lift.order_at(plan, vec2(45, -3), 1.5) else panic("no track")
+  click(edit game, :lift, 45, -3)
+  expect game.railway.plan == plan.after(order)
+}
+
 test "a click that can do nothing says why" {
   var game = Game()
   (tool, plan) = (each(Tool.sketch, Tool.siding, Tool.lift), copy game.railway.plan)

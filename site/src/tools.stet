@@ -46,6 +46,17 @@ fn lift_or_keep(plan: Plan, joint: Joint) -> Order {
   :lift(Joint { ..joint, index: if takes_all { 0 } else { min(joint.index, line.goal - 1) } })
 }
 
+// A lift, with the plan from before it. The plan itself soon forgets track that's neither laid nor
+// wanted.
+pub data Lift { cut: Joint, before: Plan }
+
+// Whether a click is on the line that was lifted, and within `reach` of the part that was given up.
+pub fn Lift.is_under(self, point: Vec2, reach: F32) -> Bool {
+  joints = @before.joints_near(point, reach)
+  joints.first()?.line == @cut.line
+    and joints.any(joint => joint.line == @cut.line and joint.index >= @cut.index)
+}
+
 // The order that a stroke from the track would give.
 pub fn order_for_stroke(plan: Plan, stroke: [Vec2]) -> Order? {
   first = try stroke.first()

@@ -48,8 +48,8 @@ pub data Draft { kind: DraftKind, start: Joint, poses: List<Pose> }
 pub fn Draft.rails(self) -> Int { @poses.size - 1 }
 pub fn Draft.end(self) -> Vec2 { @poses[@poses.size - 1].at }
 
-// All that a player can do.
-pub type Order = build(Draft) | lift(Joint) | keep(Joint)
+// All that a player can do. `restore` takes back a lift, and has the plan from just before it.
+pub type Order = build(Draft) | lift(Joint) | keep(Joint) | restore(Plan)
 
 pub type Plan { pub readonly lines: Map<Int, Line>, next_id: Int = main_line + 1 }
   claim @lines.has(main_line)
@@ -145,6 +145,7 @@ pub fn Plan.obey(edit self, order: Order) {
     :build(draft) => @adopt(draft)
     :lift(joint) => @abandon(joint)
     :keep(joint) => @keep(joint)
+    :restore(earlier) => @restore(earlier)
   }
 }
 
@@ -208,6 +209,21 @@ pub fn Plan.abandon(edit self, joint: Joint) {
   for offshoot in @offshoots(joint.line) {
     if offshoot.end() > joint.index { @abandon(Joint { line: offshoot.id, index: 0 }) }
   }
+}
+
+// Goes back to an earlier plan, which has to have all of this one's track.
+fn Plan.restore(edit self, earlier: Plan) {
+  require @lines.all((id, line) => earlier.lines.get(id) is some(was) and was.includes(line))
+  claim keeps_lines(old self, self)
+
+  self = earlier
+}
+
+fn Line.includes(self, part: Line) -> Bool {
+  part.fork == @fork
+    and part.is_siding == @is_siding
+    and part.poses.size <= @poses.size
+    and part.poses == @poses[..part.poses.size]
 }
 
 // Forgets the lengths of a line that are neither laid nor wanted, and the line itself once it has
