@@ -99,6 +99,19 @@ test "a siding goes on the other side if a line runs close by" {
   expect distance(siding.poses[4].at, vec2(40, -0.9)) < 0.01
 }
 
+test "a siding goes on the other side if its own line comes back close by" {
+  var plan = with_main_line()
+  hairpin = [vec2(80, 0), vec2(88, -8), vec2(80, -17), vec2(34, 0)]
+  plan.adopt(follow(plan, on_main(40), hairpin) else panic("no hairpin"))
+  end = on_main(plan.line(main_line).size())
+  plan.adopt(follow(plan, end, [vec2(24, -13)]) else panic("no extension"))
+  siding = siding_near(plan, vec2(37, -0.3), 1) else panic("no siding")
+  expect plan.line(main_line).poses[40..].map(pose => distance(pose.at, siding.poses[4].at)).min()
+      is some(gap)
+    and gap >= 1.2
+  expect distance(siding.poses[4].at, vec2(37, 0.9)) < 0.01
+}
+
 test "no scribble gives track that crosses other track, kinks or leaves open ground" (
   scribbles: [(u8, [(u8, u8); 3]); 6],
 ) {
