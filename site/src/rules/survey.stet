@@ -201,14 +201,17 @@ pub fn siding_near(plan: Plan, point: Vec2, reach: F32) -> Draft? {
   none
 }
 
-// A siding keeps off the river, and its loop is on open land with room to pass any other line.
+// A siding keeps off the river, and its loop is on open land with room to pass all other track
+// but the stretch that it lies beside.
 spec fn is_well_sited(plan: Plan, siding: Draft) -> Bool {
   siding.poses.size == siding_lengths + 1
     and (every pose in siding.poses { not land.needs_trestle(pose.at) })
     and every pose in siding.poses[taper_lengths..=siding_lengths - taper_lengths] {
       land.is_open(pose.at) and every _, line in plan.lines {
-        line.id == siding.start.line
-          or every other in line.poses { (other.at - pose.at).length_squared() >= 1.44 }
+        every joint, other in line.poses {
+          (line.id == siding.start.line and 0 <= joint - siding.start.index <= siding_lengths)
+            or (other.at - pose.at).length_squared() >= 1.44
+        }
       }
     }
 }
