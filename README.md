@@ -41,7 +41,7 @@ Each file that's named here is in site/src/rules.
 **Sketches** (survey.stet)
 
 - Each new joint of a sketch is on open land. From the fifth on, each is at least two lengths from every joint that was already planned, and from the sketch's own, apart from the three just behind it.
-- No joint of a siding is on the river. Those of its loop are on open land, and at least 1.2 lengths from those of any line but its parent.
+- No joint of a siding is on the river. Those of its loop are on open land, and at least 1.2 lengths from all other joints but those of the stretch that it lies beside.
 
 ### Where the proofs stop
 

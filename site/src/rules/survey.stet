@@ -207,13 +207,17 @@ spec fn is_well_sited(plan: Plan, siding: Draft) -> Bool {
   siding.poses.size == siding_lengths + 1
     and (every pose in siding.poses { not land.needs_trestle(pose.at) })
     and every pose in siding.poses[taper_lengths..=siding_lengths - taper_lengths] {
-      land.is_open(pose.at) and every _, line in plan.lines {
-        every joint, other in line.poses {
-          (line.id == siding.start.line and 0 <= joint - siding.start.index <= siding_lengths)
-            or (other.at - pose.at).length_squared() >= 1.44
-        }
-      }
+      land.is_open(pose.at) and is_apart_from_other_track(plan, siding.start, pose.at)
     }
+}
+
+spec fn is_apart_from_other_track(plan: Plan, start: Joint, point: Vec2) -> Bool {
+  every id, line in plan.lines {
+    every joint, pose in line.poses {
+      (id == start.line and 0 <= joint - start.index <= siding_lengths)
+        or (pose.at - point).length_squared() >= 1.44
+    }
+  }
 }
 
 // `side` is 1 for the right of the line, looking away from the port, and -1 for the left.
@@ -225,15 +229,24 @@ fn siding_at(plan: Plan, start: Joint, side: F32) -> Draft? {
   if parent.is_siding or not fits or not is_plain_track(plan, start, siding_lengths) { return none }
 
   poses = List.filled_by(siding_lengths + 1, k => beside(parent.poses[start.index + k], k, side))
-  has_room = poses[taper_lengths..poses.size - taper_lengths].all(pose => {
-    land.is_open(pose.at)
-      and plan.lines.all(
-        (id, line) => id == parent.id or is_clear_of(line.poses, pose.at, passing_room)
-      )
-  })
+  has_room = poses[taper_lengths..poses.size - taper_lengths].all(
+    pose => land.is_open(pose.at) and has_passing_room(plan, start, pose.at)
+  )
 
   if not has_room or poses.any(pose => land.needs_trestle(pose.at)) { return none }
   Draft { kind: :siding, start, poses }
+}
+
+// The parent counts too, beyond the siding's ends, since it may double back.
+fn has_passing_room(plan: Plan, start: Joint, point: Vec2) -> Bool {
+  claim if result { is_apart_from_other_track(plan, start, point) }
+
+  parent = plan.line(start.line).poses
+  is_clear_of(parent[..start.index], point, passing_room)
+    and is_clear_of(parent[start.index + siding_lengths + 1..], point, passing_room)
+    and plan.lines.all(
+      (id, line) => id == start.line or is_clear_of(line.poses, point, passing_room)
+    )
 }
 
 // The pose of a siding's joint, from that of the parent's joint beside it.
