@@ -123,6 +123,25 @@ test "lifted rails stay on their wagons until the train is back at the buffers" 
   expect railway.stock.loads[id] == 0 and railway.stock.heap == heap + 12
 }
 
+test "a siding that's lifted just as a train starts for home is whole when the train comes" {
+  var railway = Railway()
+  siding = main_line + 1
+  build_to(edit railway, 96, -3)
+  add_siding(edit railway, 45, 3)
+  finish(edit railway)
+  while railway.trains.any(train => train.stage != :resting) { railway.tick() }
+  while railway.trains.all(train => train.stage != :finishing) { railway.tick() }
+
+  railway.obey(:lift(Joint { line: siding, index: 0 }))
+  points = Spot { line: siding, index: siding_lengths - 1 }
+  while railway.dispatcher.runs.all(it => it.held[0].spot != points) {
+    expect railway.stock.laid(siding) == siding_lengths
+    railway.tick()
+  }
+
+  expect railway.works.machine(siding).progress == 0
+}
+
 type Whim = build | scribble | add_siding | lift | keep
 
 fn order_for(plan: Plan, whim: Whim, x: F32, y: F32) -> Order? {
