@@ -140,6 +140,12 @@ fn expect_trains_apart_and_on_track(railway: Railway) {
     expect train.held.all(
       it => it.spot.line == id or it.spot.index < railway.stock.laid(it.spot.line)
     )
+
+    // There's a gap where a length is partly lifted.
+    expect train.held[..train_lengths].all(
+      it => railway.works.machine(it.spot.line).progress >= 0
+        or it.spot.index < railway.stock.laid(it.spot.line) - 1
+    )
     for k in 1..bodies[id].size {
       expect 0.2 < distance(bodies[id][k - 1], bodies[id][k]) < 0.8
     }

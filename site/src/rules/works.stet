@@ -63,10 +63,25 @@ pub spec fn keeps_rails_on_their_lines(before: Stock, after: Stock) -> Bool {
     and every line: Int { rails_on(after, line) == rails_on(before, line) }
 }
 
+// A length that's partly lifted still counts as laid, but there's a gap where it was.
+spec fn Works.leaves_held_track_whole(
+  self,
+  stock: Stock,
+  dispatcher: Dispatcher,
+  line: Int,
+) -> Bool {
+  @machine(line).progress >= 0 or every run in dispatcher.runs {
+    every length in run.held {
+      length.spot.line != line or length.spot.index != stock.laid(line) - 1
+    }
+  }
+}
+
 pub fn Works.step(edit self, edit plan: Plan, edit stock: Stock, dispatcher: Dispatcher) {
   proved require is_joined_to_port(plan, stock) and are_trains_on_track(plan, stock, dispatcher)
   claim keeps_rails_on_their_lines(old stock, stock)
   claim is_joined_to_port(plan, stock) and are_trains_on_track(plan, stock, dispatcher)
+  claim every id: Int { @leaves_held_track_whole(stock, dispatcher, id) }
 
   for id, _ in plan.lines {
     invariant is_joined_to_port(plan, stock) and are_trains_on_track(plan, stock, dispatcher)
@@ -90,6 +105,7 @@ pub fn Works.step(edit self, edit plan: Plan, edit stock: Stock, dispatcher: Dis
 fn Works.run_machine(edit self, plan: Plan, edit stock: Stock, dispatcher: Dispatcher, id: Int) {
   proved require is_joined_to_port(plan, stock) and are_trains_on_track(plan, stock, dispatcher)
   claim keeps_rails_on_their_lines(old stock, stock)
+  claim @leaves_held_track_whole(stock, dispatcher, id)
   claim is_joined_to_port(plan, stock)
   claim are_trains_on_track(plan, stock, dispatcher) by {
     network.trains_survive_work(plan, old stock, stock, dispatcher)
