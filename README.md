@@ -29,6 +29,7 @@ Each file that's named here is in site/src/rules.
 
 - A line only has rails, laid or on its deck, while it's in the plan and the track is laid all the way to it from the port.
 - All that a train holds is one unbroken run of laid track, in the direction that it faces. It stays so whatever is lifted or ordered.
+- Once the machines have had their turn, which starts each tick, no length that a train holds is partly lifted.
 
 **Trains** (dispatcher.stet and driving.stet)
 

@@ -5,7 +5,7 @@ import ./land
 import ./network { are_trains_on_track, is_joined_to_port }
 import ./plan { Line, Plan, siding_lengths, taper_lengths }
 import ./pose { Span }
-import ./stock { Stock, rails_on, trainload }
+import ./stock { Stock, keeps_other_lines, rails_on, trainload }
 
 // The work that it takes to lay or lift one length.
 pub const work_per_length = 1000
@@ -86,6 +86,9 @@ pub fn Works.step(edit self, edit plan: Plan, edit stock: Stock, dispatcher: Dis
   for id, _ in plan.lines {
     invariant is_joined_to_port(plan, stock) and are_trains_on_track(plan, stock, dispatcher)
     invariant keeps_rails_on_their_lines(old stock, stock)
+    invariant every done, _ in plan.lines {
+      _rest.has(done) or @leaves_held_track_whole(stock, dispatcher, done)
+    }
 
     @run_machine(plan, edit stock, dispatcher, id)
   }
@@ -106,6 +109,8 @@ fn Works.run_machine(edit self, plan: Plan, edit stock: Stock, dispatcher: Dispa
   proved require is_joined_to_port(plan, stock) and are_trains_on_track(plan, stock, dispatcher)
   claim keeps_rails_on_their_lines(old stock, stock)
   claim @leaves_held_track_whole(stock, dispatcher, id)
+  claim every other: Int { other == id or @machine(other) == (old self).machine(other) }
+  claim keeps_other_lines(old stock, stock, id)
   claim is_joined_to_port(plan, stock)
   claim are_trains_on_track(plan, stock, dispatcher) by {
     network.trains_survive_work(plan, old stock, stock, dispatcher)
@@ -126,8 +131,8 @@ fn Works.run_machine(edit self, plan: Plan, edit stock: Stock, dispatcher: Dispa
     needed < laid and can_lift(stock, dispatcher, line)
   }
 
-  // If the orders change, a rail that's in hand is put back.
-  if machine.progress * (needed - laid) <= 0 { machine.progress = 0 }
+  // A rail that's in hand is put back if the orders change, or a train is cleared over it.
+  if not machine.is_working or machine.progress * (needed - laid) <= 0 { machine.progress = 0 }
   if not machine.is_working { return }
   machine.progress += if needed > laid { pace(line, laid) } else { -2 * pace(line, laid - 1) }
   if machine.progress >= work_per_length and stock.lay(id) { machine.progress = 0 }
