@@ -107,6 +107,17 @@ test "after another order, a click keeps what's left of a lifted line, and that 
   expect game.railway.plan == plan.after(order)
 }
 
+test "a line can be sketched from a main line that was kept at the last moment" {
+  var game = Game()
+  game.has_engineer = false
+  game.railway.obey(:lift(Joint { line: main_line, index: 0 }))
+  while game.railway.plan.line(main_line).size() > 2 { game.advance(0.02) }
+  click(edit game, :lift, 20, 0)
+  expect game.railway.plan.rails_wanted() == 2
+  click(edit game, :sketch, 60, 0)
+  expect not game.railway.plan.joints_near(vec2(60, 0), 1).is_empty()
+}
+
 test "a click that can do nothing says why" {
   var game = Game()
   (tool, plan) = (each(Tool.sketch, Tool.siding, Tool.lift), copy game.railway.plan)
