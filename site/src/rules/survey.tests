@@ -1,5 +1,6 @@
 import shading { cos, direction, vec2 }
 import ./crossings { crossings }
+import ./stock { Share }
 import ./tangles { Doodle, looped_stroke, tangle }
 
 // The main line runs due east, from (19, 0) to (59, 0).
@@ -63,6 +64,15 @@ test "a sketch that loops back over itself stops short of itself" {
   poses = List.filled_by(7, k => plan.pose_at(end).moved(F32(k)))
   plan.adopt(Draft { kind: :extension, start: end, poses })
   expect crossings(plan).size == 1
+}
+
+test "however much of the main line is left, it can be carried on, and has a way to every town" {
+  var plan = with_main_line()
+  end = on_main(each(0..=40))
+  plan.abandon(end)
+  plan.trim(main_line, Share {})
+  expect start_near(plan, plan.pose_at(end).at, 1) == end
+  expect land.townsites.all(town => find_way(plan, town.at, 3) is not none)
 }
 
 test "a way is found round a butte" {
