@@ -27,7 +27,9 @@ pub fn start_near(plan: Plan, point: Vec2, reach: F32) -> Joint? {
 fn can_start_at(plan: Plan, joint: Joint) -> Bool {
   line = plan.line(joint.line)
   if line.is_siding { return false }
-  if line.id == main_line and line.size() == 0 { return true }
+
+  // The main line doesn't start with a turnout, so even a stump of it can be carried on.
+  if line.id == main_line and line.size() < turnout_lengths { return joint.index == line.size() }
   has_room = joint.index == line.size() or joint.index + turnout_lengths <= line.size()
   has_room and joint.index >= turnout_lengths and is_plain_track(plan, joint, turnout_lengths)
 }
