@@ -43,6 +43,28 @@ test "a second finger calls off a sketch" {
   expect game.railway.plan == plan
 }
 
+test "a sketch is still what's shown if a key picks another tool halfway through it" {
+  var game = Game()
+  game.press(event_at(game, 26, 0.5))
+  game.move(event_at(game, 40, -15))
+  game.move(event_at(game, 58, -6))
+  game.tool = :lift
+  proposed = game.railway.plan.after(game.proposal() else panic("nothing's proposed"))
+  game.release(event_at(game, 58, -6))
+  expect game.railway.plan.rails_wanted() == proposed.rails_wanted()
+}
+
+test "a mouse that isn't pressed leaves a finger's sketch alone" {
+  var game = Game()
+  (to, mouse) = (event_at(game, 40, -15), event_at(game, 45, -30, finger: 1))
+  game.press(event_at(game, 26, 0.5))
+  game.move(to)
+  proposed = game.railway.plan.after(game.proposal() else panic("nothing's proposed"))
+  if each(true, false) { game.move(mouse) } else { game.cancel(mouse) }
+  game.release(to)
+  expect game.railway.plan.rails_wanted() == proposed.rails_wanted()
+}
+
 test "a second click with the lift tool keeps what the first gave up" {
   var game = Game()
   wanted = game.railway.plan.rails_wanted()
