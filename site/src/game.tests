@@ -65,6 +65,35 @@ test "a mouse that isn't pressed leaves a finger's sketch alone" {
   expect game.railway.plan.rails_wanted() == proposed.rails_wanted()
 }
 
+// What may happen during a drag, apart from the drag itself. The pointer is one that isn't pressed.
+type Distraction = pick(Tool) | move(u8) | release | leave
+
+test "whatever distracts from a sketch, what's shown and built is what was drawn" (
+  steps: [(u8, Distraction); 4],
+) {
+  var game = Game()
+  var hand = event_at(game, 26, 0.5)
+  game.press(hand)
+  var undisturbed = copy game
+  for k, (north, distraction) in steps {
+    hand = event_at(game, 34 + F32(k) * 6, -8 - F32(north % 12))
+    game.move(hand)
+    undisturbed.move(hand)
+    match distraction {
+      :pick(tool) => game.tool = tool
+      :move(x) => game.move(event_at(game, F32(x), 0, finger: 1))
+      :release => game.release(event_at(game, 30, 0, finger: 1))
+      :leave => game.cancel(event_at(game, 30, 0, finger: 1))
+    }
+
+    expect game.proposal() == undisturbed.proposal()
+  }
+
+  proposed = game.railway.plan.after(game.proposal() else panic("nothing's proposed"))
+  game.release(hand)
+  expect game.railway.plan == proposed
+}
+
 test "a second click with the lift tool keeps what the first gave up" {
   var game = Game()
   wanted = game.railway.plan.rails_wanted()
