@@ -28,8 +28,8 @@ pub table Pace | speed: Int {
 }
 
 // `seconds` is the time that the viewer has watched for. `stroke` is the sketch that's being drawn,
-// in the world's units, and `pointer` is in pixels. `last_lift` is the player's, and can be taken
-// back until anyone gives another order.
+// in the world's units, by the pointer whose id is `last_pressed`. `pointer` is in pixels.
+// `last_lift` is the player's, and can be taken back until anyone gives another order.
 pub type Game {
   pub readonly railway: Railway,
   pub readonly herds: Herds = Herds(),
@@ -42,6 +42,7 @@ pub type Game {
   pub readonly stroke: List<Vec2> = [],
   pub readonly pointer: Vec2? = none,
   pointers: gestures.Pointers = gestures.Pointers(),
+  last_pressed: Int = 0,
   last_lift: Lift? = none,
   news: List<Text> = [],
   ticks_owed: F64 = 0,
@@ -115,12 +116,19 @@ fn Game.grip(self) -> F32 { max(grip_pixels / @camera.scale, 1) }
 pub fn Game.press(edit self, event: PointerEvent) {
   if event.button != 0 { return }
   @pointers.press(event)
+  @last_pressed = event.id
   point = @camera.point_under(pixel_of(event))
   is_on_track = not @railway.plan.joints_near(point, @grip()).is_empty()
   @stroke = if @tool == :sketch and is_on_track and @pointers.count() == 1 { [point] } else { [] }
 }
 
+// A mouse may stray over the map while a finger or a pen is sketching.
+fn Game.is_stray(self, event: PointerEvent) -> Bool {
+  not @stroke.is_empty() and event.id != @last_pressed
+}
+
 pub fn Game.move(edit self, event: PointerEvent) {
+  if @is_stray(event) { return }
   @pointer = pixel_of(event)
   (motion, point) = (@pointers.move(event), @camera.point_under(pixel_of(event)))
   if @stroke.last() is some(last) {
@@ -131,14 +139,15 @@ pub fn Game.move(edit self, event: PointerEvent) {
 }
 
 pub fn Game.release(edit self, event: PointerEvent) {
+  if @is_stray(event) { return }
   is_click = @pointers.lift(event)
   stroke = replace(edit @stroke, [])
   if is_click and not stroke.is_empty() {
     @news.push("Drag away from the track to sketch a branch.")
   } else if is_click {
-    @give(@order_at(pixel_of(event)))
+    @give(@order_at(pixel_of(event)), @tool)
   } else if not stroke.is_empty() {
-    @give(tools.order_for_stroke(@railway.plan, stroke))
+    @give(tools.order_for_stroke(@railway.plan, stroke), :sketch)
   }
 
   // Nothing more is proposed until the pointer moves, so that the player can see what they did.
@@ -146,6 +155,7 @@ pub fn Game.release(edit self, event: PointerEvent) {
 }
 
 pub fn Game.cancel(edit self, event: PointerEvent) {
+  if @is_stray(event) { return }
   @pointers.cancel(event)
   (@stroke, @pointer) = ([], none)
 }
@@ -158,7 +168,10 @@ pub fn Game.pan(edit self, motion: Motion) {
 // The order that the player is about to give. Finding a way to a click is too slow to do for
 // every frame, so that one isn't shown beforehand.
 pub fn Game.proposal(self) -> Order? {
-  if @tool == :sketch { return tools.order_for_stroke(@railway.plan, @stroke) }
+  if @tool == :sketch or not @stroke.is_empty() {
+    return tools.order_for_stroke(@railway.plan, @stroke)
+  }
+
   @order_at(try @pointer)
 }
 
@@ -172,9 +185,9 @@ fn Game.order_at(self, pixel: Vec2) -> Order? {
   @tool.order_at(@railway.plan, point, @grip())
 }
 
-fn Game.give(edit self, order: Order?) {
+fn Game.give(edit self, order: Order?, tool: Tool) {
   given = order else {
-    @news.push(tools.refusal(@tool))
+    @news.push(tools.refusal(tool))
     return
   }
 
