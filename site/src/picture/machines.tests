@@ -1,0 +1,46 @@
+import ../rules/plan { Joint, main_line }
+import ../rules/survey
+import ../rules/watching { build_to, finish, run }
+import ./shapes { Shape }
+
+const branch = main_line + 1
+const fork = Joint { line: main_line, index: 10 }
+
+// A main line of 20 lengths and a branch, both laid. `side` is 1 if that leaves to the right.
+fn forked(side: F32) -> Railway {
+  var railway = Railway()
+  build_to(edit railway, 39, 0)
+  draft = survey.follow(railway.plan, fork, [vec2(40, side * 8)]) else panic("no branch")
+  railway.obey(:build(draft))
+  finish(edit railway)
+  run(edit railway, 5)
+  railway
+}
+
+// What's drawn standing where a train would hit it, on the first six lengths of the branch.
+fn in_the_way(railway: Railway) -> List<Shape> {
+  var scene = Scene {}
+  add_all(edit scene, railway)
+  track = List.filled_by(60, k => along_curve(railway.plan.line(branch).poses, F32(k) / 10).at)
+  has_rail_in_hand = railway.works.machine(main_line).progress != 0
+  scene.shapes.filter(shape => {
+    is_standing =
+      shape.base == 0 and shape.top > 0 and not (shape.form == :panel and has_rail_in_hand)
+    is_standing and shape.color.a > 0.5 and track.any(point => is_beside(shape, point))
+  })
+}
+
+// Whether a shape comes within half a wagon's width of a point.
+fn is_beside(shape: Shape, point: Vec2) -> Bool {
+  offset = point - shape.at
+  local = vec2(offset.dot(shape.forward), shape.forward.cross(offset))
+  (local.abs() - shape.half).max(Vec2.zero()).length() < 0.32
+}
+
+test "a line that's lifted back to a fork has no buffers across its branch" {
+  var railway = forked(-1)
+  railway.obey(:lift(fork))
+  finish(edit railway)
+  run(edit railway, 5)
+  expect in_the_way(railway).size == 0
+}
