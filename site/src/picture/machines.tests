@@ -1,4 +1,4 @@
-import ../rules/plan { Joint, main_line }
+import ../rules/plan { Joint, Order, main_line }
 import ../rules/survey
 import ../rules/watching { build_to, finish, run }
 import ./shapes { Shape }
@@ -43,4 +43,19 @@ test "a line that's lifted back to a fork has no buffers across its branch" {
   finish(edit railway)
   run(edit railway, 5)
   expect in_the_way(railway).size == 0
+}
+
+test "no machine, stack, worker or buffer stands on a branch as its parent is lifted and relaid" {
+  var railway = forked(each(F32(-1), 1))
+  whole = copy railway.plan
+  cut = Joint { ..fork, index: fork.index + each(0..=6) }
+  for order in [Order.lift(cut), Order.restore(whole)] {
+    railway.obey(order)
+    for _ in 0..150 {
+      for _ in 0..10 { railway.tick() }
+      expect in_the_way(railway).size == 0
+    }
+
+    expect railway.stock.laid(main_line) == railway.plan.line(main_line).goal
+  }
 }
