@@ -24,6 +24,21 @@ const boiler_at: F32 = 1.95
 // A machine with nothing left to do is packed away over this many ticks.
 const packing_ticks: F32 = 90
 
+// How far past a turnout there's room for a machine or buffers, and for a gang on both sides.
+const machine_room: F32 = 3
+const gang_room: F32 = 6.5
+
+// Where two tracks part, in lengths along one of them. `free_side` is away from the other.
+data Turnout { at: F32, free_side: F32 }
+
+// The last branch with rails that leaves a line, or else the line's own start.
+fn last_turnout(railway: Railway, line: Line) -> Turnout {
+  branches =
+    railway.plan.offshoots(line.id).filter(it => not it.is_siding and railway.stock.laid(it.id) > 0)
+  last = branches.max_by(it => it.start) else return Turnout { at: 0, free_side: line.side }
+  Turnout { at: F32(last.start), free_side: -railway.plan.line(last.id).side }
+}
+
 // How far along its line the work has got, counting the length that's in hand.
 fn end_of_track(railway: Railway, line: Line) -> F32 {
   F32(railway.stock.laid(line.id))
@@ -42,7 +57,8 @@ pub fn add_all(edit scene: Scene, railway: Railway) {
   for id, line in railway.plan.lines {
     if railway.stock.laid(id) + railway.stock.deck(id) == 0 { continue }
     presence = saturate(1 - F32(railway.works.machine(id).idle_ticks) / packing_ticks)
-    if presence < 1 and not line.is_siding {
+    has_room = end_of_track(railway, line) - last_turnout(railway, line).at >= machine_room
+    if presence < 1 and has_room and not line.is_siding {
       add_buffers(edit scene, line.poses[railway.stock.laid(id)])
     }
 
@@ -64,10 +80,12 @@ pub fn add_buffers(edit scene: Scene, pose: Pose) {
 fn add_works(edit scene: Scene, railway: Railway, line: Line) {
   (machine, along) = (railway.works.machine(line.id), end_of_track(railway, line))
   pose = along_curve(line.poses, along)
-  room = if line.is_siding { 0 } else { smoothstep(1.5, 3, along) }
-  deck = pose.moved(deck_at * room, line.side * (1 - room))
+  turnout = last_turnout(railway, line)
+  past_turnout = if line.is_siding { 0 } else { along - turnout.at }
+  room = smoothstep(machine_room - 0.75, machine_room + 0.75, past_turnout)
+  deck = pose.moved(deck_at * room, turnout.free_side * (1 - room))
   add_raft(edit scene, pose)
-  add_gang(edit scene, pose, along, if room < 1 { line.side } else { none })
+  add_gang(edit scene, pose, along, if past_turnout < gang_room { turnout.free_side } else { none })
   scene.add_faded(room, (edit part) => add_crawler(edit part, pose, along))
   add_stack(
     edit scene,

@@ -59,3 +59,12 @@ test "no machine, stack, worker or buffer stands on a branch as its parent is li
     expect railway.stock.laid(main_line) == railway.plan.line(main_line).goal
   }
 }
+
+test "a finished line that's clear of any turnout ends in buffers" {
+  var scene = Scene {}
+  railway = forked(-1)
+  add_all(edit scene, railway)
+  for _, line in railway.plan.lines {
+    expect scene.shapes.any(shape => is_beside(shape, line.poses[line.size()].at))
+  }
+}
