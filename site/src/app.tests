@@ -170,6 +170,12 @@ test "an arrow key takes over the camera, even after a button was pressed" {
   expect tab.attribute("Show the whole railway", "aria-pressed") == "false"
 }
 
+test "a siding can be added with only the keyboard" {
+  tab = open_tab("/")
+  for key in ["tab", "s", "enter"] { tab.press(key) }
+  expect tab.texts(css(".spare")) == ["225 to spare once the plan is built"]
+}
+
 test "a town has its name and its silo, and grows as its grain rides to the port" {
   set_time_limit(10m)
   var viewer = Viewer()
