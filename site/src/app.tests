@@ -176,6 +176,27 @@ test "a siding can be added with only the keyboard" {
   expect tab.texts(css(".spare")) == ["225 to spare once the plan is built"]
 }
 
+test "with any tool and view, Enter on the map does what a click on its middle does" {
+  tab = open_tab("/")
+  var twin = Game()
+  command = each(commands.Command.all)
+  tab.press("tab")
+  tab.press(command.key)
+  command.run(edit twin)
+  middle = PointerEvent { x: 640, y: 400 }
+  for key in ["+", "ArrowRight", "ArrowUp", "ArrowUp", "ArrowRight", "-", "ArrowDown"] {
+    tab.press(key)
+    tab.press("enter")
+    twin.pan(
+      gestures.key(KeyEvent { key, target_is_self: true }, 1280, 800) else panic("no motion")
+    )
+    twin.press(middle)
+    twin.release(middle)
+    expect tab.texts(css(".spare"))
+      == ["{twin.railway.spare_rails()} to spare once the plan is built"]
+  }
+}
+
 test "a town has its name and its silo, and grows as its grain rides to the port" {
   set_time_limit(10m)
   var viewer = Viewer()
