@@ -10,6 +10,7 @@ A port holds 300 rails beside a wide prairie. You sketch a railway, and a machin
 - **Siding:** click a line to spend nine rails on a place where trains can pass.
 - **Lift:** click a line to take it up from there outward. Its rails ride back to the heap, and leave a pale scar. Click it again, before the next order, to bring back all that was given up, with its branches and what was only sketched. After that, a click keeps what's left of that one line.
 - **Watch:** drag open ground to move the map, scroll or pinch to zoom, and click a train's name to ride along. The track that a train has reserved shows in its color. The chief engineer plays until you give an order, and a switch hands the railway back.
+- **By keyboard:** Tab to the map, and move it with the arrow keys, + and −. Enter clicks in the ring at its middle.
 
 A "rail" is one length of track with its ties. A machine's deck counts as a wagon. The yard belongs to the port, and isn't among the 300. You may plan more than the heap can build, and that work then waits until you lift something. Nothing is saved, so a reload starts over.
 

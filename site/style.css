@@ -8,6 +8,21 @@
 
 html, body { margin: 0; height: 100%; overflow: hidden; background: #8f9350; }
 canvas { position: fixed; inset: 0; width: 100%; height: 100%; touch-action: none; }
+canvas:focus-visible { outline: none; }
+
+/* While the keyboard is on the map, a ring shows where Enter will click. */
+canvas:focus-visible + .sight {
+  position: fixed;
+  inset: 0;
+  width: 1.5rem;
+  height: 1.5rem;
+  margin: auto;
+  border: 2px solid white;
+  border-radius: 50%;
+  outline: 2px solid #241c10;
+  pointer-events: none;
+}
+
 .no-gpu { position: fixed; inset: 40% 1rem auto; width: fit-content; margin: auto; }
 
 .panel {

@@ -60,14 +60,22 @@ fn press_key(event: KeyEvent) {
   if gestures.key(for_map, window.x, window.y) is some(motion) { @game.pan(motion) }
 }
 
+fn press_key_on_map(event: KeyEvent) {
+  if event.key == "Enter" and not event.repeat { @game.click_middle() }
+  if event.key.starts_with("Arrow") { @game.point_at_middle() }
+}
+
 view Page() {
   var shows_help = false
 
   <main class="light" on.keydown={press_key(event)}>
     <canvas
-      role="img"
-      aria-label="A railway being built from a port across a wide prairie. Drag out from the track to sketch a branch."
+      role="application"
+      tabindex="0"
+      aria-label="A railway being built from a port across a wide prairie. Drag out from the track to sketch a branch, or move the map with the arrow keys and press Enter to use the tool at its middle."
       on.mount={@screen = element}
+      on.keydown={press_key_on_map(event)}
+      on.blur={@game.stop_pointing()}
       on.pointerdown={@game.press(event)}
       on.pointermove={@game.move(event)}
       on.pointerup={@game.release(event)}
@@ -75,6 +83,7 @@ view Page() {
       on.pointerleave={@game.cancel(event)}
       on.wheel.prevent={@game.pan(gestures.wheel(event, always_zooms: true))}
     ></canvas>
+    <div class="sight"></div>
     <Signposts shown={signposts.in_view(@game.railway.towns, @game.camera)}/>
     <Ledger
       tally={@game.railway.stock.tally()}

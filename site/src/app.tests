@@ -197,6 +197,15 @@ test "with any tool and view, Enter on the map does what a click on its middle d
   }
 }
 
+test "the keyboard shows what an order would cost, and Enter on a button gives none" {
+  tab = open_tab("/")
+  for key in ["tab", "s", "left"] { tab.press(key) }
+  expect tab.texts(css(".hint")) == ["This takes 9 rails, which leaves 225 to spare."]
+  for key in ["tab", "enter"] { tab.press(key) }
+  expect tab.texts(css(".hint")) == ["Click a line to add a siding, where trains can pass."]
+  expect tab.texts(css(".spare")) == ["234 to spare once the plan is built"]
+}
+
 test "a town has its name and its silo, and grows as its grain rides to the port" {
   set_time_limit(10m)
   var viewer = Viewer()

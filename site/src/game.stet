@@ -160,6 +160,15 @@ pub fn Game.cancel(edit self, event: PointerEvent) {
   (@stroke, @pointer) = ([], none)
 }
 
+// The keyboard points at the middle of the window, and moves the map under that.
+pub fn Game.point_at_middle(edit self) { @pointer = @camera.window / 2 }
+pub fn Game.stop_pointing(edit self) { @pointer = none }
+
+pub fn Game.click_middle(edit self) {
+  @give(@order_at(@camera.window / 2), @tool)
+  @stop_pointing()
+}
+
 pub fn Game.pan(edit self, motion: Motion) {
   @focus = :by_hand
   @camera.follow(motion)

@@ -24,6 +24,10 @@ pub view Help(on.close) {
     <p>
       "Drag open ground or use the arrow keys to move the map. Scroll, pinch or press + and − to zoom."
     </p>
+    <p>
+      "To play by keyboard, Tab to the map. Enter then clicks in the ring at its middle. Zoom in for "
+      "smaller steps."
+    </p>
     <details><summary>"Other keys"</summary><shortcuts.Sheet commands={commands.keys()}/></details>
     <footer><button class="primary" autofocus on.click={on.close()}>"Close"</button></footer>
   </Dialog>
