@@ -2,7 +2,7 @@ import random
 import shading { vec2 }
 import ./plan { main_line }
 import ./survey
-import ./watching { add_siding, build_to, finish, run }
+import ./watching { add_siding, build_to, finish, run, see_trains_home }
 
 test "a sketched line and its branch are built from the heap" {
   var railway = Railway()
@@ -190,6 +190,7 @@ fn play_at_random(seed: u32, habits: Habits) {
   }
 
   finish(edit railway)
+  see_trains_home(edit railway)
 }
 
 test "whatever a player orders, no train comes to harm and the work gets done" (seed: u32) {

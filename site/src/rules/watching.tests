@@ -40,6 +40,7 @@ pub fn run(edit railway: Railway, seconds: Int) {
     expect_all_accounted_for(railway)
     expect_trains_apart_and_on_track(railway)
     expect_real_places(railway)
+    expect_one_train_at_each_work(railway)
 
     // No train jumps. At full speed, one has gone about a length and a quarter.
     for id, middle in middles_of_trains(railway) {
@@ -56,6 +57,19 @@ pub fn finish(edit railway: Railway) -> ignorable Int {
   }
 
   panic("the work wasn't done in an hour")
+}
+
+// Runs until each train has been back under the crane. One that has no rails on it could be stuck
+// for good, though all the work is done.
+pub fn see_trains_home(edit railway: Railway) {
+  var away = List<TrainId>.filled_by(train_count, id => id)
+  for _ in 0..600 {
+    away.retain(id => not is_under_crane(railway, id))
+    if away.is_empty() { return }
+    run(edit railway, 1)
+  }
+
+  panic("a train wasn't home in ten minutes")
 }
 
 fn is_finished(railway: Railway) -> Bool {
@@ -130,6 +144,16 @@ fn expect_real_places(railway: Railway) {
           and distance(line.poses[4].at, middle) < 1.2
       )
       :works => railway.trains[id].errand is not none
+    }
+  }
+}
+
+// A second train on the same errand would stand behind the first, and shut it in.
+fn expect_one_train_at_each_work(railway: Railway) {
+  for id, train in railway.trains {
+    if railway.dispatcher.runs[id].place.kind != :works { continue }
+    for other in 0..id {
+      expect railway.dispatcher.runs[other].place.kind != :works or railway.trains[other].errand != train.errand
     }
   }
 }
