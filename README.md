@@ -49,7 +49,7 @@ Each file that's named here is in site/src/rules.
 
 The proofs of rails, track and trains know each length by its name, and which lengths meet. They don't know where any of it lies on the map. The survey's proofs are about joints, and not the track between them, and they take land.stet's word for what's open. No proof says that anything gets done, or covers a call that panics.
 
-These are checked as the game runs, and it panics if one fails: a train only turns when it's standing in its place, no branch leaves a siding or the very start of a line, and a line or a joint that's looked up exists. An order has to be made from the plan as it stands, and nothing proves that it was.
+These are checked as the game runs, and it panics if one fails: a train only turns when it's standing in its place, no branch leaves a siding or the very start of a line, an extension starts at its line's end, a plan that's brought back has all of the present one's track, and a line or a joint that's looked up exists. An order has to be made from the plan as it stands, and nothing proves that it was.
 
 ### Only tested
 

@@ -163,6 +163,7 @@ pub fn Plan.cost_of(self, order: Order) -> Int { @after(order).rails_wanted() - 
 pub fn Plan.adopt(edit self, draft: Draft) {
   require not @line(draft.start.line).is_siding
   require draft.kind == :extension or draft.start.index > 0
+  require draft.kind != :extension or draft.start.index == @line(draft.start.line).size()
   claim keeps_lines(old self, self)
 
   if draft.kind == :extension {
