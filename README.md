@@ -12,7 +12,17 @@ A port holds 300 rails beside a wide prairie. You sketch a railway, and a machin
 - **Watch:** drag open ground to move the map, scroll or pinch to zoom, and click a train's name to ride along. The track that a train has reserved shows in its color. The chief engineer plays until you give an order, and a switch hands the railway back.
 - **By keyboard:** Tab to the map, and move it with the arrow keys, + and −. Enter clicks in the ring at its middle.
 
-A "rail" is one length of track with its ties. A machine's deck counts as a wagon. The yard belongs to the port, and isn't among the 300. You may plan more than the heap can build, and that work then waits until you lift something. Nothing is saved, so a reload starts over.
+A "rail" is one length of track with its ties. A machine's deck counts as a wagon. The yard belongs to the port, and isn't among the 300. You may plan more than the heap can build, and that work then waits until you lift something.
+
+## Open questions
+
+The spec doesn't settle these. Each says what happens today.
+
+- **Should a game be saved?** A reload loses it, with no warning.
+- **Should a line be able to carry on from a turnout?** One that ends less than four lengths past a fork can't be extended, so a sketch from there starts from plain track nearby, or is refused. Lifting the branch frees it.
+- **Should scars last for good?** Only the latest 4,000 are kept, which is about six hours of the engineer's play at 1×.
+- **Should an upright phone be able to show the whole railway?** The window never shows beyond the map's top and bottom, so it has room for about half the way to the last town.
+- **Should a sketch leave room for its machine?** That's drawn three lengths long, and a line may end two short of another, so it can overhang that line until it's packed away.
 
 ## The rules
 
@@ -35,7 +45,7 @@ Each file that's named here is in site/src/rules.
 **Trains** (dispatcher.stet and driving.stet)
 
 - A train is always wholly on track that's reserved for it, and that track ends in a place that's long enough for the whole train.
-- That place is its own road in the yard, a finished siding, or its work. A siding isn't closed while it's a train's place. When a train is sent to its work, that's at the end of track, up to a trainload short of it for lifting, or at its town's stop.
+- That place is its own road in the yard, a finished siding, or its work. A siding isn't closed while it's a train's place. When a train is sent to its work, that's at the end of track (for a siding, beside its loop), up to a trainload short of it for lifting, or at its town's stop.
 - The dispatcher reserves a way and the place at its far end together, or not at all. It agrees just when the way carries on from the train over laid track, ends in that place, and is held by no other train, and a place that's called a siding or the yard really is one.
 - No two trains ever hold the same length of track, or lengths that are marked as too close to pass.
 - Clearing or moving a train doesn't change which way it faces, and turning it does. It faces the port just while it's going home.
@@ -58,7 +68,10 @@ Most of these are checked on the map, by watching random games and four hours of
 - Lengths that are said to meet do touch, and the right lengths are marked as too close. So trains keep apart on the map too, and none jumps.
 - A train at its buffers is under the crane, and one that serves a machine is near it.
 - A town's stop is in the town. Grain is only loaded there, and only unloaded in the yard.
-- Trains don't get stuck: the dispatcher accepts the routes that they ask for, and all the work that the heap can pay for gets done.
+- Trains don't get stuck: the dispatcher accepts the routes that they ask for, one train at a time is at each work site, all the work that the heap can pay for gets done, and every train gets home.
+- A way is found to every town, however short the main line is. The survey's claims would let it refuse every sketch.
+- A second click takes back a lift, a sketch is built as it's shown, and Enter does what a click does.
+- No machine, worker or buffer stop stands on a branch that leaves its line.
 - No line crosses itself or another, turnouts and sidings included.
 - Sidings get a long line built sooner, and each length that's lifted leaves a scar.
 - The picture shows the land, track, trains, reserved places, loads, heap, machines, scars, towns, signals, smoke, bison and lamps in their places, and the panels give the right numbers. It has only been run on a software GPU.
