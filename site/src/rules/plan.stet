@@ -145,6 +145,7 @@ pub fn Plan.obey(edit self, order: Order) {
     :build(draft) => @adopt(draft)
     :lift(joint) => @abandon(joint)
     :keep(joint) => @keep(joint)
+    // allow(slow-guard): the check costs no more than copying the plan does.
     :restore(earlier) => @restore(earlier)
   }
 }

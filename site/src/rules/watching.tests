@@ -153,7 +153,8 @@ fn expect_one_train_at_each_work(railway: Railway) {
   for id, train in railway.trains {
     if railway.dispatcher.runs[id].place.kind != :works { continue }
     for other in 0..id {
-      expect railway.dispatcher.runs[other].place.kind != :works or railway.trains[other].errand != train.errand
+      expect railway.dispatcher.runs[other].place.kind != :works
+        or railway.trains[other].errand != train.errand
     }
   }
 }
