@@ -42,13 +42,14 @@ Each file that's named here is in site/src/rules.
 - All that a train holds is one unbroken run of laid track, in the direction that it faces. It stays so whatever is lifted or ordered.
 - Once the machines have had their turn, which starts each tick, no length that a train holds is partly lifted.
 
-**Trains** (dispatcher.stet and driving.stet)
+**Trains** (dispatcher.stet, driving.stet and errands.stet)
 
 - A train is always wholly on track that's reserved for it, and that track ends in a place that's long enough for the whole train.
 - That place is its own road in the yard, a finished siding, or its work. A siding isn't closed while it's a train's place. When a train is sent to its work, that's at the end of track (for a siding, beside its loop), up to a trainload short of it for lifting, or at its town's stop.
 - The dispatcher reserves a way and the place at its far end together, or not at all. It agrees just when the way carries on from the train over laid track, ends in that place, and is held by no other train, and a place that's called a siding or the yard really is one.
 - No two trains ever hold the same length of track, or lengths that are marked as too close to pass.
 - Clearing or moving a train doesn't change which way it faces, and turning it does. It faces the port just while it's going home.
+- When a grain train comes to load a wagon, and its town has lost its stop, it loads nothing and gives up its work. How soon that comes is only tested.
 
 **Sketches** (survey.stet)
 
@@ -68,6 +69,7 @@ Most of these are checked on the map, by watching random games and four hours of
 - Lengths that are said to meet do touch, and the right lengths are marked as too close. So trains keep apart on the map too, and none jumps.
 - A train at its buffers is under the crane, and one that serves a machine is near it.
 - A town's stop is in the town. Grain is only loaded there, and only unloaded in the yard.
+- A grain train whose town is cut off loads nothing more, and stands for two seconds at most before it turns for home. A town finds out within a sixth of a second.
 - Trains don't get stuck: the dispatcher accepts the routes that they ask for, one train at a time is at each work site, all the work that the heap can pay for gets done, and every train gets home.
 - A way is found to every town, however short the main line is. The survey's claims would let it refuse every sketch.
 - A second click takes back a lift, a sketch is built as it's shown, and Enter does what a click does.

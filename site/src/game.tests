@@ -1,16 +1,6 @@
+import ./playing { click, event_at, without_engineer }
 import ./rules/pose { Span, spans }
-
-fn event_at(game: Game, x: F32, y: F32, finger: Int = 0) -> PointerEvent {
-  pixel = game.camera.pixel_of(vec2(x, y)).to_f64()
-  PointerEvent { x: pixel.x, y: pixel.y, id: finger }
-}
-
-fn click(edit game: Game, tool: Tool, x: F32, y: F32) {
-  game.tool = tool
-  event = event_at(game, x, y)
-  game.press(event)
-  game.release(event)
-}
+import ./rules/watching { run }
 
 test "a drag from the track sketches a branch, and leaves the map where it is" {
   var game = Game()
@@ -209,4 +199,28 @@ test "a click with the siding tool adds a siding there, for nine rails" {
   click(edit game, :siding, 56, -5)
   expect game.railway.spare_rails() == spare - 9
   expect (game.railway.plan.line(main_line + 2).poses[4].at - vec2(56, -5)).length() < 1
+}
+
+fn cleared_for_two_forks(railway: Railway) -> Int? {
+  [0, 1, 2, 3, 4, 5].first_where(
+    id => railway.trains[id].errand == :harvest(3)
+      and railway.trains[id].stage == :outbound
+      and railway.dispatcher.runs[id].place.kind != :yard
+  )
+}
+
+test "a grain train whose town is cut off turns for home at the first siding, in two seconds" {
+  var game = without_engineer()
+  click(edit game, :sketch, 96, -6)
+  edit railway = game.railway
+  run(edit railway, 400)
+  while cleared_for_two_forks(railway) is not none { railway.tick() }
+  while cleared_for_two_forks(railway) is none { railway.tick() }
+  id = cleared_for_two_forks(railway) else panic("no grain train")
+
+  railway.obey(:lift(Joint { line: main_line, index: 60 }))
+  while railway.dispatcher.runs[id].steps_left() > 0 { railway.tick() }
+  expect railway.dispatcher.runs[id].place.kind == :siding and railway.pose_along(id, 5).at.x < 45
+  run(edit railway, 2)
+  expect railway.trains[id].stage == :homeward and railway.trains[id].grain == 0
 }

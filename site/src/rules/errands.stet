@@ -162,6 +162,11 @@ fn Railway.work(edit self, id: TrainId, errand: Errand) {
   proved require @trains[id].stage == :working and @trains[id].errand == errand
   claim @has_only_attended(old self, id)
 
+  // A grain train whose town is cut off takes nothing more, and doesn't wait to see if it might.
+  claim if errand is :harvest(town) and (old @towns).get(town) is some(it) and it.stop is none {
+    @trains[id].stage == :finishing and @trains[id].grain == old @trains[id].grain
+  }
+
   is_done = match errand {
     :supply(_) => @stock.loads[id] == 0
     :salvage(_) => @stock.loads[id] == trainload

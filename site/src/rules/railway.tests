@@ -90,6 +90,18 @@ test "a grain train that's called off and then sent on takes no grain until it's
   expect railway.trains[id].grain == 3
 }
 
+test "wherever a grain train is when its town is cut off, it loads no more and soon turns back" {
+  var railway = Railway()
+  build_to(edit railway, 96, -3)
+  add_siding(edit railway, 45, 3)
+  while leaving_for_two_forks(railway) is none { railway.tick() }
+  run(edit railway, each(0..24))
+
+  railway.obey(:lift(Joint { line: main_line, index: 60 }))
+  run(edit railway, 40)
+  expect railway.trains_on(:harvest(3)) == []
+}
+
 test "a salvage train that comes early waits for the machine to reach it" {
   var railway = Railway()
   build_to(edit railway, 31, 0)

@@ -21,7 +21,7 @@ pub fn add_siding(edit railway: Railway, x: F32, y: F32) {
 
 pub fn run(edit railway: Railway, seconds: Int) {
   var before = copy railway.stock, last_seen = middles_of_trains(railway)
-  var grain = railway.trains.map(train => train.grain)
+  var grain = railway.trains.map(train => train.grain), ticks_stood = List.filled(train_count, 0)
   for tick in 1..=seconds * ticks_per_second {
     railway.tick()
     if railway.stock != before {
@@ -33,7 +33,12 @@ pub fn run(edit railway: Railway, seconds: Int) {
     for id, train in railway.trains {
       if train.grain < grain[id] { expect is_under_crane(railway, id) }
       if train.grain > grain[id] { expect has_come_to_its_town(railway, id) }
+      if is_cut_off(railway, id) { expect train.grain <= grain[id] }
       grain[id] = train.grain
+
+      is_in_the_way = is_cut_off(railway, id) and train.speed == 0
+      ticks_stood[id] = if is_in_the_way { ticks_stood[id] + 1 } else { 0 }
+      expect ticks_stood[id] <= 2 * ticks_per_second
     }
 
     if tick % 12 != 0 { continue }
@@ -113,6 +118,13 @@ fn is_under_crane(railway: Railway, id: TrainId) -> Bool {
 fn has_come_to_its_town(railway: Railway, id: TrainId) -> Bool {
   railway.trains[id].errand is some(:harvest(town))
     and body_of(railway, id).any(point => distance(point, townsites[town].at) < 6.51)
+}
+
+// A grain train whose town has no line any more, and that hasn't yet turned for home.
+fn is_cut_off(railway: Railway, id: TrainId) -> Bool {
+  railway.trains[id].stage is :outbound | :working | :finishing
+    and railway.trains[id].errand is some(:harvest(town))
+    and railway.towns[town].stop is none
 }
 
 // A line gains just what's lost by the trains that were sent to it and are near its end.

@@ -1,0 +1,23 @@
+// Helps a test to play a game with the pointer, at places in the world.
+import shading { vec2 }
+import ./game { Game }
+import ./tools { Tool }
+
+// The game as the page opens, but with the engineer switched off.
+pub fn without_engineer() -> Game {
+  var game = Game()
+  game.has_engineer = false
+  game
+}
+
+pub fn event_at(game: Game, x: F32, y: F32, finger: Int = 0) -> PointerEvent {
+  pixel = game.camera.pixel_of(vec2(x, y)).to_f64()
+  PointerEvent { x: pixel.x, y: pixel.y, id: finger }
+}
+
+pub fn click(edit game: Game, tool: Tool, x: F32, y: F32) {
+  game.tool = tool
+  event = event_at(game, x, y)
+  game.press(event)
+  game.release(event)
+}
