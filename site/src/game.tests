@@ -1,6 +1,7 @@
-import ./playing { click, event_at, without_engineer }
-import ./rules/pose { Span, spans }
-import ./rules/watching { run }
+import ./playing { click, drag, event_at, without_engineer }
+import ./rules/crossings { crossings }
+import ./rules/pose { Span, distance, spans }
+import ./rules/watching { finish, run }
 
 test "a drag from the track sketches a branch, and leaves the map where it is" {
   var game = Game()
@@ -223,4 +224,60 @@ test "a grain train whose town is cut off turns for home at the first siding, in
   expect railway.dispatcher.runs[id].place.kind == :siding and railway.pose_along(id, 5).at.x < 45
   run(edit railway, 2)
   expect railway.trains[id].stage == :homeward and railway.trains[id].grain == 0
+}
+
+const cottonwood_branch = main_line + 2
+
+// A branch leaves the main line at joint 30, and the main line has been lifted back to `cut`.
+fn cut_back_to(cut: Int) -> Game {
+  var game = without_engineer()
+  drag(edit game, [vec2(48, -4), vec2(68, 18)])
+  branch = copy game.railway.plan.line(cottonwood_branch)
+  expect branch.goal == 32 and branch.fork == Joint { line: main_line, index: 30 }
+
+  game.advance(400)
+  game.railway.obey(:lift(Joint { line: main_line, index: cut }))
+  game.advance(400)
+  expect game.railway.plan.line(main_line).size() == cut
+  game
+}
+
+fn end_of_main_line(game: Game) -> Vec2 {
+  line = game.railway.plan.line(main_line)
+  line.poses[line.size()].at
+}
+
+test "a line that was lifted back to a fork is carried on, and trains use both it and its branch" {
+  var game = cut_back_to(30)
+  drag(edit game, [vec2(48, -4), vec2(70, -20)])
+  expect game.railway.plan.lines.size == 3 and game.railway.plan.line(main_line).goal <= 30 + 30
+  expect distance(end_of_main_line(game), vec2(70, -20)) < 2
+
+  // Cottonwood's grain comes over the branch, while rails go out along the main line.
+  grain = game.railway.towns[1].grain_sent
+  finish(edit game.railway)
+  run(edit game.railway, 120)
+  expect game.railway.stock.laid(main_line) == game.railway.plan.line(main_line).goal
+  expect game.railway.towns[1].grain_sent > grain
+}
+
+test "a line that ends up to three lengths past a fork is carried on by a drag or a click" {
+  var game = cut_back_to(each(30..=33))
+  goal = each(vec2(74, -8), vec2(70, -20))
+  if each(true, false) {
+    drag(edit game, [end_of_main_line(game), goal])
+  } else {
+    click(edit game, :sketch, goal.x, goal.y)
+  }
+
+  expect game.railway.plan.lines.size == 3 and distance(end_of_main_line(game), goal) < 2
+}
+
+test "a drag from a fork and across its branch leaves from that branch, and crosses nothing" {
+  cut = each(30..=33)
+  var game = cut_back_to(cut)
+  drag(edit game, [end_of_main_line(game), vec2(56, 16)])
+  plan = game.railway.plan
+  expect crossings(plan) == [] and plan.line(main_line).size() == cut
+  expect plan.line(cottonwood_branch + 1).fork == Joint { line: cottonwood_branch, index: 4 }
 }

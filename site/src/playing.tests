@@ -1,6 +1,7 @@
 // Helps a test to play a game with the pointer, at places in the world.
-import shading { vec2 }
+import shading { Vec2, vec2 }
 import ./game { Game }
+import ./rules/tangles { stroke_through }
 import ./tools { Tool }
 
 // The game as the page opens, but with the engineer switched off.
@@ -20,4 +21,17 @@ pub fn click(edit game: Game, tool: Tool, x: F32, y: F32) {
   event = event_at(game, x, y)
   game.press(event)
   game.release(event)
+}
+
+// Drags with the sketch tool, in a straight stroke from each corner to the next.
+pub fn drag(edit game: Game, corners: [Vec2]) {
+  game.tool = :sketch
+  var hand = event_at(game, corners[0].x, corners[0].y)
+  game.press(hand)
+  for point in stroke_through(corners) {
+    hand = event_at(game, point.x, point.y)
+    game.move(hand)
+  }
+
+  game.release(hand)
 }

@@ -2,8 +2,19 @@
 import math { pi }
 import shading { Vec2, vec2 }
 import ./plan { Joint, Plan, main_line }
-import ./pose { Pose }
+import ./pose { Pose, distance }
 import ./survey
+
+// A stroke that runs straight from each corner to the next, with a point about every half length.
+pub fn stroke_through(corners: [Vec2]) -> List<Vec2> {
+  var stroke: List<Vec2> = [corners[0]]
+  for k in 1..corners.size {
+    steps = (distance(corners[k - 1], corners[k]) * 2).to_int_clamped(1, 999)
+    for step in 1..=steps { stroke.push(corners[k - 1].mix(corners[k], F32(step) / F32(steps))) }
+  }
+
+  stroke
+}
 
 // A stroke that runs straight on from a pose, makes three quarters of a circle, and comes back over
 // itself. It turns right if the radius is positive.
