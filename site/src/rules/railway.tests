@@ -1,7 +1,9 @@
 import random
 import shading { vec2 }
+import ../tools
 import ./plan { main_line }
 import ./survey
+import ./tangles { Cut, stroke_through }
 import ./watching { add_siding, build_to, finish, run, see_trains_home }
 
 test "a sketched line and its branch are built from the heap" {
@@ -213,6 +215,29 @@ test "whatever a player orders, no train comes to harm and the work gets done" (
 test "that holds too for a player who scribbles, and keeps changing their mind" (seed: u32) {
   set_time_limit(5m)
   play_at_random(seed, restless)
+}
+
+test "that holds too where lines are cut back to their forks and carried on" (
+  redraws: [(Cut, u8); 3],
+) {
+  set_time_limit(5m)
+  var railway = Railway()
+  build_to(edit railway, 60, 0)
+  build_to(edit railway, 50, -12)
+  build_to(edit railway, 68, 20)
+  for (cut, angle) in redraws {
+    end = cut.joint_in(railway.plan) else continue
+    run(edit railway, 60)
+    railway.obey(:lift(end))
+    while railway.plan.line(end.line).size() > end.index { run(edit railway, 1) }
+
+    from = railway.plan.pose_at(end)
+    stroke = stroke_through([from.at, from.offset(20, F32(angle % 41) - 20)])
+    if tools.order_for_stroke(railway.plan, stroke) is some(order) { railway.obey(order) }
+  }
+
+  finish(edit railway)
+  see_trains_home(edit railway)
 }
 
 // In this game, one salvage train after another once stopped in the way of a homeward one.

@@ -2,7 +2,7 @@ import ./laid_out { branch, laid_out, roll_to_place }
 import ./plan { main_line }
 import ./pose { distance }
 import ./stock { train_count }
-import ./tangles { Doodle, tangle }
+import ./tangles { Doodle, Redraw, redraw, tangle }
 
 fn sample() -> Plan { laid_out().0 }
 
@@ -95,8 +95,8 @@ fn would_scrape(plan: Plan, one: Spot, other: Spot) -> Bool {
   )
 }
 
-test "lengths that are too close for trains to pass share a block" (doodles: [Doodle; 8]) {
-  plan = tangle(doodles)
+// The lengths that are too close for trains to pass, but don't share a block.
+fn unmarked_lengths(plan: Plan) -> List<(Length, Length)> {
   lengths = all_lengths(plan)
   middles = lengths.map(length => plan.pose_on(length.spot, 0.5).at)
   var unmarked = List<(Length, Length)>()
@@ -107,5 +107,18 @@ test "lengths that are too close for trains to pass share a block" (doodles: [Do
     }
   }
 
-  expect unmarked == []
+  unmarked
+}
+
+test "lengths that are too close for trains to pass share a block" (doodles: [Doodle; 8]) {
+  expect unmarked_lengths(tangle(doodles)) == []
+}
+
+test "they do where a line has been carried on from a fork too" (
+  doodles: [Doodle; 6],
+  redraws: [Redraw; 3],
+) {
+  var plan = tangle(doodles)
+  redraw(edit plan, redraws)
+  expect unmarked_lengths(plan) == []
 }

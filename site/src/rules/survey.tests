@@ -1,7 +1,7 @@
 import shading { cos, direction, vec2 }
 import ./crossings { crossings }
 import ./stock { Share }
-import ./tangles { Doodle, looped_stroke, tangle }
+import ./tangles { Cut, Doodle, Redraw, lift_back_to, looped_stroke, redraw, tangle }
 
 // The main line runs due east, from (19, 0) to (59, 0).
 fn with_main_line() -> Plan {
@@ -146,4 +146,34 @@ test "no scribble gives track that crosses other track, kinks or leaves open gro
 test "no tangle of loops and sidings has a crossing" (doodles: [Doodle; 8]) {
   plan = tangle(doodles)
   expect plan.lines.size > 1 and crossings(plan) == []
+}
+
+// The line that was there shows that there's room.
+test "wherever a line is cut at a fork, it can be drawn again from its own end" (
+  doodles: [Doodle; 4],
+  cut: Cut,
+) {
+  var plan = tangle(doodles)
+  end = cut.joint_in(plan) else return
+  stroke = plan.line(end.line).poses[end.index..].map(pose => pose.at)
+  if stroke.size < 12 { return }
+
+  lift_back_to(edit plan, end)
+  expect start_near(plan, stroke[0], 9) == end
+  expect follow(plan, end, stroke)?.kind == :extension
+}
+
+test "however lines are carried on from their forks, none crosses another or kinks" (
+  doodles: [Doodle; 6],
+  redraws: [Redraw; 4],
+) {
+  var plan = tangle(doodles)
+  for it in redraws {
+    redraw(edit plan, [it])
+    expect crossings(plan) == []
+    for _, line in plan.lines {
+      bends = pose.spans(line.poses).map(span => (span.to.heading - span.from.heading).abs())
+      expect line.is_siding or bends.all(bend => bend < 0.37)
+    }
+  }
 }

@@ -1,8 +1,10 @@
 // Plans that are as crowded and as twisted as a player could make them.
 import math { pi }
-import shading { Vec2, vec2 }
+import shading { Vec2, direction, vec2 }
+import ../tools
 import ./plan { Joint, Plan, main_line }
 import ./pose { Pose, distance }
+import ./stock { Share }
 import ./survey
 
 // A stroke that runs straight from each corner to the next, with a point about every half length.
@@ -48,4 +50,37 @@ pub fn tangle(doodles: [Doodle]) -> Plan {
   }
 
   plan
+}
+
+// Chooses a fork, and a joint up to three lengths past it.
+pub data Cut { fork: u8, past: u8 }
+
+pub fn Cut.joint_in(self, plan: Plan) -> Joint? {
+  forks = plan.lines.values().filter(line => not line.is_siding).filter_map(line => line.fork)
+  if forks.is_empty() { return none }
+  fork = forks[@fork % forks.size]
+  Joint { ..fork, index: min(fork.index + @past % 4, plan.line(fork.line).size()) }
+}
+
+// Leaves the plan as it will be once all that's beyond a joint has been lifted.
+pub fn lift_back_to(edit plan: Plan, joint: Joint) {
+  plan.abandon(joint)
+  for id in plan.lines.keys() { plan.trim(id, Share {}) }
+}
+
+// A line is cut at a fork, and then sketched on in any direction. Its branch may be down to a stump.
+pub data Redraw { cut: Cut, angle: u8, stump: u8 }
+
+pub fn redraw(edit plan: Plan, redraws: [Redraw]) {
+  for it in redraws {
+    end = it.cut.joint_in(plan) else continue
+    lift_back_to(edit plan, end)
+    if it.stump % 4 == 3 and plan.offshoots(end.line).max_by(last => last.start) is some(branch) {
+      lift_back_to(edit plan, Joint { line: branch.id, index: 1 + it.stump / 4 % 8 })
+    }
+
+    from = plan.pose_at(end)
+    stroke = stroke_through([from.at, from.at + direction(from.heading + F32(it.angle) * 0.3) * 22])
+    if tools.order_for_stroke(plan, stroke) is some(order) { plan.obey(order) }
+  }
 }
