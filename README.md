@@ -6,7 +6,7 @@ A port holds 300 rails beside a wide prairie. You sketch a railway, and a machin
     stet prove   # proves the claims
     stet test    # runs the tests, which take some minutes since they draw in software
 
-- **Sketch:** drag out from the track, or click where a line should go. It stops short of buttes, lakes, other lines and itself, and bridges the river.
+- **Sketch:** drag out from the track, or click where a line should go. It stops short of buttes, lakes, other lines and itself, and bridges the river. A line that ends at a fork, or up to three lengths past it, carries on from its own end, and bends as it must to get clear of the branch. If the sketch goes across that branch, or there's no room, it starts from plain track nearby.
 - **Siding:** click a line to spend nine rails on a place where trains can pass.
 - **Lift:** click a line to take it up from there outward. Its rails ride back to the heap, and leave a pale scar. Click it again, before the next order, to bring back all that was given up, with its branches and what was only sketched. After that, a click keeps what's left of that one line.
 - **Watch:** drag open ground to move the map, scroll or pinch to zoom, and click a train's name to ride along. The track that a train has reserved shows in its color. The chief engineer plays until you give an order, and a switch hands the railway back.
@@ -19,7 +19,6 @@ A "rail" is one length of track with its ties. A machine's deck counts as a wago
 The spec doesn't settle these. Each says what happens today.
 
 - **Should a game be saved?** A reload loses it, with no warning.
-- **Should a line be able to carry on from a turnout?** One that ends less than four lengths past a fork can't be extended, so a sketch from there starts from plain track nearby, or is refused. Lifting the branch frees it.
 - **Should scars last for good?** Only the latest 4,000 are kept, which is about six hours of the engineer's play at 1×.
 - **Should an upright phone be able to show the whole railway?** The window never shows beyond the map's top and bottom, so it has room for about half the way to the last town.
 - **Should a sketch leave room for its machine?** That's drawn three lengths long, and a line may end two short of another, so it can overhang that line until it's packed away.
@@ -72,9 +71,10 @@ Most of these are checked on the map, by watching random games and four hours of
 - A grain train whose town is cut off loads nothing more, and stands for two seconds at most before it turns for home. A town finds out within a sixth of a second.
 - Trains don't get stuck: the dispatcher accepts the routes that they ask for, one train at a time is at each work site, all the work that the heap can pay for gets done, and every train gets home.
 - A way is found to every town, however short the main line is. The survey's claims would let it refuse every sketch.
+- A line that's cut at a fork can be carried on from its own end.
 - A second click takes back a lift, a sketch is built as it's shown, and Enter does what a click does.
 - No machine, worker or buffer stop stands on a branch that leaves its line.
-- No line crosses itself or another, turnouts and sidings included.
+- No line crosses itself or another, with turnouts, sidings and lines that were carried on from a fork included.
 - Sidings get a long line built sooner, and each length that's lifted leaves a scar.
 - The picture shows the land, track, trains, reserved places, loads, heap, machines, scars, towns, signals, smoke, bison and lamps in their places, and the panels give the right numbers. It has only been run on a software GPU.
 

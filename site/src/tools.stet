@@ -1,6 +1,6 @@
 // What the player's pointer means with each tool.
 import shading { Vec2 }
-import ./rules/plan { Joint, Order, Plan, turnout_lengths }
+import ./rules/plan { Draft, Joint, Order, Plan, turnout_lengths }
 import ./rules/pose { distance }
 
 import ./rules/survey
@@ -61,10 +61,17 @@ pub fn Lift.is_under(self, point: Vec2, reach: F32) -> Bool {
 pub fn order_for_stroke(plan: Plan, stroke: [Vec2]) -> Order? {
   first = try stroke.first()
   start = try survey.start_near(plan, first, slack)
+  if draft_from(plan, start, stroke) is some(draft) { return :build(draft) }
 
+  // A branch may leave no room to carry on the line that ends at its fork.
+  plain = try survey.plain_start_near(plan, first, slack)
+  if plain == start { none } else { :build(try draft_from(plan, plain, stroke)) }
+}
+
+fn draft_from(plan: Plan, start: Joint, stroke: [Vec2]) -> Draft? {
   // If the start had to slide, the line shouldn't go back for the part of the stroke that it
   // missed.
-  slide = distance(plan.pose_at(start).at, first)
-  rest = stroke[try stroke.find_where(point => distance(point, first) > slide)..]
-  :build(try survey.follow(plan, start, rest))
+  slide = distance(plan.pose_at(start).at, stroke[0])
+  rest = stroke[try stroke.find_where(point => distance(point, stroke[0]) > slide)..]
+  survey.follow(plan, start, rest)
 }

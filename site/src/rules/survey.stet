@@ -3,7 +3,9 @@
 import math { pi }
 import shading { Vec2, clamp, sin, smoothstep }
 import ./land
-import ./plan { Draft, Joint, Plan, main_line, siding_lengths, taper_lengths, turnout_lengths }
+import ./plan {
+  Draft, Joint, Line, Offshoot, Plan, main_line, siding_lengths, taper_lengths, turnout_lengths,
+}
 import ./pose { Pose, distance }
 
 // These are in radians for each length.
@@ -24,14 +26,30 @@ pub fn start_near(plan: Plan, point: Vec2, reach: F32) -> Joint? {
   plan.joints_near(point, reach).first_where(joint => can_start_at(plan, joint))
 }
 
+// The same, but never at a line's end that's beside a turnout.
+pub fn plain_start_near(plan: Plan, point: Vec2, reach: F32) -> Joint? {
+  plan.joints_near(point, reach)
+    .first_where(joint => can_start_at(plan, joint) and branch_at_end(plan, joint) is none)
+}
+
 fn can_start_at(plan: Plan, joint: Joint) -> Bool {
   line = plan.line(joint.line)
   if line.is_siding { return false }
 
   // The main line doesn't start with a turnout, so even a stump of it can be carried on.
-  if line.id == main_line and line.size() < turnout_lengths { return joint.index == line.size() }
-  has_room = joint.index == line.size() or joint.index + turnout_lengths <= line.size()
-  has_room and joint.index >= turnout_lengths and is_plain_track(plan, joint, turnout_lengths)
+  if joint.index == line.size() {
+    return line.id == main_line or joint.index >= turnout_lengths
+  }
+
+  turnout_lengths <= joint.index <= line.size() - turnout_lengths
+    and is_plain_track(plan, joint, turnout_lengths)
+}
+
+// If a line ends at this joint, the branch that has left it but hasn't yet got clear.
+fn branch_at_end(plan: Plan, joint: Joint) -> Offshoot? {
+  if joint.index != plan.line(joint.line).size() { return none }
+  plan.offshoots(joint.line)
+    .first_where(it => not it.is_siding and 0 <= joint.index - it.start < turnout_lengths)
 }
 
 // Whether these lengths have no turnout or siding beside them.
@@ -45,6 +63,58 @@ fn is_plain_track(plan: Plan, from: Joint, lengths: Int) -> Bool {
 // Track that follows a stroke from `start` as well as it can, and stops short of anything in its
 // way. It's none if that leaves too little to be worth building.
 pub fn follow(plan: Plan, start: Joint, stroke: [Vec2]) -> Draft? {
+  claim if result is some(draft) {
+    draft.start == start and is_on_open_land(draft.poses) and keeps_its_distance(plan, draft.poses)
+  }
+
+  fork = branch_at_end(plan, start) else return steer(plan, start, stroke, Swerve {})
+  branch = plan.line(fork.id)
+  end = try stroke.last()
+
+  // It swerves no more than it must. If the stroke goes across the branch, and there's no way round
+  // that, a line from here would be no use.
+  is_across = side_taken(branch.poses, stroke) == branch.side
+  var cut_short: Draft? = none
+  for lengths in [0, 2, 4, 6, 8] {
+    invariant if cut_short is some(draft) {
+      draft.start == start
+        and is_on_open_land(draft.poses)
+        and keeps_its_distance(plan, draft.poses)
+    }
+
+    swerve = swerve_from(branch, start.index - fork.start, lengths)
+    draft = steer(plan, start, stroke, swerve) else continue
+    if distance(draft.end(), end) <= clearance { return draft }
+    if is_across { continue }
+    if is_clear_of(branch.poses, draft.end(), clearance + 1) { return draft }
+    if cut_short is none { cut_short = draft }
+  }
+
+  cut_short
+}
+
+// The most that each of a line's first lengths may turn toward one side.
+data Swerve { side: F32 = 1, limits: List<F32> = [] }
+
+// For a line that ends this far `past` a fork. It turns hard away from the branch for some
+// `lengths`, and parts from the rest of the turnout at least as fast as it did when that was built.
+fn swerve_from(branch: Line, past: Int, lengths: Int) -> Swerve {
+  var limits = List.filled(lengths, -sharpest_turn)
+  for k in past + lengths..min(turnout_lengths, branch.size()) {
+    limits.push(
+      branch.side * (branch.poses[k + 1].heading - branch.poses[k].heading) - turnout_turn
+    )
+  }
+
+  Swerve { side: branch.side, limits }
+}
+
+fn Swerve.limit(self, length: Int, turn: F32) -> F32 {
+  most = @limits.get(length) else return turn
+  @side * min(@side * turn, most)
+}
+
+fn steer(plan: Plan, start: Joint, stroke: [Vec2], swerve: Swerve) -> Draft? {
   claim if result is some(draft) {
     draft.start == start and is_on_open_land(draft.poses) and keeps_its_distance(plan, draft.poses)
   }
@@ -69,7 +139,7 @@ pub fn follow(plan: Plan, start: Joint, stroke: [Vec2]) -> Draft? {
     bearing = clamp(here.bearing_to(target), -1.5, 1.5)
     turn =
       clamp(2 * sin(bearing) / min(distance(here.at, target), 9), -sharpest_turn, sharpest_turn)
-    next = here.after_length(turn)
+    next = here.after_length(swerve.limit(poses.size - 1, turn))
     if not has_room_for(plan, start, poses, next.at) { break }
     poses.push(next)
   }
@@ -118,9 +188,7 @@ fn turnout(plan: Plan, start: Joint, stroke: [Vec2]) -> List<Pose>? {
   claim if result is some(found) { found.size == turnout_lengths + 1 }
 
   parent = plan.line(start.line).poses[start.index..]
-  away = try stroke.first_where(point => parent.all(pose => distance(pose.at, point) > look_ahead))
-  beside = try parent.min_by(pose => distance(pose.at, away))
-  side: F32 = if beside.bearing_to(away) < 0 { -1 } else { 1 }
+  side = try side_taken(parent, stroke)
   var poses: List<Pose> = [parent[0]]
   for k in 0..turnout_lengths {
     parent_turn = parent[k + 1].heading - parent[k].heading
@@ -128,6 +196,13 @@ fn turnout(plan: Plan, start: Joint, stroke: [Vec2]) -> List<Pose>? {
   }
 
   poses
+}
+
+// The side of a line where a stroke first gets clear of it: 1 for the right, and -1 for the left.
+fn side_taken(line: [Pose], stroke: [Vec2]) -> F32? {
+  away = try stroke.first_where(point => line.all(pose => distance(pose.at, point) > look_ahead))
+  beside = try line.min_by(pose => distance(pose.at, away))
+  if beside.bearing_to(away) < 0 { -1 } else { 1 }
 }
 
 fn has_room_for(plan: Plan, start: Joint, poses: [Pose], point: Vec2) -> Bool {
@@ -147,7 +222,9 @@ fn is_clear_of_neighbors(plan: Plan, start: Joint, point: Vec2) -> Bool {
   land.is_open(point) and plan.joints_near(point, passing_room).all(joint => {
     is_at_start =
       joint.line == start.line and (joint.index - start.index).abs() <= 2 * turnout_lengths
-    is_at_start or plan.line(joint.line).anchor() == start
+    is_in_turnout = branch_at_end(plan, start)?.id == joint.line and joint.index < turnout_lengths
+    line = plan.line(joint.line)
+    is_at_start or is_in_turnout or (line.is_siding and line.anchor() == start)
   })
 }
 
@@ -164,7 +241,11 @@ pub fn find_way(plan: Plan, goal: Vec2, reach: F32) -> Draft? {
       and can_start_at(plan, joint)
   )
   starts.sort_by(joint => effort(plan, joint, goal))
-  for start in starts[..min(starts.size, 10)] {
+  var tries = 10
+  for start in starts {
+    // An end that's beside a turnout may have no room, so it doesn't use up a try.
+    if tries == 0 { break }
+    if branch_at_end(plan, start) is none { tries -= 1 }
     for bow in [F32(0.06), -0.06, 0.2, -0.2, 0.4, -0.4] {
       draft =
         follow(plan, start, bowed_stroke(plan.pose_at(start).offset(3, 0), goal, bow)) else continue
@@ -179,7 +260,11 @@ pub fn find_way(plan: Plan, goal: Vec2, reach: F32) -> Draft? {
 fn effort(plan: Plan, start: Joint, goal: Vec2) -> F32 {
   pose = plan.pose_at(start)
   to_keep = max(start.index - plan.line(start.line).goal, 0)
-  distance(pose.at, goal) + pose.bearing_to(goal).abs() * 9 + F32(to_keep)
+
+  // A line that ends beside a turnout is ranked as if it reached past that. Otherwise its own
+  // branch would have a head start.
+  head_start = branch_at_end(plan, start).map(it => it.start + turnout_lengths - start.index) else 0
+  distance(pose.at, goal) + pose.bearing_to(goal).abs() * 9 + F32(to_keep - head_start)
 }
 
 fn bowed_stroke(from: Vec2, to: Vec2, bow: F32) -> List<Vec2> {
