@@ -1,4 +1,6 @@
+import ../playing { click, drag, without_engineer }
 import ../rules/plan { Joint, Order, main_line }
+import ../rules/pose { distance }
 import ../rules/survey
 import ../rules/watching { build_to, finish, run }
 import ./shapes { Shape }
@@ -66,5 +68,30 @@ test "a finished line that's clear of any turnout ends in buffers" {
   add_all(edit scene, railway)
   for _, line in railway.plan.lines {
     expect scene.shapes.any(shape => is_beside(shape, line.poses[line.size()].at))
+  }
+}
+
+test "the machine of a branch that curls back stays off the main line, as it lays and as it lifts" {
+  var game = without_engineer()
+  click(edit game, :sketch, 96, -6)
+  game.advance(80)
+  drag(edit game, [vec2(43, -1), vec2(52, 10), vec2(62, 12), vec2(68, 6), vec2(68, -14)])
+  var railway = copy game.railway
+  curl = copy railway.plan.line(main_line + 2)
+  expect curl.goal == 45 and distance(curl.poses[45].at, vec2(68.1, -1.6)) < 0.2
+
+  main = List.filled_by(100, k => along_curve(railway.plan.line(main_line).poses, 46 + F32(k) / 10))
+  for goal in [45, 30] {
+    railway.obey(:lift(Joint { line: curl.id, index: goal }))
+    for _ in 0..2000 {
+      for _ in 0..6 { railway.tick() }
+      var scene = Scene {}
+      if railway.stock.laid(main_line) > 60 { add_all(edit scene, railway) }
+      for shape in scene.shapes.filter(it => it.color.a > 0) {
+        expect main.all(pose => not is_beside(shape, pose.at))
+      }
+    }
+
+    expect railway.stock.laid(curl.id) == goal and railway.stock.laid(main_line) == 80
   }
 }
