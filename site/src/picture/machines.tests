@@ -2,7 +2,9 @@ import ../playing { click, drag, without_engineer }
 import ../rules/plan { Joint, Order, main_line }
 import ../rules/pose { distance }
 import ../rules/survey
+import ../rules/tangles { Doodle, tangle }
 import ../rules/watching { build_to, finish, run }
+import ../rules/yard
 import ./shapes { Shape }
 
 const branch = main_line + 1
@@ -93,5 +95,81 @@ test "the machine of a branch that curls back stays off the main line, as it lay
     }
 
     expect railway.stock.laid(curl.id) == goal and railway.stock.laid(main_line) == 80
+  }
+}
+
+// Points along the middle of all the laid track within ten lengths of a place, with their lines.
+// They stop half a wagon's width short of each end, since no train goes past that.
+fn track_near(railway: Railway, place: Vec2) -> List<(Int, Vec2)> {
+  var points = List<(Int, Vec2)>()
+  for road in 0..main_line {
+    if place.x > 29 { break }
+    points += List.filled_by(41, k => (road, yard.pose_on_road(road, 5.65 + F32(k) / 5).at))
+  }
+
+  for id, line in railway.plan.lines {
+    laid = railway.stock.laid(id) - (if railway.works.machine(id).progress < 0 { 1 } else { 0 })
+    for index in 0..laid {
+      if distance(line.poses[index].at, place) > 10 { continue }
+      for t in [F32(0.05), 0.25, 0.45, 0.65, 0.85] {
+        if index == laid - 1 and t > 0.7 { continue }
+        points.push((id, along_curve(line.poses, F32(index) + t).at))
+      }
+    }
+  }
+
+  points
+}
+
+fn expect_works_off_the_track(railway: Railway) {
+  var scene = Scene {}
+  add_all(edit scene, railway)
+  grounded = scene.shapes.filter(it => it.base == 0 and it.color.a > 0)
+  for id, line in railway.plan.lines {
+    if railway.stock.laid(id) + railway.stock.deck(id) == 0 { continue }
+    end = line.poses[railway.stock.laid(id)].at
+    track = track_near(railway, end)
+
+    // Nothing is on the ground where any train could run, on whatever line.
+    for shape in grounded.filter(it => distance(it.at, end) < 6) {
+      expect track.all(((_, point)) => not is_beside(shape, point))
+    }
+
+    // The boom and the rail in hand may be over their own line, but no other.
+    if railway.works.machine(id).idle_ticks > 0 { continue }
+    var own = Scene {}
+    add_works(edit own, railway, line)
+    for shape in own.shapes.filter(it => it.color.a > 0) {
+      expect track.all(((on, point)) => on == id or not is_beside(shape, point))
+    }
+
+    // The room isn't made by leaving anything out.
+    in_hand = if railway.works.machine(id).progress < 0 { 1 } else { 0 }
+    expect own.shapes.count(it => it.color == straw.opaque()) == 6
+    expect own.shapes.count(it => it.form == :panel and it.color.a == 1)
+      == railway.stock.deck(id) + in_hand
+  }
+}
+
+test "however a plan is tangled, its works keep off the track as it's laid, lifted and relaid" (
+  doodles: [Doodle; 3],
+  cut: u8,
+) {
+  set_time_limit(5m)
+  var railway = Railway()
+  plan = tangle(doodles)
+  joints = plan.joints_near(vec2(19, 0), 999).filter(it => not plan.line(it.line).is_siding)
+  for order in [Order.restore(plan), Order.lift(joints[cut % joints.size]), Order.restore(plan)] {
+    railway.obey(order)
+    for _ in 0..1000 {
+      if railway.plan.lines.all((id, line) => railway.stock.laid(id) == line.goal) { break }
+      for _ in 0..47 { railway.tick() }
+      if railway.plan.lines.any((id, _) => railway.works.machine(id).is_working) {
+        expect_works_off_the_track(railway)
+      }
+    }
+
+    run(edit railway, 2)
+    expect_works_off_the_track(railway)
   }
 }
