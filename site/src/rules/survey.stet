@@ -73,9 +73,9 @@ pub fn follow(plan: Plan, start: Joint, stroke: [Vec2]) -> Draft? {
 
   // It swerves no more than it must. If the stroke goes across the branch, and there's no way round
   // that, a line from here would be no use.
-  is_across = side_taken(branch.poses, stroke) == branch.side
+  is_across = side_taken(branch.poses, stroke, clearance) == branch.side
   var cut_short: Draft? = none
-  for lengths in [0, 2, 4, 6, 8] {
+  for lengths in [0, 1, 2, 4, 6, 8] {
     invariant if cut_short is some(draft) {
       draft.start == start
         and is_on_open_land(draft.poses)
@@ -188,7 +188,7 @@ fn turnout(plan: Plan, start: Joint, stroke: [Vec2]) -> List<Pose>? {
   claim if result is some(found) { found.size == turnout_lengths + 1 }
 
   parent = plan.line(start.line).poses[start.index..]
-  side = try side_taken(parent, stroke)
+  side = try side_taken(parent, stroke, look_ahead)
   var poses: List<Pose> = [parent[0]]
   for k in 0..turnout_lengths {
     parent_turn = parent[k + 1].heading - parent[k].heading
@@ -198,9 +198,9 @@ fn turnout(plan: Plan, start: Joint, stroke: [Vec2]) -> List<Pose>? {
   poses
 }
 
-// The side of a line where a stroke first gets clear of it: 1 for the right, and -1 for the left.
-fn side_taken(line: [Pose], stroke: [Vec2]) -> F32? {
-  away = try stroke.first_where(point => line.all(pose => distance(pose.at, point) > look_ahead))
+// The side of a line where a stroke first gets this far from it: 1 for right, and -1 for left.
+fn side_taken(line: [Pose], stroke: [Vec2], gap: F32) -> F32? {
+  away = try stroke.first_where(point => line.all(pose => distance(pose.at, point) > gap))
   beside = try line.min_by(pose => distance(pose.at, away))
   if beside.bearing_to(away) < 0 { -1 } else { 1 }
 }

@@ -161,11 +161,25 @@ test "wherever a line is cut at a fork, it can be drawn again from its own end" 
   lift_back_to(edit plan, end)
   expect start_near(plan, stroke[0], 9) == end
 
-  // An earlier extension's first joints may have passed nearer to a third line than these can.
+  // No sketch is sure to thread a gap between the turnout and a butte or other track, which may
+  // also be the branch itself coming round again.
+  if stroke[..12].any(point => land.from_buttes(point) < 2) { return }
   branch = branch_at_end(plan, end) else panic("no branch")
-  in_the_way = stroke[5..12].flat_map(point => plan.joints_near(point, 2.2))
-  if in_the_way.any(joint => joint.line != branch.id) { return }
+  in_the_way = stroke[5..12].flat_map(point => plan.joints_near(point, 3.5))
+  if in_the_way.any(joint => joint.line != branch.id or joint.index > 20) { return }
   expect follow(plan, end, stroke)?.kind == :extension
+}
+
+test "a line is carried on past the end of a branch that comes back to point at it" {
+  var plan = tangle([
+    Doodle { from: 0, straight: 3, radius: 1, turns_right: false },
+    Doodle { from: 3, straight: 0, radius: 0, turns_right: true },
+    Doodle { from: 0, straight: 0, radius: 0, turns_right: false },
+    Doodle { from: 0, straight: 3, radius: 2, turns_right: true },
+  ])
+  stroke = plan.line(main_line).poses[43..].map(pose => pose.at)
+  lift_back_to(edit plan, on_main(43))
+  expect follow(plan, on_main(43), stroke) is some(draft) and draft.rails() > 15
 }
 
 test "however lines are carried on from their forks, none crosses another or kinks" (
