@@ -128,19 +128,22 @@ fn expect_works_off_the_track(railway: Railway) {
   for id, line in railway.plan.lines {
     if railway.stock.laid(id) + railway.stock.deck(id) == 0 { continue }
     end = line.poses[railway.stock.laid(id)].at
-    track = track_near(railway, end)
+    near = track_near(railway, end)
 
     // Nothing is on the ground where any train could run, on whatever line.
     for shape in grounded.filter(it => distance(it.at, end) < 6) {
-      expect track.all(((_, point)) => not is_beside(shape, point))
+      expect near.all(((_, point)) => not is_beside(shape, point))
     }
 
     // The boom and the rail in hand may be over their own line, but no other.
     if railway.works.machine(id).idle_ticks > 0 { continue }
     var own = Scene {}
-    add_works(edit own, railway, line)
+    add_works(edit own, railway, line, Worksite(railway, line, track.laid_track(railway)))
+
+    // A rail on the hoist is still leaving its train, which may stand on another line.
+    own.shapes.retain(it => not (it.form == :panel and it.base == 0.7))
     for shape in own.shapes.filter(it => it.color.a > 0) {
-      expect track.all(((on, point)) => on == id or not is_beside(shape, point))
+      expect near.all(((on, point)) => on == id or not is_beside(shape, point))
     }
 
     // The room isn't made by leaving anything out.

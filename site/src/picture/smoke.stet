@@ -26,10 +26,8 @@ pub fn Smoke.catch_up(edit self, railway: Railway) {
     }
   }
 
-  for id, line in railway.plan.lines {
-    if railway.works.machine(id).is_working and not line.is_siding {
-      @puff(machines.chimney(railway, line), now, 20)
-    }
+  for _, line in railway.plan.lines {
+    if machines.is_in_steam(railway, line) { @puff(machines.chimney(railway, line), now, 20) }
   }
 
   @ticks = now

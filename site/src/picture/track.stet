@@ -5,6 +5,7 @@ import shading {
   Quad, Rgb, Rgba, Vec2, floor, fract, mix, noise, smoothstep, srgb, transparent, vec2,
 }
 import ../rules/land
+import ../rules/plan { Line }
 import ../rules/pose { Span, spans }
 import ../rules/railway { Railway }
 import ../rules/stock { train_count }
@@ -29,13 +30,13 @@ pub fn laid_track(railway: Railway) -> List<Span> {
     track += spans(List.filled_by(yard.road_lengths + 1, k => yard.pose_on_road(road, F32(k))))
   }
 
-  for id, line in railway.plan.lines {
-    // A length that's being lifted is drawn on its machine's hook.
-    in_hand = if railway.works.machine(id).progress < 0 { 1 } else { 0 }
-    track += spans(line.poses[..railway.stock.laid(id) - in_hand + 1])
-  }
-
+  for _, line in railway.plan.lines { track += spans(line.poses[..=lengths_shown(railway, line)]) }
   track
+}
+
+// A length that's being lifted is drawn on its machine's hook.
+pub fn lengths_shown(railway: Railway, line: Line) -> Int {
+  railway.stock.laid(line.id) - (if railway.works.machine(line.id).progress < 0 { 1 } else { 0 })
 }
 
 fn quad_around(span: Span, half_width: F32) -> Quad {

@@ -12,7 +12,9 @@ pub fn stroke_through(corners: [Vec2]) -> List<Vec2> {
   var stroke: List<Vec2> = [corners[0]]
   for k in 1..corners.size {
     steps = (distance(corners[k - 1], corners[k]) * 2).to_int_clamped(1, 999)
-    for step in 1..=steps { stroke.push(corners[k - 1].mix(corners[k], F32(step) / F32(steps))) }
+    for step in 1..=steps {
+      stroke.push(corners[k - 1].mix(corners[k], F32(step) / F32(steps)))
+    }
   }
 
   stroke
@@ -68,7 +70,8 @@ pub fn lift_back_to(edit plan: Plan, joint: Joint) {
   for id in plan.lines.keys() { plan.trim(id, Share {}) }
 }
 
-// A line is cut at a fork, and then sketched on in any direction. Its branch may be down to a stump.
+// A line is cut at a fork, and then sketched on in any direction. Its branch may be down to a
+// stump.
 pub data Redraw { cut: Cut, angle: u8, stump: u8 }
 
 pub fn redraw(edit plan: Plan, redraws: [Redraw]) {
