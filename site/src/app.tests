@@ -6,6 +6,7 @@ import ./looking {
 
 import ./picture/machines
 import ./picture/port
+import ./playing { heap_and_plan }
 import ./rules/dispatcher { Spot }
 import ./rules/plan { main_line }
 import ./rules/stock { train_count }
@@ -284,4 +285,15 @@ test "the place that's reserved for a train is tinted with its color" {
   place = railway.plan.pose_on(railway.dispatcher.runs[teal].place.lengths[1].spot, 0.5)
   tint = viewer.color_at(place.offset(0, 0.28))
   expect tint.g > tint.r + 20 and tint.b > tint.r + 10
+}
+
+test "on an upright phone, the whole view shows all that the engineer has planned" {
+  set_time_limit(15m)
+  var viewer = Viewer()
+  viewer.resize(390, 844)
+  for minutes in [10, 27] {
+    viewer.hurry_to(minutes)
+    viewer.settle()
+    expect viewer.hidden(heap_and_plan(viewer.twin), by: viewer.panels()) == []
+  }
 }

@@ -1,11 +1,12 @@
 // Helps a test to open the page with a GPU, and look at places in the world.
 import shading { Vec2, round, vec2, vec3 }
-import test_tabs { BrowserTab, TestColor, css, open_blank_tab, wait }
+import test_tabs { BoundingBox, BrowserTab, TestColor, css, open_blank_tab, wait }
 import extra/gestures
 import ./commands { Command }
 import ./game { Game }
 import ./liveries { liveries }
 import ./rules/pose { Pose }
+import ./rules/railway { ticks_per_second }
 
 const frames_per_second = 4
 
@@ -45,6 +46,35 @@ pub fn Viewer.wait_until(edit self, condition: fn(Game) -> Bool) {
 pub fn Viewer.wait(edit self, seconds: F64) {
   end = @twin.seconds + seconds
   @wait_until(game => game.seconds >= end)
+}
+
+pub fn Viewer.resize(edit self, width: Int, height: Int) {
+  @tab.resize(width, height)
+  @twin.camera.resize(vec2(F32(width), F32(height)))
+}
+
+// Lets the engineer play until this long after the page opened, and pauses.
+pub fn Viewer.hurry_to(edit self, minutes: Int) {
+  end = Game().railway.ticks + minutes * 60 * ticks_per_second
+  @choose(:fastest)
+  @wait_until(game => game.railway.ticks >= end)
+  @choose(:pause)
+}
+
+// Long enough for the camera to come to rest.
+pub fn Viewer.settle(edit self) { @wait(6) }
+
+// Where the browser has put the things that lie over the map.
+pub fn Viewer.panels(self) -> List<BoundingBox> { @tab.bounding_boxes(css(".panel, .hint")) }
+
+// Those of these places that are outside the window, or under one of these boxes.
+pub fn Viewer.hidden(self, points: [Vec2], by: [BoundingBox]) -> List<Vec2> {
+  window = @twin.camera.window.to_f64()
+  points.filter(point => {
+    pixel = @twin.camera.pixel_of(point).to_f64()
+    dot = BoundingBox { x: pixel.x - 1, y: pixel.y - 1, width: 2, height: 2 }
+    not (0 < pixel.x < window.x and 0 < pixel.y < window.y) or by.any(box => box.overlaps(dot))
+  })
 }
 
 // A test's GPU is slow, so it only draws when asked to.

@@ -1,6 +1,7 @@
 // Helps a test to play a game with the pointer, at places in the world.
 import shading { Vec2, vec2 }
 import ./game { Game }
+import ./picture/port
 import ./rules/tangles { stroke_through }
 import ./tools { Tool }
 
@@ -34,4 +35,10 @@ pub fn drag(edit game: Game, corners: [Vec2]) {
   }
 
   game.release(hand)
+}
+
+// Each stack of a full heap, and every joint of the plan.
+pub fn heap_and_plan(game: Game) -> List<Vec2> {
+  joints = game.railway.plan.lines.values().flat_map(line => line.poses.map(pose => pose.at))
+  List.filled_by(60, stack => port.stack_pose(stack).at) + joints
 }
