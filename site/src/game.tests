@@ -1,4 +1,4 @@
-import ./playing { click, drag, event_at, without_engineer }
+import ./playing { click, drag, event_at, heap_and_plan, without_engineer }
 import ./rules/crossings { crossings }
 import ./rules/pose { Span, distance, spans }
 import ./rules/watching { finish, run }
@@ -280,4 +280,34 @@ test "a drag from a fork and across its branch leaves from that branch, and cros
   plan = game.railway.plan
   expect crossings(plan) == [] and plan.line(main_line).size() == cut
   expect plan.line(cottonwood_branch + 1).fork == Joint { line: cottonwood_branch, index: 4 }
+}
+
+type Pixels = Int where 100 <= it <= 4000
+
+test "the whole view leaves nothing out, for any plan and any window, and a hand can go as far" (
+  width: Pixels,
+  height: Pixels,
+  goals: [(u8, u8); 3],
+  drag_by: (i16, i16),
+) {
+  var game = without_engineer()
+  game.pace = :paused
+  for (x, y) in goals {
+    click(edit game, :sketch, F32(x) * 0.96, F32(y) * 0.75 - 95.6)
+  }
+
+  game.camera.resize(vec2(F32(width), F32(height)))
+  game.pan(Motion { x: 0, y: 0, dx: F64(drag_by.0), dy: F64(drag_by.1), scale: 3 })
+
+  game.focus = :whole_railway
+  for _ in 0..40 { game.advance(0.25) }
+  for point in heap_and_plan(game) {
+    pixel = game.camera.pixel_of(point)
+    expect 0 < pixel.x < F32(width) and 0 < pixel.y < F32(height)
+  }
+
+  at_rest = game.camera.scale
+  game.pan(Motion { x: 0, y: 0, scale: 9 })
+  for _ in 0..40 { game.pan(Motion { x: 0, y: 0, scale: 0.8 }) }
+  expect game.camera.scale <= at_rest
 }
