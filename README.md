@@ -10,6 +10,7 @@ A port holds 300 rails beside a wide prairie. You sketch a railway, and a machin
 - **Siding:** click a line to spend nine rails on a place where trains can pass.
 - **Lift:** click a line to take it up from there outward. Its rails ride back to the heap, and leave a pale scar. Click it again, before the next order, to bring back all that was given up, with its branches and what was only sketched. After that, a click keeps what's left of that one line.
 - **Watch:** drag open ground to move the map, scroll or pinch to zoom, and click a train's name to ride along. The track that a train has reserved shows in its color. The chief engineer plays until you give an order, and a switch hands the railway back.
+- **The whole view** fits the port and all of the plan into the part of the window that the panels leave clear, or into the whole window if they leave no gap of 80 pixels. You can zoom out by hand until that part has the whole map. The country beyond the map can be seen but not built on.
 - **By keyboard:** Tab to the map, and move it with the arrow keys, + and −. Enter clicks in the ring at its middle.
 
 A "rail" is one length of track with its ties. A machine's deck counts as a wagon. Where other track leaves no room for a machine, its gang works by hand, and takes just as long. The yard belongs to the port, and isn't among the 300. You may plan more than the heap can build, and that work then waits until you lift something.
@@ -20,7 +21,6 @@ The spec doesn't settle these. Each says what happens today.
 
 - **Should a game be saved?** A reload loses it, with no warning.
 - **Should scars last for good?** Only the latest 4,000 are kept, which is about six hours of the engineer's play at 1×.
-- **Should an upright phone be able to show the whole railway?** The window never shows beyond the map's top and bottom, so it has room for about half the way to the last town.
 
 ## The rules
 
@@ -75,6 +75,7 @@ Most of these are checked on the map, by watching random games and four hours of
 - No machine, raft, stack, worker or buffer stop stands where a train could run, and no boom or rail in hand is over another line. Only a rail on the hoist, between a train and the stack, may pass over one.
 - No line crosses itself or another, with turnouts, sidings and lines that were carried on from a fork included.
 - Sidings get a long line built sooner, and each length that's lifted leaves a scar.
+- The whole view leaves out none of the heap or the plan, in a window of any shape, and has land or sea to its corners.
 - The picture shows the land, track, trains, reserved places, loads, heap, machines, scars, towns, signals, smoke, bison and lamps in their places, and the panels give the right numbers. It has only been run on a software GPU.
 
 ## The code

@@ -33,11 +33,14 @@ canvas:focus-visible + .sight {
   pointer-events: auto;
 }
 
+/* The map makes room for this box, so it keeps its size as the hint changes. */
 .toolbar {
   position: fixed;
   inset: auto 0.5rem 0.75rem;
+  width: fit-content;
+  margin-inline: auto;
   display: grid;
-  justify-items: center;
+  place-items: end center;
   gap: 0.4rem;
   pointer-events: none;
 }
@@ -90,5 +93,6 @@ dialog p { color: inherit; }
   .board { width: auto; }
   .board button { padding: 0.4rem; }
   .board b, .board span { position: absolute; width: 1px; overflow: hidden; opacity: 0; }
+  .toolbar { grid-template-rows: minmax(2.5rem, auto) auto; }
   .hint { font-size: 12px; }
 }

@@ -2,11 +2,13 @@
 import browser
 import gpu
 import graphics
+import page
 import shading { vec2 }
 import extra/gestures
 import widgets/shortcuts
 import widgets/toasts
 import widgets/tooltips
+import ./area { Area }
 import ./commands
 import ./game { Game }
 import ./panels/board { Board }
@@ -47,9 +49,17 @@ task play {
     last_frame = now
     for item in @game.take_news() { toasts.show(item) }
     graphics.resize_to_display(canvas)
-    @game.camera.resize(vec2(F32(canvas.client_width), F32(canvas.client_height)))
+    @game.camera.resize(vec2(F32(canvas.client_width), F32(canvas.client_height)), panels())
     picture.draw(canvas, @game)
   }
+}
+
+// Where the panels lie over the map.
+fn panels() -> List<Area> {
+  [".ledger", ".board", ".toolbar"].filter_map(selector => page.rect(selector)).map(box => {
+    low = vec2(F32(box.x), F32(box.y))
+    Area { low, high: low + vec2(F32(box.width), F32(box.height)) }
+  })
 }
 
 fn press_key(event: KeyEvent) {

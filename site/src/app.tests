@@ -297,3 +297,36 @@ test "on an upright phone, the whole view shows all that the engineer has planne
     expect viewer.hidden(heap_and_plan(viewer.twin), by: viewer.panels()) == []
   }
 }
+
+test "lines to the map's edges are all in the whole view, with country in every corner" {
+  set_time_limit(15m)
+  var viewer = Viewer()
+  viewer.choose(:pause)
+  viewer.zoom_out()
+  for goal in [vec2(70, -92), vec2(70, 92), vec2(242, -3)] {
+    viewer.click(goal)
+    expect not viewer.twin.railway.plan.joints_near(goal, 3).is_empty()
+  }
+
+  viewer.choose(:show_all)
+  for (width, height) in [(390, 844), (844, 390), (1280, 800)] {
+    viewer.resize(width, height)
+    viewer.settle()
+    viewer.draw()
+    expect viewer.hidden(heap_and_plan(viewer.twin), by: viewer.panels()) == []
+
+    // The page's own camera agrees, since it has the coast and a lake where the twin does.
+    expect is_water(viewer.color_at(vec2(-8, 18))) and is_water(viewer.color_at(vec2(108, 16)))
+    expect is_grass(viewer.color_at(vec2(26, 40)))
+
+    // A texture's edge, if that were stretched to fill the window, would be the same all the way.
+    for corner in [vec2(0, 0), vec2(1, 0), vec2(0, 1), vec2(1, 1)] {
+      pixel = (viewer.twin.camera.window - 4) * corner + 2
+      for inward in [vec2(1 - 2 * corner.x, 0), vec2(0, 1 - 2 * corner.y)] {
+        points = List.filled_by(6, k => viewer.twin.camera.point_under(pixel + inward * F32(k * 7)))
+        colors = points.map(point => viewer.color_at(point))
+        expect colors.all(color => color.g > 60) and colors.any(color => color != colors[0])
+      }
+    }
+  }
+}

@@ -1,17 +1,23 @@
 // What part of the world the window shows.
 import shading { Camera2d, Vec2, exp, mix, vec2 }
 import extra/gestures { Motion }
+import ./area { Area }
 
-// The window never shows anything outside this.
+// The map, which has all that lines can reach. A window may show plain country beyond it.
 pub const bounds = Camera2d { top_left: vec2(-50, -100), size: vec2(300, 200) }
 
 const closest_scale: F32 = 90
 
-// `scale` is how many CSS pixels a length of track takes, and `window` is in those pixels too.
+// A gap between the panels is too small to show the railway in, if it's under this many pixels.
+const narrowest_gap: F32 = 80
+
+// `scale` is how many CSS pixels a length of track takes, and the rest are in those pixels too.
+// `clear` is the part of the window that has most room for the railway, with no panel over it.
 pub type Camera {
   pub readonly center: Vec2 = vec2(30, -2),
   pub readonly scale: F32 = 16,
   pub readonly window: Vec2 = vec2(1280, 800),
+  pub readonly clear: Area = Area { low: vec2(0, 0), high: vec2(1280, 800) },
 }
 
 pub fn Camera.new() -> Camera { Camera {} }
@@ -23,8 +29,15 @@ pub fn Camera.view(self) -> Camera2d {
 pub fn Camera.point_under(self, pixel: Vec2) -> Vec2 { @center + (pixel - @window / 2) / @scale }
 pub fn Camera.pixel_of(self, point: Vec2) -> Vec2 { (point - @center) * @scale + @window / 2 }
 
-pub fn Camera.resize(edit self, window: Vec2) {
+pub fn Camera.resize(edit self, window: Vec2, panels: [Area]) {
   @window = window.max(vec2(1, 1))
+  whole = Area { low: Vec2.zero(), high: @window }
+  var gaps: List<Area> = [whole]
+  for panel in panels { gaps = gaps.flat_map(gap => gap.parts_outside(panel)) }
+  gaps.retain(gap => min(gap.size().x, gap.size().y) >= narrowest_gap)
+
+  // Most railways are about twice as wide as they're high.
+  @clear = gaps.max_by(gap => gap.scale_to_fit(vec2(2, 1))) else whole
   @stay_in_bounds()
 }
 
@@ -46,10 +59,13 @@ pub fn Camera.drift(edit self, frame: Camera2d, seconds: F32) {
   @stay_in_bounds()
 }
 
+// The camera can draw back until the clear part of the window has the whole map in it. Across and
+// down, whichever of those two is the smaller stays inside the other.
 fn Camera.stay_in_bounds(edit self) {
-  @scale = max(min(@scale, closest_scale), (@window / bounds.size).max_abs_component())
-  margin = @window / (2 * @scale)
-  @center = @center.max(bounds.top_left + margin).min(bounds.top_left + bounds.size - margin)
+  @scale = max(min(@scale, closest_scale), @clear.scale_to_fit(bounds.size))
+  to_near_edge = bounds.top_left - @point_under(@clear.low)
+  to_far_edge = bounds.top_left + bounds.size - @point_under(@clear.high)
+  @center += Vec2.zero().max(to_near_edge.min(to_far_edge)).min(to_near_edge.max(to_far_edge))
 }
 
 test "zooming keeps the point under the pointer where it is" {
@@ -59,9 +75,26 @@ test "zooming keeps the point under the pointer where it is" {
   expect camera.scale == 32 and (camera.pixel_of(before) - vec2(200, 100)).length() < 0.01
 }
 
-test "the window can't be dragged or zoomed off the world" {
+test "the window can't be dragged off the map, or zoomed out past all of it" {
   var camera = Camera()
-  camera.follow(Motion { x: 0, y: 0, dx: 9000, dy: 9000, scale: 0 })
+  camera.follow(Motion { x: 0, y: 0, dx: 9000, dy: 9000, scale: 1 })
   expect (camera.view().top_left - bounds.top_left).length() < 0.01
-  expect camera.view().size.x < 300.01
+
+  camera.follow(Motion { x: 0, y: 0, dx: 9000, dy: 9000, scale: 0 })
+  expect (camera.view().size - vec2(320, 200)).length() < 0.01
+  expect (camera.view().top_left - vec2(-70, -100)).length() < 0.01
+}
+
+test "the clear part of the window is the widest gap among the panels, if they leave one" {
+  var camera = Camera()
+  (width, height, low, high) = each(
+    (F32(1280), F32(800), vec2(0, 170), vec2(1280, 710)),
+    (F32(844), F32(390), vec2(290, 150), vec2(844, 300)),
+    (F32(600), F32(300), vec2(0, 0), vec2(600, 300)),
+  )
+  ledger = Area { low: vec2(10, 10), high: vec2(290, 170) }
+  board = Area { low: vec2(width - 270, 10), high: vec2(width - 10, 150) }
+  toolbar = Area { low: vec2(width / 2 - 290, height - 90), high: vec2(width / 2 + 290, height) }
+  camera.resize(vec2(width, height), [ledger, board, toolbar])
+  expect camera.clear == Area { low, high }
 }

@@ -1,5 +1,6 @@
 // What the camera keeps in view, until the player moves it by hand.
 import shading { Camera2d, Vec2, vec2 }
+import ./camera { Camera }
 import ./rules/railway { Railway }
 import ./rules/stock { TrainId }
 
@@ -8,29 +9,33 @@ pub type Focus = by_hand | whole_railway | end_of_track | train(TrainId)
 const close_up = vec2(26, 17)
 
 // The least that should be in the window, or none if the camera should stay where it is.
-pub fn Focus.frame(self, railway: Railway, window: Vec2) -> Camera2d? {
+pub fn Focus.frame(self, railway: Railway, camera: Camera) -> Camera2d? {
   match self {
     :by_hand => none
-    :whole_railway => whole(railway, window)
-    :end_of_track => working_end(railway).map(around) else whole(railway, window)
+    :whole_railway => whole(railway, camera)
+    :end_of_track => working_end(railway).map(around) else whole(railway, camera)
     :train(id) => around(railway.pose_along(id, 2.5).at)
   }
 }
 
 fn around(point: Vec2) -> Camera2d { Camera2d { top_left: point - close_up / 2, size: close_up } }
 
-// The margins leave room for the ships, and for the panels above and below. A window that's wider
-// than the railway shows more prairie, and not more sea.
-fn whole(railway: Railway, window: Vec2) -> Camera2d {
-  var low = vec2(-12, -22), high = vec2(50, 22)
+// The port with its ships, and all of the plan, go in the part of the window that's clear of the
+// panels. A window that's wider than the railway shows more prairie, and not more sea.
+fn whole(railway: Railway, camera: Camera) -> Camera2d {
+  var low = vec2(-12, -16), high = vec2(50, 16)
   for _, line in railway.plan.lines {
     for pose in line.poses {
-      (low, high) = (low.min(pose.at - vec2(5, 16)), high.max(pose.at + vec2(7, 22)))
+      (low, high) = (low.min(pose.at - vec2(5, 7)), high.max(pose.at + vec2(7, 7)))
     }
   }
 
-  size = high - low
-  Camera2d { top_left: low, size: vec2(max(size.x, size.y * window.x / window.y), size.y) }
+  scale = camera.clear.scale_to_fit(high - low)
+  west_middle = vec2(camera.clear.low.x, camera.clear.middle().y)
+  Camera2d {
+    top_left: vec2(low.x, (low.y + high.y) / 2) - west_middle / scale,
+    size: camera.window / scale,
+  }
 }
 
 // The end of the oldest line that's still being laid or lifted.

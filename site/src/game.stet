@@ -1,5 +1,5 @@
 // A game in progress: the railway, its clock, the view of it, and what the player's hand is doing.
-import shading { Vec2, vec2 }
+import shading { Vec2, clamp, vec2 }
 import extra/gestures { Motion }
 import ./camera { Camera }
 import ./focus { Focus }
@@ -71,7 +71,7 @@ pub fn Game.advance(edit self, seconds: F64) {
   @herds.step(min(F32(seconds) * F32(@pace.speed), 0.25), @moving_trains())
 
   // The map holds still under the player's hand.
-  if @pointers.count() == 0 and @focus.frame(@railway, @camera.window) is some(frame) {
+  if @pointers.count() == 0 and @focus.frame(@railway, @camera) is some(frame) {
     @camera.drift(frame, F32(seconds))
   }
 }
@@ -110,7 +110,10 @@ pub fn Game.take_news(edit self) -> List<Text> { replace(edit @news, []) }
 // ## The pointer
 
 fn pixel_of(event: PointerEvent) -> Vec2 { vec2(F32(event.x), F32(event.y)) }
-fn Game.grip(self) -> F32 { max(grip_pixels / @camera.scale, 1) }
+
+// From far off, a grip that reached past a sketch's slack would take hold of track and build
+// nothing.
+fn Game.grip(self) -> F32 { clamp(grip_pixels / @camera.scale, 1, tools.slack) }
 
 // A drag from the track is a sketch, and any other drag moves the map, as does a second finger.
 pub fn Game.press(edit self, event: PointerEvent) {

@@ -1,3 +1,4 @@
+import ./area { Area }
 import ./playing { click, drag, event_at, heap_and_plan, without_engineer }
 import ./rules/crossings { crossings }
 import ./rules/pose { Span, distance, spans }
@@ -296,7 +297,16 @@ test "the whole view leaves nothing out, for any plan and any window, and a hand
     click(edit game, :sketch, F32(x) * 0.96, F32(y) * 0.75 - 95.6)
   }
 
-  game.camera.resize(vec2(F32(width), F32(height)))
+  window = vec2(F32(width), F32(height))
+  panels: List<Area> = [
+    Area { low: vec2(12, 12), high: vec2(292, 172) },
+    Area { low: vec2(window.x - 268, 12), high: vec2(window.x - 12, 155) },
+    Area {
+      low: vec2(window.x / 2 - 335, window.y - 130),
+      high: vec2(window.x / 2 + 335, window.y),
+    },
+  ]
+  game.camera.resize(window, panels)
   game.pan(Motion { x: 0, y: 0, dx: F64(drag_by.0), dy: F64(drag_by.1), scale: 3 })
 
   game.focus = :whole_railway
@@ -304,10 +314,23 @@ test "the whole view leaves nothing out, for any plan and any window, and a hand
   for point in heap_and_plan(game) {
     pixel = game.camera.pixel_of(point)
     expect 0 < pixel.x < F32(width) and 0 < pixel.y < F32(height)
+
+    // In a shorter window, the panels may leave no room at all.
+    dot = Area { low: pixel - 1, high: pixel + 1 }
+    if height >= 390 { expect panels.all(panel => not panel.overlaps(dot)) }
   }
 
   at_rest = game.camera.scale
   game.pan(Motion { x: 0, y: 0, scale: 9 })
   for _ in 0..40 { game.pan(Motion { x: 0, y: 0, scale: 0.8 }) }
   expect game.camera.scale <= at_rest
+}
+
+test "from as far off as can be, a drag either sketches from the track or moves the map" {
+  var game = Game()
+  game.camera.resize(vec2(390, 844), [])
+  game.pan(Motion { x: 0, y: 0, scale: 0 })
+  (south, plan, center) = (each(F32(3), 7, 12, 17), copy game.railway.plan, game.camera.center)
+  drag(edit game, [vec2(50, south - 5), vec2(52, 45)])
+  expect game.railway.plan != plan or game.camera.center != center
 }

@@ -2,6 +2,7 @@
 import shading { Vec2, round, vec2, vec3 }
 import test_tabs { BoundingBox, BrowserTab, TestColor, css, open_blank_tab, wait }
 import extra/gestures
+import ./area { Area }
 import ./commands { Command }
 import ./game { Game }
 import ./liveries { liveries }
@@ -22,7 +23,7 @@ pub fn Viewer.new() -> Viewer {
   tab.visit("/")
 
   var viewer = Viewer { tab, twin: Game() }
-  viewer.twin.camera.resize(vec2(1024, 640))
+  viewer.resize(1024, 640)
   viewer.draw()
 
   // This hurries on until the line has reached its first town, and a siding is being laid.
@@ -50,7 +51,13 @@ pub fn Viewer.wait(edit self, seconds: F64) {
 
 pub fn Viewer.resize(edit self, width: Int, height: Int) {
   @tab.resize(width, height)
-  @twin.camera.resize(vec2(F32(width), F32(height)))
+  @twin.camera.resize(
+    vec2(F32(width), F32(height)),
+    @tab.bounding_boxes(css(".ledger, .board, .toolbar")).map(box => {
+      low = vec2(F32(box.x), F32(box.y))
+      Area { low, high: low + vec2(F32(box.width), F32(box.height)) }
+    }),
+  )
 }
 
 // Lets the engineer play until this long after the page opened, and pauses.
@@ -122,16 +129,19 @@ pub fn Viewer.look_at(edit self, point: Vec2, scale: F32) {
   }
 
   while not (scale * 0.85 < @twin.camera.scale < scale * 1.18) {
-    turn = PointerEvent {
-      x: 512,
-      y: 320,
-      dy: if @twin.camera.scale < scale { -2000 } else { 2000 },
-    }
-
-    @tab.point_at(css("canvas"), turn.x, turn.y)
-    @tab.scroll_by(css("canvas"), 0, turn.dy)
-    @twin.pan(gestures.wheel(turn, always_zooms: true))
+    @turn_wheel(if @twin.camera.scale < scale { -2000 } else { 2000 })
   }
+}
+
+pub fn Viewer.zoom_out(edit self) {
+  for _ in 0..12 { @turn_wheel(2000) }
+}
+
+fn Viewer.turn_wheel(edit self, dy: F64) {
+  turn = PointerEvent { x: 512, y: 320, dy }
+  @tab.point_at(css("canvas"), turn.x, turn.y)
+  @tab.scroll_by(css("canvas"), 0, turn.dy)
+  @twin.pan(gestures.wheel(turn, always_zooms: true))
 }
 
 // Takes hold of the map somewhere that's well away from any track.

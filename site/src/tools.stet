@@ -20,7 +20,7 @@ pub table refusal(tool: Tool) -> Str {
 }
 
 // Turnouts and sidings need room, so they slide this far along the track to find it.
-const slack: F32 = 9
+pub const slack: F32 = 9
 
 // The order that a click would give. It hits track that's within `reach`.
 pub fn Tool.order_at(self, plan: Plan, point: Vec2, reach: F32) -> Order? {

@@ -1,4 +1,5 @@
 // The prairie, its buttes and its water. What never changes is worked out once, into two textures.
+// Those only cover the map, so the country beyond it is worked out as it's drawn.
 import graphics as g
 import shading {
   Rgb, Rgba, Vec2, direction, exp, floor, fract, mix, noise, rgba, saturate, sin, smoothstep, srgb,
@@ -36,11 +37,7 @@ pub fn Ground.new() -> Ground {
 
   slopes = g.create_texture_by_drawing(600, 400, transparent, sampler: sampler, (edit pass) => {
     pass.camera = bounds
-    pass.fill_with_alpha(:replace, pixel => {
-      at = pixel.position_2d()
-      rise = vec2(hills(at + vec2(0.1, 0)), hills(at + vec2(0, 0.1))) - hills(at)
-      rgba(rise.x * 6, rise.y * 6, 0, 0)
-    })
+    pass.fill_with_alpha(:replace, pixel => slopes_at(pixel.position_2d()))
   })
 
   Ground { kinds, slopes }
@@ -56,6 +53,11 @@ fn rough(at: Vec2) -> F32 {
 
 fn hills(at: Vec2) -> F32 { rough(at.rotate(direction(0.5)) * vec2(0.06, 0.04)) * 7 }
 
+fn slopes_at(at: Vec2) -> Rgba {
+  rise = vec2(hills(at + vec2(0.1, 0)), hills(at + vec2(0, 0.1))) - hills(at)
+  rgba(rise.x * 6, rise.y * 6, 0, 0)
+}
+
 fn kinds_at(at: Vec2) -> Rgba {
   fresh_water = min(land.from_river(at), land.from_lakes(at))
   dampness = rough(at * 0.05 + 9) * 1.3
@@ -70,11 +72,23 @@ fn read(texture: g.Texture, at: Vec2) -> Rgba {
   texture.sample((at - bounds.top_left) / bounds.size)
 }
 
+// What kind of ground is at a point, and how its hills rise.
+pub data Terrain { kinds: Rgba, rise: Vec2 }
+
+pub fn Ground.terrain_at(self, at: Vec2) -> Terrain {
+  if ((at - bounds.top_left) / bounds.size - 0.5).max_abs_component() > 0.5 {
+    return Terrain { kinds: kinds_at(at), rise: slopes_at(at).rg() }
+  }
+
+  Terrain { kinds: read(@kinds, at), rise: read(@slopes, at).rg() }
+}
+
 // How high the rock is at this distance from a butte's edge: a skirt of scree, and then a cliff.
 fn rock_height(from_edge: F32) -> F32 {
   butte_height * (smoothstep(1, -1.2, from_edge) * 0.35 + smoothstep(-0.5, -1.6, from_edge) * 0.65)
 }
 
+// There are no buttes beyond the map, nor at its edge, which is what's read for a point out there.
 fn Ground.rock_at(self, at: Vec2) -> F32 { rock_height(read(@kinds, at).g) }
 
 // How deep a point is in the shadow of a butte.
@@ -90,18 +104,18 @@ pub fn Ground.shade_at(self, at: Vec2, sky: Sky) -> F32 {
   shade
 }
 
-pub fn Ground.slope_at(self, at: Vec2) -> Vec2 {
+pub fn Ground.slope_at(self, at: Vec2, here: Terrain) -> Vec2 {
   rock = vec2(
     @rock_at(at + vec2(0.2, 0)) - @rock_at(at - vec2(0.2, 0)),
     @rock_at(at + vec2(0, 0.2)) - @rock_at(at - vec2(0, 0.2)),
   )
 
-  read(@slopes, at).rg() * smoothstep(0, 4, read(@kinds, at).r) + rock * 1.2
+  here.rise * smoothstep(0, 4, here.kinds.r) + rock * 1.2
 }
 
 // The ground's own color, before it's lit.
-pub fn Ground.color_at(self, at: Vec2, sky: Sky) -> Rgb {
-  kinds = read(@kinds, at)
+pub fn Terrain.color_at(self, at: Vec2, sky: Sky) -> Rgb {
+  kinds = @kinds
   (from_water, from_rock) = (kinds.r, kinds.g)
   if from_water < -0.5 { return water(at, -from_water, sky) }
 

@@ -90,7 +90,8 @@ fn Picture.draw_world(
   sky = lighting.sky
   pass.fill(pixel => {
     at = pixel.position_2d()
-    lighting.on_ground(pixel, @ground.color_at(at, sky).opaque(), slope: @ground.slope_at(at)).rgb()
+    here = @ground.terrain_at(at)
+    lighting.on_ground(pixel, here.color_at(at, sky).opaque(), slope: @ground.slope_at(at, here)).rgb()
   })
 
   shapes.draw_flat(edit pass, @scenery.flat, lighting)
