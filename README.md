@@ -11,16 +11,17 @@ A port holds 300 rails beside a wide prairie. You sketch a railway, and a machin
 - **Lift:** click a line to take it up from there outward. Its rails ride back to the heap, and leave a pale scar. Click it again, before the next order, to bring back all that was given up, with its branches and what was only sketched. After that, a click keeps what's left of that one line.
 - **Watch:** drag open ground to move the map, scroll or pinch to zoom, and click a train's name to ride along. The track that a train has reserved shows in its color. The chief engineer plays until you give an order, and a switch hands the railway back.
 - **The whole view** fits the port and all of the plan into the part of the window that the panels leave clear, or into the whole window if they leave no gap of 80 pixels. You can zoom out by hand until that part has the whole map. The country beyond the map can be seen but not built on.
+- **Names** stand beside their towns, off laid and planned track, the port, the panels, other towns and each other. One that has no such place shrinks, or is left out until you zoom in. They only move when the view or the plan does.
+- **At night** the rails gleam on a dark bed, and scars fade into the grass, so that laid track can be followed at any hour.
 - **By keyboard:** Tab to the map, and move it with the arrow keys, + and −. Enter clicks in the ring at its middle.
 
 A "rail" is one length of track with its ties. A machine's deck counts as a wagon. Where other track leaves no room for a machine, its gang works by hand, and takes just as long. The yard belongs to the port, and isn't among the 300. You may plan more than the heap can build, and that work then waits until you lift something.
 
-## Open questions
+## Limits
 
-The spec doesn't settle these. Each says what happens today.
-
-- **Should a game be saved?** A reload loses it, with no warning.
-- **Should scars last for good?** Only the latest 4,000 are kept, which is about six hours of the engineer's play at 1×.
+- A game isn't saved, so a reload starts afresh.
+- The latest 4,000 scars are kept, which is about six hours of the engineer's play at 1×.
+- A branch's stump of under four lengths can't be carried on.
 
 ## The rules
 
