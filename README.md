@@ -77,6 +77,7 @@ Most of these are checked on the map, by watching random games and four hours of
 - No line crosses itself or another, with turnouts, sidings and lines that were carried on from a fork included.
 - Sidings get a long line built sooner, and each length that's lifted leaves a scar.
 - The whole view leaves out none of the heap or the plan, in a window of any shape, and has land or sea to its corners.
+- Names hide no track, panel or other name, keep still, and come back as you zoom in. Their widths are estimated, and have only been checked in one of the page's fonts.
 - The picture shows the land, track, trains, reserved places, loads, heap, machines, scars, towns, signals, smoke, bison and lamps in their places, and the panels give the right numbers. It has only been run on a software GPU.
 
 ## The code

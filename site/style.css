@@ -28,7 +28,7 @@ canvas:focus-visible + .sight {
 .panel {
   padding: 0.65rem 0.85rem;
   border-radius: 10px;
-  background: #faf4e4f0;
+  background: #faf4e4;
   box-shadow: 0 2px 10px #1c150a50;
   pointer-events: auto;
 }
@@ -73,12 +73,13 @@ dialog p { color: inherit; }
 .board span { margin-left: auto; }
 .board .waiting { color: #b3321f; }
 
+/* signposts.stet sets the font's size, and works out from that how much room this takes. */
 .signpost {
   position: fixed;
   translate: -50% -50%;
-  padding: 0 0.5rem;
+  padding: 0 0.5em;
   border-radius: 4px;
-  font: italic 15px/1.4 var(--font-heading);
+  font: italic 1em/1.4 var(--font-heading);
   white-space: nowrap;
   color: white;
   background: #241c10a0;

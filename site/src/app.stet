@@ -94,7 +94,7 @@ view Page() {
       on.wheel.prevent={@game.pan(gestures.wheel(event, always_zooms: true))}
     ></canvas>
     <div class="sight"></div>
-    <Signposts shown={signposts.in_view(@game.railway.towns, @game.camera)}/>
+    <Signposts shown={signposts.in_view(@game.railway, @game.camera)}/>
     <Ledger
       tally={@game.railway.stock.tally()}
       spare_rails={@game.railway.spare_rails()}

@@ -295,7 +295,31 @@ test "on an upright phone, the whole view shows all that the engineer has planne
     viewer.hurry_to(minutes)
     viewer.settle()
     expect viewer.hidden(heap_and_plan(viewer.twin), by: viewer.panels()) == []
+    expect_names_in_the_clear(viewer)
   }
+}
+
+// No name, as the browser has laid it out, is over the plan, a panel or another name.
+fn expect_names_in_the_clear(viewer: Viewer) {
+  names = viewer.tab.bounding_boxes(css(".signpost"))
+  expect viewer.hidden(heap_and_plan(viewer.twin), by: names) == []
+  for at, name in names {
+    expect (viewer.panels() + names[..at]).all(other => not name.overlaps(other))
+  }
+}
+
+test "the towns that the engineer has reached have their names, off the track and the panels" {
+  set_time_limit(15m)
+  var viewer = Viewer()
+  viewer.resize(1280, 800)
+  viewer.hurry_to(10)
+  viewer.settle()
+  expect viewer.hidden(heap_and_plan(viewer.twin), by: viewer.panels()) == []
+  for town in ["Larkspur", "Two Forks", "Cottonwood", "Sweetwater"] {
+    expect viewer.tab.texts(css(".signpost")).has("{town} ✓")
+  }
+
+  expect_names_in_the_clear(viewer)
 }
 
 test "lines to the map's edges are all in the whole view, with country in every corner" {
@@ -314,6 +338,8 @@ test "lines to the map's edges are all in the whole view, with country in every 
     viewer.settle()
     viewer.draw()
     expect viewer.hidden(heap_and_plan(viewer.twin), by: viewer.panels()) == []
+
+    expect_names_in_the_clear(viewer)
 
     // The page's own camera agrees, since it has the coast and a lake where the twin does.
     expect is_water(viewer.color_at(vec2(-8, 18))) and is_water(viewer.color_at(vec2(108, 16)))

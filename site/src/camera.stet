@@ -17,6 +17,7 @@ pub type Camera {
   pub readonly center: Vec2 = vec2(30, -2),
   pub readonly scale: F32 = 16,
   pub readonly window: Vec2 = vec2(1280, 800),
+  pub readonly panels: List<Area> = [],
   pub readonly clear: Area = Area { low: vec2(0, 0), high: vec2(1280, 800) },
 }
 
@@ -30,7 +31,7 @@ pub fn Camera.point_under(self, pixel: Vec2) -> Vec2 { @center + (pixel - @windo
 pub fn Camera.pixel_of(self, point: Vec2) -> Vec2 { (point - @center) * @scale + @window / 2 }
 
 pub fn Camera.resize(edit self, window: Vec2, panels: [Area]) {
-  @window = window.max(vec2(1, 1))
+  (@window, @panels) = (window.max(vec2(1, 1)), panels)
   whole = Area { low: Vec2.zero(), high: @window }
   var gaps: List<Area> = [whole]
   for panel in panels { gaps = gaps.flat_map(gap => gap.parts_outside(panel)) }

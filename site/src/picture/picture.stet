@@ -91,7 +91,8 @@ fn Picture.draw_world(
   pass.fill(pixel => {
     at = pixel.position_2d()
     here = @ground.terrain_at(at)
-    lighting.on_ground(pixel, here.color_at(at, sky).opaque(), slope: @ground.slope_at(at, here)).rgb()
+    lighting.on_ground(pixel, here.color_at(at, sky).opaque(), slope: @ground.slope_at(at, here))
+      .rgb()
   })
 
   shapes.draw_flat(edit pass, @scenery.flat, lighting)
