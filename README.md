@@ -78,6 +78,7 @@ Most of these are checked on the map, by watching random games and four hours of
 - Sidings get a long line built sooner, and each length that's lifted leaves a scar.
 - The whole view leaves out none of the heap or the plan, in a window of any shape, and has land or sea to its corners.
 - Names hide no track, panel or other name, keep still, and come back as you zoom in. Their widths are estimated, and have only been checked in one of the page's fonts.
+- In the whole view, laid track stands out more than a scar does, and in another color, by night, at dawn and by day.
 - The picture shows the land, track, trains, reserved places, loads, heap, machines, scars, towns, signals, smoke, bison and lamps in their places, and the panels give the right numbers. It has only been run on a software GPU.
 
 ## The code

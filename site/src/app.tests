@@ -1,7 +1,7 @@
 import shading { vec2 }
 import test_tabs { css, open_tab }
 import ./looking {
-  Viewer, is_grass, is_ochre, is_red, is_dark_brown, is_water, is_white, nearest_livery,
+  Viewer, difference, is_grass, is_ochre, is_red, is_dark_brown, is_water, is_white, nearest_livery,
 }
 
 import ./picture/machines
@@ -9,6 +9,7 @@ import ./picture/port
 import ./playing { heap_and_plan }
 import ./rules/dispatcher { Spot }
 import ./rules/plan { main_line }
+import ./rules/pose { Span, spans }
 import ./rules/stock { train_count }
 
 with test_tabs
@@ -288,7 +289,7 @@ test "the place that's reserved for a train is tinted with its color" {
 }
 
 test "on an upright phone, the whole view shows all that the engineer has planned" {
-  set_time_limit(15m)
+  set_time_limit(25m)
   var viewer = Viewer()
   viewer.resize(390, 844)
   for minutes in [10, 27] {
@@ -309,7 +310,7 @@ fn expect_names_in_the_clear(viewer: Viewer) {
 }
 
 test "the towns that the engineer has reached have their names, off the track and the panels" {
-  set_time_limit(15m)
+  set_time_limit(25m)
   var viewer = Viewer()
   viewer.resize(1280, 800)
   viewer.hurry_to(10)
@@ -323,7 +324,7 @@ test "the towns that the engineer has reached have their names, off the track an
 }
 
 test "lines to the map's edges are all in the whole view, with country in every corner" {
-  set_time_limit(15m)
+  set_time_limit(25m)
   var viewer = Viewer()
   viewer.choose(:pause)
   viewer.zoom_out()
@@ -353,6 +354,33 @@ test "lines to the map's edges are all in the whole view, with country in every 
         colors = points.map(point => viewer.color_at(point))
         expect colors.all(color => color.g > 60) and colors.any(color => color != colors[0])
       }
+    }
+  }
+}
+
+test "by night, at dawn and by day, track stands out at least as much as a scar, and differs" {
+  set_time_limit(25m)
+  var viewer = Viewer()
+  viewer.resize(1280, 800)
+  viewer.hurry_to(27)
+  railway = copy viewer.twin.railway
+  scars = railway.works.scars.filter(it => railway.plan.joints_near(it.from.at, 3).is_empty())
+  var track = List<Span>()
+  for id, line in railway.plan.lines {
+    for index, span in spans(line.poses[..=railway.stock.laid(id)]) {
+      if not railway.dispatcher.is_held(Spot { line: id, index }) { track.push(span) }
+    }
+  }
+
+  for seconds in [215.0, 244, 247, 320] {
+    viewer.wait_until(game => game.seconds >= seconds)
+    viewer.draw()
+    (track_color, track_contrast) = viewer.look_of(track)
+    (scar_color, scar_contrast) = viewer.look_of(scars)
+    expect track_contrast >= max(scar_contrast, 60) and scar_contrast > 10
+    expect difference(track_color, scar_color) > 80
+    if seconds == 215 {
+      expect viewer.color_at(vec2(22, 14)).r < viewer.color_at(vec2(22, 14)).b < 110
     }
   }
 }

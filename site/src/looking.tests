@@ -6,7 +6,7 @@ import ./area { Area }
 import ./commands { Command }
 import ./game { Game }
 import ./liveries { liveries }
-import ./rules/pose { Pose }
+import ./rules/pose { Pose, Span }
 import ./rules/railway { ticks_per_second }
 
 const frames_per_second = 4
@@ -172,6 +172,24 @@ pub fn Viewer.sees_rails_at(self, stack: Pose) -> Bool {
     color = @color_at(stack.offset(ahead, 0))
     color.r > color.g + 35 and color.g > color.b + 35
   })
+}
+
+// How these lengths mostly look: the color across them that's least like the ground on either
+// side, and how unlike it that is.
+pub fn Viewer.look_of(self, lengths: [Span]) -> (TestColor, Int) {
+  looks = List.filled_by(15, k => {
+    middle = lengths[k * lengths.size / 15].from
+    ground = [F32(-1.4), 1.4].map(right => @color_at(middle.offset(0, right)))
+    across = [F32(-0.3), -0.15, 0, 0.15, 0.3].map(right => @color_at(middle.offset(0, right)))
+    contrasts = across.map(it => (it, min(difference(it, ground[0]), difference(it, ground[1]))))
+    contrasts.max_by(((_, contrast)) => contrast) else panic("no colors")
+  })
+
+  looks.sorted_by(((_, contrast)) => contrast)[7]
+}
+
+pub fn difference(one: TestColor, other: TestColor) -> Int {
+  (one.r - other.r).abs() + (one.g - other.g).abs() + (one.b - other.b).abs()
 }
 
 pub fn is_water(color: TestColor) -> Bool { color.b > color.r + 30 and color.g > color.r + 20 }

@@ -19,6 +19,7 @@ pub const tie_wood = srgb(0x4a3020)
 const ballast = srgb(0x8d7c68)
 const trestle_wood = srgb(0x8a5c34)
 const bare_earth = srgb(0xebe0bd)
+const night_gleam = srgb(0xc6b9a0)
 
 // A line that's painted along a length of track. It's solid if `gaps` is 0, and dashed if it's
 // more.
@@ -65,7 +66,7 @@ pub fn draw(edit pass: g.RenderPass, track: [Span], lighting: Lighting) {
   pass.draw_quads(
     lengths,
     :alpha,
-    span => quad_around(span, 0.8),
+    span => quad_around(span, 0.8 + sky.pixel * 3),
     (pixel, span) => {
       lighting.on_ground(
         pixel,
@@ -86,12 +87,17 @@ pub fn draw(edit pass: g.RenderPass, track: [Span], lighting: Lighting) {
   pass.draw_quads(
     lengths,
     :alpha,
-    span => quad_around(span, 0.35),
+    span => quad_around(span, 0.35 + sky.pixel),
     (pixel, span) => {
-      lighting.on_ground(pixel, rails(try locate(span, pixel.position_2d()), sky))
+      lit = lighting.on_ground(pixel, rails(try locate(span, pixel.position_2d()), sky))
+      lit.rgb().mix(night_gleam, after_dark(sky)).with_alpha(lit.a)
     },
   )
 }
+
+// Moonlight would lose the track in the grass. So after dark its rails gleam, on a bed that's dark
+// enough and wide enough to show, even at dusk when they're no brighter than the ground.
+fn after_dark(sky: Sky) -> F32 { smoothstep(0, 0.5, sky.night) }
 
 fn bed(at: Vec2, local: Vec2, sky: Sky) -> Rgba {
   if land.needs_trestle(at) {
@@ -101,16 +107,17 @@ fn bed(at: Vec2, local: Vec2, sky: Sky) -> Rgba {
   }
 
   gravel = mix(0.5, noise(at * 19), smoothstep(0.08, 0.03, sky.pixel))
-  edge = 0.42 + noise(at * 3) * 0.08 + gravel * 0.06
-  (ballast * (0.8 + gravel * 0.4 + local.y * 0.4)).with_alpha(sky.cover(local.y - edge))
+  edge = max(0.42 + noise(at * 3) * 0.08 + gravel * 0.06, sky.pixel * 2.2 * after_dark(sky))
+  shade = (0.8 + gravel * 0.4 + local.y * 0.4) * (1 - after_dark(sky) * 0.7)
+  (ballast * shade).with_alpha(sky.cover(local.y - edge))
 }
 
 fn ties(span: Span, local: Vec2, sky: Sky) -> Rgba {
   whim = noise(span.from.at * 7 + floor(local.x * 4) * 3.3)
   tie = sky.cover((fract(local.x * 4) - 0.5).abs() / 4 - 0.065)
 
-  // From far off the ties would shimmer, so they blur into a band.
-  blurred = mix(tie, 0.62, smoothstep(0.05, 0.1, sky.pixel))
+  // From far off the ties would shimmer, so they blur into a band, which is bolder than any scar.
+  blurred = mix(tie, 0.85, smoothstep(0.05, 0.1, sky.pixel))
   (tie_wood * (0.7 + whim * 0.9)).with_alpha(blurred * sky.cover(local.y - 0.3 - whim * 0.05))
 }
 
@@ -132,13 +139,15 @@ pub fn draw_scars(edit pass: g.RenderPass, scars: [Span], lighting: Lighting) {
   )
 }
 
-// Grass creeps in from the edges, and the prints of the ties still show.
+// Grass creeps in from the edges, and the prints of the ties still show. It fades at night, so that
+// it isn't taken for track.
 fn scar(at: Vec2, local: Vec2, sky: Sky) -> Rgba {
   if land.from_river(at) < 0.1 { return transparent }
   prints = sky.cover(max((fract(local.x * 4) - 0.5).abs() / 4 - 0.05, local.y - 0.3))
   bareness =
     smoothstep(0.62, 0.38, local.y + noise(at * 3.5) * 0.2) * (0.45 + noise(at * 0.8) * 0.25)
-  (bare_earth * (1 - prints * smoothstep(0.1, 0.04, sky.pixel) * 0.25)).with_alpha(bareness)
+  shade = (1 - prints * smoothstep(0.1, 0.04, sky.pixel) * 0.25) * (1 - after_dark(sky) * 0.3)
+  (bare_earth * shade).with_alpha(bareness)
 }
 
 // Marks aren't part of the land, so they're as easy to read by night as by day.
