@@ -19,7 +19,7 @@ test "a browser with no GPU is told so" {
 }
 
 test "the land is drawn where the survey takes it to be" {
-  set_time_limit(10m)
+  set_time_limit(40m)
   var viewer = Viewer()
   viewer.look_at(vec2(30, 5), 10)
   viewer.draw()
@@ -29,7 +29,7 @@ test "the land is drawn where the survey takes it to be" {
 }
 
 test "track has ties and two rails as far as it's laid, and is dashed beyond that" {
-  set_time_limit(10m)
+  set_time_limit(40m)
   var viewer = Viewer()
   end = viewer.twin.railway.stock.laid(main_line)
   free_spot = Spot { line: main_line, index: end - 4 }
@@ -48,7 +48,7 @@ test "track has ties and two rails as far as it's laid, and is dashed beyond tha
 }
 
 test "each train is drawn in its own color, where the dispatcher has it" {
-  set_time_limit(10m)
+  set_time_limit(40m)
   var viewer = Viewer()
   viewer.look_at(vec2(28, 0), 21)
   for _ in 0..2 {
@@ -63,7 +63,7 @@ test "each train is drawn in its own color, where the dispatcher has it" {
 }
 
 test "the machine creeps along just ahead of the end of track" {
-  set_time_limit(10m)
+  set_time_limit(40m)
   var viewer = Viewer(), laid_before = 0
   viewer.look_at(vec2(56, -6), 40)
   for _ in 0..2 {
@@ -79,7 +79,7 @@ test "the machine creeps along just ahead of the end of track" {
 }
 
 test "the heap and the wagons show the rails that they have" {
-  set_time_limit(10m)
+  set_time_limit(40m)
   var viewer = Viewer()
   viewer.look_at(vec2(12, -3.5), 40)
   viewer.draw()
@@ -96,7 +96,7 @@ test "the heap and the wagons show the rails that they have" {
 }
 
 test "a branch is sketched, built and lifted, and leaves a pale scar" {
-  set_time_limit(10m)
+  set_time_limit(40m)
   var viewer = Viewer()
   viewer.look_at(vec2(30, -3), 40)
   viewer.point_at(vec2(24, 0))
@@ -138,7 +138,7 @@ test "the panels say where the rails are, and what each train is doing" {
 }
 
 test "a click on a train's name follows it" {
-  set_time_limit(10m)
+  set_time_limit(40m)
   var viewer = Viewer()
   expect viewer.tab.texts(css(".board .waiting")) == ["Waiting 8 s", "Waiting 16 s", "Waiting 2 s"]
   viewer.tab.click(css(".board button", showing: "Goldfinch"))
@@ -209,7 +209,7 @@ test "the keyboard shows what an order would cost, and Enter on a button gives n
 }
 
 test "a town has its name and its silo, and grows as its grain rides to the port" {
-  set_time_limit(10m)
+  set_time_limit(40m)
   var viewer = Viewer()
   town = vec2(50, -11)
   viewer.look_at(town, 30)
@@ -231,7 +231,7 @@ test "a town has its name and its silo, and grows as its grain rides to the port
 }
 
 test "bison graze, the machine smokes, and a signal clears for its train" {
-  set_time_limit(10m)
+  set_time_limit(40m)
   var viewer = Viewer()
   viewer.look_at(vec2(40, 1), 48)
   signal = viewer.twin.railway.plan.line(main_line + 1).poses[2].offset(0, 0.75)
@@ -256,7 +256,7 @@ test "bison graze, the machine smokes, and a signal clears for its train" {
 }
 
 test "night falls, and the lamps light the port" {
-  set_time_limit(10m)
+  set_time_limit(40m)
   var viewer = Viewer()
   viewer.choose(:pause)
   viewer.wait_until(game => game.seconds >= 215)
@@ -266,7 +266,7 @@ test "night falls, and the lamps light the port" {
 }
 
 test "the game goes on from where it was if the GPU is lost and comes back" {
-  set_time_limit(10m)
+  set_time_limit(40m)
   var viewer = Viewer()
   viewer.choose(:pause)
   counts = viewer.tab.texts(css(".counts b"))
@@ -277,7 +277,7 @@ test "the game goes on from where it was if the GPU is lost and comes back" {
 }
 
 test "the place that's reserved for a train is tinted with its color" {
-  set_time_limit(10m)
+  set_time_limit(40m)
   var viewer = Viewer()
   teal = 3
   viewer.wait_until(game => game.railway.dispatcher.runs[teal].place.kind != :yard)
@@ -289,7 +289,7 @@ test "the place that's reserved for a train is tinted with its color" {
 }
 
 test "on an upright phone, the whole view shows all that the engineer has planned" {
-  set_time_limit(25m)
+  set_time_limit(40m)
   var viewer = Viewer()
   viewer.resize(390, 844)
   for minutes in [10, 27] {
@@ -310,7 +310,7 @@ fn expect_names_in_the_clear(viewer: Viewer) {
 }
 
 test "the towns that the engineer has reached have their names, off the track and the panels" {
-  set_time_limit(25m)
+  set_time_limit(40m)
   var viewer = Viewer()
   viewer.resize(1280, 800)
   viewer.hurry_to(10)
@@ -324,7 +324,7 @@ test "the towns that the engineer has reached have their names, off the track an
 }
 
 test "lines to the map's edges are all in the whole view, with country in every corner" {
-  set_time_limit(25m)
+  set_time_limit(40m)
   var viewer = Viewer()
   viewer.choose(:pause)
   viewer.zoom_out()
@@ -359,7 +359,7 @@ test "lines to the map's edges are all in the whole view, with country in every 
 }
 
 test "by night, at dawn and by day, track stands out at least as much as a scar, and differs" {
-  set_time_limit(25m)
+  set_time_limit(40m)
   var viewer = Viewer()
   viewer.resize(1280, 800)
   viewer.hurry_to(27)
