@@ -161,9 +161,10 @@ test "wherever a line is cut at a fork, it can be drawn again from its own end" 
   lift_back_to(edit plan, end)
   expect start_near(plan, stroke[0], 9) == end
 
-  // No sketch is sure to thread a gap between the turnout and a butte or other track, which may
+  // No sketch is sure to thread a gap between the turnout and closed land or other track, which may
   // also be the branch itself coming round again.
-  if stroke[..12].any(point => land.from_buttes(point) < 2) { return }
+  verges = stroke[..12].flat_map(point => List.filled_by(6, k => point + direction(F32(k)) * 1.5))
+  if not verges.all(point => land.is_open(point)) { return }
   branch = branch_at_end(plan, end) else panic("no branch")
   in_the_way = stroke[5..12].flat_map(point => plan.joints_near(point, 3.5))
   if in_the_way.any(joint => joint.line != branch.id or joint.index > 20) { return }
