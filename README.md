@@ -17,9 +17,16 @@ A port holds 300 rails beside a wide prairie. You sketch a railway, and a machin
 
 A "rail" is one length of track with its ties. A machine's deck counts as a wagon. Where other track leaves no room for a machine, its gang works by hand, and takes just as long. The yard belongs to the port, and isn't among the 300. You may plan more than the heap can build, and that work then waits until you lift something.
 
+## Keeping railways
+
+- **Saving.** The railway in play is saved in the browser after each order, when the speed or the engineer's switch changes, when the page is hidden or left, and every four seconds of watching. The page opens with the readable railway that was last played, and no time passes while one is put away. The view, the tool, the smoke and the bison start afresh.
+- **Railways** lists up to eight, last played first, and play stands still while it's open. There you can open, copy, rename, download or delete one, start a new one from the opening or from empty prairie, or open a file. With eight kept, adding another is refused. A new railway or a copy is "Railway N", with the lowest free number. A name has 1 to 30 characters, not all blank, and two railways may share one.
+- **Damage.** A file that's cut short, isn't a railway, or breaks a rule of rails, track or trains is refused. A kept railway like that is marked as damaged, counts among the eight, and can only be downloaded or deleted. If that happens to the save of the railway in play, play stops.
+- **If the browser won't store a save,** the earlier one stays, play goes on, and a notice shows until a save works. You're asked before you leave that railway for another. It's the same if the page opens with eight damaged railways, until you delete one.
+- **Two tabs.** A railway belongs to the tab that opened it last. The other stops, and offers to take it back from its latest save. It stops too if the railway is deleted. A tab that has stopped can still download the railway as it had it.
+
 ## Limits
 
-- A game isn't saved, so a reload starts afresh.
 - The latest 4,000 scars are kept, which is about six hours of the engineer's play at 1×.
 - A branch's stump of under four lengths can't be carried on.
 
