@@ -1,4 +1,5 @@
 // A game in progress: the railway, its clock, the view of it, and what the player's hand is doing.
+import json { Json }
 import shading { Vec2, clamp, vec2 }
 import extra/gestures { Motion }
 import ./camera { Camera }
@@ -30,10 +31,12 @@ pub table Pace | speed: Int {
 // `seconds` is the time that the viewer has watched for. `stroke` is the sketch that's being drawn,
 // in the world's units, by the pointer whose id is `last_pressed`. `pointer` is in pixels.
 // `last_lift` is the player's, and can be taken back until anyone gives another order.
+// `head_start` is how many of the railway's ticks had passed before the player saw it.
 pub type Game {
   pub readonly railway: Railway,
   pub readonly herds: Herds = Herds(),
-  pub camera: Camera,
+  pub camera: Camera = Camera(),
+  head_start: Int = 0,
   pub readonly seconds: F64 = 0,
   pub pace: Pace = :normal,
   pub has_engineer: Bool = true,
@@ -43,12 +46,24 @@ pub type Game {
   pub readonly pointer: Vec2? = none,
   pointers: gestures.Pointers = gestures.Pointers(),
   last_pressed: Int = 0,
-  last_lift: Lift? = none,
+  pub readonly last_lift: Lift? = none,
   news: List<Text> = [],
   ticks_owed: F64 = 0,
 }
 
-pub fn Game.new() -> Game { Game { railway: opening(), camera: Camera() } }
+// A save leaves out the view, the player's hand, the bison and the news.
+pub Game is Json {
+  skip herds, camera, focus, tool, stroke, pointer, pointers, last_pressed, news
+}
+
+pub fn Game.new() -> Game {
+  Game { railway: opening(), head_start: head_start_seconds * ticks_per_second }
+}
+
+pub fn Game.on_empty_prairie() -> Game { Game { railway: Railway(), has_engineer: false } }
+
+// How long the railway has run since it was started, by its own clock.
+pub fn Game.seconds_played(self) -> Int { (@railway.ticks - @head_start) / ticks_per_second }
 
 fn opening() -> Railway {
   var railway = Railway()

@@ -1,6 +1,7 @@
 // Helps a test to play a game with the pointer, at places in the world.
+import random
 import shading { Vec2, vec2 }
-import ./game { Game }
+import ./game { Game, Pace }
 import ./picture/port
 import ./rules/tangles { stroke_through }
 import ./tools { Tool }
@@ -41,4 +42,63 @@ pub fn drag(edit game: Game, corners: [Vec2]) {
 pub fn heap_and_plan(game: Game) -> List<Vec2> {
   joints = game.railway.plan.lines.values().flat_map(line => line.poses.map(pose => pose.at))
   List.filled_by(60, stack => port.stack_pose(stack).at) + joints
+}
+
+// Watches at 1× until the railway has run for this many seconds since it was started.
+pub fn play_to(edit game: Game, seconds: Int) {
+  game.pace = :normal
+  while game.seconds_played() < seconds { game.advance(0.25) }
+}
+
+pub fn engineers_game(minutes: Int) -> Game {
+  var game = Game()
+  play_to(edit game, minutes * 60)
+  game
+}
+
+// The rails in the heap, on wagons and in the ground, the towns reached, and the loads of grain.
+pub fn numbers(game: Game) -> List<Int> {
+  (railway, tally) = (game.railway, game.railway.stock.tally())
+  [tally.in_heap, tally.on_wagons, tally.in_ground, railway.towns_reached(), railway.grain_shipped]
+}
+
+// Something that a player does, at a point near the port, and how long they then watch for.
+pub type Deed = sketch | branch | siding | lift | lift_again | switch_engineer | pick(Pace)
+pub data Move { deed: Deed, x: u8, y: u8, wait: u8 }
+
+pub fn Move.make(self, edit game: Game) {
+  point = vec2(20 + F32(@x % 100), F32(@y % 64) - 32)
+  nearest = game.railway.plan.joints_near(point, 999).first() else panic("no plan")
+  on_track = game.railway.plan.pose_at(nearest).at
+  match @deed {
+    :sketch => click(edit game, :sketch, point.x, point.y)
+    :branch => drag(edit game, [on_track, point, point + vec2(point.y, 12)])
+    :siding => click(edit game, :siding, on_track.x, on_track.y)
+    :lift => click(edit game, :lift, on_track.x, on_track.y)
+    :lift_again => if game.last_lift is some(lift) {
+      cut = lift.before.pose_at(lift.cut).at
+      click(edit game, :lift, cut.x, cut.y)
+    }
+    :switch_engineer => game.has_engineer = not game.has_engineer
+    :pick(pace) => game.pace = pace
+  }
+}
+
+// The frames are uneven, so that part of a tick is left over.
+pub fn Move.watch(self, edit game: Game) {
+  for _ in 0..@wait { game.advance(0.237) }
+}
+
+pub fn random_moves(seed: u32, count: Int) -> List<Move> {
+  var dice = random.new(seed)
+  deeds: List<Deed> = [
+    :sketch, :sketch, :branch, :branch, :siding, :siding, :lift, :lift, :lift_again,
+    :switch_engineer, :pick(:paused), :pick(:normal), :pick(:fast),
+  ]
+  List.filled_by(count, _ => Move {
+    deed: deeds[dice.below(deeds.size)],
+    x: u8(dice.below(256)),
+    y: u8(dice.below(256)),
+    wait: u8(dice.below(16) * dice.below(16)),
+  })
 }

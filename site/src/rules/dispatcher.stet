@@ -1,8 +1,10 @@
 // The dispatcher, who knows where each train is and what track it may use. A train can only move
 // through this module, so its rules hold however the trains are routed or driven.
+import json { Json }
 import ./network
 import ./plan { Plan }
-import ./stock { Stock, TrainId, train_count }
+import ./stock { Stock, TrainId, starting_rails, train_count }
+import ./yard
 
 // A train covers this many lengths of track.
 pub const train_lengths = 5
@@ -46,6 +48,30 @@ pub type Dispatcher { pub readonly runs: List<Run> } where runs.size == train_co
       one == other or are_apart(@runs[one].held, @runs[other].held)
     }
   }
+
+pub Run is Json
+
+pub Dispatcher is StandIn {
+  fn stand_in(self) -> List<Run> { copy @runs }
+  fn from_stand_in(take runs: List<Run>) -> Dispatcher? { Dispatcher.of_runs(runs) }
+}
+
+// It's none unless each train has its track to itself.
+fn Dispatcher.of_runs(take runs: List<Run>) -> Dispatcher? {
+  claim if result is some(dispatcher) { dispatcher.runs == runs }
+
+  // No train can hold more track than there is, and comparing a file's longer lists could take
+  // hours.
+  is_too_long = runs.any(run => run.held.size > yard.road_lengths + starting_rails)
+  if runs.size != train_count or is_too_long { return none }
+  for one in 0..train_count {
+    for other in 0..train_count {
+      if one != other and runs[one].held.any(length => runs[other].fouls(length)) { return none }
+    }
+  }
+
+  Dispatcher { runs }
+}
 
 spec fn are_apart(these: [Length], those: [Length]) -> Bool {
   every one in these {

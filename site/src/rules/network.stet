@@ -163,7 +163,40 @@ pub spec fn can_spare_last_length(stock: Stock, dispatcher: Dispatcher, line: Li
   }
 }
 
-// ## The check
+// ## The checks
+
+// Whether a railway that's been read from a save keeps the rules of track.
+pub fn holds_together(plan: Plan, stock: Stock, dispatcher: Dispatcher) -> Bool {
+  claim result == (is_joined_to_port(plan, stock) and are_trains_on_track(plan, stock, dispatcher))
+
+  if not stock.lines_with_rails().all(id => is_reached(plan, stock, id)) { return false }
+  for train in 0..train_count {
+    if not stands_on_track(plan, stock, train, dispatcher.runs[train]) { return false }
+  }
+
+  true
+}
+
+fn is_reached(plan: Plan, stock: Stock, id: Int) -> Bool {
+  claim result == has_track_to(plan, stock, id)
+
+  line = plan.lines.get(id) else return false
+  fork = line.fork else return true
+  stock.laid(fork.line) - fork.index >= (if line.is_siding { siding_lengths } else { 0 })
+}
+
+fn stands_on_track(plan: Plan, stock: Stock, train: TrainId, run: Run) -> Bool {
+  claim result == is_on_track(plan, stock, train, run)
+
+  if not run.held.all(length => has_rails(plan, stock, train, length.spot)) { return false }
+  for at in 1..run.held.size {
+    (last, next) = (run.held[at - 1].spot, run.held[at].spot)
+    (inner, outer) = if run.is_outbound { (last, next) } else { (next, last) }
+    if not meet(plan, inner, outer) { return false }
+  }
+
+  can_stand(plan, stock, train, run.place, run.is_outbound)
+}
 
 pub fn can_run(plan: Plan, stock: Stock, train: TrainId, run: Run, leg: Leg) -> Bool {
   claim result == is_sound_leg(plan, stock, train, run, leg)
@@ -227,7 +260,7 @@ fn can_stand(plan: Plan, stock: Stock, train: TrainId, place: Place, is_outbound
   }
 }
 
-fn lies_from(place: Place, line: Int, first: Int, is_outbound: Bool) -> Bool {
+pub fn lies_from(place: Place, line: Int, first: Int, is_outbound: Bool) -> Bool {
   claim result == covers(place, line, first, is_outbound)
 
   for at, length in place.lengths {

@@ -1,5 +1,6 @@
 // The railway as it's been sketched: a tree of lines that grows from the port. How much of each
 // line has been laid is in the stock.
+import json { Json }
 import shading { Vec2, sign }
 import ./dispatcher { Spot }
 import ./pose { Pose, along_curve, distance }
@@ -66,6 +67,8 @@ pub type Plan { pub readonly lines: Map<Int, Line>, next_id: Int = main_line + 1
   claim every _, line in @lines {
     if line.fork is some(fork) and @lines.get(fork.line) is some(parent) { not parent.is_siding }
   }
+
+pub Plan is Json
 
 // The line is in both plans or in neither, and joins the others in the same way.
 pub spec fn is_same_line(before: Plan, after: Plan, id: Int) -> Bool {

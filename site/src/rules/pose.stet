@@ -1,7 +1,16 @@
 // Places along a track. The world's unit of distance is one length of track, and y runs south.
-import shading { Vec2, direction, mix }
+import shading { Vec2, direction, mix, vec2 }
 
 pub data Pose { at: Vec2, heading: F32 }
+
+// A save has hundreds of these, so each is written as just its three numbers.
+pub Pose is StandIn {
+  fn stand_in(self) -> (F32, F32, F32) { (@at.x, @at.y, @heading) }
+
+  fn from_stand_in(take numbers: (F32, F32, F32)) -> Pose? {
+    Pose { at: vec2(numbers.0, numbers.1), heading: numbers.2 }
+  }
+}
 
 pub fn Pose.forward(self) -> Vec2 { direction(@heading) }
 
@@ -44,6 +53,34 @@ pub data Span { from: Pose, to: Pose }
 
 pub fn spans(poses: [Pose]) -> List<Span> {
   List.filled_by(max(poses.size - 1, 0), k => Span { from: poses[k], to: poses[k + 1] })
+}
+
+// Thousands of spans are too slow to write out as decimals, and too long. So this gives their bits.
+pub fn pack(lengths: [Span]) -> List<u8> {
+  var bytes = List<u8>()
+  for span in lengths {
+    for pose in [span.from, span.to] {
+      for number in [pose.at.x, pose.at.y, pose.heading] { bytes.put_le32(number.bits()) }
+    }
+  }
+
+  bytes
+}
+
+const bytes_per_pose = 12
+
+pub fn unpack(bytes: [u8]) -> List<Span>? {
+  var lengths = List<Span>()
+  for at in 0..bytes.size by 2 * bytes_per_pose {
+    lengths.push(Span { from: try pose_in(bytes, at), to: try pose_in(bytes, at + bytes_per_pose) })
+  }
+
+  lengths
+}
+
+fn pose_in(bytes: [u8], at: Int) -> Pose? {
+  (x, y, heading) = (try bytes.le32(at), try bytes.le32(at + 4), try bytes.le32(at + 8))
+  Pose { at: vec2(F32.from_bits(x), F32.from_bits(y)), heading: F32.from_bits(heading) }
 }
 
 pub fn distance(from: Vec2, to: Vec2) -> F32 { (to - from).length() }

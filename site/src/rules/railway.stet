@@ -1,5 +1,5 @@
 // The whole railway, which moves on one tick at a time. Its parts are errands.stet, which finds
-// work for the trains, and driving.stet, which takes them there and back.
+// work for the trains, driving.stet, which takes them there and back, and saving.stet.
 import ./dispatcher { Dispatcher, Leg, Place, Run, Spot, steps_per_length, train_lengths }
 import ./network { are_trains_on_track, is_joined_to_port }
 import ./plan { Joint, Line, Order, Plan, siding_lengths, taper_lengths }
@@ -12,7 +12,7 @@ import ./land { townsites }
 import ./towns { Town, granary_size }
 import ./works { Works, is_reachable, lengths_needed, shortfall }
 
-part errands, driving, haulage
+part errands, driving, haulage, saving
 
 pub const ticks_per_second = 60
 

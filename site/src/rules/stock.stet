@@ -1,5 +1,6 @@
 // Where every rail is. One rail here stands for a length of track: two bars and their ties.
 // Other modules can only move rails by these methods, so the count holds whatever they do.
+import json { Json }
 
 pub const starting_rails = 300
 pub const train_count = 6
@@ -24,6 +25,9 @@ pub type Stock {
       + @shares.values().sum(share => share.laid)
     == starting_rails
 
+// A stock that's read from a save is refused unless it adds up.
+pub Stock is Json
+
 pub fn Stock.new() -> Stock {
   claim result.heap == starting_rails
   claim every line: Int { result.share(line) == Share {} }
@@ -34,6 +38,13 @@ pub fn Stock.new() -> Stock {
 pub fn Stock.share(self, line: Int) -> Share { @shares.get(line) else Share {} }
 pub fn Stock.laid(self, line: Int) -> Int { @share(line).laid }
 pub fn Stock.deck(self, line: Int) -> Int { @share(line).deck }
+
+// The lines that have any rails, laid or on their decks.
+pub fn Stock.lines_with_rails(self) -> List<Int> {
+  claim every line: Int { result.has(line) == (rails_on(self, line) > 0) }
+
+  @shares.keys().filter(line => @share(line) != Share {})
+}
 
 // The three numbers that the page shows.
 pub data Tally { in_heap: Int, on_wagons: Int, in_ground: Int }

@@ -19,6 +19,16 @@ pub data Machine { progress: Int = 0, is_working: Bool = false, idle_ticks: Int 
 // `scars` has where lengths of track used to lie, oldest first.
 pub type Works { machines: Map<Int, Machine> = Map(), pub readonly scars: List<Span> = [] }
 
+pub data SavedWorks { machines: Map<Int, Machine>, scars: List<u8> }
+
+pub Works is StandIn {
+  fn stand_in(self) -> SavedWorks { SavedWorks { machines: @machines, scars: pose.pack(@scars) } }
+
+  fn from_stand_in(take saved: SavedWorks) -> Works? {
+    Works { machines: saved.machines, scars: try pose.unpack(saved.scars) }
+  }
+}
+
 pub fn Works.new() -> Works { Works {} }
 
 pub fn Works.machine(self, line: Int) -> Machine { @machines.get(line) else Machine {} }

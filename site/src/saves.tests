@@ -1,0 +1,73 @@
+import ./camera { Camera }
+import ./playing { click, engineers_game, numbers, play_to, random_moves }
+import ./rules/plan { main_line }
+
+fn reopened(game: Game) -> Game { (read(write("Mine", game)) else panic("it's refused")).game }
+
+test "a railway that's put away at 15 minutes has the same 27th as one that never was" {
+  var unbroken = engineers_game(15)
+  unbroken.pace = :paused
+  var game = reopened(unbroken)
+  expect numbers(game) == [19, 27, 254, 7, 60] and game.railway.works.scars.size == 75
+  expect game.pace == :paused and game.seconds == 900 and game.seconds_played() == 900
+  expect game.take_news() == [] and unbroken.take_news().size == 7
+
+  play_to(edit game, 27 * 60)
+  play_to(edit unbroken, 27 * 60)
+  expect numbers(game) == [41, 29, 230, 9, 96] and game.railway.works.scars.size == 229
+  expect game.railway == unbroken.railway and game.take_news() == unbroken.take_news()
+}
+
+test "a lift can still be taken back once its railway is opened again" {
+  var first = Game()
+  click(edit first, :sketch, 96, -6)
+  play_to(edit first, 400)
+  click(edit first, :lift, 48, -4)
+  play_to(edit first, 520)
+
+  var game = reopened(first)
+  expect numbers(game)[..3] == [261, 0, 39] and game.railway.works.scars.size == 50
+  expect not game.has_engineer
+  click(edit game, :lift, 96, -6)
+  expect game.railway.spare_rails() == 211
+  play_to(edit game, 900)
+  expect game.railway.stock.laid(main_line) == 80
+}
+
+test "empty prairie stays empty until a line is sketched" {
+  var game = reopened(Game.on_empty_prairie())
+  play_to(edit game, 60)
+  expect numbers(game) == [300, 0, 0, 0, 0] and game.railway.spare_rails() == 300
+  click(edit game, :sketch, 50, -7)
+  expect game.railway.spare_rails() == 268
+  play_to(edit game, 120)
+  expect game.railway.stock.tally().in_ground == 32 and game.railway.towns[0].has_been_reached()
+}
+
+test "a railway that's opened again at every turn goes on exactly as it would have" (seed: u32) {
+  set_time_limit(5m)
+  var unbroken = if seed % 2 == 0 { Game() } else { Game.on_empty_prairie() }
+  var game = copy unbroken
+  for move in random_moves(seed, 20) {
+    (game.camera, unbroken.camera) = (Camera(), Camera())
+    move.make(edit game)
+    move.make(edit unbroken)
+    game = reopened(game)
+    move.watch(edit game)
+    move.watch(edit unbroken)
+    game = reopened(game)
+
+    expect game.railway == unbroken.railway and game.last_lift == unbroken.last_lift
+    expect (game.seconds, game.pace) == (unbroken.seconds, unbroken.pace)
+    expect game.has_engineer == unbroken.has_engineer
+    expect game.seconds_played() == unbroken.seconds_played()
+
+    // The lines take their turns in the order that they're held in, which `==` ignores.
+    expect game.railway.plan.lines.keys() == unbroken.railway.plan.lines.keys()
+  }
+}
+
+test "a name has 1 to 30 characters, and isn't all blank" {
+  expect ["a", " a ", "é".repeat(30), "🚂".repeat(30)].all(name => Name.of(name) is not none)
+  expect ["", "   ", "\u{a0}\t\u{3000}", "a".repeat(31)].all(name => Name.of(name) is none)
+}
