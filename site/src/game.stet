@@ -6,6 +6,7 @@ import ./camera { Camera }
 import ./focus { Focus }
 import ./herds { Herds }
 import ./rules/engineer
+import ./rules/inspection
 import ./rules/land { townsites }
 import ./rules/plan { Joint, Order, main_line }
 import ./rules/railway { Railway, ticks_per_second }
@@ -54,6 +55,19 @@ pub type Game {
 // A save leaves out the view, the player's hand, the bison and the news.
 pub Game is Json {
   skip herds, camera, focus, tool, stroke, pointer, pointers, last_pressed, news
+}
+
+// Whether a game that's been read from a save is fit to be played.
+pub fn Game.is_sound(self) -> Bool {
+  can_take_back = @last_lift.map(
+    lift => inspection.is_sound_plan(lift.before) and lift.before.includes(@railway.plan)
+  )
+
+  inspection.passes(@railway)
+    and (can_take_back else true)
+    and 0 <= @head_start <= @railway.ticks
+    and 0 <= @seconds <= F64(inspection.largest_count)
+    and @ticks_owed.abs() <= 0.5
 }
 
 pub fn Game.new() -> Game {

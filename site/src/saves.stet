@@ -12,4 +12,9 @@ pub Save is Json { is_saved = true }
 pub fn write(name: Name, game: Game) -> Text { json.encode(Save { name, game }) }
 
 // It's none if the text is cut short, isn't a railway, or breaks one of the rules.
-pub fn read(text: Str) -> Save? { json.try_decode<Save>(text) }
+pub fn read(text: Str) -> Save? {
+  claim if result is some(save) { save.game.is_sound() }
+
+  save = try json.try_decode<Save>(text)
+  if save.game.is_sound() { save } else { none }
+}

@@ -1,4 +1,5 @@
 import ./camera { Camera }
+import ./forging { bad_files, spliced, with_trains_at }
 import ./playing { click, engineers_game, numbers, play_to, random_moves }
 import ./rules/plan { main_line }
 
@@ -70,4 +71,36 @@ test "a railway that's opened again at every turn goes on exactly as it would ha
 test "a name has 1 to 30 characters, and isn't all blank" {
   expect ["a", " a ", "é".repeat(30), "🚂".repeat(30)].all(name => Name.of(name) is not none)
   expect ["", "   ", "\u{a0}\t\u{3000}", "a".repeat(31)].all(name => Name.of(name) is none)
+}
+
+test "a file that's cut short, isn't a railway, or has a rail or a train out of place is refused" {
+  game = engineers_game(15)
+  for file in bad_files(game) { expect file.utf8().map(text => read(text) is none) != false }
+
+  // It's the shared length and the unlaid one that are refused, and not that trains were moved.
+  expect read(with_trains_at(game, [10, 15])) is not none
+  expect read(with_trains_at(game, [game.railway.stock.laid(main_line) - 5])) is not none
+}
+
+test "a file that would stop or hang the page is refused" {
+  var game = Game()
+  click(edit game, :lift, 60, -6)
+  text = write("Mine", game)
+  expect read(text) is not none
+
+  (start, end, middle) = each(
+    (`"name":"`, `"`, " "),
+    (`"side":`, `}`, "0"),
+    (`"goal":`, `,`, "999"),
+    (`"poses":[[`, `,`, `"NaN"`),
+    (`"poses":[[19,0,0],[`, `,`, "21"),
+    (`"next_id":`, `}`, "9223372036854775807"),
+    (`"errand":{`, `}`, `"harvest":10`),
+    (`"grain_sent":`, `,`, "-5"),
+    (`"scars":"`, `"`, "AAAA"),
+    (`"ticks_owed":`, `}`, "1e15"),
+    (`"seconds":`, `,`, `"Infinity"`),
+    (`"before":{"lines":`, `,"next_id"`, `[[6,{"id":6,"poses":[[19,0,0]],"goal":0}]]`),
+  )
+  expect read(spliced(text, start, end, middle)) is none
 }

@@ -1,6 +1,10 @@
 import random
 import shading { vec2 }
 import ../commands { Command }
+import ../forging { with_a_slip }
+import ../playing { random_moves }
+import ../rules/dispatcher { Spot }
+import ../saves
 
 // A panic while a frame is put together would stop the game, so this does that part of drawing for
 // all the odd states that it can reach.
@@ -16,17 +20,62 @@ test "there's something to draw whatever the player does with the pointer" (seed
     if dice.below(2) == 0 { game.release(event) }
     if dice.below(3) == 0 { Command.all[dice.below(Command.all.size)].run(edit game) }
     game.advance(dice.float())
+    expect_something_to_draw(game)
+  }
+}
 
-    var scene = Scene {}
-    railway = game.railway
-    signals.add_all(edit scene, railway)
-    trains.add_all(edit scene, railway)
-    port.add_crane(edit scene, railway)
-    machines.add_all(edit scene, railway)
-    all_marks = marks.proposal(game) + marks.reservations(railway) + marks.work_to_do(railway)
-    expect scene.shapes.all(shape => shape.at.is_finite() and shape.forward.is_finite())
-    expect (track.laid_track(railway) + all_marks.map(mark => mark.span)).all(
-      span => span.from.at != span.to.at
-    )
+fn expect_something_to_draw(game: Game) {
+  var scene = Scene {}, smoke = Smoke()
+  railway = game.railway
+  smoke.catch_up(railway)
+  smoke.add_to(edit scene)
+  signals.add_all(edit scene, railway)
+  trains.add_all(edit scene, railway)
+  port.add_crane(edit scene, railway)
+  machines.add_all(edit scene, railway)
+  all_marks = marks.proposal(game) + marks.reservations(railway) + marks.work_to_do(railway)
+  expect scene.shapes.all(shape => shape.at.is_finite() and shape.forward.is_finite())
+  expect (track.laid_track(railway) + all_marks.map(mark => mark.span)).all(
+    span => span.from.at != span.to.at
+  )
+}
+
+test "however a save is edited, it's either refused, or plays on and can be drawn" (seed: u32) {
+  set_time_limit(5m)
+  var game = Game(), dice = random.new(seed)
+  for move in random_moves(seed, 6) {
+    move.make(edit game)
+    move.watch(edit game)
+  }
+
+  // The slips that get past pile up.
+  var text = saves.write("Mine", game)
+  for _ in 0..60 {
+    edited = with_a_slip(text, dice.below(1 << 30))
+    game = (saves.read(edited) else continue).game
+    text = edited
+    expect_sound_stock_and_trains(game.railway)
+    expect_something_to_draw(game)
+  }
+
+  for move in random_moves(seed / 2, 4) {
+    move.watch(edit game)
+    move.make(edit game)
+    expect_something_to_draw(game)
+  }
+}
+
+fn expect_sound_stock_and_trains(railway: Railway) {
+  stock = railway.stock
+  on_lines = railway.plan.lines.keys().sum(id => stock.laid(id) + stock.deck(id))
+  expect stock.heap + stock.loads.sum() + on_lines == 300
+
+  var held = Set<Spot>()
+  for id, run in railway.dispatcher.runs {
+    for length in run.held {
+      spot = length.spot
+      expect not held.has(spot) and (spot.line == id or 0 <= spot.index < stock.laid(spot.line))
+      held.add(spot)
+    }
   }
 }

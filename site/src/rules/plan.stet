@@ -52,7 +52,7 @@ pub fn Draft.end(self) -> Vec2 { @poses[@poses.size - 1].at }
 // All that a player can do. `restore` takes back a lift, and has the plan from just before it.
 pub type Order = build(Draft) | lift(Joint) | keep(Joint) | restore(Plan)
 
-pub type Plan { pub readonly lines: Map<Int, Line>, next_id: Int = main_line + 1 }
+pub type Plan { pub readonly lines: Map<Int, Line>, pub readonly next_id: Int = main_line + 1 }
   claim @lines.has(main_line)
   claim every id, line in @lines { line.id == id and main_line <= id < @next_id }
   // Every line but the main one leaves an older line, so they all lead back to the port.
@@ -218,10 +218,14 @@ pub fn Plan.abandon(edit self, joint: Joint) {
 
 // Goes back to an earlier plan, which has to have all of this one's track.
 fn Plan.restore(edit self, earlier: Plan) {
-  require @lines.all((id, line) => earlier.lines.get(id) is some(was) and was.includes(line))
+  require earlier.includes(self)
   claim keeps_lines(old self, self)
 
   self = earlier
+}
+
+pub fn Plan.includes(self, part: Plan) -> Bool {
+  part.lines.all((id, line) => @lines.get(id) is some(whole) and whole.includes(line))
 }
 
 fn Line.includes(self, part: Line) -> Bool {

@@ -31,14 +31,14 @@ pub fn way_from_port(plan: Plan, train: TrainId, to: Joint) -> List<Length> {
 }
 
 // Beyond the part where a train stands, the roads run together, so they share their blocks.
-fn yard_road(road: TrainId) -> List<Length> {
+pub fn yard_road(road: TrainId) -> List<Length> {
   List.filled_by(yard.road_lengths, index => Length {
     spot: Spot { line: road, index },
     block: Spot { line: if index < train_lengths { road } else { 0 }, index },
   })
 }
 
-fn block_of(line: Line, index: Int) -> Spot {
+pub fn block_of(line: Line, index: Int) -> Spot {
   is_beside_parent = if line.is_siding {
     index < taper_lengths or index >= siding_lengths - taper_lengths
   } else {

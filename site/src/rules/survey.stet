@@ -337,7 +337,7 @@ fn has_passing_room(plan: Plan, start: Joint, point: Vec2) -> Bool {
 }
 
 // The pose of a siding's joint, from that of the parent's joint beside it.
-fn beside(parent: Pose, joint: Int, side: F32) -> Pose {
+pub fn beside(parent: Pose, joint: Int, side: F32) -> Pose {
   from_end = min(joint, siding_lengths - joint)
   offset = siding_offset * smoothstep(0, F32(taper_lengths), F32(from_end))
   swing: F32 = if from_end != 1 { 0 } else if joint == 1 { 0.6 } else { -0.6 }

@@ -2,6 +2,7 @@
 // by where things are on the map, and not by the dispatcher's own reckoning.
 import shading { Vec2, vec2 }
 import ./dispatcher { steps_per_length, train_lengths }
+import ./inspection
 import ./land { townsites }
 import ./pose { distance }
 import ./railway { Railway, ticks_per_second }
@@ -20,6 +21,9 @@ pub fn add_siding(edit railway: Railway, x: F32, y: F32) {
 }
 
 pub fn run(edit railway: Railway, seconds: Int) {
+  // Otherwise a save that was made now would be taken for a damaged one.
+  expect inspection.passes(railway)
+
   var before = copy railway.stock, last_seen = middles_of_trains(railway)
   var grain = railway.trains.map(train => train.grain), ticks_stood = List.filled(train_count, 0)
   for tick in 1..=seconds * ticks_per_second {
@@ -41,6 +45,7 @@ pub fn run(edit railway: Railway, seconds: Int) {
       expect ticks_stood[id] <= 2 * ticks_per_second
     }
 
+    if tick % 97 == 0 { expect inspection.passes(railway) }
     if tick % 12 != 0 { continue }
     expect_all_accounted_for(railway)
     expect_trains_apart_and_on_track(railway)

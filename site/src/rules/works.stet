@@ -10,14 +10,17 @@ import ./stock { Stock, keeps_other_lines, rails_on, trainload }
 // The work that it takes to lay or lift one length.
 pub const work_per_length = 1000
 
-const most_scars = 4000
+pub const most_scars = 4000
 
 // `progress` counts up toward the next length that's laid, or down toward the next that's lifted.
 // `idle_ticks` is how long it's been since there was anything to do.
 pub data Machine { progress: Int = 0, is_working: Bool = false, idle_ticks: Int = 0 }
 
 // `scars` has where lengths of track used to lie, oldest first.
-pub type Works { machines: Map<Int, Machine> = Map(), pub readonly scars: List<Span> = [] }
+pub type Works {
+  pub readonly machines: Map<Int, Machine> = Map(),
+  pub readonly scars: List<Span> = [],
+}
 
 pub data SavedWorks { machines: Map<Int, Machine>, scars: List<u8> }
 
