@@ -10,17 +10,20 @@ import widgets/toasts
 import widgets/tooltips
 import ./area { Area }
 import ./commands
-import ./game { Game }
 import ./panels/board { Board }
 import ./panels/help { Help }
 import ./panels/ledger { Ledger }
 import ./panels/signposts { Signposts }
 import ./panels/toolbar { Toolbar }
 import ./picture/picture { Picture }
+import ./session { Session }
+
+// With the time that a timer may be late, this is still under five seconds.
+const time_between_saves = 4s
 
 var screen: HTMLCanvasElement? = none
 var has_gpu: Bool? = none
-var game = Game()
+var session = Session()
 var listener = shortcuts.Listener()
 
 // A browser may take its GPU away, as after a long sleep, and then have none for a while.
@@ -39,19 +42,35 @@ task find_gpu {
 task play {
   run while @has_gpu == true and @screen is some(canvas)
 
-  var picture = Picture(@game.railway)
+  var picture = Picture(@session.game.railway)
   var last_frame = await Window.next_frame()
   loop {
     now = await Window.next_frame()
 
     // A hidden tab gets no frames, so the gap is limited.
-    @game.advance(min(now - last_frame, 250) / 1000)
+    @session.game.advance(min(now - last_frame, 250) / 1000)
     last_frame = now
-    for item in @game.take_news() { toasts.show(item) }
+    for item in @session.game.take_news() { toasts.show(item) }
     graphics.resize_to_display(canvas)
-    @game.camera.resize(vec2(F32(canvas.client_width), F32(canvas.client_height)), panels())
-    picture.draw(canvas, @game)
+    @session.game.camera.resize(vec2(F32(canvas.client_width), F32(canvas.client_height)), panels())
+    picture.draw(canvas, @session.game)
   }
+}
+
+task save_often {
+  restart on @session.game.orders_given, @session.game.pace, @session.game.has_engineer
+
+  loop {
+    if Window.is_visible() or @session.standing != :saved { @session.save() }
+    await sleep(time_between_saves)
+  }
+}
+
+// A hidden tab has been saved already, and closing it doesn't make its railway the last played.
+task save_on_leaving {
+  document.on_visibilitychange(_ => @session.save())
+  window.on_pagehide(_ => if Window.is_visible() or @session.standing != :saved { @session.save() })
+  await until false
 }
 
 // Where the panels lie over the map.
@@ -63,16 +82,17 @@ fn panels() -> List<Area> {
 }
 
 fn press_key(event: KeyEvent) {
-  if @listener.press(event, commands.keys()) is some(command) { command.run(edit @game) }
+  if @listener.press(event, commands.keys()) is some(command) { command.run(edit @session.game) }
 
   // No control here has a use for the arrow keys, so they move the map wherever the focus is.
-  (for_map, window) = (KeyEvent { ..event, target_is_self: true }, @game.camera.window.to_f64())
-  if gestures.key(for_map, window.x, window.y) is some(motion) { @game.pan(motion) }
+  (for_map, window) =
+    (KeyEvent { ..event, target_is_self: true }, @session.game.camera.window.to_f64())
+  if gestures.key(for_map, window.x, window.y) is some(motion) { @session.game.pan(motion) }
 }
 
 fn press_key_on_map(event: KeyEvent) {
-  if event.key == "Enter" and not event.repeat { @game.click_middle() }
-  if event.key.starts_with("Arrow") { @game.point_at_middle() }
+  if event.key == "Enter" and not event.repeat { @session.game.click_middle() }
+  if event.key.starts_with("Arrow") { @session.game.point_at_middle() }
 }
 
 view Page() {
@@ -85,31 +105,35 @@ view Page() {
       aria-label="A railway being built from a port across a wide prairie. Drag out from the track to sketch a branch, or move the map with the arrow keys and press Enter to use the tool at its middle."
       on.mount={@screen = element}
       on.keydown={press_key_on_map(event)}
-      on.blur={@game.stop_pointing()}
-      on.pointerdown={@game.press(event)}
-      on.pointermove={@game.move(event)}
-      on.pointerup={@game.release(event)}
-      on.pointercancel={@game.cancel(event)}
-      on.pointerleave={@game.cancel(event)}
-      on.wheel.prevent={@game.pan(gestures.wheel(event, always_zooms: true))}
+      on.blur={@session.game.stop_pointing()}
+      on.pointerdown={@session.game.press(event)}
+      on.pointermove={@session.game.move(event)}
+      on.pointerup={@session.game.release(event)}
+      on.pointercancel={@session.game.cancel(event)}
+      on.pointerleave={@session.game.cancel(event)}
+      on.wheel.prevent={@session.game.pan(gestures.wheel(event, always_zooms: true))}
     ></canvas>
     <div class="sight"></div>
-    <Signposts shown={signposts.in_view(@game.railway, @game.camera)}/>
+    <Signposts shown={signposts.in_view(@session.game.railway, @session.game.camera)}/>
     <Ledger
-      tally={@game.railway.stock.tally()}
-      spare_rails={@game.railway.spare_rails()}
-      towns_reached={@game.railway.towns_reached()}
-      grain_shipped={@game.railway.grain_shipped}
+      tally={@session.game.railway.stock.tally()}
+      spare_rails={@session.game.railway.spare_rails()}
+      towns_reached={@session.game.railway.towns_reached()}
+      grain_shipped={@session.game.railway.grain_shipped}
     />
     <Board
-      reports={board.reports(@game.railway)}
-      followed={if @game.focus is :train(id) { id } else { none }}
+      reports={board.reports(@session.game.railway)}
+      followed={if @session.game.focus is :train(id) { id } else { none }}
       on.follow={
-        @game.focus = if @game.focus == :train(value) { :whole_railway } else { :train(value) }
+        @session.game.focus = if @session.game.focus == :train(value) {
+          :whole_railway
+        } else {
+          :train(value)
+        }
       }
     />
     <tooltips.Tooltips/>
-    <Toolbar game={edit @game} on.help={@shows_help = true}/>
+    <Toolbar game={edit @session.game} on.help={@shows_help = true}/>
     if @shows_help { <Help on.close={@shows_help = false}/> }
     <toasts.ToastList/>
     if @has_gpu == false { <p class="alert no-gpu">"This page needs WebGPU."</p> }

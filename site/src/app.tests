@@ -1,5 +1,6 @@
 import shading { vec2 }
 import test_tabs { css, open_tab }
+import ./game { Game }
 import ./looking {
   Viewer, difference, is_grass, is_ochre, is_red, is_dark_brown, is_water, is_white, nearest_livery,
 }

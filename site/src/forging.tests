@@ -31,7 +31,12 @@ pub fn spliced(text: Str, start: Str, end: Str, middle: Str) -> Text {
 pub fn with_trains_at(game: Game, tails: [Int]) -> Text {
   var runs = List<Text>(), trains = List<Text>()
   for id, train in game.railway.trains {
-    (line, tail, kind) = if tails.get(id) is some(it) { (main_line, it, "works") } else { (id, 0, "yard") }
+    (line, tail, kind) = if tails.get(id) is some(it) {
+      (main_line, it, "works")
+    } else {
+      (id, 0, "yard")
+    }
+
     spots = List.filled_by(train_lengths, k => "\{\"line\":{line},\"index\":{tail + k}}")
     lengths = spots.map(spot => "\{\"spot\":{spot},\"block\":{spot}}").join(",")
     runs.push("\{\"held\":[{lengths}],\"place\":\{\"kind\":\"{kind}\",\"lengths\":[{lengths}]}}")

@@ -32,7 +32,7 @@ pub table Pace | speed: Int {
 // `seconds` is the time that the viewer has watched for. `stroke` is the sketch that's being drawn,
 // in the world's units, by the pointer whose id is `last_pressed`. `pointer` is in pixels.
 // `last_lift` is the player's, and can be taken back until anyone gives another order.
-// `head_start` is how many of the railway's ticks had passed before the player saw it.
+// `head_start` is how many of the railway's ticks had passed before the player saw it. `orders_given` counts the player's since the game was opened.
 pub type Game {
   pub readonly railway: Railway,
   pub readonly herds: Herds = Herds(),
@@ -47,6 +47,7 @@ pub type Game {
   pub readonly pointer: Vec2? = none,
   pointers: gestures.Pointers = gestures.Pointers(),
   last_pressed: Int = 0,
+  pub readonly orders_given: Int = 0,
   pub readonly last_lift: Lift? = none,
   news: List<Text> = [],
   ticks_owed: F64 = 0,
@@ -54,7 +55,7 @@ pub type Game {
 
 // A save leaves out the view, the player's hand, the bison and the news.
 pub Game is Json {
-  skip herds, camera, focus, tool, stroke, pointer, pointers, last_pressed, news
+  skip herds, camera, focus, tool, stroke, pointer, pointers, last_pressed, orders_given, news
 }
 
 // Whether a game that's been read from a save is fit to be played.
@@ -234,6 +235,7 @@ fn Game.give(edit self, order: Order?, tool: Tool) {
 
   @last_lift = if given is :lift(cut) { Lift { cut, before: @railway.plan } } else { none }
   @railway.obey(given)
+  @orders_given += 1
   if replace(edit @has_engineer, false) {
     @news.push("The chief engineer leaves the railway to you.")
   }

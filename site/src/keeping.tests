@@ -1,0 +1,81 @@
+// The page keeps its railways.
+import test_tabs { css, open_tab, wait }
+import ./game { Game, Pace }
+import ./playing { engineers_game, numbers, play_to }
+import ./saves
+import ./visiting {
+  all_saves, give_an_order, kept_game, key_of, playing_tab, shown_numbers, shown_spare, tab_keeping,
+}
+
+with test_tabs
+
+test "an order, a pause and the engineer's switch are each saved at once, and outlast a reload" {
+  tab = open_tab("/")
+  expect kept_game(tab, "Railway 1").railway == Game().railway
+  give_an_order(tab)
+  expect kept_game(tab, "Railway 1").railway.spare_rails() == 225
+  tab.click("Pause")
+  expect kept_game(tab, "Railway 1").pace == :paused
+  tab.click("Engineer")
+  expect kept_game(tab, "Railway 1").has_engineer
+
+  tab.reload()
+  expect shown_spare(tab) == 225 and all_saves(tab).size == 1
+  expect tab.attribute("Pause", "aria-pressed") == "true" and tab.is_checked("Engineer")
+}
+
+test "a railway is saved within five seconds of watching, and when it's hidden or left" {
+  set_time_limit(40m)
+  tab = playing_tab()
+  for seconds in 1..=12 {
+    wait(1s)
+    expect kept_game(tab, "Railway 1").seconds > F64(seconds - 5)
+  }
+
+  wait(1s)
+  tab.hide()
+  hidden_at = kept_game(tab, "Railway 1").seconds
+  expect 12.5 <= hidden_at <= 13
+  wait(1h)
+  tab.show()
+  wait(2s)
+  tab.reload()
+  expect 1.5 <= kept_game(tab, "Railway 1").seconds - hidden_at <= 2.25
+}
+
+test "paused at 15 minutes and opened an hour later, a railway is as it was, and plays on the same" {
+  set_time_limit(40m)
+  tab = playing_tab([engineers_game(14)])
+  wait(60s)
+  tab.click("Pause")
+  (before, reports) = (kept_game(tab, "Railway 1"), tab.texts(css(".board span")))
+  expect shown_numbers(tab) == [19, 27, 254, 7, 60] and before.railway.works.scars.size == 75
+
+  tab.close()
+  wait(1h)
+  again = playing_tab()
+  expect shown_numbers(again) == [19, 27, 254, 7, 60] and again.texts(css(".board span")) == reports
+  expect again.attribute("Pause", "aria-pressed") == "true"
+  after = kept_game(again, "Railway 1")
+  expect after.railway == before.railway and after.seconds == before.seconds
+  wait(1s)
+  expect again.count(css(".toast")) == 0
+
+  again.click("Eight times as fast")
+  wait(90s)
+  again.click("Pause")
+  expect shown_numbers(again) == [41, 29, 230, 9, 96]
+  expect kept_game(again, "Railway 1").railway == engineers_game(27).railway
+}
+
+test "a damaged railway is passed over for the next, and is never overwritten" {
+  tab = tab_keeping([engineers_game(1), engineers_game(2)])
+  whole = tab.stored(:local, key_of("1")) else panic("no save")
+  tab.store(:local, key_of("1"), whole[..whole.size / 2], is_heard: each(true, false))
+  for _ in 0..2 {
+    tab.reload()
+    expect shown_numbers(tab) == numbers(engineers_game(2))
+    wait(1m)
+    expect tab.stored(:local, key_of("1")) == whole[..whole.size / 2]
+  }
+}

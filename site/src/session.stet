@@ -1,0 +1,101 @@
+// The railway that this tab has in play, from when it's opened until it's left for another.
+import page
+import ./game { Game }
+import ./saves { Name }
+import ./shelf { Label }
+
+// How a session stands with what the browser keeps. Once it has stopped, it saves nothing more.
+pub table Standing | has_stopped: Bool {
+  saved            | false
+  refused          | false
+  taken            | true
+  deleted          | true
+  damaged          | true
+}
+
+// `id` is the railway's, and `token` is the session's own. `kept` is the save as this session last
+// read or wrote it. `opened_by` is the label's in the same way, so it's the token unless the
+// browser has refused that.
+pub type Session {
+  pub game: Game,
+  pub readonly id: Text,
+  pub readonly token: Text,
+  pub readonly name: Name,
+  pub readonly standing: Standing = :saved,
+  kept: Text? = none,
+  opened_by: Text? = none,
+}
+
+// Opens the readable railway that was last played, or else starts one.
+pub fn Session.new() -> Session {
+  for id in shelf.ids() {
+    if Session.open(id) is some(session) { return session }
+  }
+
+  Session.start(shelf.free_name(), Game())
+}
+
+// Takes a kept railway from any tab that has it. It's none if that's damaged or gone.
+pub fn Session.open(id: Str) -> Session? {
+  claim if result is some(session) { session.game.is_sound() }
+
+  kept = try shelf.text(id)
+  save = try shelf.read(id, kept)
+  opened_by = shelf.label(id)?.opened_by
+  var session = Session {
+    game: save.game,
+    id,
+    token: page.uuid(),
+    name: save.name,
+    kept,
+    opened_by,
+  }
+
+  session.sign()
+  session
+}
+
+pub fn Session.start(name: Name, take game: Game) -> Session {
+  var session = Session { game, id: page.uuid(), token: page.uuid(), name }
+  session.save()
+  session
+}
+
+// Marks the railway as this session's, and as the last played.
+fn Session.sign(edit self) {
+  is_signed = shelf.label(@id)?.opened_by == @token
+  if is_signed or shelf.store_label(@id, Label { name: @name, opened_by: @token }) {
+    @opened_by = @token
+  }
+
+  shelf.put_first(@id)
+}
+
+pub fn Session.save(edit self) {
+  @look_for_changes()
+  if @standing.has_stopped { return }
+
+  text = saves.write(@name, @game)
+  if not shelf.store(@id, text) {
+    @standing = :refused
+    return
+  }
+
+  (@kept, @standing) = (text, :saved)
+  @sign()
+}
+
+// Finds out what's been done to the railway from outside this session.
+pub fn Session.look_for_changes(edit self) {
+  (found, label) = (shelf.text(@id), shelf.label(@id))
+  if label is some(it) { @name = it.name }
+  if found is none and @kept is not none {
+    @standing = :deleted
+  } else if @standing.has_stopped {
+    return
+  } else if label?.opened_by is some(opener) and opener != @opened_by {
+    @standing = :taken
+  } else if found is some(text) and found != @kept {
+    @standing = if saves.read(text) is none { :damaged } else { :taken }
+  }
+}

@@ -1,0 +1,67 @@
+// The railways that the browser keeps. Each has keys of its own, so that tabs with different
+// railways never write over each other. It's the kind of storage that needs no waiting, since a
+// page that's being left can't wait.
+import json { Json }
+import ./saves { Name, Save }
+
+pub const prefix = "railways/"
+const save_prefix = "railways/save/"
+const label_prefix = "railways/label/"
+const order_key = "railways/order"
+
+// `opened_by` stands for the session that opened the railway last. A label is kept apart from its
+// save, so another tab can write it without touching that, and a damaged save still has a name.
+pub data Label { name: Name, opened_by: Text? }
+pub Label is Json { is_saved = true }
+
+// Last played first. The order is only a hint, so losing it loses no railway.
+pub fn ids() -> List<Text> {
+  order = Storage.get(:local, order_key) else ""
+  var found = List<Text>()
+  for key in Storage.keys(:local) {
+    if key.strip_prefix(save_prefix) is some(id) { found.push(id) }
+  }
+
+  found.sorted_by(id => order.find_bytes(id) else order.size)
+}
+
+pub fn put_first(id: Str) {
+  order = ids()
+  if order.first() == id { return }
+  _ = Storage.set(:local, order_key, "{id} {order.filter(it => it != id).join(" ")}")
+}
+
+pub fn text(id: Str) -> Text? { Storage.get(:local, "{save_prefix}{id}") }
+
+pub fn label(id: Str) -> Label? {
+  json.try_decode<Label>(try Storage.get(:local, "{label_prefix}{id}"))
+}
+
+// Reads a railway's text, and gives it the name that it has now.
+pub fn read(id: Str, kept: Str) -> Save? {
+  claim if result is some(save) { save.game.is_sound() }
+
+  var save = try saves.read(kept)
+  if label(id) is some(it) { save.name = it.name }
+  save
+}
+
+// These return false if the browser refuses.
+pub fn store(id: Str, save_text: Str) -> Bool {
+  Storage.set(:local, "{save_prefix}{id}", save_text)
+}
+
+pub fn store_label(id: Str, it: Label) -> Bool {
+  Storage.set(:local, "{label_prefix}{id}", json.encode(it))
+}
+
+// "Railway N", with the lowest number that's free.
+pub fn free_name() -> Name {
+  taken = ids().filter_map(name_of)
+  var number = 1
+  while taken.any(name => name == "Railway {number}") { number += 1 }
+  Name.of("Railway {number}") else panic("a number is never that long")
+}
+
+// It's none if both the label and the save are damaged.
+pub fn name_of(id: Str) -> Name? { label(id)?.name else (try saves.read(try text(id))).name }

@@ -1,0 +1,57 @@
+// Helps a test to visit the page with railways already kept, and to see what it keeps and shows.
+import test_tabs { BrowserTab, css, open_blank_tab }
+import ./game { Game }
+import ./saves { Name }
+
+pub fn key_of(id: Str) -> Text { "railways/save/{id}" }
+
+// A tab whose browser keeps these games, as "Railway 1" and so on. The first was played last.
+pub fn tab_keeping(games: [Game]) -> BrowserTab {
+  tab = open_blank_tab()
+  keep(tab, games)
+  tab.visit("/")
+  tab
+}
+
+pub fn keep(tab: BrowserTab, games: [Game]) {
+  for at, game in games {
+    name = Name.of("Railway {at + 1}") else panic("no name")
+    tab.store(:local, key_of("{at + 1}"), saves.write(name, game))
+  }
+}
+
+// Only a tab that has a GPU moves the game on. It needn't draw.
+pub fn playing_tab(games: [Game] = [], browser: Str = "tab") -> BrowserTab {
+  tab = open_blank_tab(browser: browser)
+  tab.add_gpu()
+  tab.resize(1024, 640)
+  tab.set_frame_rate(4)
+  keep(tab, games)
+  tab.visit("/")
+  tab.set_gpu_drawing(false)
+  tab
+}
+
+pub fn all_saves(tab: BrowserTab) -> List<Text> {
+  keys = tab.stored_keys(:local).filter(key => key.starts_with(key_of("")))
+  keys.filter_map(key => tab.stored(:local, key))
+}
+
+pub fn kept_game(tab: BrowserTab, name: Str) -> Game {
+  found = all_saves(tab).filter_map(text => saves.read(text)).first_where(save => save.name == name)
+  (found else panic("{name} isn't kept")).game
+}
+
+// The same numbers as `playing.numbers` gives, as the ledger shows them.
+pub fn shown_numbers(tab: BrowserTab) -> List<Int> {
+  score = tab.texts(css(".score"))[0].words().list().filter_map(word => word.to_int())
+  tab.texts(css(".counts b")).filter_map(count => count.to_int()) + [score[0], score[2]]
+}
+
+pub fn shown_spare(tab: BrowserTab) -> Int? { tab.texts(css(".spare"))[0].cut(' ').0.to_int() }
+
+// Adds a siding at the middle of the map, which takes nine rails.
+pub fn give_an_order(tab: BrowserTab) {
+  tab.press("s")
+  tab.press_in(css("canvas"), "enter")
+}
