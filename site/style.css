@@ -48,7 +48,11 @@ canvas:focus-visible + .sight {
 .toolbar .panel { padding: 0.4rem 0.6rem; justify-content: center; gap: 0.4rem 0.9rem; }
 .toolbar .segmented { background: #e9dfc6; }
 .hint { margin: 0; padding: 0.15rem 0.8rem; border-radius: 1rem; color: white; background: #241c10b0; text-align: center; }
+.unsaved { display: flex; align-items: center; justify-content: space-between; gap: 0.75rem; }
+.unsaved button { flex: none; }
+.toolbar .unsaved { position: absolute; bottom: calc(100% + 0.4rem); justify-self: center; padding: 0.3rem 0.7rem; pointer-events: auto; }
 dialog, .toast { background: #faf4e4; }
+dialog h2:focus-visible { outline: none; }
 dialog p { color: inherit; }
 .toasts { --toasts-inset: auto 0.75rem 7rem auto; }
 

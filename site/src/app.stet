@@ -4,6 +4,7 @@ import gpu
 import graphics
 import page
 import shading { vec2 }
+import storage
 import extra/gestures
 import widgets/shortcuts
 import widgets/toasts
@@ -13,10 +14,12 @@ import ./commands
 import ./panels/board { Board }
 import ./panels/help { Help }
 import ./panels/ledger { Ledger }
+import ./panels/notices { Stopped, Unsaved }
 import ./panels/signposts { Signposts }
 import ./panels/toolbar { Toolbar }
 import ./picture/picture { Picture }
 import ./session { Session }
+import ./shelf
 
 // With the time that a timer may be late, this is still under five seconds.
 const time_between_saves = 4s
@@ -25,6 +28,8 @@ var screen: HTMLCanvasElement? = none
 var has_gpu: Bool? = none
 var session = Session()
 var listener = shortcuts.Listener()
+
+live stands_still = @session.standing.has_stopped
 
 // A browser may take its GPU away, as after a long sleep, and then have none for a while.
 task find_gpu {
@@ -41,6 +46,7 @@ task find_gpu {
 
 task play {
   run while @has_gpu == true and @screen is some(canvas)
+  restart on @session.token
 
   var picture = Picture(@session.game.railway)
   var last_frame = await Window.next_frame()
@@ -48,7 +54,7 @@ task play {
     now = await Window.next_frame()
 
     // A hidden tab gets no frames, so the gap is limited.
-    @session.game.advance(min(now - last_frame, 250) / 1000)
+    if not @stands_still { @session.game.advance(min(now - last_frame, 250) / 1000) }
     last_frame = now
     for item in @session.game.take_news() { toasts.show(item) }
     graphics.resize_to_display(canvas)
@@ -82,6 +88,7 @@ fn panels() -> List<Area> {
 }
 
 fn press_key(event: KeyEvent) {
+  if @stands_still { return }
   if @listener.press(event, commands.keys()) is some(command) { command.run(edit @session.game) }
 
   // No control here has a use for the arrow keys, so they move the map wherever the focus is.
@@ -97,6 +104,7 @@ fn press_key_on_map(event: KeyEvent) {
 
 view Page() {
   var shows_help = false
+  live other_tabs = storage.watch(shelf.prefix, on.outside_change: @session.look_for_changes())
 
   <main class="light" on.keydown={press_key(event)}>
     <canvas
@@ -133,7 +141,10 @@ view Page() {
       }
     />
     <tooltips.Tooltips/>
-    <Toolbar game={edit @session.game} on.help={@shows_help = true}/>
+    <Toolbar game={edit @session.game} on.help={@shows_help = true}>
+      <Unsaved session={@session}/>
+    </Toolbar>
+    if @session.standing.has_stopped { <Stopped session={edit @session}/> }
     if @shows_help { <Help on.close={@shows_help = false}/> }
     <toasts.ToastList/>
     if @has_gpu == false { <p class="alert no-gpu">"This page needs WebGPU."</p> }

@@ -1,10 +1,12 @@
 // The page keeps its railways.
+import shading { vec2 }
 import test_tabs { css, open_tab, wait }
 import ./game { Game, Pace }
 import ./playing { engineers_game, numbers, play_to }
 import ./saves
 import ./visiting {
-  all_saves, give_an_order, kept_game, key_of, playing_tab, shown_numbers, shown_spare, tab_keeping,
+  all_saves, click_at, give_an_order, kept_game, key_of, last_download, playing_tab, shown_numbers,
+  shown_spare, tab_keeping,
 }
 
 with test_tabs
@@ -78,4 +80,73 @@ test "a damaged railway is passed over for the next, and is never overwritten" {
     wait(1m)
     expect tab.stored(:local, key_of("1")) == whole[..whole.size / 2]
   }
+}
+
+const taken = "This railway has been opened in another tab, so play has stopped here."
+const refused = "The browser won't store this railway, so it isn't saved."
+
+test "a railway belongs to the tab that opened it last, and the other can take it back" {
+  first = open_tab("/")
+  second = open_tab("/")
+  expect first.is_visible(taken) and not second.is_visible(taken)
+  click_at(second, 96, -6)
+  planned = kept_game(second, "Railway 1").railway.plan
+  expect not planned.joints_near(vec2(96, -6), 3).is_empty() and shown_spare(first) == 234
+
+  first.hide()
+  first.show()
+  first.press("escape")
+  first.press("p")
+  wait(10s)
+  expect first.is_visible(taken) and kept_game(first, "Railway 1").railway.plan == planned
+
+  first.click("Take it back")
+  expect shown_spare(first) == 300 - planned.rails_wanted()
+  expect second.is_visible(taken) and not first.is_visible(taken)
+}
+
+test "a tab that slept through another's save finds out before it saves, and as it's left" {
+  tab = tab_keeping([Game()])
+  newer = saves.write("Railway 1", engineers_game(1))
+  tab.store(:local, key_of("1"), newer, is_heard: false)
+  if each(true, false) {
+    give_an_order(tab)
+    expect tab.is_visible(taken) and tab.stored(:local, key_of("1")) == newer
+    tab.click("Download it as it was here")
+    expect last_download(tab).game.railway.spare_rails() == 225
+  }
+
+  tab.reload()
+  expect tab.stored(:local, key_of("1")) == newer
+}
+
+test "play stands still in a tab that has lost its railway" {
+  set_time_limit(40m)
+  tab = playing_tab([Game()])
+  tab.store(:local, key_of("1"), none)
+  wait(20s)
+  expect tab.is_visible("This railway has been deleted, so play has stopped.")
+  expect shown_numbers(tab) == numbers(Game()) and all_saves(tab) == []
+}
+
+test "while the browser won't store a save, play goes on under a notice, and nothing is lost" {
+  set_time_limit(40m)
+  tab = playing_tab([engineers_game(5)])
+  tab.click("Eight times as fast")
+  earlier = all_saves(tab)
+  tab.set_storage_full(true)
+  wait(5s)
+  expect tab.is_visible(refused)
+
+  wait(32500ms)
+  tab.click("Download it")
+  expect numbers(last_download(tab).game) == [21, 0, 279, 6, 24] and all_saves(tab) == earlier
+
+  tab.click("Pause")
+  tab.set_storage_full(false)
+  wait(5s)
+  expect not tab.is_visible(refused)
+  tab.reload()
+  expect kept_game(tab, "Railway 1").railway == engineers_game(10).railway
+  expect shown_numbers(tab) == [21, 0, 279, 6, 24]
 }

@@ -61,6 +61,15 @@ pub fn Session.start(name: Name, take game: Game) -> Session {
   session
 }
 
+// Goes on from the latest save, which another tab may have made.
+pub fn Session.take_back(edit self) {
+  if Session.open(@id) is some(session) {
+    self = session
+  } else {
+    @standing = if shelf.text(@id) is none { :deleted } else { :damaged }
+  }
+}
+
 // Marks the railway as this session's, and as the last played.
 fn Session.sign(edit self) {
   is_signed = shelf.label(@id)?.opened_by == @token
@@ -71,11 +80,14 @@ fn Session.sign(edit self) {
   shelf.put_first(@id)
 }
 
+// The railway as it is now, whether or not that's been saved.
+pub fn Session.text(self) -> Text { saves.write(@name, @game) }
+
 pub fn Session.save(edit self) {
   @look_for_changes()
   if @standing.has_stopped { return }
 
-  text = saves.write(@name, @game)
+  text = @text()
   if not shelf.store(@id, text) {
     @standing = :refused
     return

@@ -1,7 +1,10 @@
 // Helps a test to visit the page with railways already kept, and to see what it keeps and shows.
+import shading { vec2 }
 import test_tabs { BrowserTab, css, open_blank_tab }
+import extra/gestures
+import ./camera { Camera }
 import ./game { Game }
-import ./saves { Name }
+import ./saves { Name, Save }
 
 pub fn key_of(id: Str) -> Text { "railways/save/{id}" }
 
@@ -50,8 +53,28 @@ pub fn shown_numbers(tab: BrowserTab) -> List<Int> {
 
 pub fn shown_spare(tab: BrowserTab) -> Int? { tab.texts(css(".spare"))[0].cut(' ').0.to_int() }
 
+pub fn last_download(tab: BrowserTab) -> Save {
+  saves.read((tab.downloads().last() else panic("no download")).text()) else panic("it's refused")
+}
+
 // Adds a siding at the middle of the map, which takes nine rails.
 pub fn give_an_order(tab: BrowserTab) {
   tab.press("s")
   tab.press_in(css("canvas"), "enter")
+}
+
+// Zooms out and clicks a point of the map, in a tab with no GPU whose railway has just been opened.
+pub fn click_at(tab: BrowserTab, x: F32, y: F32) {
+  var camera = Camera()
+  for _ in 0..4 {
+    tab.press_in(css("canvas"), "-")
+    camera.follow(
+      gestures.key(KeyEvent { key: "-", target_is_self: true }, 1280, 800) else panic("no motion")
+    )
+  }
+
+  pixel = camera.pixel_of(vec2(x, y)).to_f64()
+  tab.point_at(css("canvas"), pixel.x, pixel.y)
+  tab.pointer_down()
+  tab.pointer_up()
 }

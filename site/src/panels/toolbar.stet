@@ -4,8 +4,10 @@ import ../commands { Command }
 import ../game { Game }
 import ../tools
 
-pub view Toolbar(edit game: Game, on.help) {
+// The children are notices, which go just above it.
+pub view Toolbar(edit game: Game, on.help, children: view()) {
   <footer class="toolbar">
+    children()
     <p class="hint">{hint(@game)}</p>
     <div class="panel row">
       <div class="segmented" role="group" aria-label="Tool">

@@ -1,0 +1,40 @@
+// What the player is told when the railway in play isn't being saved.
+import widgets/dialog { AlertDialog }
+import ../session { Session, Standing }
+
+pub table trouble(standing: Standing) -> Str {
+  :saved   => ""
+  :refused => "The browser won't store this railway, so it isn't saved."
+  :taken   => "This railway has been opened in another tab, so play has stopped here."
+  :deleted => "This railway has been deleted, so play has stopped."
+  :damaged => "This railway's save has been damaged, so play has stopped."
+}
+
+pub fn download(name: Str, text: Str) {
+  Files.download(Files.from_bytes("{name}.json", "application/json", text))
+}
+
+// Play goes on meanwhile.
+pub view Unsaved(session: Session) {
+  if session.standing != :saved and not session.standing.has_stopped {
+    <div class="alert warning unsaved" role="alert">
+      <span>{trouble(session.standing)}</span>
+      <button class="small" on.click={download(session.name, session.text())}>"Download it"</button>
+    </div>
+  }
+}
+
+// There's no game to go back to, so Escape does nothing. It may open under a key that was meant for the map, so no button has the focus.
+pub view Stopped(edit session: Session) {
+  <AlertDialog class="stopped" aria-label="Play has stopped" on.close={}>
+    <h2 tabindex="-1" autofocus>{@session.name}</h2>
+    <p>{trouble(@session.standing)}</p>
+    if @session.standing == :taken { <p>"You can take it back, from its latest save."</p> }
+    <footer>
+      <button on.click={download(@session.name, @session.text())}>"Download it as it was here"</button>
+      if @session.standing == :taken {
+        <button class="primary" on.click={@session.take_back()}>"Take it back"</button>
+      }
+    </footer>
+  </AlertDialog>
+}
