@@ -77,6 +77,20 @@ dialog p { color: inherit; }
 .board span { margin-left: auto; }
 .board .waiting { color: #b3321f; }
 
+dialog.railways { width: min(40rem, 100vw - 1rem); max-width: none; }
+.railways h2, .railways h3, .railways li p { margin: 0; }
+.railways ul { margin-bottom: 0; padding: 0; list-style: none; outline: none; }
+.railways li { display: grid; grid-template-columns: 8rem minmax(0, 1fr); gap: 0.3rem 0.9rem; padding: 0.7rem 0; margin: 0; border-top: 1px solid #0002; }
+.railways h3 { display: inline; margin-right: 0.25rem; font-size: 1.1rem; overflow-wrap: anywhere; }
+.railways li p { font-size: 13px; }
+.railways .actions { display: flex; flex-wrap: wrap; align-items: center; gap: 0.2rem; }
+.thumbnail { grid-row: span 2; width: 100%; height: auto; aspect-ratio: 3 / 2; border-radius: 6px; background: #a3a55e; }
+.thumbnail.blank { display: grid; place-items: center; color: #b3321f; background: #e9dfc6; }
+.thumbnail path { fill: none; stroke-width: 1.5; stroke-linecap: round; vector-effect: non-scaling-stroke; }
+.thumbnail .scars { stroke: #ebe0bd; }
+.thumbnail .track { stroke: #241c10; }
+.thumbnail .port { fill: #a84c34; }
+
 /* signposts.stet sets the font's size, and works out from that how much room this takes. */
 .signpost {
   position: fixed;
@@ -100,4 +114,7 @@ dialog p { color: inherit; }
   .board b, .board span { position: absolute; width: 1px; overflow: hidden; opacity: 0; }
   .toolbar { grid-template-rows: minmax(2.5rem, auto) auto; }
   .hint { font-size: 12px; }
+  .railways li { grid-template-columns: 5.5rem minmax(0, 1fr); }
+  .railways .thumbnail { grid-row: auto; }
+  .railways .actions { grid-column: 1 / -1; }
 }

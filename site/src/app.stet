@@ -6,6 +6,7 @@ import page
 import shading { vec2 }
 import storage
 import extra/gestures
+import widgets/dialog
 import widgets/shortcuts
 import widgets/toasts
 import widgets/tooltips
@@ -15,6 +16,7 @@ import ./panels/board { Board }
 import ./panels/help { Help }
 import ./panels/ledger { Ledger }
 import ./panels/notices { Stopped, Unsaved }
+import ./panels/railways { Railways }
 import ./panels/signposts { Signposts }
 import ./panels/toolbar { Toolbar }
 import ./picture/picture { Picture }
@@ -28,8 +30,9 @@ var screen: HTMLCanvasElement? = none
 var has_gpu: Bool? = none
 var session = Session()
 var listener = shortcuts.Listener()
+var shows_railways = false
 
-live stands_still = @session.standing.has_stopped
+live stands_still = @shows_railways or @session.standing.has_stopped
 
 // A browser may take its GPU away, as after a long sleep, and then have none for a while.
 task find_gpu {
@@ -64,7 +67,7 @@ task play {
 }
 
 task save_often {
-  restart on @session.game.orders_given, @session.game.pace, @session.game.has_engineer
+  restart on @session.game.orders_given, @session.game.pace, @session.game.has_engineer, @stands_still
 
   loop {
     if Window.is_visible() or @session.standing != :saved { @session.save() }
@@ -141,10 +144,15 @@ view Page() {
       }
     />
     <tooltips.Tooltips/>
-    <Toolbar game={edit @session.game} on.help={@shows_help = true}>
+    <Toolbar game={edit @session.game} on.railways={@shows_railways = true} on.help={@shows_help = true}>
       <Unsaved session={@session}/>
     </Toolbar>
-    if @session.standing.has_stopped { <Stopped session={edit @session}/> }
+    if @shows_railways {
+      <Railways session={edit @session} on.close={@shows_railways = false}/>
+    } else if @session.standing.has_stopped {
+      <Stopped session={edit @session} on.railways={@shows_railways = true}/>
+    }
+    <dialog.ConfirmDialog/>
     if @shows_help { <Help on.close={@shows_help = false}/> }
     <toasts.ToastList/>
     if @has_gpu == false { <p class="alert no-gpu">"This page needs WebGPU."</p> }

@@ -1,16 +1,18 @@
 // The railway that this tab has in play, from when it's opened until it's left for another.
 import page
 import ./game { Game }
-import ./saves { Name }
+import ./saves { Name, Save }
 import ./shelf { Label }
 
-// How a session stands with what the browser keeps. Once it has stopped, it saves nothing more.
-pub table Standing | has_stopped: Bool {
-  saved            | false
-  refused          | false
-  taken            | true
-  deleted          | true
-  damaged          | true
+// How a session stands with what the browser keeps. Once it has stopped, it saves nothing more. Its
+// railway is at risk if leaving would lose play that no other tab has taken over.
+pub table Standing | has_stopped: Bool | is_at_risk: Bool {
+  saved            | false             | false
+  refused          | false             | true
+  no_room          | false             | true
+  taken            | true              | false
+  deleted          | true              | false
+  damaged          | true              | true
 }
 
 // `id` is the railway's, and `token` is the session's own. `kept` is the save as this session last
@@ -36,7 +38,7 @@ pub fn Session.new() -> Session {
 }
 
 // Takes a kept railway from any tab that has it. It's none if that's damaged or gone.
-pub fn Session.open(id: Str) -> Session? {
+fn Session.open(id: Str) -> Session? {
   claim if result is some(session) { session.game.is_sound() }
 
   kept = try shelf.text(id)
@@ -55,7 +57,7 @@ pub fn Session.open(id: Str) -> Session? {
   session
 }
 
-pub fn Session.start(name: Name, take game: Game) -> Session {
+fn Session.start(name: Name, take game: Game) -> Session {
   var session = Session { game, id: page.uuid(), token: page.uuid(), name }
   session.save()
   session
@@ -87,6 +89,11 @@ pub fn Session.save(edit self) {
   @look_for_changes()
   if @standing.has_stopped { return }
 
+  if @kept is none and not shelf.has_room() {
+    @standing = :no_room
+    return
+  }
+
   text = @text()
   if not shelf.store(@id, text) {
     @standing = :refused
@@ -110,4 +117,35 @@ pub fn Session.look_for_changes(edit self) {
   } else if found is some(text) and found != @kept {
     @standing = if saves.read(text) is none { :damaged } else { :taken }
   }
+}
+
+// ## The other railways
+
+pub fn Session.is_playing(self, id: Str) -> Bool { id == @id and not @standing.has_stopped }
+
+// Last played first. One that's in play and has never been saved is there too, if it has room.
+pub fn Session.railway_ids(self) -> List<Text> {
+  others = shelf.ids().filter(id => not @is_playing(id))
+  if @standing.has_stopped or @standing == :no_room { others } else { [@id] + others }
+}
+
+// A railway as it is now, or none if it's damaged or gone. Going by its text leaves out all that a
+// save does, so that a copy has no news or half-drawn sketch.
+pub fn Session.railway(self, id: Str) -> Save? {
+  if @is_playing(id) { saves.read(@text()) } else { shelf.read(id, try shelf.text(id)) }
+}
+
+// Plays a kept railway. It returns false if that's damaged or gone.
+pub fn Session.switch_to(edit self, id: Str) -> Bool {
+  @save()
+  if not @is_playing(id) { self = Session.open(id) else return false }
+  true
+}
+
+// Keeps another railway, and plays it. It returns false if there's no room.
+pub fn Session.add(edit self, name: Name?, take game: Game) -> Bool {
+  @save()
+  if not shelf.has_room() { return false }
+  self = Session.start(name else shelf.free_name(), game)
+  true
 }

@@ -4,6 +4,8 @@
 import json { Json }
 import ./saves { Name, Save }
 
+pub const most_railways = 8
+
 pub const prefix = "railways/"
 const save_prefix = "railways/save/"
 const label_prefix = "railways/label/"
@@ -24,6 +26,8 @@ pub fn ids() -> List<Text> {
 
   found.sorted_by(id => order.find_bytes(id) else order.size)
 }
+
+pub fn has_room() -> Bool { ids().size < most_railways }
 
 pub fn put_first(id: Str) {
   order = ids()
@@ -64,4 +68,4 @@ pub fn free_name() -> Name {
 }
 
 // It's none if both the label and the save are damaged.
-pub fn name_of(id: Str) -> Name? { label(id)?.name else (try saves.read(try text(id))).name }
+fn name_of(id: Str) -> Name? { label(id)?.name else (try saves.read(try text(id))).name }

@@ -1,6 +1,6 @@
 // Helps a test to visit the page with railways already kept, and to see what it keeps and shows.
 import shading { vec2 }
-import test_tabs { BrowserTab, css, open_blank_tab }
+import test_tabs { BrowserTab, css, open_blank_tab, role }
 import extra/gestures
 import ./camera { Camera }
 import ./game { Game }
@@ -77,4 +77,13 @@ pub fn click_at(tab: BrowserTab, x: F32, y: F32) {
   tab.point_at(css("canvas"), pixel.x, pixel.y)
   tab.pointer_down()
   tab.pointer_up()
+}
+
+// The names in the list, which has to be open.
+pub fn listed(tab: BrowserTab) -> List<Text> { tab.texts(css(".railways h3")) }
+
+// Opens the list, and presses one of its buttons.
+pub fn choose(tab: BrowserTab, button: Str) {
+  tab.click(role(:button, "Railways"))
+  tab.click(button)
 }

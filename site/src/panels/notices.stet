@@ -5,6 +5,7 @@ import ../session { Session, Standing }
 pub table trouble(standing: Standing) -> Str {
   :saved   => ""
   :refused => "The browser won't store this railway, so it isn't saved."
+  :no_room => "This railway isn't saved, since there's no room. Delete another from Railways."
   :taken   => "This railway has been opened in another tab, so play has stopped here."
   :deleted => "This railway has been deleted, so play has stopped."
   :damaged => "This railway's save has been damaged, so play has stopped."
@@ -25,13 +26,14 @@ pub view Unsaved(session: Session) {
 }
 
 // There's no game to go back to, so Escape does nothing. It may open under a key that was meant for the map, so no button has the focus.
-pub view Stopped(edit session: Session) {
+pub view Stopped(edit session: Session, on.railways) {
   <AlertDialog class="stopped" aria-label="Play has stopped" on.close={}>
     <h2 tabindex="-1" autofocus>{@session.name}</h2>
     <p>{trouble(@session.standing)}</p>
     if @session.standing == :taken { <p>"You can take it back, from its latest save."</p> }
     <footer>
       <button on.click={download(@session.name, @session.text())}>"Download it as it was here"</button>
+      <button on.click={on.railways()}>"Choose a railway"</button>
       if @session.standing == :taken {
         <button class="primary" on.click={@session.take_back()}>"Take it back"</button>
       }

@@ -5,7 +5,7 @@ import ../game { Game }
 import ../tools
 
 // The children are notices, which go just above it.
-pub view Toolbar(edit game: Game, on.help, children: view()) {
+pub view Toolbar(edit game: Game, on.railways, on.help, children: view()) {
   <footer class="toolbar">
     children()
     <p class="hint">{hint(@game)}</p>
@@ -29,6 +29,7 @@ pub view Toolbar(edit game: Game, on.help, children: view()) {
         <input type="checkbox" role="switch" checked={edit @game.has_engineer}/>
         "Engineer"
       </label>
+      <button class="ghost" on.click={on.railways()}>"Railways"</button>
       <button class="ghost icon" aria-label="Help" data-tip="Help" on.click={on.help()}>
         <Icon name={icons.circle_question_mark}/>
       </button>

@@ -1,0 +1,143 @@
+// The list of kept railways.
+import icons { Icon }
+import storage
+import widgets/dialog { Dialog }
+import widgets/toasts
+import ../game { Game }
+import ../rules/land { townsites }
+import ../saves { Name }
+import ../session { Session }
+import ../shelf { most_railways }
+import ./notices { Unsaved, trouble }
+import ./thumbnail { Outline, Thumbnail }
+
+// A damaged railway has no summary.
+data Entry { key id: Text, name: Text, is_in_play: Bool, summary: Summary? }
+data Summary { figures: Text, outline: Outline }
+
+fn entries(session: Session) -> List<Entry> {
+  session.railway_ids().map(id => {
+    save = session.railway(id)
+    Entry {
+      id,
+      name: save?.name else shelf.label(id)?.name else "Unnamed railway",
+      is_in_play: session.is_playing(id),
+      summary: save.map(it => Summary {
+        figures: figures(it.game),
+        outline: Outline(it.game.railway),
+      }),
+    }
+  })
+}
+
+fn figures(game: Game) -> Text {
+  towns = "{game.railway.towns_reached()} of {townsites.size} towns"
+  grain = game.railway.grain_shipped.with_noun("load", "loads")
+  "{time_in_words(game.seconds_played())} played · {towns} · {grain} of grain"
+}
+
+fn time_in_words(seconds: Int) -> Text {
+  minutes = seconds / 60
+  if minutes == 0 { return "{seconds} s" }
+  if minutes < 60 { "{minutes} min" } else { "{minutes / 60} h {minutes % 60} min" }
+}
+
+expect [59, 60, 3599, 3600, 22_020].map(time_in_words)
+  == ["59 s", "1 min", "59 min", "1 h 0 min", "6 h 7 min"]
+
+const no_room =
+  "You have {most_railways} railways, which is all that can be kept. Delete one first."
+
+const unreadable = "That railway has been damaged or deleted."
+
+fn refuse(why: Str) { toasts.show(why, kind: :error, duration: 10s) }
+
+pub view Railways(edit session: Session, on.close) {
+  var listed = entries(@session)
+  live other_tabs = storage.watch(shelf.prefix, on.outside_change: refresh())
+
+  fn refresh() {
+    @session.look_for_changes()
+    @listed = entries(@session)
+  }
+
+  fn may_leave() -> Bool {
+    @session.save()
+    if not @session.standing.is_at_risk { return true }
+    await dialog.confirm(
+      "Leave “{@session.name}” unsaved?",
+      detail: "All that's happened since its last save will be lost, unless you download it first.",
+      accept: "Leave it",
+      is_destructive: true,
+    )
+  }
+
+  action open(id: Text) {
+    skip if running
+
+    if not @session.is_playing(id) and not await may_leave() { return }
+    if @session.switch_to(id) { return await on.close() }
+    refuse(unreadable)
+    refresh()
+  }
+
+  action add(name: Name?, game: Game) {
+    skip if running
+
+    if shelf.has_room() and not await may_leave() { return }
+    if @session.add(name, game) { await on.close() } else { refuse(no_room) }
+  }
+
+  fn add_copy(id: Str) {
+    if @session.railway(id) is some(save) { add(none, save.game) } else { refuse(unreadable) }
+  }
+
+  <Dialog class="railways" aria-label="Railways" on.close={on.close()}>
+    <header class="row">
+      <h2>"Railways"</h2>
+      <button class="ghost icon end" aria-label="Close" autofocus on.click={on.close()}>
+        <Icon name={icons.x}/>
+      </button>
+    </header>
+    <Unsaved session={@session}/>
+    if @session.standing.has_stopped {
+      <p class="alert warning" role="alert">{trouble(@session.standing)}</p>
+    }
+    <div class="row">
+      <button on.click={add(none, Game())}><Icon name={icons.plus}/>"New from the opening"</button>
+      <button on.click={add(none, Game.on_empty_prairie())}>
+        <Icon name={icons.plus}/>"New on empty prairie"
+      </button>
+    </div>
+    <ul tabindex="-1" aria-label="Kept railways">
+      for entry in @listed {
+        <Row entry={entry} on.open={open(entry.id)} on.duplicate={add_copy(entry.id)}/>
+      }
+    </ul>
+  </Dialog>
+}
+
+view Row(entry: Entry, on.open, on.duplicate) {
+  <li>
+    if entry.summary is some(summary) {
+      <Thumbnail outline={summary.outline}/>
+    } else {
+      <div class="thumbnail blank"><Icon name={icons.triangle_alert}/></div>
+    }
+    <div class="about">
+      <h3>{entry.name}</h3>
+      " "
+      if entry.is_in_play { <span class="badge primary">"In play"</span> }
+      if entry.summary is none { <span class="badge danger">"Damaged"</span> }
+      <p>{entry.summary?.figures else "It can't be played, but it's kept as it is."}</p>
+    </div>
+    <div class="actions">
+      if entry.summary is not none {
+        <button class="small" aria-label="Open {entry.name}" on.click={on.open()}>"Open"</button>
+        <button class="small ghost" aria-label="Copy {entry.name}" on.click={on.duplicate()}>
+          "Copy"
+        </button>
+      }
+    </div>
+  </li>
+}

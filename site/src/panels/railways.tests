@@ -1,0 +1,117 @@
+import test_tabs { css, open_tab, role, wait }
+import ../playing { click, engineers_game, numbers, play_to }
+import ../visiting {
+  all_saves, choose, click_at, give_an_order, kept_game, key_of, listed, playing_tab, shown_numbers,
+  shown_spare, tab_keeping,
+}
+
+with test_tabs
+
+test "each railway is listed with its time, towns, grain, track and scars" {
+  tab = tab_keeping([engineers_game(15), Game(), Game.on_empty_prairie()])
+  tab.click("Railways")
+  expect tab.texts(css(".railways .about")) == [
+    "Railway 1 In play 15 min played · 7 of 10 towns · 60 loads of grain",
+    "Railway 2 0 s played · 0 of 10 towns · 0 loads of grain",
+    "Railway 3 0 s played · 0 of 10 towns · 0 loads of grain",
+  ]
+
+  for (row, track, scars) in [(1, 254, 75), (2, 9, 0), (3, 0, 0)] {
+    paths = ["track", "scars"].map(
+      kind => tab.attribute(css(".railways li:nth-child({row}) .{kind}"), "d") else panic("no path")
+    )
+    expect paths.map(path => path.bytes.count(it => it == 'M')) == [track, scars]
+  }
+}
+
+test "a new railway on empty prairie goes above the first, which opens as it was left" {
+  tab = open_tab("/")
+  give_an_order(tab)
+  first = kept_game(tab, "Railway 1")
+  choose(tab, "New on empty prairie")
+  expect shown_numbers(tab) == [300, 0, 0, 0, 0] and not tab.is_checked("Engineer")
+  click_at(tab, 50, -7)
+  expect shown_spare(tab) == 268
+
+  tab.click("Railways")
+  expect listed(tab) == ["Railway 2", "Railway 1"]
+  tab.click("Open Railway 1")
+  expect shown_spare(tab) == 225 and kept_game(tab, "Railway 1").railway == first.railway
+  expect kept_game(tab, "Railway 2").railway.spare_rails() == 268
+
+  tab.reload()
+  choose(tab, "New from the opening")
+  expect shown_numbers(tab) == numbers(Game()) and tab.is_checked("Engineer")
+  tab.click("Railways")
+  expect listed(tab) == ["Railway 3", "Railway 1", "Railway 2"]
+}
+
+test "play stands still while the list is open, and a copy goes its own way" {
+  set_time_limit(40m)
+  original = engineers_game(10)
+  tab = playing_tab([original])
+  tab.click("Railways")
+  tab.press("3")
+  wait(10s)
+  expect shown_numbers(tab) == [21, 0, 279, 6, 24] and kept_game(tab, "Railway 1").seconds == 600
+
+  tab.click("Copy Railway 1")
+  expect kept_game(tab, "Railway 2").railway == original.railway
+  tab.click("Lift track")
+  tab.point_at(css("canvas"), 800, 288)
+  tab.pointer_down()
+  tab.pointer_up()
+  tab.click("Eight times as fast")
+  wait(37500ms)
+  expect shown_numbers(tab)[0] > 100
+
+  choose(tab, "Open Railway 1")
+  tab.click("Eight times as fast")
+  wait(37500ms)
+  expect shown_numbers(tab) == [19, 27, 254, 7, 60]
+}
+
+test "with eight kept, another is refused and all eight are as they were" {
+  tab = open_tab("/")
+  for _ in 0..7 { choose(tab, "New on empty prairie") }
+  before = all_saves(tab)
+  choose(tab, each("New from the opening", "New on empty prairie", "Copy Railway 1"))
+  expect tab.has_text(css(".toasts"), no_room)
+  expect all_saves(tab) == before and before.size == 8 and listed(tab).size == 8
+  expect listed(tab)[0] == "Railway 8"
+}
+
+test "the player is asked before leaving a railway that couldn't be saved" {
+  tab = tab_keeping([Game(), engineers_game(1)])
+  tab.set_storage_full(true)
+  give_an_order(tab)
+  button = each("Open Railway 2", "Copy Railway 2")
+  choose(tab, button)
+  tab.click("Cancel")
+  expect shown_spare(tab) == 225 and listed(tab) == ["Railway 1", "Railway 2"]
+
+  tab.click(button)
+  tab.click("Leave it")
+  expect shown_numbers(tab) == numbers(engineers_game(1))
+  expect kept_game(tab, "Railway 1").railway == Game().railway
+}
+
+test "opening the railway that's in play loses nothing, though it couldn't be saved" {
+  tab = open_tab("/")
+  tab.set_storage_full(true)
+  give_an_order(tab)
+  choose(tab, "Open Railway 1")
+  expect shown_spare(tab) == 225 and tab.count(css("dialog")) == 0
+}
+
+test "tabs with different railways don't disturb each other" {
+  first = open_tab("/")
+  second = open_tab("/")
+  first.click("Choose a railway")
+  first.click("New on empty prairie")
+  give_an_order(second)
+  wait(10s)
+  expect first.count(css("dialog")) == 0 and second.count(css("dialog")) == 0
+  expect kept_game(first, "Railway 1").railway.spare_rails() == 225
+  expect kept_game(first, "Railway 2").railway.spare_rails() == 300
+}
