@@ -149,3 +149,20 @@ pub fn Session.add(edit self, name: Name?, take game: Game) -> Bool {
   self = Session.start(name else shelf.free_name(), game)
   true
 }
+
+// It returns false if the railway is gone, or the browser refuses.
+pub fn Session.rename(edit self, id: Str, name: Name) -> Bool {
+  is_only_here = @is_playing(id) and @kept is none
+  if not is_only_here and not shelf.rename(id, name) { return false }
+  if id == @id { @name = name }
+  true
+}
+
+// It returns false if the railway is in play here, or the browser refuses.
+pub fn Session.delete(edit self, id: Str) -> Bool {
+  if @is_playing(id) or not shelf.remove(id) { return false }
+
+  // That may have made room for this one.
+  @save()
+  true
+}

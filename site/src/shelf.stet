@@ -59,6 +59,16 @@ pub fn store_label(id: Str, it: Label) -> Bool {
   Storage.set(:local, "{label_prefix}{id}", json.encode(it))
 }
 
+pub fn rename(id: Str, name: Name) -> Bool {
+  text(id) is not none and store_label(id, Label { name, opened_by: label(id)?.opened_by })
+}
+
+pub fn remove(id: Str) -> Bool {
+  if not Storage.set(:local, "{save_prefix}{id}", none) { return false }
+  _ = Storage.set(:local, "{label_prefix}{id}", none)
+  true
+}
+
 // "Railway N", with the lowest number that's free.
 pub fn free_name() -> Name {
   taken = ids().filter_map(name_of)

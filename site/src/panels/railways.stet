@@ -5,7 +5,7 @@ import widgets/dialog { Dialog }
 import widgets/toasts
 import ../game { Game }
 import ../rules/land { townsites }
-import ../saves { Name }
+import ../saves { Name, longest_name }
 import ../session { Session }
 import ../shelf { most_railways }
 import ./notices { Unsaved, trouble }
@@ -54,6 +54,7 @@ fn refuse(why: Str) { toasts.show(why, kind: :error, duration: 10s) }
 
 pub view Railways(edit session: Session, on.close) {
   var listed = entries(@session)
+  var renaming: Entry? = none
   live other_tabs = storage.watch(shelf.prefix, on.outside_change: refresh())
 
   fn refresh() {
@@ -92,6 +93,25 @@ pub view Railways(edit session: Session, on.close) {
     if @session.railway(id) is some(save) { add(none, save.game) } else { refuse(unreadable) }
   }
 
+  fn rename(id: Str, name: Name) {
+    if not @session.rename(id, name) { refuse("The new name couldn't be stored.") }
+    @renaming = none
+    refresh()
+  }
+
+  action delete(id: Text, name: Text) {
+    skip if running
+
+    is_sure = await dialog.confirm(
+      "Delete “{name}”?",
+      detail: "It can't be brought back.",
+      accept: "Delete",
+      is_destructive: true,
+    )
+    if is_sure and not @session.delete(id) { refuse("That railway couldn't be deleted.") }
+    refresh()
+  }
+
   <Dialog class="railways" aria-label="Railways" on.close={on.close()}>
     <header class="row">
       <h2>"Railways"</h2>
@@ -111,13 +131,48 @@ pub view Railways(edit session: Session, on.close) {
     </div>
     <ul tabindex="-1" aria-label="Kept railways">
       for entry in @listed {
-        <Row entry={entry} on.open={open(entry.id)} on.duplicate={add_copy(entry.id)}/>
+        <Row
+          entry={entry}
+          on.open={open(entry.id)}
+          on.duplicate={add_copy(entry.id)}
+          on.rename={@renaming = entry}
+          on.delete={delete(entry.id, entry.name)}
+        />
       }
     </ul>
   </Dialog>
+  if @renaming is some(entry) {
+    <Rename name={entry.name} on.rename={rename(entry.id, value)} on.close={@renaming = none}/>
+  }
 }
 
-view Row(entry: Entry, on.open, on.duplicate) {
+view Rename(name: Str, on.rename: Name, on.close) {
+  var typed: Text = name
+  var is_refused = false
+
+  fn submit() {
+    if Name.of(@typed) is some(new_name) { on.rename(new_name) } else { @is_refused = true }
+  }
+
+  <Dialog aria-label="Rename" on.close={on.close()}>
+    <form on.submit={submit()}>
+      <label>
+        "Name" <input autofocus autocomplete="off" aria-invalid={@is_refused} value={edit @typed}/>
+      </label>
+      if @is_refused {
+        <p class="alert danger" role="alert">
+          "A name needs 1 to {longest_name} characters, not all blank."
+        </p>
+      }
+      <footer>
+        <button type="button" on.click={on.close()}>"Cancel"</button>
+        <button class="primary">"Rename"</button>
+      </footer>
+    </form>
+  </Dialog>
+}
+
+view Row(entry: Entry, on.open, on.duplicate, on.rename, on.delete) {
   <li>
     if entry.summary is some(summary) {
       <Thumbnail outline={summary.outline}/>
@@ -136,6 +191,14 @@ view Row(entry: Entry, on.open, on.duplicate) {
         <button class="small" aria-label="Open {entry.name}" on.click={on.open()}>"Open"</button>
         <button class="small ghost" aria-label="Copy {entry.name}" on.click={on.duplicate()}>
           "Copy"
+        </button>
+        <button class="small ghost" aria-label="Rename {entry.name}" on.click={on.rename()}>
+          "Rename"
+        </button>
+      }
+      if not entry.is_in_play {
+        <button class="small ghost" aria-label="Delete {entry.name}" on.click={on.delete()}>
+          "Delete"
         </button>
       }
     </div>

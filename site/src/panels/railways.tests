@@ -1,5 +1,5 @@
-import test_tabs { css, open_tab, role, wait }
-import ../playing { click, engineers_game, numbers, play_to }
+import test_tabs { BrowserTab, css, open_blank_tab, open_tab, role, wait }
+import ../playing { engineers_game, numbers }
 import ../visiting {
   all_saves, choose, click_at, give_an_order, kept_game, key_of, listed, playing_tab, shown_numbers,
   shown_spare, tab_keeping,
@@ -114,4 +114,85 @@ test "tabs with different railways don't disturb each other" {
   expect first.count(css("dialog")) == 0 and second.count(css("dialog")) == 0
   expect kept_game(first, "Railway 1").railway.spare_rails() == 225
   expect kept_game(first, "Railway 2").railway.spare_rails() == 300
+}
+
+fn rename_to(tab: BrowserTab, name: Str, new_name: Str) {
+  tab.click("Rename {name}")
+  tab.type("Name", new_name)
+  tab.press("enter")
+}
+
+test "a railway is renamed for good, and its number is then free" {
+  tab = tab_keeping([Game(), Game(), Game()])
+  tab.click("Railways")
+  rename_to(tab, "Railway 1", "é".repeat(30))
+  rename_to(tab, "Railway 3", "<b>Spur</b>")
+  expect listed(tab) == ["é".repeat(30), "Railway 2", "<b>Spur</b>"]
+  tab.reload()
+  choose(tab, "Copy <b>Spur</b>")
+  tab.click("Railways")
+  expect listed(tab) == ["Railway 1", "é".repeat(30), "Railway 2", "<b>Spur</b>"]
+}
+
+test "a name that's blank or too long is refused" {
+  tab = open_tab("/")
+  tab.click("Railways")
+  rename_to(tab, "Railway 1", each("", "   ", "a".repeat(31)))
+  expect tab.is_visible("A name needs 1 to 30 characters, not all blank.")
+  tab.press("escape")
+  expect listed(tab) == ["Railway 1"]
+}
+
+test "any railway but the one in play is deleted, once that's confirmed" {
+  tab = tab_keeping([Game(), Game(), Game()])
+  choose(tab, "Delete Railway 2")
+  tab.click("Cancel")
+  expect all_saves(tab).size == 3 and not tab.is_visible("Delete Railway 1")
+  tab.click("Delete Railway 2")
+  tab.click("Delete")
+  expect listed(tab) == ["Railway 1", "Railway 3"] and all_saves(tab).size == 2
+}
+
+test "another tab may rename the railway in play, and if it deletes it, it stays deleted" {
+  first = open_tab("/")
+  second = open_tab("/")
+  choose(second, "New on empty prairie")
+  first.click("Take it back")
+  second.click("Railways")
+  rename_to(second, "Railway 1", "Theirs")
+  give_an_order(first)
+  expect kept_game(first, "Theirs").railway.spare_rails() == 225
+
+  second.click("Delete Theirs")
+  second.click("Delete")
+  expect first.is_visible("This railway has been deleted, so play has stopped.")
+  expect not first.is_visible("Take it back")
+  wait(10s)
+  first.close()
+  expect all_saves(second).size == 1 and listed(second) == ["Railway 2"]
+}
+
+test "with eight damaged railways, the page plays one that it keeps as soon as there's room" {
+  tab = open_blank_tab()
+  for id in 1..=8 { tab.store(:local, key_of("{id}"), "[{id}") }
+  tab.visit("/")
+  give_an_order(tab)
+  expect tab.has_text(role(:alert), "there's no room") and all_saves(tab).size == 8
+
+  tab.click("Railways")
+  expect listed(tab) == List.filled(8, "Unnamed railway")
+  tab.click(css(".railways li:last-child button", text: "Delete"))
+  tab.click(css(".confirm button", text: "Delete"))
+  expect kept_game(tab, "Railway 1").railway.spare_rails() == 225 and listed(tab).size == 8
+  expect not tab.has_text(css("body"), "there's no room")
+}
+
+test "the list is worked by keyboard alone" {
+  tab = tab_keeping([Game(), engineers_game(1)])
+  tab.press_in("Railways", "enter")
+  while not tab.is_focused("Rename Railway 2") { tab.press("tab") }
+  for key in ["enter", "end", "b", "enter"] { tab.press(key) }
+  expect tab.is_focused("Rename Railway 2b")
+  for key in ["shift+tab", "shift+tab", "enter"] { tab.press(key) }
+  expect shown_numbers(tab) == numbers(engineers_game(1)) and tab.is_focused("Railways")
 }
