@@ -18,13 +18,14 @@ pub Label is Json { is_saved = true }
 
 // Last played first. The order is only a hint, so losing it loses no railway.
 pub fn ids() -> List<Text> {
-  order = Storage.get(:local, order_key) else ""
+  stored_order = Storage.get(:local, order_key) else ""
+  order = stored_order.words().list()
   var found = List<Text>()
   for key in Storage.keys(:local) {
     if key.strip_prefix(save_prefix) is some(id) { found.push(id) }
   }
 
-  found.sorted_by(id => order.find_bytes(id) else order.size)
+  found.sorted_by(id => order.find_where(it => it == id) else order.size)
 }
 
 pub fn has_room() -> Bool { ids().size < most_railways }
