@@ -4,6 +4,10 @@ import ./game { Game }
 
 pub const longest_name = 30
 
+// This is several times the save of a map that's full of track. A film isn't worth reading to find
+// out that it's no railway.
+pub const largest_file = 10_000_000
+
 pub type Name = Text where it.char_count() <= longest_name and not it.is_blank()
 
 pub data Save { name: Name, game: Game }

@@ -135,6 +135,12 @@ pub fn Session.railway(self, id: Str) -> Save? {
   if @is_playing(id) { saves.read(@text()) } else { shelf.read(id, try shelf.text(id)) }
 }
 
+// What a download has. A damaged railway's is just what the browser holds.
+pub fn Session.file_text(self, id: Str) -> Text? {
+  if @is_playing(id) { return @text() }
+  if @railway(id) is some(save) { saves.write(save.name, save.game) } else { shelf.text(id) }
+}
+
 // Plays a kept railway. It returns false if that's damaged or gone.
 pub fn Session.switch_to(edit self, id: Str) -> Bool {
   @save()

@@ -1,6 +1,7 @@
 // The list of kept railways.
 import icons { Icon }
 import storage
+import uploads { FileButton }
 import widgets/dialog { Dialog }
 import widgets/toasts
 import ../game { Game }
@@ -8,7 +9,7 @@ import ../rules/land { townsites }
 import ../saves { Name, longest_name }
 import ../session { Session }
 import ../shelf { most_railways }
-import ./notices { Unsaved, trouble }
+import ./notices { Unsaved, download, trouble }
 import ./thumbnail { Outline, Thumbnail }
 
 // A damaged railway has no summary.
@@ -48,6 +49,7 @@ expect [59, 60, 3599, 3600, 22_020].map(time_in_words)
 const no_room =
   "You have {most_railways} railways, which is all that can be kept. Delete one first."
 
+const bad_file = "That file wasn't opened. It's cut short, isn't a railway, or breaks a rule of rails, track or trains."
 const unreadable = "That railway has been damaged or deleted."
 
 fn refuse(why: Str) { toasts.show(why, kind: :error, duration: 10s) }
@@ -93,6 +95,18 @@ pub view Railways(edit session: Session, on.close) {
     if @session.railway(id) is some(save) { add(none, save.game) } else { refuse(unreadable) }
   }
 
+  action add_file(file: File) {
+    queue if running
+
+    if Files.size(file) > saves.largest_file { return refuse(bad_file) }
+    text = await Files.read_text(file) else return refuse(bad_file)
+    if saves.read(text) is some(save) { add(save.name, save.game) } else { refuse(bad_file) }
+  }
+
+  fn give_file(id: Str, name: Str) {
+    if @session.file_text(id) is some(text) { download(name, text) } else { refuse(unreadable) }
+  }
+
   fn rename(id: Str, name: Name) {
     if not @session.rename(id, name) { refuse("The new name couldn't be stored.") }
     @renaming = none
@@ -128,6 +142,9 @@ pub view Railways(edit session: Session, on.close) {
       <button on.click={add(none, Game.on_empty_prairie())}>
         <Icon name={icons.plus}/>"New on empty prairie"
       </button>
+      <FileButton multiple={false} on.files={for file in value { add_file(file) }}>
+        <Icon name={icons.folder_open}/>"Open a file"
+      </FileButton>
     </div>
     <ul tabindex="-1" aria-label="Kept railways">
       for entry in @listed {
@@ -136,6 +153,7 @@ pub view Railways(edit session: Session, on.close) {
           on.open={open(entry.id)}
           on.duplicate={add_copy(entry.id)}
           on.rename={@renaming = entry}
+          on.download={give_file(entry.id, entry.name)}
           on.delete={delete(entry.id, entry.name)}
         />
       }
@@ -172,7 +190,7 @@ view Rename(name: Str, on.rename: Name, on.close) {
   </Dialog>
 }
 
-view Row(entry: Entry, on.open, on.duplicate, on.rename, on.delete) {
+view Row(entry: Entry, on.open, on.duplicate, on.rename, on.download, on.delete) {
   <li>
     if entry.summary is some(summary) {
       <Thumbnail outline={summary.outline}/>
@@ -196,6 +214,9 @@ view Row(entry: Entry, on.open, on.duplicate, on.rename, on.delete) {
           "Rename"
         </button>
       }
+      <button class="small ghost" aria-label="Download {entry.name}" on.click={on.download()}>
+        "Download"
+      </button>
       if not entry.is_in_play {
         <button class="small ghost" aria-label="Delete {entry.name}" on.click={on.delete()}>
           "Delete"

@@ -1,8 +1,9 @@
 import test_tabs { BrowserTab, css, open_blank_tab, open_tab, role, wait }
-import ../playing { engineers_game, numbers }
+import ../forging { bad_files }
+import ../playing { engineers_game, numbers, play_to }
 import ../visiting {
-  all_saves, choose, click_at, give_an_order, kept_game, key_of, listed, playing_tab, shown_numbers,
-  shown_spare, tab_keeping,
+  all_saves, choose, click_at, give_an_order, kept_game, key_of, last_download, listed, playing_tab,
+  shown_numbers, shown_spare, tab_keeping,
 }
 
 with test_tabs
@@ -75,7 +76,9 @@ test "with eight kept, another is refused and all eight are as they were" {
   tab = open_tab("/")
   for _ in 0..7 { choose(tab, "New on empty prairie") }
   before = all_saves(tab)
-  choose(tab, each("New from the opening", "New on empty prairie", "Copy Railway 1"))
+  tab.click("Railways")
+  button = each("New from the opening", "New on empty prairie", "Copy Railway 1", "Open a file")
+  if button == "Open a file" { open_file(tab, before[0]) } else { tab.click(button) }
   expect tab.has_text(css(".toasts"), no_room)
   expect all_saves(tab) == before and before.size == 8 and listed(tab).size == 8
   expect listed(tab)[0] == "Railway 8"
@@ -195,4 +198,71 @@ test "the list is worked by keyboard alone" {
   expect tab.is_focused("Rename Railway 2b")
   for key in ["shift+tab", "shift+tab", "enter"] { tab.press(key) }
   expect shown_numbers(tab) == numbers(engineers_game(1)) and tab.is_focused("Railways")
+}
+
+fn open_file(tab: BrowserTab, contents: [u8]) {
+  tab.add_file("chosen.json", "application/json", contents)
+  tab.type(css("input[type=file]"), "chosen.json")
+}
+
+test "a download opens under its own name in a browser that has never seen it, and plays on" {
+  home = tab_keeping([Game(), engineers_game(15)])
+  home.click("Railways")
+  rename_to(home, "Railway 2", "Prairie line")
+  home.click("Download Prairie line")
+  file = home.downloads()[0]
+  expect file.name == "Prairie line.json"
+
+  away = open_tab("/", browser: "another")
+  away.click("Railways")
+  open_file(away, file.body)
+  expect shown_numbers(away) == [19, 27, 254, 7, 60]
+  away.click("Railways")
+  expect listed(away) == ["Prairie line", "Railway 1"]
+
+  var game = kept_game(away, "Prairie line")
+  play_to(edit game, 27 * 60)
+  expect numbers(game) == [41, 29, 230, 9, 96] and game.railway.works.scars.size == 229
+}
+
+test "a bad file is refused, and changes neither the list nor the railway in play" {
+  tab = open_tab("/")
+  tab.click("Railways")
+  before = all_saves(tab)
+  files = bad_files(engineers_game(15))
+  open_file(tab, files[each(0..files.size)])
+  expect tab.has_text(css(".toasts"), bad_file)
+  expect all_saves(tab) == before and listed(tab) == ["Railway 1"]
+  expect shown_numbers(tab) == numbers(Game())
+}
+
+test "a damaged railway keeps its name, is marked, and can only be downloaded or deleted" {
+  tab = tab_keeping([Game(), Game()])
+  cut = all_saves(tab)[0][..500]
+  tab.store(:local, key_of("1"), cut)
+  expect tab.is_visible("This railway's save has been damaged, so play has stopped.")
+  tab.reload()
+  tab.click("Railways")
+  expect listed(tab) == ["Railway 2", "Railway 1"]
+  expect tab.texts(css(".railways .badge")) == ["In play", "Damaged"]
+  expect tab.texts(css(".railways li:last-child button")) == ["Download", "Delete"]
+
+  tab.click("Download Railway 1")
+  expect tab.downloads()[0].text() == cut and tab.stored(:local, key_of("1")) == cut
+}
+
+test "where the browser stores nothing at all, the railway in play can be renamed and downloaded" {
+  tab = open_blank_tab()
+  tab.set_storage_full(true)
+  tab.visit("/")
+  give_an_order(tab)
+  tab.click("Railways")
+  rename_to(tab, "Railway 1", "Unkept")
+  tab.click("Download Unkept")
+  expect last_download(tab).name == "Unkept"
+    and last_download(tab).game.railway.spare_rails() == 225
+
+  tab.set_storage_full(false)
+  wait(5s)
+  expect kept_game(tab, "Unkept").railway.spare_rails() == 225
 }
