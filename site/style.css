@@ -106,14 +106,22 @@ dialog.railways { width: min(40rem, 100vw - 1rem); max-width: none; }
 
 .signpost.served { color: #241c10; background: #faf4e4e8; }
 
-/* On a phone, the board shrinks to a dot for each train. */
-@media (max-width: 600px) {
-  .ledger { padding-block: 0.4rem; }
+/* On a phone, upright or sideways, the board shrinks to a dot for each train. */
+@media (max-width: 600px), (max-height: 500px) {
   .board { width: auto; }
   .board button { padding: 0.4rem; }
   .board b, .board span { position: absolute; width: 1px; overflow: hidden; opacity: 0; }
+}
+
+@media (max-width: 600px) {
+  .ledger { padding-block: 0.4rem; }
   .toolbar { grid-template-rows: minmax(2.5rem, auto) auto; }
   .hint { font-size: 12px; }
+
+  /* The controls fit two rows, if Help goes at the end of the first. */
+  .toolbar .panel { column-gap: 0.35rem; }
+  .toolbar .panel > :is([aria-label=Speed], label, button:not(.icon)) { order: 1; }
+  .toolbar .panel > button:not(.icon), .railways .actions button { padding-inline: 0.4rem; }
   .railways li { grid-template-columns: 5.5rem minmax(0, 1fr); }
   .railways .thumbnail { grid-row: auto; }
   .railways .actions { grid-column: 1 / -1; }

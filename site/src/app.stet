@@ -67,7 +67,10 @@ task play {
 }
 
 task save_often {
-  restart on @session.game.orders_given, @session.game.pace, @session.game.has_engineer, @stands_still
+  restart on @session.game.orders_given,
+    @session.game.pace,
+    @session.game.has_engineer,
+    @stands_still
 
   loop {
     if Window.is_visible() or @session.standing != :saved { @session.save() }
@@ -84,10 +87,12 @@ task save_on_leaving {
 
 // Where the panels lie over the map.
 fn panels() -> List<Area> {
-  [".ledger", ".board", ".toolbar"].filter_map(selector => page.rect(selector)).map(box => {
-    low = vec2(F32(box.x), F32(box.y))
-    Area { low, high: low + vec2(F32(box.width), F32(box.height)) }
-  })
+  [".ledger", ".board", ".toolbar", ".toolbar .unsaved"]
+    .filter_map(selector => page.rect(selector))
+    .map(box => {
+      low = vec2(F32(box.x), F32(box.y))
+      Area { low, high: low + vec2(F32(box.width), F32(box.height)) }
+    })
 }
 
 fn press_key(event: KeyEvent) {
@@ -144,7 +149,11 @@ view Page() {
       }
     />
     <tooltips.Tooltips/>
-    <Toolbar game={edit @session.game} on.railways={@shows_railways = true} on.help={@shows_help = true}>
+    <Toolbar
+      game={edit @session.game}
+      on.railways={@shows_railways = true}
+      on.help={@shows_help = true}
+    >
       <Unsaved session={@session}/>
     </Toolbar>
     if @shows_railways {

@@ -161,6 +161,7 @@ test "a key picks a tool, and the help opens and closes" {
   expect tab.is_visible("Click a line to add a siding, where trains can pass.")
   tab.click("Help")
   expect tab.has_text(css("dialog"), "The port has 300 rails")
+  expect tab.has_text(css("dialog"), "Railways lists up to 8")
   tab.click("Close")
   expect tab.count(css("dialog")) == 0
 }
@@ -384,4 +385,12 @@ test "by night, at dawn and by day, track stands out at least as much as a scar,
       expect viewer.color_at(vec2(22, 14)).r < viewer.color_at(vec2(22, 14)).b < 110
     }
   }
+}
+
+test "on a phone held either way, the board is a dot for each train" {
+  tab = open_tab("/")
+  expect tab.bounding_box(css(".board")).width > 200
+  (width, height) = each((390, 844), (844, 390))
+  tab.resize(width, height)
+  expect tab.bounding_box(css(".board")).width < 50
 }

@@ -4,6 +4,7 @@ import widgets/shortcuts
 import ../commands
 import ../rules/plan { siding_lengths }
 import ../rules/stock { starting_rails }
+import ../shelf { most_railways }
 
 pub view Help(on.close) {
   <Dialog aria-label="How to play" on.close={on.close()}>
@@ -20,6 +21,10 @@ pub view Help(on.close) {
     </p>
     <p>
       "When the heap runs low, lift an old branch and use its rails again. Can you reach every town?"
+    </p>
+    <p>
+      "Your railway is saved as you play. Railways lists up to {most_railways}, and there you can start "
+      "another, copy one to try a second plan, or download one as a file."
     </p>
     <p>
       "Drag open ground or use the arrow keys to move the map. Scroll, pinch or press + and − to zoom."

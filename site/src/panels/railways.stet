@@ -200,7 +200,7 @@ view Row(entry: Entry, on.open, on.duplicate, on.rename, on.download, on.delete)
     <div class="about">
       <h3>{entry.name}</h3>
       " "
-      if entry.is_in_play { <span class="badge primary">"In play"</span> }
+      if entry.is_in_play { <span class="badge success">"In play"</span> }
       if entry.summary is none { <span class="badge danger">"Damaged"</span> }
       <p>{entry.summary?.figures else "It can't be played, but it's kept as it is."}</p>
     </div>

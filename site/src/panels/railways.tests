@@ -2,8 +2,8 @@ import test_tabs { BrowserTab, css, open_blank_tab, open_tab, role, wait }
 import ../forging { bad_files }
 import ../playing { engineers_game, numbers, play_to }
 import ../visiting {
-  all_saves, choose, click_at, give_an_order, kept_game, key_of, last_download, listed, playing_tab,
-  shown_numbers, shown_spare, tab_keeping,
+  all_saves, choose, click_at, give_an_order, keep, kept_game, key_of, last_download, listed,
+  playing_tab, shown_numbers, shown_spare, tab_keeping,
 }
 
 with test_tabs
@@ -265,4 +265,22 @@ test "where the browser stores nothing at all, the railway in play can be rename
   tab.set_storage_full(false)
   wait(5s)
   expect kept_game(tab, "Unkept").railway.spare_rails() == 225
+}
+
+test "on a phone held either way, the list fits across, and a finger can reach its last row" {
+  tab = open_blank_tab()
+  tab.add_touch_screen()
+  (width, height) = each((360, 640), (844, 390))
+  tab.resize(width, height)
+  keep(tab, List.filled(7, Game()) + [engineers_game(1)])
+  tab.visit("/")
+  tab.tap("Railways")
+  rename_to(tab, "Railway 1", "W".repeat(30))
+  box = tab.bounding_box(css("dialog"))
+  expect 0 <= box.x and box.x + box.width <= F64(width)
+  expect 0 <= box.y and box.y + box.height <= F64(height)
+  expect not tab.overflows_horizontally(css("dialog"))
+
+  tab.tap("Open Railway 8")
+  expect shown_numbers(tab) == numbers(engineers_game(1))
 }
