@@ -1,8 +1,11 @@
 // Edits a save's text by hand, as a curious player might.
+import json
 import random
 import ./game { Game }
 import ./rules/dispatcher { train_lengths }
-import ./rules/plan { main_line }
+import ./rules/plan { main_line, turnout_lengths }
+import ./rules/pose { Pose }
+import ./rules/yard
 import ./saves
 
 // Files that have to be refused, all but the picture made from this game's.
@@ -84,4 +87,26 @@ pub fn with_a_slip(text: Str, seed: Int) -> Text {
   }
 
   "{text[..start]}{other}{text[end..]}"
+}
+
+// Empty prairie with the engineer in charge, and a plan of short branches that each leave the last,
+// round and round in a circle.
+pub fn coil(branches: Int) -> Text {
+  var lines = List<Text>(), pen = yard.throat
+  for id in main_line..=main_line + branches {
+    var poses: List<Pose> = [pen]
+    for _ in 0..turnout_lengths {
+      pen = pen.after_length(if id == main_line { 0 } else { 0.25 })
+      poses.push(pen)
+    }
+
+    fork = if id == main_line { "null" } else { "\{\"line\":{id - 1},\"index\":4}" }
+    numbers = json.encode(poses.map(it => (it.at.x, it.at.y, it.heading)))
+    lines.push("[{id},\{\"id\":{id},\"fork\":{fork},\"poses\":{numbers},\"goal\":4}]")
+  }
+
+  var game = Game.on_empty_prairie()
+  game.has_engineer = true
+  plan = "\"lines\":[{lines.join(",")}],\"next_id\":{main_line + branches + 1}"
+  spliced(saves.write("Coil", game), `"plan":{`, `},"stock"`, plan)
 }

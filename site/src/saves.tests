@@ -1,5 +1,5 @@
 import ./camera { Camera }
-import ./forging { bad_files, spliced, with_trains_at }
+import ./forging { bad_files, coil, spliced, with_trains_at }
 import ./playing { click, engineers_game, numbers, play_to, random_moves }
 import ./rules/plan { main_line }
 
@@ -103,4 +103,31 @@ test "a file that would stop or hang the page is refused" {
     (`"before":{"lines":`, `,"next_id"`, `[[6,{"id":6,"poses":[[19,0,0]],"goal":0}]]`),
   )
   expect read(spliced(text, start, end, middle)) is none
+}
+
+// The engineer once took half a minute over each turn at this.
+test "a file with as many lines as the map has room for can be played, and a larger one is refused" {
+  var game = (read(coil(4720)) else panic("it's refused")).game
+  play_to(edit game, 4)
+  expect game.railway.plan.lines.size < 4720 + 1
+  expect read(coil(4730)) is none
+}
+
+test "two branches can't leave by the same turnout" {
+  text = coil(1)
+  (_, some(rest)) = text.cut_text(`[7,{"id":7,`) else panic("no branch")
+  twin = `],[8,{"id":8,` + rest.cut_text(`],"next_id"`).0
+  with_twin = text.replace(`]],"next_id":8`, twin + `],"next_id":9`)
+  expect read(text) is not none and read(with_twin) is none
+  expect json.try_decode<Save>(with_twin) is not none
+}
+
+test "eight railways of over six hours fit in half of the least that a browser stores" {
+  set_time_limit(2m)
+  game = engineers_game(400)
+  expect game.railway.works.scars.size == 4000
+
+  // That's five million bytes, of which a character may take two.
+  expect 8 * write("Mine", game).size * 2 < 5_000_000 / 2
+  expect reopened(game).railway == game.railway
 }

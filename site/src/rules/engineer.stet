@@ -78,9 +78,10 @@ fn single_track_before(plan: Plan, joint: Joint) -> Int {
 // has sent the most. Unless the plan is overdrawn, a town may first send one granary's worth.
 fn least_useful_end(railway: Railway, sparing: Joint? = none) -> Joint? {
   var cuts = List<(Int, Joint)>()
+  town_stops = List.filled_by(townsites.size, town => planned_stops(town, railway.plan).first())
   for id, line in railway.plan.lines {
     if line.is_siding { continue }
-    (cut, town) = last_stretch(railway.plan, line)
+    (cut, town) = last_stretch(railway.plan, line, town_stops)
     sent = if town is some(it) { railway.towns[it].sent_lately } else { Int.max_value() }
     is_needed = sparing is some(start) and start.line == id and start.index > cut
     if cut < line.goal and (sent >= granary_size or railway.spare_rails() < 0) {
@@ -92,12 +93,12 @@ fn least_useful_end(railway: Railway, sparing: Joint? = none) -> Joint? {
 }
 
 // The joint beyond which a line leads to no branch and to one town at most, and that town.
-fn last_stretch(plan: Plan, line: Line) -> (Int, Int?) {
+fn last_stretch(plan: Plan, line: Line, town_stops: [Joint?]) -> (Int, Int?) {
   branches = plan.offshoots(line.id).filter(it => not it.is_siding and plan.line(it.id).goal > 0)
   last_fork = branches.map(it => it.start).max() else 0
   var stops = List<(Int, Int)>()
-  for town in 0..townsites.size {
-    stop = planned_stops(town, plan).first() else continue
+  for town, nearest in town_stops {
+    stop = nearest else continue
     if stop.line == line.id and stop.index > last_fork { stops.push((stop.index, town)) }
   }
 

@@ -1,12 +1,12 @@
 // Looks over a railway that's been read from a save. Its type has already seen to the proved rules.
 // These are the other things that play takes for granted, and would panic or hang without.
-import ./dispatcher { Length, Run, train_lengths }
+import ./dispatcher { train_lengths }
 import ./land { east_edge, half_height, townsites }
-import ./plan { Joint, Line, Plan, main_line, siding_lengths }
+import ./plan { Joint, Line, Plan, main_line, siding_lengths, turnout_lengths }
 import ./pose { Pose, Span, distance }
 import ./railway { Railway, Train, crane_ticks, top_speed }
 import ./routes
-import ./stock { TrainId, train_count, wagons_per_train }
+import ./stock { train_count, wagons_per_train }
 import ./survey
 import ./towns { Town, granary_size }
 import ./works { Machine, most_scars, work_per_length }
@@ -49,6 +49,22 @@ pub fn is_sound_plan(plan: Plan) -> Bool {
   is_count(plan.next_id)
     and plan.lines.keys().sum(id => plan.line(id).poses.size) <= most_joints
     and plan.lines.all((_, line) => is_sound_line(plan, line))
+    and has_room_for_offshoots(plan)
+}
+
+// Each turnout and siding has a stretch of its parent to itself.
+fn has_room_for_offshoots(plan: Plan) -> Bool {
+  var taken = Set<Joint>()
+  for _, line in plan.lines {
+    fork = line.fork else continue
+    for along in 0..(if line.is_siding { siding_lengths } else { turnout_lengths }) {
+      joint = Joint { ..fork, index: fork.index + along }
+      if joint.index < turnout_lengths or taken.has(joint) { return false }
+      taken.add(joint)
+    }
+  }
+
+  true
 }
 
 fn is_sound_line(plan: Plan, line: Line) -> Bool {
