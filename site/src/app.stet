@@ -26,6 +26,12 @@ import ./shelf
 // With the time that a timer may be late, this is still under five seconds.
 const time_between_saves = 4s
 
+// A kept railway is only ever written by a session's save, and only removed once that's confirmed.
+claim never uses Storage.set except [shelf.store, shelf.store_label, shelf.put_first, shelf.remove]
+claim never uses shelf.store except [Session.save]
+claim never uses shelf.remove except [Session.delete]
+claim before Session.delete(_, _) { dialog.confirm returned true }
+
 var screen: HTMLCanvasElement? = none
 var has_gpu: Bool? = none
 var session = Session()

@@ -1,5 +1,5 @@
 // The railway that this tab has in play, from when it's opened until it's left for another.
-import page
+import uuid
 import ./game { Game }
 import ./saves { Name, Save }
 import ./shelf { Label }
@@ -28,6 +28,8 @@ pub type Session {
   opened_by: Text? = none,
 }
 
+fn new_id() -> Text { "{uuid.v4(Random.bytes(16))}" }
+
 // Opens the readable railway that was last played, or else starts one.
 pub fn Session.new() -> Session {
   for id in shelf.ids() {
@@ -44,21 +46,14 @@ fn Session.open(id: Str) -> Session? {
   kept = try shelf.text(id)
   save = try shelf.read(id, kept)
   opened_by = shelf.label(id)?.opened_by
-  var session = Session {
-    game: save.game,
-    id,
-    token: page.uuid(),
-    name: save.name,
-    kept,
-    opened_by,
-  }
+  var session = Session { game: save.game, id, token: new_id(), name: save.name, kept, opened_by }
 
   session.sign()
   session
 }
 
 fn Session.start(name: Name, take game: Game) -> Session {
-  var session = Session { game, id: page.uuid(), token: page.uuid(), name }
+  var session = Session { game, id: new_id(), token: new_id(), name }
   session.save()
   session
 }
@@ -86,6 +81,25 @@ fn Session.sign(edit self) {
 pub fn Session.text(self) -> Text { saves.write(@name, @game) }
 
 pub fn Session.save(edit self) {
+  // It only ever replaces its own railway's save, and only if that's just as it last saw it. So it
+  // never writes over another tab's play or a damaged save, or brings back a deleted one.
+  claim before shelf.store(id, _) {
+    id == old @id and last shelf.text(id) returned found and found == old @kept
+  }
+
+  // Nor does it write once another tab has opened the railway.
+  claim before shelf.store(id, _) {
+    not (old @standing).has_stopped
+      and last shelf.label(id) returned label
+      and (label?.opened_by is none or label?.opened_by == old @opened_by)
+  }
+
+  // It only adds a railway if there's room.
+  claim before shelf.store(_, _) { old @kept is not none or last shelf.has_room returned true }
+
+  // It says that the railway is saved just when the browser has stored it.
+  claim (@standing == :saved) == shelf.store returned true
+
   @look_for_changes()
   if @standing.has_stopped { return }
 
@@ -143,6 +157,8 @@ pub fn Session.file_text(self, id: Str) -> Text? {
 
 // Plays a kept railway. It returns false if that's damaged or gone.
 pub fn Session.switch_to(edit self, id: Str) -> Bool {
+  claim before Session.open(_) { Session.save called }
+
   @save()
   if not @is_playing(id) { self = Session.open(id) else return false }
   true
@@ -150,6 +166,8 @@ pub fn Session.switch_to(edit self, id: Str) -> Bool {
 
 // Keeps another railway, and plays it. It returns false if there's no room.
 pub fn Session.add(edit self, name: Name?, take game: Game) -> Bool {
+  claim before Session.start(_, _) { Session.save called }
+
   @save()
   if not shelf.has_room() { return false }
   self = Session.start(name else shelf.free_name(), game)
@@ -166,6 +184,8 @@ pub fn Session.rename(edit self, id: Str, name: Name) -> Bool {
 
 // It returns false if the railway is in play here, or the browser refuses.
 pub fn Session.delete(edit self, id: Str) -> Bool {
+  claim before shelf.remove(removed) { removed == id and not (old self).is_playing(id) }
+
   if @is_playing(id) or not shelf.remove(id) { return false }
 
   // That may have made room for this one.
