@@ -55,12 +55,14 @@ task find_gpu {
 
 task play {
   run while @has_gpu == true and @screen is some(canvas)
-  restart on @session.token
 
-  var picture = Picture(@session.game.railway)
+  var picture = Picture(@session.game.railway), pictured = copy @session.token
   var last_frame = await Window.next_frame()
   loop {
     now = await Window.next_frame()
+    if replace(edit pictured, @session.token) != @session.token {
+      picture.start_over(@session.game.railway)
+    }
 
     // A hidden tab gets no frames, so the gap is limited.
     if not @stands_still { @session.game.advance(min(now - last_frame, 250) / 1000) }
@@ -70,6 +72,13 @@ task play {
     @session.game.camera.resize(vec2(F32(canvas.client_width), F32(canvas.client_height)), panels())
     picture.draw(canvas, @session.game)
   }
+}
+
+// If a file that got past the checks has made play panic, another railway starts it again.
+task revive_play {
+  restart on @session.token
+
+  if not play.running { play.restart() }
 }
 
 task save_often {

@@ -32,7 +32,8 @@ pub table Pace | speed: Int {
 // `seconds` is the time that the viewer has watched for. `stroke` is the sketch that's being drawn,
 // in the world's units, by the pointer whose id is `last_pressed`. `pointer` is in pixels.
 // `last_lift` is the player's, and can be taken back until anyone gives another order.
-// `head_start` is how many of the railway's ticks had passed before the player saw it. `orders_given` counts the player's since the game was opened.
+// `head_start` is how many of the railway's ticks had passed before the player saw it.
+// `orders_given` counts the player's since the game was opened.
 pub type Game {
   pub readonly railway: Railway,
   pub readonly herds: Herds = Herds(),

@@ -1,12 +1,14 @@
 // The page keeps its railways.
 import shading { vec2 }
-import test_tabs { css, open_tab, wait }
-import ./game { Game, Pace }
-import ./playing { engineers_game, numbers, play_to }
+import test_tabs { TestColor, css, open_tab, wait }
+import ./camera { Camera }
+import ./game { Game }
+import ./looking { is_grass }
+import ./playing { click, engineers_game, numbers, play_to }
 import ./saves
 import ./visiting {
-  all_saves, click_at, give_an_order, kept_game, key_of, last_download, playing_tab, shown_numbers,
-  shown_spare, tab_keeping,
+  all_saves, choose, click_at, give_an_order, kept_game, key_of, last_download, playing_tab,
+  shown_numbers, shown_spare, tab_keeping,
 }
 
 with test_tabs
@@ -68,6 +70,46 @@ test "paused at 15 minutes and opened an hour later, a railway is as it was, and
   again.click("Pause")
   expect shown_numbers(again) == [41, 29, 230, 9, 96]
   expect kept_game(again, "Railway 1").railway == engineers_game(27).railway
+}
+
+test "after a reload, a click still takes back a lift" {
+  var game = Game()
+  click(edit game, :sketch, 96, -6)
+  play_to(edit game, 400)
+  click(edit game, :lift, 48, -4)
+  play_to(edit game, 520)
+  tab = tab_keeping([game])
+  tab.reload()
+  expect shown_numbers(tab)[..3] == [261, 0, 39] and not tab.is_checked("Engineer")
+  tab.click("Lift track")
+  click_at(tab, 96, -6)
+  expect shown_spare(tab) == 211
+}
+
+test "a railway that's opened from the list is drawn with its own scars" {
+  set_time_limit(40m)
+  var scarred = Game.on_empty_prairie()
+  click(edit scarred, :sketch, 50, 0)
+  play_to(edit scarred, 120)
+  click(edit scarred, :lift, 20, 0)
+  play_to(edit scarred, 300)
+  tab = playing_tab([Game.on_empty_prairie(), scarred])
+  var camera = Camera()
+  camera.resize(vec2(1024, 640), [])
+  pixel = camera.pixel_of(scarred.railway.works.scars[10].to.at).to_f64()
+  var colors = List<TestColor>()
+  for name in ["Railway 2", "Railway 1"] {
+    choose(tab, "Open {name}")
+
+    // A key that moves the map and one that moves it back keep the camera from drifting.
+    for key in ["left", "right"] { tab.press(key) }
+    tab.set_gpu_drawing(true)
+    wait(500ms)
+    colors.push(tab.color_at(css("canvas"), pixel.x, pixel.y))
+    tab.set_gpu_drawing(false)
+  }
+
+  expect is_grass(colors[1]) and colors[0].b > colors[1].b + 40
 }
 
 test "a damaged railway is passed over for the next, and is never overwritten" {

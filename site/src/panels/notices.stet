@@ -25,14 +25,17 @@ pub view Unsaved(session: Session) {
   }
 }
 
-// There's no game to go back to, so Escape does nothing. It may open under a key that was meant for the map, so no button has the focus.
+// There's no game to go back to, so Escape does nothing. It may open under a key that was meant for
+// the map, so no button has the focus.
 pub view Stopped(edit session: Session, on.railways) {
   <AlertDialog class="stopped" aria-label="Play has stopped" on.close={}>
     <h2 tabindex="-1" autofocus>{@session.name}</h2>
     <p>{trouble(@session.standing)}</p>
     if @session.standing == :taken { <p>"You can take it back, from its latest save."</p> }
     <footer>
-      <button on.click={download(@session.name, @session.text())}>"Download it as it was here"</button>
+      <button on.click={download(@session.name, @session.text())}>
+        "Download it as it was here"
+      </button>
       <button on.click={on.railways()}>"Choose a railway"</button>
       if @session.standing == :taken {
         <button class="primary" on.click={@session.take_back()}>"Take it back"</button>

@@ -28,6 +28,7 @@ fn point(at: Vec2) -> Text { "{at.x.to_fixed(1)} {at.y.to_fixed(1)}" }
 
 pub view Thumbnail(outline: Outline) {
   (low, size) = (outline.shown.low, outline.shown.size())
+
   <svg
     class="thumbnail"
     viewBox="{low.x} {low.y} {size.x} {size.y}"

@@ -28,6 +28,11 @@ pub fn Picture.new(railway: Railway) -> Picture {
   Picture { ground: Ground(), scenery: Scenery(railway, trees), trees }
 }
 
+// Another railway has the same land under it, which is slow to paint.
+pub fn Picture.start_over(edit self, railway: Railway) {
+  (@scenery, @smoke) = (Scenery(railway, @trees), Smoke())
+}
+
 pub fn Picture.draw(edit self, canvas: HTMLCanvasElement, game: Game) {
   if not @scenery.suits(game.railway) { @scenery = Scenery(game.railway, @trees) }
   @smoke.catch_up(game.railway)
