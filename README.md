@@ -25,8 +25,22 @@ A "rail" is one length of track with its ties. A machine's deck counts as a wago
 - **If the browser won't store a save,** the earlier one stays, play goes on, and a notice shows until a save works. You're asked before you leave that railway for another. It's the same if the page opens with eight damaged railways, until you delete one.
 - **Two tabs.** A railway belongs to the tab that opened it last. The other stops, and offers to take it back from its latest save. It stops too if the railway is deleted. A tab that has stopped can still download the railway as it had it.
 
+### What a file edited by hand can get past
+
+A save is JSON, with no signature. It's checked for the proved rules of rails and track, that each train has its own reserved track and faces the right way for its stage, that each line runs on from its fork in whole lengths and gentle curves, and that counts are in range and the grain adds up. So an edit can still:
+
+- change the name, the clock, the scars, the towns reached and the grain, or move rails between the heap, wagons, decks and the ground, so long as they add up
+- lay track over lakes, buttes, the port or other lines, where trains will then seem to collide, since their lengths have different names
+- put a train anywhere on free, laid track, with any load or errand, which may leave trains stuck for good
+- choose what taking back a lift restores, so long as that has all of the present track
+
+Play from such a file may later reach a state that these checks refuse, and its save is then marked as damaged.
+
 ## Limits
 
+- Railways are kept in the browser's local storage, so clearing the site's data loses them. Eight of six hours each take about 1.2 million characters. A browser that's killed may lose its last minute of saves.
+- A browser has no lock on that storage. If one tab saves within a few milliseconds of another opening or deleting the same railway, it may not notice in time.
+- A file is refused if it's over 10 MB, or has more track than the map has room for. A plan that nearly fills the map plays slowly.
 - The latest 4,000 scars are kept, which is about six hours of the engineer's play at 1×.
 - A branch's stump of under four lengths can't be carried on.
 
@@ -34,7 +48,7 @@ A "rail" is one length of track with its ties. A machine's deck counts as a wago
 
 ### Proved
 
-Each file that's named here is in site/src/rules.
+Each file that's named here is in site/src/rules, apart from the last three.
 
 **Rails** (stock.stet and haulage.stet)
 
@@ -62,9 +76,16 @@ Each file that's named here is in site/src/rules.
 - Each new joint of a sketch is on open land. From the fifth on, each is at least two lengths from every joint that was already planned, and from the sketch's own, apart from the three just behind it.
 - No joint of a siding is on the river. Those of its loop are on open land, and at least 1.2 lengths from all other joints but those of the stretch that it lies beside.
 
+**Saves** (saving.stet, and saves.stet, session.stet and app.stet in site/src)
+
+- Whatever a file or the browser holds, a railway that's read from it has 300 rails, all on lines that are joined to the port, and each train holds its own unbroken run of laid track. That's checked on every reading, and it's the check that's proved. No railway that play can reach breaks those rules.
+- A tab only writes the save of the railway that it has in play, and only if it has just found that save as it last read or wrote it. It doesn't write if it has stopped, or finds that another tab has opened the railway. It only adds one if it has just found room.
+- After a save, the railway counts as saved just if the browser stored it. A save is tried before the railway in play is left for another from the list.
+- A railway is only removed after a confirmation, and never by a tab that has it in play. Only shelf.stet writes to Stet's storage.
+
 ### Where the proofs stop
 
-The proofs of rails, track and trains know each length by its name, and which lengths meet. They don't know where any of it lies on the map. The survey's proofs are about joints, and not the track between them, and they take land.stet's word for what's open. No proof says that anything gets done, or covers a call that panics.
+The proofs of rails, track and trains know each length by its name, and which lengths meet. They don't know where any of it lies on the map. The survey's proofs are about joints, and not the track between them, and they take land.stet's word for what's open. The proofs of saves take shelf.stet's word for which keys a railway has and how many are kept. No proof says that anything gets done, or covers a call that panics.
 
 These are checked as the game runs, and it panics if one fails: a train only turns when it's standing in its place, no branch leaves a siding or the very start of a line, an extension starts at its line's end, a plan that's brought back has all of the present one's track, and a line or a joint that's looked up exists. An order has to be made from the plan as it stands, and nothing proves that it was.
 
@@ -86,10 +107,14 @@ Most of these are checked on the map, by watching random games and four hours of
 - The whole view leaves out none of the heap or the plan, in a window of any shape, and has land or sea to its corners.
 - Names hide no track, panel or other name, keep still, and come back as you zoom in. Their widths are estimated, and have only been checked in one of the page's fonts.
 - In the whole view, laid track stands out more than a scar does, and in another color, by night, at dawn and by day.
+- A railway that's saved and opened again goes on exactly as it would have. That's within one browser, since another's sines may differ in their last digits, and so in time may its survey.
+- The other checks on a save (inspection.stet) refuse no real game, and what gets past them can be played and drawn.
+- With three tabs acting at random, on storage that fills up and is damaged, no kept railway is lost, set back or brought back.
+- Saves are made when they should be, the notices show, and the list gives the right figures and works by keyboard and on a phone. In headless Chromium, with nothing drawn, a six-hour railway took 4 to 7 ms to save and 50 ms to open, and a list of eight took 0.2 s.
 - The picture shows the land, track, trains, reserved places, loads, heap, machines, scars, towns, signals, smoke, bison and lamps in their places, and the panels give the right numbers. It has only been run on a software GPU.
 
 ## The code
 
-It's all in site/src. rules/ is the railway, starting at railway.stet, picture/ draws it, and panels/ has what lies over the map. game.stet joins the railway to the clock and the pointer.
+It's all in site/src. rules/ is the railway, starting at railway.stet, picture/ draws it, and panels/ has what lies over the map. game.stet joins the railway to the clock and the pointer. saves.stet turns a game into text, shelf.stet keeps those in the browser, and session.stet has the one that's in play. saved/ records their format.
 
-The page uses Stet's look, icons, dialog, toasts, tooltips, shortcuts and extra/gestures. It leaves extra/zoomable, which enlarges a finished picture, because this map is drawn afresh at each scale and a drag on it may be a sketch.
+The page uses Stet's look, icons, dialog, toasts, tooltips, shortcuts, uploads' file button and extra/gestures. It leaves extra/zoomable, which enlarges a finished picture, because this map is drawn afresh at each scale and a drag on it may be a sketch. It leaves extra/data_table, because the list is eight cards in one order, with no columns to sort. It leaves storage's slots and records, because a slot saves over damaged text, and records can't be written as the page is left or tell which tab has one.
