@@ -17,9 +17,19 @@ A port holds 300 rails beside a wide prairie. You sketch a railway, and a machin
 
 A "rail" is one length of track with its ties. A machine's deck counts as a wagon. Where other track leaves no room for a machine, its gang works by hand, and takes just as long. The yard belongs to the port, and isn't among the 300. You may plan more than the heap can build, and that work then waits until you lift something.
 
+## Calling a train home
+
+Each train on the board has a **Call home** switch, which starts off. You may call any number, and while paused.
+
+- **On.** The train gives up its errand at once, and other trains pick up that work. It takes on nothing more and hands nothing more to a machine. It brings what it carries to the yard, unloads, and stays. One that's standing at its buffers doesn't set out. Machines go on with what's on their decks.
+- **A train only turns in the place that's reserved for it.** So one that has begun to move outward first runs on to that place, which is the next siding or its work, and does nothing there but turn.
+- **The board** says "Called home" or "Waiting 7 s", then "Unloading" if there's a load, and then "Kept in the yard".
+- **Off.** The train takes errands again, once it's home and unloaded. Until then it's shown and counted like any other that's on its way home.
+- **It isn't an order.** The engineer plays on and leaves the switches alone, and a lift can still be taken back. The switches are saved with the railway, and are off in a save from before there were any.
+
 ## Keeping railways
 
-- **Saving.** The railway in play is saved in the browser after each order, when the speed or the engineer's switch changes, when the page is hidden or left, and every four seconds of watching. The page opens with the readable railway that was last played, and no time passes while one is put away. The view, the tool, the smoke and the bison start afresh.
+- **Saving.** The railway in play is saved in the browser after each order, when the speed, the engineer's switch or a train's changes, when the page is hidden or left, and every four seconds of watching. The page opens with the readable railway that was last played, and no time passes while one is put away. The view, the tool, the smoke and the bison start afresh.
 - **Railways** lists up to eight, last played first, and play stands still while it's open. There you can open, copy, rename, download or delete one, start a new one from the opening or from empty prairie, or open a file. With eight kept, adding another is refused. A new railway or a copy is "Railway N", with the lowest free number. A name has 1 to 30 characters, not all blank, and two railways may share one.
 - **Damage.** A file that's cut short, isn't a railway, or breaks a rule of rails, track or trains is refused. A kept railway like that is marked as damaged, counts among the eight, and can only be downloaded or deleted. If that happens to the save of the railway in play, play stops.
 - **If the browser won't store a save,** the earlier one stays, play goes on, and a notice shows until a save works. You're asked before you leave that railway for another. It's the same if the page opens with eight damaged railways, until you delete one.
