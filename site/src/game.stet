@@ -10,6 +10,7 @@ import ./rules/inspection
 import ./rules/land { townsites }
 import ./rules/plan { Joint, Order, main_line }
 import ./rules/railway { Railway, ticks_per_second }
+import ./rules/stock { TrainId }
 import ./rules/survey
 import ./tools { Lift, Tool }
 
@@ -133,6 +134,11 @@ fn Game.tick(edit self) {
     @last_lift = none
     @railway.obey(order)
   }
+}
+
+// This isn't an order, so the engineer stays in charge, and a lift can still be taken back.
+pub fn Game.set_called_home(edit self, id: TrainId, is_called: Bool) {
+  @railway.set_called_home(id, is_called)
 }
 
 // What the player hasn't yet been told.

@@ -16,12 +16,22 @@ const grain_trains_while_building = 1
 
 // The train that has rested longest takes the errand that has the fewest trains on it.
 fn Railway.hand_out_errand(edit self) {
-  resting = every_train().filter(id => @trains[id].stage == :resting)
+  resting =
+    every_train().filter(id => @trains[id].stage == :resting and not @trains[id].is_called_home)
   id = resting.max_by(it => @trains[it].ticks) else return
   errands = (@building_errands() + @grain_errands()).filter(errand => not @is_leaving_for(errand))
   errand = errands.min_by(it => @trains_on(it).size) else return
   @trains[id].errand = errand
   @trains[id].begin(if errand is :supply(_) { :loading } else { :outbound })
+}
+
+// A train that has left its buffers can only turn in its place, so it runs on as far as that.
+fn Railway.give_up_errand(edit self, id: TrainId) {
+  is_in_yard = @dispatcher.runs[id].place.kind == :yard
+  @trains[id].waited = 0
+  @trains[id].begin(
+    if not is_in_yard { :finishing } else if @is_empty(id) { :resting } else { :unloading }
+  )
 }
 
 fn every_train() -> List<TrainId> { List.filled_by(train_count, id => id) }
@@ -42,8 +52,9 @@ fn Railway.building_errands(self) -> List<Errand> {
 }
 
 fn Railway.grain_errands(self) -> List<Errand> {
-  is_building = @trains.any(train => train.errand is some(:supply(_) | :salvage(_)))
-  fetching = @trains.count(train => train.errand is some(:harvest(_)))
+  at_work = @trains.filter(train => not train.is_called_home)
+  is_building = at_work.any(train => train.errand is some(:supply(_) | :salvage(_)))
+  fetching = at_work.count(train => train.errand is some(:harvest(_)))
   if is_building and fetching >= grain_trains_while_building { return [] }
 
   var ready = List<Int>()
@@ -57,9 +68,7 @@ fn Railway.grain_errands(self) -> List<Errand> {
 
 // The trains that have this errand still to do.
 fn Railway.trains_on(self, errand: Errand) -> List<TrainId> {
-  every_train().filter(
-    id => @trains[id].errand == errand and @trains[id].stage is :loading | :outbound | :working
-  )
+  every_train().filter(id => @trains[id].errand == errand and @trains[id].has_errand_to_do())
 }
 
 // Only one train at a time queues in the yard for an errand, which leaves the others free.

@@ -28,7 +28,8 @@ pub type Errand = supply(line: Int) | salvage(line: Int) | harvest(town: Int)
 pub type Stage = resting | loading | outbound | working | finishing | homeward | unloading
 
 // `ticks` counts from the start of the stage, or from the last load that was moved. `waited` is
-// how long the train has stood waiting for the dispatcher.
+// how long the train has stood waiting for the dispatcher. A train that `is_called_home` keeps the
+// name of its errand until it rests, so that no other is sent to shut it in at its work.
 pub data Train {
   stage: Stage = :resting,
   errand: Errand? = none,
@@ -36,12 +37,15 @@ pub data Train {
   speed: Int = 0,
   ticks: Int = 0,
   waited: Int = 0,
+  is_called_home: Bool = false,
 }
 
 fn Train.begin(edit self, stage: Stage) {
   (@stage, @ticks) = (stage, 0)
   if stage == :resting { @errand = none }
 }
+
+pub fn Train.has_errand_to_do(self) -> Bool { @stage is :loading | :outbound | :working }
 
 pub type Railway {
   pub readonly plan: Plan,
@@ -56,6 +60,7 @@ pub type Railway {
   claim is_joined_to_port(@plan, @stock)
   claim are_trains_on_track(@plan, @stock, @dispatcher)
   claim every id in 0..train_count { suits(@trains[id].stage, @dispatcher.runs[id], id) }
+  claim every train in @trains { not (train.is_called_home and train.has_errand_to_do()) }
   claim every pub method { @has_only_hauled(old @stock) }
 
 // A train faces the port just while it's going home, and only rests, loads or unloads in the yard.
@@ -82,6 +87,12 @@ pub fn Railway.new() -> Railway {
 pub fn Railway.obey(edit self, order: Order) {
   @plan.obey(order)
   proof network.trains_survive_replanning(old @plan, @plan, @stock, @dispatcher)
+}
+
+// A train that's called home gives up its errand, and takes no other until it's let go.
+pub fn Railway.set_called_home(edit self, id: TrainId, is_called: Bool) {
+  @trains[id].is_called_home = is_called
+  if is_called and @trains[id].has_errand_to_do() { @give_up_errand(id) }
 }
 
 // The rails that will be left once all the work is done. It's negative if there aren't enough.

@@ -34,7 +34,9 @@ pub fn Railway.of_parts(take parts: Parts) -> Railway? {
   if parts.trains.size != train_count { return none }
   if not network.holds_together(parts.plan, parts.stock, parts.dispatcher) { return none }
   for id in 0..train_count {
-    if not is_suited(parts.trains[id].stage, parts.dispatcher.runs[id], id) { return none }
+    train = parts.trains[id]
+    if not is_suited(train.stage, parts.dispatcher.runs[id], id) { return none }
+    if train.is_called_home and train.has_errand_to_do() { return none }
   }
 
   Parts { plan, stock, dispatcher, works, trains, towns, grain_shipped, ticks } = take parts
