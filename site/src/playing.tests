@@ -3,6 +3,7 @@ import random
 import shading { Vec2, vec2 }
 import ./game { Game, Pace }
 import ./picture/port
+import ./rules/stock { train_count }
 import ./rules/tangles { stroke_through }
 import ./tools { Tool }
 
@@ -63,7 +64,7 @@ pub fn numbers(game: Game) -> List<Int> {
 }
 
 // Something that a player does, at a point near the port, and how long they then watch for.
-pub type Deed = sketch | branch | siding | lift | lift_again | switch_engineer | pick(Pace)
+pub type Deed = sketch | branch | siding | lift | lift_again | switch_engineer | switch_train | pick(Pace)
 pub data Move { deed: Deed, x: u8, y: u8, wait: u8 }
 
 pub fn Move.make(self, edit game: Game) {
@@ -80,6 +81,10 @@ pub fn Move.make(self, edit game: Game) {
       click(edit game, :lift, cut.x, cut.y)
     }
     :switch_engineer => game.has_engineer = not game.has_engineer
+    :switch_train => {
+      id = @x % train_count
+      game.set_called_home(id, not game.railway.trains[id].is_called_home)
+    }
     :pick(pace) => game.pace = pace
   }
 }
@@ -93,7 +98,7 @@ pub fn random_moves(seed: u32, count: Int) -> List<Move> {
   var dice = random.new(seed)
   deeds: List<Deed> = [
     :sketch, :sketch, :branch, :branch, :siding, :siding, :lift, :lift, :lift_again,
-    :switch_engineer, :pick(:paused), :pick(:normal), :pick(:fast),
+    :switch_engineer, :switch_train, :switch_train, :pick(:paused), :pick(:normal), :pick(:fast),
   ]
   List.filled_by(count, _ => Move {
     deed: deeds[dice.below(deeds.size)],

@@ -1,4 +1,4 @@
-import ./watching { build_to, run }
+import ./watching { build_to, run, see_called_trains_kept }
 
 fn leave_in_charge(edit railway: Railway, minutes: Int) {
   for _ in 0..minutes * 30 {
@@ -27,4 +27,16 @@ test "the engineer cuts back a plan that the heap can't finish" {
   expect railway.spare_rails() < 0
   leave_in_charge(edit railway, 1)
   expect railway.spare_rails() >= 0
+}
+
+test "however busy the engineer has the line, all six trains come home when they're called" {
+  set_time_limit(2m)
+  var railway = Railway()
+  for _ in 0..12 {
+    leave_in_charge(edit railway, 3)
+    var stopped = copy railway
+    for id in 0..stopped.trains.size { stopped.set_called_home(id, true) }
+    see_called_trains_kept(edit stopped)
+    expect stopped.stock.loads.sum() == 0
+  }
 }

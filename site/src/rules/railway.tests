@@ -4,7 +4,7 @@ import ../tools
 import ./plan { main_line }
 import ./survey
 import ./tangles { Cut, stroke_through }
-import ./watching { add_siding, build_to, finish, run, see_trains_home }
+import ./watching { add_siding, build_to, finish, run, see_called_trains_kept, see_trains_home }
 
 test "a sketched line and its branch are built from the heap" {
   var railway = Railway()
@@ -193,13 +193,16 @@ const restless = Habits {
   patience: 5,
 }
 
+fn Habits.give_an_order(self, edit railway: Railway, edit dice: random.Rng) {
+  (x, y) = (F32(25 + dice.below(70)), F32(dice.below(60) - 30))
+  whim = @whims[dice.below(@whims.size)]
+  if order_for(railway.plan, whim, x, y) is some(order) { railway.obey(order) }
+}
+
 fn play_at_random(seed: u32, habits: Habits) {
   var railway = Railway(), dice = random.new(seed)
   for _ in 0..habits.orders {
-    (x, y) = (F32(25 + dice.below(70)), F32(dice.below(60) - 30))
-    whim = habits.whims[dice.below(habits.whims.size)]
-    if order_for(railway.plan, whim, x, y) is some(order) { railway.obey(order) }
-
+    habits.give_an_order(edit railway, edit dice)
     run(edit railway, dice.below(habits.patience))
   }
 
@@ -243,4 +246,61 @@ test "that holds too where lines are cut back to their forks and carried on" (
 // In this game, one salvage train after another once stopped in the way of a homeward one.
 test "a stream of outbound trains doesn't keep another from getting home" {
   play_at_random(11, steady)
+}
+
+// Switches are thrown at any tick. At the end, only `at_work` trains are left to finish the plan.
+fn call_at_random(seed: u32, habits: Habits, at_work: Int) {
+  var railway = Railway(), dice = random.new(seed)
+  for _ in 0..habits.orders {
+    habits.give_an_order(edit railway, edit dice)
+    for _ in 0..dice.below(3) {
+      for _ in 0..dice.below(60) { railway.tick() }
+      railway.set_called_home(dice.below(train_count), dice.below(3) == 0)
+    }
+
+    run(edit railway, dice.below(habits.patience))
+  }
+
+  var ids = every_train()
+  dice.shuffle(edit ids)
+  for at, id in ids { railway.set_called_home(id, at >= at_work) }
+  see_called_trains_kept(edit railway)
+  if at_work > 0 { finish(edit railway) }
+  see_trains_home(edit railway)
+}
+
+test "whichever trains are called and let go, they get home, and the rest do the work" (seed: u32) {
+  set_time_limit(5m)
+  call_at_random(seed, if seed % 2 == 0 { steady } else { restless }, seed / 2 % train_count)
+}
+
+test "one train is enough to finish whatever was ordered" (seed: u32) {
+  set_time_limit(5m)
+  call_at_random(seed, if seed % 2 == 0 { steady } else { restless }, 1)
+}
+
+test "a train that's called at its work isn't shut in by the one that takes over" {
+  var railway = Railway()
+  build_to(edit railway, 96, -3)
+  add_siding(edit railway, 45, 3)
+  run(edit railway, each(60..100))
+  for id, it in copy railway.dispatcher.runs {
+    if it.place.kind == :works { railway.set_called_home(id, true) }
+  }
+
+  see_called_trains_kept(edit railway)
+  finish(edit railway)
+}
+
+test "while there's building to do, another train goes at once for the grain that one gave up" {
+  var railway = Railway()
+  build_to(edit railway, 50, -8)
+  build_to(edit railway, 170, 0)
+  while railway.trains_on(:harvest(0)).all(id => railway.trains[id].speed == 0) { railway.tick() }
+  expect railway.trains.any(train => train.stage == :resting)
+
+  railway.set_called_home(railway.trains_on(:harvest(0))[0], true)
+  expect railway.trains_on(:harvest(0)) == []
+  run(edit railway, 1)
+  expect railway.trains_on(:harvest(0)).size == 1
 }

@@ -26,8 +26,17 @@ pub fn run(edit railway: Railway, seconds: Int) {
 
   var before = copy railway.stock, last_seen = middles_of_trains(railway)
   var grain = railway.trains.map(train => train.grain), ticks_stood = List.filled(train_count, 0)
+  called = called_trains(railway)
+  var kept = called.filter(id => is_under_crane(railway, id))
   for tick in 1..=seconds * ticks_per_second {
     railway.tick()
+    for id in called {
+      expect railway.trains[id].grain <= grain[id] and railway.stock.loads[id] <= before.loads[id]
+      expect railway.stock.loads[id] == before.loads[id] or is_under_crane(railway, id)
+      if kept.has(id) { expect railway.trains[id].speed == 0 }
+      if not kept.has(id) and railway.trains[id].stage == :resting { kept.push(id) }
+    }
+
     if railway.stock != before {
       expect_heap_to_deal_in_the_yard(railway, before)
       expect_rails_to_have_ridden(railway, before)
@@ -80,6 +89,23 @@ pub fn see_trains_home(edit railway: Railway) {
   }
 
   panic("a train wasn't home in ten minutes")
+}
+
+pub fn called_trains(railway: Railway) -> List<TrainId> {
+  List<TrainId>.filled_by(train_count, id => id).filter(id => railway.trains[id].is_called_home)
+}
+
+// Runs until each train that's been called stands empty under the crane.
+pub fn see_called_trains_kept(edit railway: Railway) {
+  for _ in 0..600 {
+    is_done = called_trains(railway).all(
+      id => is_under_crane(railway, id) and railway.stock.loads[id] + railway.trains[id].grain == 0
+    )
+    if is_done { return }
+    run(edit railway, 1)
+  }
+
+  panic("a train that was called wasn't home in ten minutes")
 }
 
 fn is_finished(railway: Railway) -> Bool {
