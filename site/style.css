@@ -70,7 +70,10 @@ dialog p { color: inherit; }
 .counts { margin: 0; padding: 0 0 0.35rem; list-style: none; border-bottom: 1px solid #0002; }
 .counts b { display: block; font-size: 1.2rem; line-height: 1.1; color: var(--share); }
 
-.board { right: 0.75rem; width: 16rem; padding: 0.4rem; }
+.board { right: 0.75rem; width: 18rem; padding: 0.4rem; display: grid; grid-template-columns: 1fr auto; }
+.board header { grid-column: 1 / -1; padding-inline: 0.2rem; font-size: 11px; text-align: right; }
+.board label { display: flex; align-items: center; padding-inline: 0.2rem; }
+.board input { margin: 0; }
 .board button { display: flex; align-items: center; gap: 0.45rem; width: 100%; padding: 0.1rem 0.45rem; border-radius: 6px; }
 .board button:hover, .board button[aria-pressed=true] { background: #e9dfc6; }
 .board i { width: 0.7rem; height: 0.7rem; border-radius: 50%; }
@@ -106,7 +109,7 @@ dialog.railways { width: min(40rem, 100vw - 1rem); max-width: none; }
 
 .signpost.served { color: #241c10; background: #faf4e4e8; }
 
-/* On a phone, upright or sideways, the board shrinks to a dot for each train. */
+/* On a phone, upright or sideways, the board shrinks to a dot and a switch for each train. */
 @media (max-width: 600px), (max-height: 500px) {
   .board { width: auto; }
   .board button { padding: 0.4rem; }
@@ -114,7 +117,7 @@ dialog.railways { width: min(40rem, 100vw - 1rem); max-width: none; }
 }
 
 @media (max-width: 600px) {
-  .ledger { padding-block: 0.4rem; }
+  .ledger { max-width: calc(100vw - 6.5rem); padding-block: 0.4rem; }
   .toolbar { grid-template-rows: minmax(2.5rem, auto) auto; }
   .hint { font-size: 12px; }
 

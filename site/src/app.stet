@@ -85,6 +85,7 @@ task save_often {
   restart on @session.game.orders_given,
     @session.game.pace,
     @session.game.has_engineer,
+    @session.game.railway.trains.map(train => train.is_called_home),
     @stands_still
 
   loop {
@@ -162,6 +163,7 @@ view Page() {
           :train(value)
         }
       }
+      on.call_home={@session.game.set_called_home(value.0, value.1)}
     />
     <tooltips.Tooltips/>
     <Toolbar

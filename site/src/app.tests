@@ -162,6 +162,7 @@ test "a key picks a tool, and the help opens and closes" {
   tab.click("Help")
   expect tab.has_text(css("dialog"), "The port has 300 rails")
   expect tab.has_text(css("dialog"), "Railways lists up to 8")
+  expect tab.has_text(css("dialog"), "Call home switch")
   tab.click("Close")
   expect tab.count(css("dialog")) == 0
 }
@@ -387,10 +388,10 @@ test "by night, at dawn and by day, track stands out at least as much as a scar,
   }
 }
 
-test "on a phone held either way, the board is a dot for each train" {
+test "on a phone held either way, the board is a dot and a switch for each train" {
   tab = open_tab("/")
   expect tab.bounding_box(css(".board")).width > 200
   (width, height) = each((390, 844), (844, 390))
   tab.resize(width, height)
-  expect tab.bounding_box(css(".board")).width < 50
+  expect tab.bounding_box(css(".board")).width < 75
 }

@@ -64,7 +64,16 @@ pub fn numbers(game: Game) -> List<Int> {
 }
 
 // Something that a player does, at a point near the port, and how long they then watch for.
-pub type Deed = sketch | branch | siding | lift | lift_again | switch_engineer | switch_train | pick(Pace)
+pub type Deed =
+  | sketch
+  | branch
+  | siding
+  | lift
+  | lift_again
+  | switch_engineer
+  | switch_train
+  | pick(Pace)
+
 pub data Move { deed: Deed, x: u8, y: u8, wait: u8 }
 
 pub fn Move.make(self, edit game: Game) {

@@ -20,6 +20,10 @@ pub view Help(on.close) {
       "{siding_lengths} rails."
     </p>
     <p>
+      "To get a train out of the way, turn on its Call home switch on the board. It gives up its errand, "
+      "turns at its reserved place, unloads in the yard, and stays there until you switch it off."
+    </p>
+    <p>
       "When the heap runs low, lift an old branch and use its rails again. Can you reach every town?"
     </p>
     <p>

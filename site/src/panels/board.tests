@@ -1,0 +1,147 @@
+import test_tabs { BrowserTab, css, open_blank_tab, open_tab, wait }
+import ../calling { cardinal, cardinal_alone }
+import ../game { Game }
+import ../playing { click, play_to }
+import ../rules/railway { Stage }
+import ../visiting {
+  choose, click_at, kept_game, playing_tab, shown_numbers, shown_spare, tab_keeping,
+}
+
+fn shown(tab: BrowserTab) -> List<Text> { tab.texts(css(".board span")) }
+
+fn switches(tab: BrowserTab) -> List<Bool> {
+  liveries.map(livery => tab.is_checked("Call home {livery.name}"))
+}
+
+// What the board says of a train from now until it rests, with the seconds of a wait left out.
+fn story(take railway: Railway, id: TrainId) -> List<Text> {
+  var told = List<Text>()
+  loop {
+    report = reports(railway)[id]
+    doing: Text = if report.is_waiting { "Waiting" } else { report.doing }
+    if told.last() != doing { told.push(doing) }
+    if railway.trains[id].stage == :resting { return told }
+    railway.tick()
+  }
+}
+
+test "a train is called home, then unloading if it has a load, and then kept in the yard" {
+  (seconds, told) = each(
+    (0.5, "Kept in the yard"),
+    (3.0, "Unloading, Kept in the yard"),
+    (4.0, "Called home, Unloading, Kept in the yard"),
+    (7.5, "Called home, Unloading, Kept in the yard"),
+    (12.0, "Called home, Kept in the yard"),
+    (65.5, "Called home, Unloading, Kept in the yard"),
+  )
+  var game = cardinal_alone(seconds)
+  game.set_called_home(cardinal, true)
+  expect story(game.railway, cardinal).join(", ") == told
+}
+
+test "a train that's let go on its way home is shown like any other" {
+  var game = cardinal_alone(7.5)
+  game.set_called_home(cardinal, true)
+  game.set_called_home(cardinal, false)
+  expect story(game.railway, cardinal) == ["Home with 10 rails", "Unloading", "In the yard"]
+}
+
+test "a call ends a train's wait to go out, and not its wait to come home" {
+  var game = Game()
+  stage = each(Stage.outbound, Stage.homeward)
+  while not game.railway.trains.any(it => it.stage == stage and it.waited / 60 == 7) {
+    game.advance(0.25)
+  }
+
+  id = game.railway.trains.find_where(it => it.stage == stage and it.waited / 60 == 7)
+    else panic("none is waiting")
+  game.set_called_home(id, true)
+  expect (reports(game.railway)[id].doing == "Waiting 7 s") == (stage == :homeward)
+}
+
+test "each switch starts off, calls its own train, and is saved at once" with test_tabs {
+  tab = open_tab("/")
+  expect switches(tab) == List.filled(6, false)
+  tab.click("Pause")
+  for name in ["Bluebird", "Goldfinch", "Oriole"] { tab.click("Call home {name}") }
+  for _ in 0..2 {
+    called = [false, true, true, false, false, true]
+    expect kept_game(tab, "Railway 1").railway.trains.map(it => it.is_called_home) == called
+    expect switches(tab) == called and tab.is_checked("Engineer")
+    expect shown(tab) == [
+      "In the yard", "Called home", "Unloading", "In the yard", "In the yard", "Kept in the yard",
+    ]
+    tab.reload()
+  }
+
+  tab.click("Call home Oriole")
+  expect shown(tab)[5] == "In the yard"
+  expect not kept_game(tab, "Railway 1").railway.trains[5].is_called_home
+}
+
+test "another railway has its own switches" with test_tabs {
+  tab = tab_keeping([Game(), cardinal_alone(0)])
+  tab.click("Call home Cardinal")
+  choose(tab, "Open Railway 2")
+  expect switches(tab) == [false, true, true, true, true, true]
+  choose(tab, "Open Railway 1")
+  expect switches(tab) == [true, false, false, false, false, false]
+}
+
+test "on the page, six kept trains build nothing until one is let go" with test_tabs {
+  set_time_limit(40m)
+  var game = Game.on_empty_prairie()
+  game.pace = :paused
+  click(edit game, :sketch, 50, -7)
+  tab = playing_tab([game])
+  for livery in liveries { tab.click("Call home {livery.name}") }
+  tab.click("Eight times as fast")
+  wait(15s)
+  expect shown(tab).all(it => it == "Kept in the yard") and shown_spare(tab) == 268
+  expect shown_numbers(tab) == [300, 0, 0, 0, 0]
+
+  tab.click("Call home Teal")
+  wait(7500ms)
+  expect shown_numbers(tab)[2..4] == [32, 1]
+  expect shown(tab).map(it => it == "Kept in the yard") == [true, true, true, false, true, true]
+}
+
+test "on the page, a lift can still be taken back after a switch is thrown" with test_tabs {
+  var game = Game()
+  click(edit game, :sketch, 96, -6)
+  play_to(edit game, 400)
+  click(edit game, :lift, 48, -4)
+  play_to(edit game, 520)
+  tab = tab_keeping([game])
+  id = shown(tab).find("In the yard") else panic("none is resting")
+  tab.click("Call home {liveries[id].name}")
+  tab.click("Lift track")
+  click_at(tab, 96, -6)
+  expect shown_spare(tab) == 211 and shown(tab)[id] == "Kept in the yard"
+}
+
+test "on a phone held either way, a switch works by a tap and by the keyboard" with test_tabs {
+  tab = open_blank_tab()
+  tab.add_touch_screen()
+  (width, height) = each((390, 800), (800, 390), (360, 640))
+  tab.resize(width, height)
+  tab.visit("/")
+  tab.tap("Call home Oriole")
+  expect switches(tab) == [false, false, false, false, false, true]
+  expect tab.attribute("Show the whole railway", "aria-pressed") == "true"
+
+  (board, switch) = (tab.bounding_box(css(".board")), tab.bounding_box("Call home Oriole"))
+  expect switch.width > 24 and switch.overlaps(board) and board.x + board.width <= F64(width)
+  expect tab.bounding_boxes(css(".ledger, .toolbar")).all(panel => not panel.overlaps(board))
+
+  // Each train has its name and then its switch.
+  tab.focus(css("canvas"))
+  for _ in 0..12 { tab.press("tab") }
+  expect tab.is_focused("Call home Oriole")
+  tab.press("space")
+  expect switches(tab) == List.filled(6, false)
+
+  tab.tap(css(".board button", showing: "Oriole"))
+  expect tab.attribute(css(".board button", showing: "Oriole"), "aria-pressed") == "true"
+  expect switches(tab) == List.filled(6, false)
+}
