@@ -1,5 +1,6 @@
 import random
 import shading { vec2 }
+import ../calling { cardinal, cardinal_alone }
 import ../commands { Command }
 import ../forging { with_a_slip }
 import ../playing { random_moves }
@@ -78,4 +79,13 @@ fn expect_sound_stock_and_trains(railway: Railway) {
       held.add(spot)
     }
   }
+}
+
+test "a train that's called home keeps its headlamp as it runs on to its place" {
+  var railway = cardinal_alone(4.5).railway, before = Scene {}, after = Scene {}
+  expect railway.trains[cardinal].stage == :outbound and railway.trains[cardinal].speed > 0
+  trains.add_all(edit before, railway)
+  railway.set_called_home(cardinal, true)
+  trains.add_all(edit after, railway)
+  expect after == before
 }
