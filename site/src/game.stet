@@ -93,6 +93,8 @@ fn opening() -> Railway {
 }
 
 pub fn Game.advance(edit self, seconds: F64) {
+  claim never uses Railway.set_called_home
+
   @seconds += seconds
   @ticks_owed += seconds * F64(ticks_per_second * @pace.speed)
   while @ticks_owed >= 0.5 {
@@ -138,6 +140,8 @@ fn Game.tick(edit self) {
 
 // This isn't an order, so the engineer stays in charge, and a lift can still be taken back.
 pub fn Game.set_called_home(edit self, id: TrainId, is_called: Bool) {
+  claim identical(self, Game { ..old self, railway: @railway })
+
   @railway.set_called_home(id, is_called)
 }
 

@@ -20,6 +20,8 @@ fn Railway.clear_trains(edit self) {
     place == (old @dispatcher).runs[id].place or (old self).is_fit_place(id, place)
   }
 
+  claim every id in 0..train_count { @has_left_returner_alone(old self, id) }
+
   loops = routes.open_loops(@plan, @stock)
   var kept_free = Set<Spot>()
   for id in every_train().sorted_by(it => -@trains[it].waited) {
@@ -79,6 +81,8 @@ fn Railway.has_other_train_at_works(self, id: TrainId, errand: Errand) -> Bool {
 // Goes as fast as it can while still being able to stop in its place.
 fn Railway.drive(edit self, id: TrainId) {
   claim identical(@stock, old @stock) and @leaves_others_alone(old self, id)
+  claim @has_heeded_call(old self, id)
+  claim (@trains[id].stage == :resting) == (old @trains[id].stage == :resting)
 
   left = @dispatcher.runs[id].steps_left()
   stoppable = F64(2 * acceleration * left).sqrt().to_int_clamped(0, top_speed)

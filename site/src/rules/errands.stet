@@ -27,7 +27,10 @@ fn Railway.hand_out_errand(edit self) {
 
 // A train that has left its buffers can only turn in its place, so it runs on as far as that.
 fn Railway.give_up_errand(edit self, id: TrainId) {
+  proved require @trains[id].has_errand_to_do()
+
   is_in_yard = @dispatcher.runs[id].place.kind == :yard
+  proof network.yard_is_the_start(@plan, @stock, id, @dispatcher.runs[id])
   @trains[id].waited = 0
   @trains[id].begin(
     if not is_in_yard { :finishing } else if @is_empty(id) { :resting } else { :unloading }
@@ -124,6 +127,7 @@ pub fn Railway.is_at_machine(self, id: TrainId, line: Int) -> Bool {
 // Does a tick of whatever a train does while it's standing.
 fn Railway.attend(edit self, id: TrainId) {
   claim @has_only_attended(old self, id)
+  claim @has_heeded_call(old self, id)
 
   @trains[id].ticks += 1
   (stage, ticks) = (@trains[id].stage, @trains[id].ticks)

@@ -12,7 +12,7 @@ import ./land { townsites }
 import ./towns { Town, granary_size }
 import ./works { Works, is_reachable, lengths_needed, shortfall }
 
-part errands, driving, haulage, saving
+part errands, driving, haulage, homecoming, saving
 
 pub const ticks_per_second = 60
 
@@ -85,14 +85,30 @@ pub fn Railway.new() -> Railway {
 
 // The order has to have been made from the plan as it stands, since a tick may trim that.
 pub fn Railway.obey(edit self, order: Order) {
+  claim @trains == old @trains
+
   @plan.obey(order)
   proof network.trains_survive_replanning(old @plan, @plan, @stock, @dispatcher)
 }
 
 // A train that's called home gives up its errand, and takes no other until it's let go.
 pub fn Railway.set_called_home(edit self, id: TrainId, is_called: Bool) {
-  @trains[id].is_called_home = is_called
+  claim @trains[id].is_called_home == is_called
+  claim is_called or @trains[id] == Train { ..old @trains[id], is_called_home: false }
+
+  // One that's at its buffers stays there, and nothing that it carries is lost.
+  claim if is_called
+      and old @trains[id].stage != :finishing
+      and @dispatcher.runs[id].is_at_buffers(id) {
+    @trains[id].stage is :unloading | :resting
+  }
+
+  claim @trains[id].grain == old @trains[id].grain
+  claim every other in 0..train_count { other == id or @trains[other] == (old @trains)[other] }
+  claim identical(self, Railway { ..old self, trains: @trains })
+
   if is_called and @trains[id].has_errand_to_do() { @give_up_errand(id) }
+  @trains[id].is_called_home = is_called
 }
 
 // The rails that will be left once all the work is done. It's negative if there aren't enough.
@@ -102,6 +118,7 @@ pub fn Railway.towns_reached(self) -> Int { @towns.count(town => town.has_been_r
 
 pub fn Railway.tick(edit self) {
   claim never uses Dispatcher.clear except [Railway.clear_trains]
+  claim every id in 0..train_count { @has_heeded_call(old self, id) }
 
   @works.step(edit @plan, edit @stock, @dispatcher)
   if @ticks % ticks_per_round == 0 {
@@ -113,6 +130,8 @@ pub fn Railway.tick(edit self) {
   for id in 0..train_count {
     invariant @has_only_hauled(old @stock)
     invariant every later in id..train_count { @stock.loads[later] == (old @stock).loads[later] }
+    invariant every other in 0..train_count { @has_heeded_call(old self, other) }
+    invariant every later in id..train_count { @has_left_returner_alone(old self, later) }
 
     spec undriven = self
     @drive(id)
