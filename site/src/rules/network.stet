@@ -332,10 +332,4 @@ pub proof fn train_survives_turning(
 pub proof fn yard_is_the_start(plan: Plan, stock: Stock, train: TrainId, run: Run) {
   require is_on_track(plan, stock, train, run)
   claim if run.is_outbound and run.place.kind == :yard { run.is_at_buffers(train) }
-
-  if run.is_outbound and run.place.kind == :yard {
-    first = run.held.size - train_lengths
-    prove run.held[first] == run.place.lengths[0]
-    prove first == 0 or leads_out_to(plan, run.held[first - 1].spot, run.held[first].spot)
-  }
 }

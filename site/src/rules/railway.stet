@@ -130,6 +130,8 @@ pub fn Railway.tick(edit self) {
   for id in 0..train_count {
     invariant @has_only_hauled(old @stock)
     invariant every later in id..train_count { @stock.loads[later] == (old @stock).loads[later] }
+
+    // A returning train's tick is all in its own turn of this loop.
     invariant every other in 0..train_count { @has_heeded_call(old self, other) }
     invariant every later in id..train_count { @has_left_returner_alone(old self, later) }
 
