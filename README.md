@@ -37,7 +37,7 @@ Each train on the board has a **Call home** switch, which starts off. You may ca
 
 ### What a file edited by hand can get past
 
-A save is JSON, with no signature. It's checked for the proved rules of rails and track, that each train has its own reserved track and faces the right way for its stage, that each line runs on from its fork in whole lengths and gentle curves, and that counts are in range and the grain adds up. So an edit can still:
+A save is JSON, with no signature. It's checked for the proved rules of rails and track, that each train has its own reserved track and faces the right way for its stage, that none is both called home and at work, that each line runs on from its fork in whole lengths and gentle curves, and that counts are in range and the grain adds up. So an edit can still:
 
 - change the name, the clock, the scars, the towns reached and the grain, or move rails between the heap, wagons, decks and the ground, so long as they add up
 - lay track over lakes, buttes, the port or other lines, where trains will then seem to collide, since their lengths have different names
@@ -81,6 +81,12 @@ Each file that's named here is in site/src/rules, apart from the last three.
 - Clearing or moving a train doesn't change which way it faces, and turning it does. It faces the port just while it's going home.
 - When a grain train comes to load a wagon, and its town has lost its stop, it loads nothing and gives up its work. How soon that comes is only tested.
 
+**Calling home** (homecoming.stet, and the claims on Railway)
+
+- A train that's called home takes no errand, and takes on no rails or grain. It only gives up what it carries at its own buffers, and only comes to rest once it's empty. Once it's unloading or resting there, it doesn't move. That it gets there is only tested.
+- One that's let go on its way home is held to all of that until it rests.
+- Throwing a switch moves no train, rail or grain, and changes no other train. It leaves the plan, the engineer's switch and the lift that can be taken back as they were. No tick or order changes a switch, and the engineer's play doesn't throw one.
+
 **Sketches** (survey.stet)
 
 - Each new joint of a sketch is on open land. From the fifth on, each is at least two lengths from every joint that was already planned, and from the sketch's own, apart from the three just behind it.
@@ -108,6 +114,9 @@ Most of these are checked on the map, by watching random games and four hours of
 - A town's stop is in the town. Grain is only loaded there, and only unloaded in the yard.
 - A grain train whose town is cut off loads nothing more, and stands for two seconds at most before it turns for home. A town finds out within a sixth of a second.
 - Trains don't get stuck: the dispatcher accepts the routes that they ask for, one train at a time is at each work site, all the work that the heap can pay for gets done, and every train gets home.
+- A train that's called gets home, and one that's let go takes errands again. Others pick up what it dropped, and one train is enough for all the work that the heap can pay for.
+- With no train called, the engineer's first 15 minutes have the same figures, and each train the same waits, as before there were switches.
+- The board says the right thing of a called train, and its switches work by keyboard and on a phone, where it covers no other panel.
 - A way is found to every town, however short the main line is. The survey's claims would let it refuse every sketch.
 - A line that's cut at a fork can be carried on from its own end.
 - A second click takes back a lift, a sketch is built as it's shown, and Enter does what a click does.

@@ -79,6 +79,17 @@ test "each switch starts off, calls its own train, and is saved at once" with te
   expect not kept_game(tab, "Railway 1").railway.trains[5].is_called_home
 }
 
+test "trains that only move don't have the railway saved at every frame" with test_tabs {
+  set_time_limit(40m)
+  tab = playing_tab([Game()])
+  tab.click("Call home Bluebird")
+  saved_at = kept_game(tab, "Railway 1").seconds
+  wait(3s)
+  expect kept_game(tab, "Railway 1").seconds == saved_at
+  wait(2s)
+  expect kept_game(tab, "Railway 1").seconds > saved_at
+}
+
 test "another railway has its own switches" with test_tabs {
   tab = tab_keeping([Game(), cardinal_alone(0)])
   tab.click("Call home Cardinal")
