@@ -58,13 +58,13 @@ Play from such a file may later reach a state that these checks refuse, and its 
 
 ### Proved
 
-Each file that's named here is in site/src/rules, apart from the last three.
+The game moves on in *ticks*, sixty to a second, and an *order* is a sketch, a siding, a lift, or taking a lift back. Track is laid in *lengths* of one rail, which meet at *joints*. A train *holds* the track that's reserved for it, and the far end of that is its *place*. The files are in site/src/rules, unless another folder is named.
 
 **Rails** (stock.stet and haulage.stet)
 
 - The rails in the heap, on wagons and in the ground always add up to 300, and none of those counts is negative.
-- Each move takes one rail from the heap, a train, a machine's deck or the ground, gives one to the next of those or the one before, and leaves every other count alone. A move is refused just when there's no rail to take, or no room for it.
-- In any tick or order, the heap gains or loses just what's handed over by trains that stand at their buffers in the yard. A line gains or loses just what's handed over by trains that were sent to it, and are within four lengths of its end of track (for a siding, of the stop beside its loop). No other train's load changes.
+- Rails move one at a time: between the heap and a train, a train and a machine's deck, or a deck and the ground. A move changes no other count, and is refused just when there's no rail to take, or no room for it.
+- The heap only trades rails with trains that stand at their buffers in the yard. A line only trades them with trains that were sent to it, and are within four lengths of its end of track (for a siding, of the stop beside it). No other train gains or loses a rail.
 
 **Track** (network.stet, and the claims on Railway)
 
@@ -76,28 +76,32 @@ Each file that's named here is in site/src/rules, apart from the last three.
 
 - A train is always wholly on track that's reserved for it, and that track ends in a place that's long enough for the whole train.
 - That place is its own road in the yard, a finished siding, or its work. A siding isn't closed while it's a train's place. When a train is sent to its work, that's at the end of track (for a siding, beside its loop), up to a trainload short of it for lifting, or at its town's stop.
-- The dispatcher reserves a way and the place at its far end together, or not at all. It agrees just when the way carries on from the train over laid track, ends in that place, and is held by no other train, and a place that's called a siding or the yard really is one.
+- The dispatcher reserves a way and the place at its far end together, or not at all. It agrees just when the way is free, and leads from the train over laid track to that place. A place that's said to be a siding or the yard has to be one.
 - No two trains ever hold the same length of track, or lengths that are marked as too close to pass.
-- Clearing or moving a train doesn't change which way it faces, and turning it does. It faces the port just while it's going home.
-- When a grain train comes to load a wagon, and its town has lost its stop, it loads nothing and gives up its work. How soon that comes is only tested.
+- Reserving track for a train or moving it doesn't change which way it faces, and turning it does. It faces the port just while it's going home.
+- A grain train that's about to load a wagon gives up instead, if its town is marked as cut off. How soon that happens is only tested.
 
 **Calling home** (homecoming.stet, and the claims on Railway)
 
-- A train that's called home takes no errand, and takes on no rails or grain. It only gives up what it carries at its own buffers, and only comes to rest once it's empty. Once it's unloading or resting there, it doesn't move. That it gets there is only tested.
-- One that's let go on its way home is held to all of that until it rests.
-- Throwing a switch moves no train, rail or grain, and changes no other train. It leaves the plan, the engineer's switch and the lift that can be taken back as they were. No tick or order changes a switch, and the engineer's play doesn't throw one.
+- A train that's called home takes no errand, and takes on no rails or grain. It only unloads at its own buffers, and once it's unloading or kept there, it doesn't move. That it gets there is only tested.
+- It's only kept in the yard once it's empty. That's proved of a train that has to come home, and only tested of one that's called while it stands loaded at its buffers.
+- One that's let go on its way home keeps to all of that until it's home and unloaded.
+- Calling a train or letting it go moves no train, rail or grain, and changes no other train. It leaves the plan, the engineer's switch and the lift that can be taken back as they were. That a switch on the board does just this, to its own train, is only tested.
+- No tick or order changes a train's switch, and the engineer never throws one.
 
 **Sketches** (survey.stet)
 
 - Each new joint of a sketch is on open land. From the fifth on, each is at least two lengths from every joint that was already planned, and from the sketch's own, apart from the three just behind it.
 - No joint of a siding is on the river. Those of its loop are on open land, and at least 1.2 lengths from all other joints but those of the stretch that it lies beside.
 
-**Saves** (saving.stet, and saves.stet, session.stet and app.stet in site/src)
+**Saves** (saving.stet, and in site/src, saves.stet, session.stet and app.stet)
 
 - Whatever a file or the browser holds, a railway that's read from it has 300 rails, all on lines that are joined to the port, and each train holds its own unbroken run of laid track. That's checked on every reading, and it's the check that's proved. No railway that play can reach breaks those rules.
-- A tab only writes the save of the railway that it has in play, and only if it has just found that save as it last read or wrote it. It doesn't write if it has stopped, or finds that another tab has opened the railway. It only adds one if it has just found room.
-- After a save, the railway counts as saved just if the browser stored it. A save is tried before the railway in play is left for another from the list.
-- A railway is only removed after a confirmation, and never by a tab that has it in play. Only shelf.stet writes to Stet's storage.
+- A tab only writes the save of the railway that it has in play, and first checks that nothing else has changed that save. It doesn't write if it has stopped, or finds that another tab has opened the railway. It only adds a railway if it has just found room.
+- A save counts as made just if the browser stored it. That it holds the railway as it is now is only tested.
+- A save is tried before you leave a railway for another from the list. That you're asked if it fails isn't proved, and REVIEWS.md has a case where you aren't.
+- A railway is only deleted after you confirm, and never by a tab that has it in play. That it's the one you chose is only tested.
+- Only shelf.stet writes to Stet's storage.
 
 ### Where the proofs stop
 
