@@ -33,3 +33,51 @@ Two bugs, both seen in the built page in headless Chromium. I found none in the 
 - A drag of 1,364 rails round the whole map and a reload, the keys after a click on a switch, and the panels in a dozen window sizes.
 
 I had no real GPU or phone, and no browser but Chromium. I didn't try two tabs racing within milliseconds, or a killed browser.
+
+## 2027-01-08, second review, at 00f506a
+
+Four more bugs, each seen in the built page in headless Chromium, with real mouse and touch events. The code hasn't changed since the review above, so I didn't try its two again. I found none in the count of rails or the dispatcher.
+
+### Bugs, worst first
+
+**1. A double click on Open gives an order in the railway that it opens.** That's saved at once, and a lift that could be taken back is lost for good.
+
+- **Input.** On a first visit at 1280 × 800, pause, and Lift at (48, −4), which leaves 261 to spare. Play for a second, and pause. Choose Railways, and New on empty prairie. Choose Railways again, and double-click the middle of Railway 1's Open, with 120 ms between the clicks.
+- **Right answer.** Railway 1 opens as it was left, as it does after one click: 261 to spare, and a Lift click at (48, −4) brings that back to 234. The player pressed a button, and never meant to click the map.
+- **What it did.** It opened with a new branch of 30 rails, and 231 to spare. A Lift click at (48, −4) lifted one more rail, and the 27 that were given up couldn't be brought back.
+- A double click on Copy, either New, or Help's Close also sketches a line, of 10 to 42 rails in my tries, and turns the engineer off if it was on. So does a double tap on Open at 390 × 800. One on Delete is safe, even where the question's own Delete comes up under the pointer.
+
+**2. At 8×, riding along leaves the train out of the window.**
+
+- **Input.** On empty prairie at 960 × 600, call home all but Cardinal, and click at (96, −6). Choose 8×, and click Cardinal's name. Look when 60 rails are in the ground and it's on its way out.
+- **Right answer.** Cardinal is in view, as it always is at 1× and 3×. README.md says to "click a train's name to ride along", and 8× is one of the three speeds.
+- **What it did.** The window showed empty track and a little smoke, with Cardinal marked as followed and "Out with 12 rails". In a test of minutes 10 to 25 of the engineer's play, at 60 frames a second, all of Cardinal was out of a 1280 × 800 window in 59% of the frames in which it moved, for up to 2.8 seconds at a time. At 390 × 800 it was 57%.
+
+**3. Reloading one window sometimes takes a different railway from another window, and stops it.**
+
+- **Input.** Have two windows showing side by side, with Railway 2 playing in the first, and Railway 1 paused and untouched in the second. Reload the first, again and again.
+- **Right answer.** The first opens Railway 2 each time, since that was last played, and the second is left alone. The ticket "Keep my railways" says that "tabs with different railways don't disturb each other".
+- **What it did.** In 7 of 60 reloads, the first opened Railway 1, and the second stopped, saying that another tab had opened it. Neither railway was lost.
+
+**4. A Lift click near the start of a line also gives up a branch that's nearer the port than the click.**
+
+- **Input.** On a first visit, pause, and drag straight from (23, 0.2) to (34, −14), which gives a branch of 19 rails from the main line's joint 4. Lift at (25, 0.5), which is joint 6, two lengths past that fork.
+- **Right answer.** The branch stays, with the main line as far as its fork. README.md says that a click takes a line up "from there outward". A click at (26, 0.5) does keep the branch.
+- **What it did.** It gave up the whole railway, which left 300 to spare. A second click can take that back.
+
+### For the owner to decide
+
+- **Should the view hold still while a lift can be taken back?** The hint says "Click it again to keep it", but track that was only sketched goes at once, and the whole view zooms in. On empty prairie, click at (96, −6), and let the view rest. Lift at (59, 1.5), and click again a second later without moving the mouse. That's now joint 20, so 20 more lengths are given up, and the first 38 can't be brought back.
+- **Should a click be refused if the only way is a long loop?** From the opening, a click at (24, 4), under four lengths from the main line, orders 45 rails. A click's way isn't shown beforehand.
+- **Should Help open at its top?** At 390 × 664 and 800 × 390 it opens scrolled to the end, past its title and what the game is about.
+- **Do tabs need a lock?** README.md names this gap, and I had to time the clicks by script to reach it. With seven kept, two tabs that each add a railway at the same moment keep nine, two of them named "Railway 8". When one tab took a railway back within 3 ms of the other saving it, both stopped in 10 of 30 tries. Take it back then worked.
+
+### What I tried, and found nothing in
+
+- 600 random games of 120 moves, aimed at forks, sidings' ends, cuts and ends of track, often with no tick between orders. The save was read back after every move, and its checks were run after every tick. Then the work was finished, and each train got home.
+- Drags over a panel and out of the window, the right and middle buttons, both buttons at once, a tap with two fingers, and Escape four times on a stopped tab.
+- Ten odd names, such as 30 emoji, markup, invisible characters and half a surrogate pair.
+- Back after leaving the page, with and without another tab playing meanwhile. Storage blocked in the browser's settings. The GPU's device destroyed twice. Windows from 1 × 1 to 5120 × 1440.
+- Killing the browser, twice, lost 24 and 12 seconds of watching, which is within README.md's minute. In half an hour of the engineer's play, at 8×, the page's JavaScript memory went from 7 to 8 MB.
+
+I had no real GPU or phone, and no browser but Chromium. Most runs had drawing turned off, for speed.
