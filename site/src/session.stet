@@ -27,6 +27,13 @@ pub type Session {
   kept: Text? = none,
   opened_by: Text? = none,
 }
+  // Play that's at risk stays so until it's stored, deleted, or left for another railway.
+  claim every pub method except [take_back, switch_to, add] {
+    not (old @standing).is_at_risk
+      or @standing.is_at_risk
+      or @standing == :deleted
+      or shelf.store returned true
+  }
 
 fn new_id() -> Text { "{uuid.v4(Random.bytes(16))}" }
 
@@ -99,6 +106,11 @@ pub fn Session.save(edit self) {
 
   // It says that the railway is saved just when the browser has stored it.
   claim (@standing == :saved) == shelf.store returned true
+
+  // Whatever keeps it from storing new play, that play is at risk, unless it's been deleted.
+  claim if not (old @standing).has_stopped and @text() != @kept {
+    @standing.is_at_risk or @standing == :deleted
+  }
 
   @look_for_changes()
   if @standing.has_stopped { return }

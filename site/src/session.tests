@@ -11,10 +11,12 @@ const steps: List<Step> = [
 // Three tabs share a browser, and none hears of the others' work until it next saves. `owners` has
 // the tab that opened each railway last, unless the browser was refusing to record that. Each
 // stretch of watching lasts a different power of two, so a save's total says which of them it has.
+// `owed` has the stretches that each session, by its token, had watched when it last tried to save.
 data Desk {
   tabs: List<Session>,
   owners: Map<Text, Int?>,
   deleted: Set<Text> = Set(),
+  owed: Map<Text, Int> = Map(),
   stretch: Int = 1,
 }
 
@@ -30,7 +32,10 @@ fn Desk.take_step(edit self, at: Int, step: Step, chosen: Str) {
       tab.game.advance(F64(@stretch))
       @stretch *= 2
     }
-    :save => tab.save()
+    :save => {
+      @owed[tab.token] = tab.game.seconds.to_int_clamped()
+      tab.save()
+    }
     :reload => {
       tab.save()
       tab = Session()
@@ -58,6 +63,12 @@ fn Desk.check_step(edit self, at: Int, step: Step, choice: Int, is_full: Bool) {
     earlier = stretches_in(text) else panic("a damaged railway was overwritten")
     later = stretches_in(now) else panic("a save can't be read")
     expect id == played and (earlier & later) == earlier and (@owners[id] else at) == at
+  }
+
+  // Play that couldn't be saved is known to be at risk, whatever else has happened since.
+  if not @deleted.has(tab.id) and @owed.get(tab.token) is some(owed) {
+    stored = stretches_in(tab.kept else "") else 0
+    expect (stored & owed) == owed or tab.standing.is_at_risk
   }
 
   if tab.token != token {
