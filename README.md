@@ -32,8 +32,9 @@ Each train on the board has a **Call home** switch, which starts off. You may ca
 - **Saving.** The railway in play is saved in the browser after each order, when the speed, the engineer's switch or a train's changes, when the page is hidden or left, and every four seconds of watching. The page opens with the readable railway that was last played, and no time passes while one is put away. The view, the tool, the smoke and the bison start afresh.
 - **Railways** lists up to eight, last played first, and play stands still while it's open. There you can open, copy, rename, download or delete one, start a new one from the opening or from empty prairie, or open a file. With eight kept, adding another is refused. A new railway or a copy is "Railway N", with the lowest free number. A name has 1 to 30 characters, not all blank, and two railways may share one.
 - **Damage.** A file that's cut short, isn't a railway, or breaks a rule of rails, track or trains is refused. A kept railway like that is marked as damaged, counts among the eight, and can only be downloaded or deleted. If that happens to the save of the railway in play, play stops.
-- **If the browser won't store a save,** the earlier one stays, play goes on, and a notice shows until a save works. You're asked before you leave that railway for another. It's the same if the page opens with eight damaged railways, until you delete one.
-- **Two tabs.** A railway belongs to the tab that opened it last. The other stops, and offers to take it back from its latest save. It stops too if the railway is deleted. A tab that has stopped can still download the railway as it had it.
+- **If the browser won't store a save,** the earlier one stays, play goes on, and a notice shows until a save works. It's the same if the page opens with eight damaged railways, until you delete one.
+- **Unsaved play** is play that a save has failed to keep, or whose save has been damaged. A tab that stops with any says so. You're asked before you leave it for another railway or take its own back, and the browser asks before a reload or closing. A last save is tried first, and nothing asks if that works or the railway has been deleted.
+- **Two tabs.** A railway belongs to the tab that opened it last. The other stops, and offers to take it back from its latest save. It stops too if the railway is deleted. If its last save worked, it asks nothing about the few seconds of watching since. A tab that has stopped can still download the railway as it had it.
 
 ### What a file edited by hand can get past
 
@@ -48,7 +49,7 @@ Play from such a file may later reach a state that these checks refuse, and its 
 
 ## Limits
 
-- Railways are kept in the browser's local storage, so clearing the site's data loses them. Eight of six hours each take about 1.2 million characters. A browser that's killed may lose its last minute of saves.
+- Railways are kept in the browser's local storage, so clearing the site's data loses them. Eight of six hours each take about 1.2 million characters. A browser that's killed may lose its last minute of saves, and a phone's may close a page that has unsaved play without asking.
 - A browser has no lock on that storage. If one tab saves within a few milliseconds of another opening or deleting the same railway, it may not notice in time.
 - A file is refused if it's over 10 MB, or has more track than the map has room for. A plan that nearly fills the map plays slowly.
 - The latest 4,000 scars are kept, which is about six hours of the engineer's play at 1×.
@@ -99,7 +100,8 @@ The game moves on in *ticks*, sixty to a second, and an *order* is a sketch, a s
 - Whatever a file or the browser holds, a railway that's read from it has 300 rails, all on lines that are joined to the port, and each train holds its own unbroken run of laid track. That's checked on every reading, and it's the check that's proved. No railway that play can reach breaks those rules.
 - A tab only writes the save of the railway that it has in play, and first checks that nothing else has changed that save. It doesn't write if it has stopped, or finds that another tab has opened the railway. It only adds a railway if it has just found room.
 - A save counts as made just if the browser stored it. That it holds the railway as it is now is only tested.
-- A save is tried before you leave a railway for another from the list. That you're asked if it fails isn't proved, and REVIEWS.md has a case where you aren't.
+- If a save fails to keep new play, for whatever reason, that play is marked as unsaved. The mark stays until a save works, or the railway is deleted or left.
+- A save is tried before you leave a railway for another from the list. If its play is then marked as unsaved, it's only left once you've said yes to a question, and the same goes for taking it back. What the question says, that nothing else asks, and that the browser asks before a reload or closing, are only tested.
 - A railway is only deleted after you confirm, and never by a tab that has it in play. That it's the one you chose is only tested.
 - Only shelf.stet writes to Stet's storage.
 
@@ -132,7 +134,7 @@ Most of these are checked on the map, by watching random games and four hours of
 - In the whole view, laid track stands out more than a scar does, and in another color, by night, at dawn and by day.
 - A railway that's saved and opened again goes on exactly as it would have. That's within one browser, since another's sines may differ in their last digits, and so in time may its survey.
 - The other checks on a save (inspection.stet) refuse no real game, and what gets past them can be played and drawn.
-- With three tabs acting at random, on storage that fills up and is damaged, no kept railway is lost, set back or brought back.
+- With three tabs acting at random, on storage that fills up and is damaged, no kept railway is lost, set back or brought back, and each tab knows of its unsaved play.
 - Saves are made when they should be, the notices show, and the list gives the right figures and works by keyboard and on a phone. In headless Chromium, with nothing drawn, a six-hour railway took 4 to 7 ms to save and 50 ms to open, and a list of eight took 0.2 s.
 - The picture shows the land, track, trains, reserved places, loads, heap, machines, scars, towns, signals, smoke, bison and lamps in their places, and the panels give the right numbers. It has only been run on a software GPU.
 

@@ -102,16 +102,25 @@ task save_often {
     @stands_still
 
   loop {
-    if Window.is_visible() or @session.standing != :saved { @session.save() }
+    save_if_needed()
     await sleep(time_between_saves)
   }
 }
 
-// A hidden tab has been saved already, and closing it doesn't make its railway the last played.
 task save_on_leaving {
   document.on_visibilitychange(_ => @session.save())
-  window.on_pagehide(_ => if Window.is_visible() or @session.standing != :saved { @session.save() })
+  window.on_pagehide(_ => save_if_needed())
+  window.on_beforeunload(event => {
+    save_if_needed()
+    if @session.standing.is_at_risk { event.prevent_default() }
+  })
+
   await until false
+}
+
+// A hidden tab has been saved already, and saving it again would make its railway the last played.
+fn save_if_needed() {
+  if Window.is_visible() or @session.standing != :saved { @session.save() }
 }
 
 // Where the panels lie over the map.

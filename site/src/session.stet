@@ -5,15 +5,18 @@ import ./saves { Name, Save }
 import ./shelf { Label }
 
 // How a session stands with what the browser keeps. Once it has stopped, it saves nothing more. Its
-// railway is at risk if leaving would lose play that no other tab has taken over.
+// railway is at risk if leaving would lose play that couldn't be saved, or whose save is damaged.
 pub table Standing | has_stopped: Bool | is_at_risk: Bool {
   saved            | false             | false
   refused          | false             | true
   no_room          | false             | true
   taken            | true              | false
+  taken_unsaved    | true              | true
   deleted          | true              | false
   damaged          | true              | true
 }
+
+pub fn Standing.is_taken(self) -> Bool { self is :taken | :taken_unsaved }
 
 // `id` is the railway's, and `token` is the session's own. `kept` is the save as this session last
 // read or wrote it. `opened_by` is the label's in the same way, so it's the token unless the
@@ -112,7 +115,9 @@ pub fn Session.save(edit self) {
     @standing.is_at_risk or @standing == :deleted
   }
 
+  had_stopped = @standing.has_stopped
   @look_for_changes()
+  if @standing == :taken and not had_stopped and @text() != @kept { @standing = :taken_unsaved }
   if @standing.has_stopped { return }
 
   if @kept is none and not shelf.has_room() {
@@ -134,14 +139,15 @@ pub fn Session.save(edit self) {
 pub fn Session.look_for_changes(edit self) {
   (found, label) = (shelf.text(@id), shelf.label(@id))
   if label is some(it) { @name = it.name }
+  taken: Standing = if @standing.is_at_risk { :taken_unsaved } else { :taken }
   if found is none and @kept is not none {
     @standing = :deleted
   } else if @standing.has_stopped {
     return
   } else if label?.opened_by is some(opener) and opener != @opened_by {
-    @standing = :taken
+    @standing = taken
   } else if found is some(text) and found != @kept {
-    @standing = if saves.read(text) is none { :damaged } else { :taken }
+    @standing = if saves.read(text) is none { :damaged } else { taken }
   }
 }
 

@@ -44,7 +44,7 @@ fn Desk.take_step(edit self, at: Int, step: Step, chosen: Str) {
     :add => expect tab.add(none, Game.on_empty_prairie()) or shelf.ids().size == 8
     :rename => _ = tab.rename(chosen, "Renamed")
     :delete => if shelf.ids().size > 1 and tab.delete(chosen) { @deleted.add(chosen) }
-    :take_back => if tab.standing == :taken { tab.take_back() }
+    :take_back => if tab.standing.is_taken() { tab.take_back() }
     :damage => _ = shelf.store(chosen, "[{@stretch}")
   }
 }

@@ -6,9 +6,20 @@ pub table trouble(standing: Standing) -> Str {
   :saved   => ""
   :refused => "The browser won't store this railway, so it isn't saved."
   :no_room => "This railway isn't saved, since there's no room. Delete another from Railways."
-  :taken   => "This railway has been opened in another tab, so play has stopped here."
+  :taken or :taken_unsaved => "This railway has been opened in another tab, so play has stopped here."
   :deleted => "This railway has been deleted, so play has stopped."
   :damaged => "This railway's save has been damaged, so play has stopped."
+}
+
+pub const unsaved_play = "This tab has play that isn't saved."
+
+pub fn agrees_to_leave(name: Str) -> Bool {
+  await dialog.confirm(
+    "Leave “{name}” unsaved?",
+    detail: "All that's happened since its last save will be lost, unless you download it first.",
+    accept: "Leave it",
+    is_destructive: true,
+  )
 }
 
 pub fn download(name: Str, text: Str) {
@@ -28,17 +39,25 @@ pub view Unsaved(session: Session) {
 // There's no game to go back to, so Escape does nothing. It may open under a key that was meant for
 // the map, so no button has the focus.
 pub view Stopped(edit session: Session, on.railways) {
+  action take_back() {
+    skip if running
+
+    if @session.standing.is_at_risk and not await agrees_to_leave(@session.name) { return }
+    @session.take_back()
+  }
+
   <AlertDialog class="stopped" aria-label="Play has stopped" on.close={}>
     <h2 tabindex="-1" autofocus>{@session.name}</h2>
     <p>{trouble(@session.standing)}</p>
-    if @session.standing == :taken { <p>"You can take it back, from its latest save."</p> }
+    if @session.standing.is_at_risk { <p>{unsaved_play}</p> }
+    if @session.standing.is_taken() { <p>"You can take it back, from its latest save."</p> }
     <footer>
       <button on.click={download(@session.name, @session.text())}>
         "Download it as it was here"
       </button>
       <button on.click={on.railways()}>"Choose a railway"</button>
-      if @session.standing == :taken {
-        <button class="primary" on.click={@session.take_back()}>"Take it back"</button>
+      if @session.standing.is_taken() {
+        <button class="primary" on.click={take_back()}>"Take it back"</button>
       }
     </footer>
   </AlertDialog>

@@ -9,7 +9,7 @@ import ../rules/land { townsites }
 import ../saves { Name, longest_name }
 import ../session { Session }
 import ../shelf { most_railways }
-import ./notices { Unsaved, download, trouble }
+import ./notices { Unsaved, agrees_to_leave, download, trouble, unsaved_play }
 import ./thumbnail { Outline, Thumbnail }
 
 // A damaged railway has no summary.
@@ -64,21 +64,13 @@ pub view Railways(edit session: Session, on.close) {
     @listed = entries(@session)
   }
 
-  fn may_leave() -> Bool {
-    @session.save()
-    if not @session.standing.is_at_risk { return true }
-    await dialog.confirm(
-      "Leave “{@session.name}” unsaved?",
-      detail: "All that's happened since its last save will be lost, unless you download it first.",
-      accept: "Leave it",
-      is_destructive: true,
-    )
-  }
-
   action open(id: Text) {
     skip if running
 
-    if not @session.is_playing(id) and not await may_leave() { return }
+    // This save may find that the railway is no longer in play here.
+    @session.save()
+    would_lose_play = @session.standing.is_at_risk and not @session.is_playing(id)
+    if would_lose_play and not await agrees_to_leave(@session.name) { return }
     if @session.switch_to(id) { return await on.close() }
     refuse(unreadable)
     refresh()
@@ -87,7 +79,9 @@ pub view Railways(edit session: Session, on.close) {
   action add(name: Name?, game: Game) {
     skip if running
 
-    if shelf.has_room() and not await may_leave() { return }
+    if not shelf.has_room() { return refuse(no_room) }
+    @session.save()
+    if @session.standing.is_at_risk and not await agrees_to_leave(@session.name) { return }
     if @session.add(name, game) { await on.close() } else { refuse(no_room) }
   }
 
@@ -136,6 +130,7 @@ pub view Railways(edit session: Session, on.close) {
     <Unsaved session={@session}/>
     if @session.standing.has_stopped {
       <p class="alert warning" role="alert">{trouble(@session.standing)}</p>
+      if @session.standing.is_at_risk { <p class="alert warning">{unsaved_play}</p> }
     }
     <div class="row">
       <button on.click={add(none, Game())}><Icon name={icons.plus}/>"New from the opening"</button>
