@@ -13,6 +13,7 @@ A port holds 300 rails beside a wide prairie. You sketch a railway, and a machin
 - **The whole view** fits the port and all of the plan into the part of the window that the panels leave clear, or into the whole window if they leave no gap of 80 pixels. You can zoom out by hand until that part has the whole map. The country beyond the map can be seen but not built on.
 - **Names** stand beside their towns, off laid and planned track, the port, the panels, other towns and each other. One that has no such place shrinks, or is left out until you zoom in. They only move when the view or the plan does.
 - **At night** the rails gleam on a dark bed, and scars fade into the grass, so that laid track can be followed at any hour.
+- **A double click** on a button never reaches the map. A click or tap does nothing if it's within half a second and 30 pixels of one that closed a dialog, with no other control pressed between them. One on the map does nothing as soon after a toast is dismissed there. Drags and keys work at once.
 - **By keyboard:** Tab to the map, and move it with the arrow keys, + and −. Enter clicks in the ring at its middle.
 
 A "rail" is one length of track with its ties. A machine's deck counts as a wagon. Where other track leaves no room for a machine, its gang works by hand, and takes just as long. The yard belongs to the port, and isn't among the 300. You may plan more than the heap can build, and that work then waits until you lift something.
@@ -126,6 +127,7 @@ Most of these are checked on the map, by watching random games and four hours of
 - A way is found to every town, however short the main line is. The survey's claims would let it refuse every sketch.
 - A line that's cut at a fork can be carried on from its own end.
 - A second click takes back a lift, a sketch is built as it's shown, and Enter does what a click does.
+- No double click or tap on any button gives an order, and a click that's later or farther off still does.
 - No machine, raft, stack, worker or buffer stop stands where a train could run, and no boom or rail in hand is over another line. Only a rail on the hoist, between a train and the stack, may pass over one.
 - No line crosses itself or another, with turnouts, sidings and lines that were carried on from a fork included.
 - Sidings get a long line built sooner, and each length that's lifted leaves a scar.
@@ -140,6 +142,6 @@ Most of these are checked on the map, by watching random games and four hours of
 
 ## The code
 
-It's all in site/src. rules/ is the railway, starting at railway.stet, picture/ draws it, and panels/ has what lies over the map. game.stet joins the railway to the clock and the pointer. saves.stet turns a game into text, shelf.stet keeps those in the browser, and session.stet has the one that's in play. saved/ records their format.
+It's all in site/src. rules/ is the railway, starting at railway.stet, picture/ draws it, and panels/ has what lies over the map. game.stet joins the railway to the clock and the pointer, and stray_clicks.stet keeps a double click off the map. saves.stet turns a game into text, shelf.stet keeps those in the browser, and session.stet has the one that's in play. saved/ records their format.
 
 The page uses Stet's look, icons, dialog, toasts, tooltips, shortcuts, uploads' file button and extra/gestures. It leaves extra/zoomable, which enlarges a finished picture, because this map is drawn afresh at each scale and a drag on it may be a sketch. It leaves extra/data_table, because the list is eight cards in one order, with no columns to sort. It leaves storage's slots and records, because a slot saves over damaged text, and records can't be written as the page is left or tell which tab has one.

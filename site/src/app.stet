@@ -22,6 +22,7 @@ import ./panels/toolbar { Toolbar }
 import ./picture/picture { Picture }
 import ./session { Session }
 import ./shelf
+import ./stray_clicks
 
 // With the time that a timer may be late, this is still under five seconds.
 const time_between_saves = 4s
@@ -37,6 +38,7 @@ claim never uses Session.open except [Session.new, Session.take_back, Session.sw
 claim never uses Session.start except [Session.new, Session.add]
 claim before Session.take_back(left) { may_be_lost(left) }
 claim before Session.add(left, _, _) { Session.save called and may_be_lost(left) }
+
 claim before Session.switch_to(left, id) {
   Session.save called and (stays(left, id) or may_be_lost(left))
 }
@@ -148,11 +150,24 @@ fn press_key_on_map(event: KeyEvent) {
   if event.key.starts_with("Arrow") { @session.game.point_at_middle() }
 }
 
+fn release_on_map(event: PointerEvent) {
+  if stray_clicks.is_stray(event) {
+    @session.game.cancel(event)
+  } else {
+    @session.game.release(event)
+  }
+}
+
 view Page() {
   var shows_help = false
   live other_tabs = storage.watch(shelf.prefix, on.outside_change: @session.look_for_changes())
 
-  <main class="light" on.keydown={press_key(event)}>
+  <main
+    class="light"
+    on.keydown={press_key(event)}
+    on.pointerdown={stray_clicks.hear_press(event)}
+    on.pointerup={stray_clicks.hear_release(event)}
+  >
     <canvas
       role="application"
       tabindex="0"
@@ -162,7 +177,7 @@ view Page() {
       on.blur={@session.game.stop_pointing()}
       on.pointerdown={@session.game.press(event)}
       on.pointermove={@session.game.move(event)}
-      on.pointerup={@session.game.release(event)}
+      on.pointerup={release_on_map(event)}
       on.pointercancel={@session.game.cancel(event)}
       on.pointerleave={@session.game.cancel(event)}
       on.wheel.prevent={@session.game.pan(gestures.wheel(event, always_zooms: true))}

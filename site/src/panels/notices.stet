@@ -3,12 +3,12 @@ import widgets/dialog { AlertDialog }
 import ../session { Session, Standing }
 
 pub table trouble(standing: Standing) -> Str {
-  :saved   => ""
-  :refused => "The browser won't store this railway, so it isn't saved."
-  :no_room => "This railway isn't saved, since there's no room. Delete another from Railways."
+  :saved                   => ""
+  :refused                 => "The browser won't store this railway, so it isn't saved."
+  :no_room                 => "This railway isn't saved, since there's no room. Delete another from Railways."
   :taken or :taken_unsaved => "This railway has been opened in another tab, so play has stopped here."
-  :deleted => "This railway has been deleted, so play has stopped."
-  :damaged => "This railway's save has been damaged, so play has stopped."
+  :deleted                 => "This railway has been deleted, so play has stopped."
+  :damaged                 => "This railway's save has been damaged, so play has stopped."
 }
 
 pub const unsaved_play = "This tab has play that isn't saved."
