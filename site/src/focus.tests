@@ -1,6 +1,7 @@
 import ./area { Area }
 import ./game { Game }
-import ./playing { click, event_at }
+import ./playing { click, event_at, without_engineer }
+import ./rules/plan { main_line }
 
 // Watches for about this long, at sixty frames a second.
 fn watch(edit game: Game, seconds: F64) {
@@ -31,4 +32,61 @@ test "a second click on the same pixel takes back a lift of track that was only 
   game.press(mouse)
   game.release(mouse)
   expect game.railway.spare_rails() == 222
+}
+
+type Pixels = Int where 280 <= it <= 2600
+
+// What the window shows once the camera has come to rest, with the clock stopped.
+fn view_at_rest(take game: Game) -> Camera2d {
+  game.pace = :paused
+  game.advance(60)
+  game.camera.view()
+}
+
+fn is_same_view(one: Camera2d, other: Camera2d) -> Bool {
+  (one.top_left - other.top_left).length() + (one.size - other.size).length() < 0.01
+}
+
+test "whatever is lifted, the whole view holds still for as long as that can be taken back" (
+  width: Pixels,
+  height: Pixels,
+  goals: [(u8, u8); 3],
+  lifted: u16,
+  before: u8,
+  between: u8,
+) {
+  var game = without_engineer()
+  resize(edit game, width, height)
+  for (x, y) in goals {
+    click(edit game, :sketch, F32(x) * 0.96, F32(y) * 0.75 - 95.6)
+  }
+
+  game.advance(F64(before) + 20)
+  (plan, view) = (copy game.railway.plan, game.camera.view())
+  joints = plan.lines.values().flat_map(line => line.poses)
+  point = joints[lifted % joints.size].at
+  mouse = event_at(game, point.x, point.y)
+  click(edit game, :lift, point.x, point.y)
+  expect game.last_lift is not none
+
+  for _ in 0..=between {
+    game.advance(0.5)
+    expect is_same_view(game.camera.view(), view)
+  }
+
+  game.press(mouse)
+  game.release(mouse)
+  expect game.railway.plan == plan
+}
+
+test "the whole view closes in on what's left once a lift can no longer be taken back" {
+  var game = Game.on_empty_prairie()
+  empty = view_at_rest(game)
+  click(edit game, :sketch, 178, -4)
+  joints = game.railway.plan.line(main_line).poses.map(pose => pose.at)
+  click(edit game, :lift, joints[20].x, joints[20].y)
+  watch(edit game, 1)
+  expect view_at_rest(game).size.x > 178
+  click(edit game, :siding, joints[10].x, joints[10].y)
+  expect game.last_lift is none and is_same_view(view_at_rest(game), empty)
 }
