@@ -10,7 +10,7 @@ A port holds 300 rails beside a wide prairie. You sketch a railway, and a machin
 - **Siding:** click a line to spend nine rails on a place where trains can pass.
 - **Lift:** click a line to take it up from there outward. Its rails ride back to the heap, and leave a pale scar. Click it again, before the next order, to bring back all that was given up, with its branches and what was only sketched. After that, a click keeps what's left of that one line.
 - **Watch:** drag open ground to move the map, scroll or pinch to zoom, and click a train's name to ride along. The track that a train has reserved shows in its color. The chief engineer plays until you give an order, and a switch hands the railway back.
-- **The whole view** fits the port and all of the plan into the part of the window that the panels leave clear, or into the whole window if they leave no gap of 80 pixels. You can zoom out by hand until that part has the whole map. The country beyond the map can be seen but not built on.
+- **The whole view** fits the port and all of the plan into the part of the window that the panels leave clear, or into the whole window if they leave no gap of 80 pixels. While a lift can be taken back, it goes on fitting the plan as it was before that lift. You can zoom out by hand until that part has the whole map. The country beyond the map can be seen but not built on.
 - **Names** stand beside their towns, off laid and planned track, the port, the panels, other towns and each other. One that has no such place shrinks, or is left out until you zoom in. They only move when the view or the plan does.
 - **At night** the rails gleam on a dark bed, and scars fade into the grass, so that laid track can be followed at any hour.
 - **A double click** on a button never reaches the map. A click or tap does nothing if it's within half a second and 30 pixels of one that closed a dialog, with no other control pressed between them. One on the map does nothing as soon after a toast is dismissed there. Drags and keys work at once.
@@ -54,6 +54,7 @@ Play from such a file may later reach a state that these checks refuse, and its 
 - A browser has no lock on that storage. If one tab saves within a few milliseconds of another opening or deleting the same railway, it may not notice in time.
 - A file is refused if it's over 10 MB, or has more track than the map has room for. A plan that nearly fills the map plays slowly.
 - The latest 4,000 scars are kept, which is about six hours of the engineer's play at 1×.
+- A lift ends the chance to take back the one before. So after two in a row the whole view may close in, and a click to take back the second has to follow the track.
 - A branch's stump of under four lengths can't be carried on.
 
 ## The rules
@@ -132,6 +133,7 @@ Most of these are checked on the map, by watching random games and four hours of
 - No line crosses itself or another, with turnouts, sidings and lines that were carried on from a fork included.
 - Sidings get a long line built sooner, and each length that's lifted leaves a scar.
 - The whole view leaves out none of the heap or the plan, in a window of any shape, and has land or sea to its corners.
+- A whole view that's at rest holds still after a lift, so a second click on the same pixel takes that back.
 - Names hide no track, panel or other name, keep still, and come back as you zoom in. Their widths are estimated, and have only been checked in one of the page's fonts.
 - In the whole view, laid track stands out more than a scar does, and in another color, by night, at dawn and by day.
 - A railway that's saved and opened again goes on exactly as it would have. That's within one browser, since another's sines may differ in their last digits, and so in time may its survey.

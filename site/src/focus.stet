@@ -1,30 +1,37 @@
 // What the camera keeps in view, until the player moves it by hand.
 import shading { Camera2d, Vec2, vec2 }
 import ./camera { Camera }
+import ./rules/plan { Plan }
 import ./rules/railway { Railway }
 import ./rules/stock { TrainId }
+import ./tools { Lift }
 
 pub type Focus = by_hand | whole_railway | end_of_track | train(TrainId)
 
 const close_up = vec2(26, 17)
 
 // The least that should be in the window, or none if the camera should stay where it is.
-pub fn Focus.frame(self, railway: Railway, camera: Camera) -> Camera2d? {
+pub fn Focus.frame(self, railway: Railway, last_lift: Lift?, camera: Camera) -> Camera2d? {
   match self {
     :by_hand => none
-    :whole_railway => whole(railway, camera)
-    :end_of_track => working_end(railway).map(around) else whole(railway, camera)
+    :whole_railway => whole(railway, last_lift, camera)
+    :end_of_track => working_end(railway).map(around) else whole(railway, last_lift, camera)
     :train(id) => around(railway.pose_along(id, 2.5).at)
   }
 }
 
 fn around(point: Vec2) -> Camera2d { Camera2d { top_left: point - close_up / 2, size: close_up } }
 
+// What's been given up stays in view while a second click on the same pixel could bring it back.
+fn whole(railway: Railway, last_lift: Lift?, camera: Camera) -> Camera2d {
+  if last_lift is some(lift) { all_of(lift.before, camera) } else { all_of(railway.plan, camera) }
+}
+
 // The port with its ships, and all of the plan, go in the part of the window that's clear of the
 // panels. A window that's wider than the railway shows more prairie, and not more sea.
-fn whole(railway: Railway, camera: Camera) -> Camera2d {
+fn all_of(plan: Plan, camera: Camera) -> Camera2d {
   var low = vec2(-12, -16), high = vec2(50, 16)
-  for _, line in railway.plan.lines {
+  for _, line in plan.lines {
     for pose in line.poses {
       (low, high) = (low.min(pose.at - vec2(5, 7)), high.max(pose.at + vec2(7, 7)))
     }

@@ -105,7 +105,7 @@ pub fn Game.advance(edit self, seconds: F64) {
   @herds.step(min(F32(seconds) * F32(@pace.speed), 0.25), @moving_trains())
 
   // The map holds still under the player's hand.
-  if @pointers.count() == 0 and @focus.frame(@railway, @camera) is some(frame) {
+  if @pointers.count() == 0 and @focus.frame(@railway, @last_lift, @camera) is some(frame) {
     @camera.drift(frame, F32(seconds))
   }
 }
