@@ -2,6 +2,7 @@ import ./area { Area }
 import ./game { Game }
 import ./playing { click, event_at, without_engineer }
 import ./rules/plan { main_line }
+import ./rules/stock { train_count }
 
 // Watches for about this long, at sixty frames a second.
 fn watch(edit game: Game, seconds: F64) {
@@ -89,4 +90,30 @@ test "the whole view closes in on what's left once a lift can no longer be taken
   expect view_at_rest(game).size.x > 178
   click(edit game, :siding, joints[10].x, joints[10].y)
   expect game.last_lift is none and is_same_view(view_at_rest(game), empty)
+}
+
+// Whether both ends and the middle of a train are in the window, with room for its sides.
+fn is_in_window(game: Game, id: TrainId) -> Bool {
+  window = Area { low: Vec2.zero(), high: game.camera.window }
+  [F32(0), 2.5, 5].all(along => {
+    pixel = game.camera.pixel_of(game.railway.pose_along(id, along).at)
+    window.has(area.around(pixel, vec2(0.4, 0.4) * game.camera.scale))
+  })
+}
+
+test "at 8×, riding along keeps all of Cardinal in the window while it builds to Two Forks" {
+  var game = Game.on_empty_prairie()
+  (width, height) = each((1280, 800), (390, 800), (800, 390))
+  resize(edit game, width, height)
+  for id in 1..train_count { game.set_called_home(id, true) }
+  click(edit game, :sketch, 96, -6)
+  game.focus = :train(0)
+  watch(edit game, 2)
+  game.pace = :fastest
+  while game.seconds_played() < 400 {
+    expect is_in_window(game, 0)
+    game.advance(1 / 60.0)
+  }
+
+  expect game.railway.stock.tally().in_ground == 78
 }
