@@ -1,7 +1,11 @@
+import random
+import extra/gestures { Motion }
 import ./area { Area }
-import ./game { Game }
-import ./playing { click, event_at, without_engineer }
+import ./game { Game, Pace }
+import ./playing { click, engineers_game, event_at, play_to, without_engineer }
+import ./rules/dispatcher { steps_per_length }
 import ./rules/plan { main_line }
+import ./rules/railway { ticks_per_second, top_speed }
 import ./rules/stock { train_count }
 
 // Watches for about this long, at sixty frames a second.
@@ -116,4 +120,44 @@ test "at 8×, riding along keeps all of Cardinal in the window while it builds t
   }
 
   expect game.railway.stock.tally().in_ground == 78
+}
+
+// Trains run to the map's northern edge, which is as far as they can get from a view of the south.
+fn line_to_the_edge() -> Game {
+  var game = without_engineer()
+  click(edit game, :sketch, 70, -92)
+  play_to(edit game, 300)
+  game
+}
+
+// The view moves no faster than a train, plus an easing of what's left of the way to it and of the
+// zoom. It doesn't lurch a whole tick at a time, even where frames come faster than ticks.
+fn expect_glide(before: Camera, game: Game, id: TrainId, seconds: F32) {
+  // A length that veers aside, as a siding's taper does, is up to 1.3 long on the map.
+  train_speed = 1.3 * F32(top_speed * ticks_per_second) / F32(steps_per_length)
+  gap = (game.railway.pose_along(id, 2.5).at - before.center).length()
+  widening = (game.camera.view().size - before.view().size).length()
+  fastest = train_speed * F32(game.pace.speed) + 2.5 * (gap + 0.1)
+  expect (game.camera.center - before.center).length() <= fastest * seconds + widening
+  expect widening <= 2.5 * seconds * (before.view().size.length() + 300)
+}
+
+test "from any view, at any speed, the camera glides to a train in two seconds and keeps it" {
+  set_time_limit(5m)
+  var game = if each(true, false) { line_to_the_edge() } else { engineers_game(10) }
+  var dice = random.new(26)
+  for _ in 0..150 {
+    resize(edit game, 280 + dice.below(1700), 280 + dice.below(1100))
+    game.pan(Motion { x: 0, y: 0, scale: [0.01, 0.3, 1, 100][dice.below(4)] })
+    game.pan(Motion { x: 0, y: 0, dx: (dice.float() - 0.5) * 6e4, dy: (dice.float() - 0.5) * 6e4 })
+    (id, frame_rate) = (dice.below(train_count), [4, 30, 60, 144][dice.below(4)])
+    game.focus = :train(id)
+    for frame in 1..=6 * frame_rate {
+      if dice.below(frame_rate) == 0 { game.pace = Pace.all[dice.below(Pace.all.size)] }
+      before = game.camera
+      game.advance(1 / F64(frame_rate))
+      expect_glide(before, game, id, 1 / F32(frame_rate))
+      if frame >= 2 * frame_rate { expect is_in_window(game, id) }
+    }
+  }
 }
