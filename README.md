@@ -9,7 +9,7 @@ A port holds 300 rails beside a wide prairie. You sketch a railway, and a machin
 - **Sketch:** drag out from the track, or click where a line should go. It stops short of buttes, lakes, other lines and itself, and bridges the river. A line that ends at a fork, or up to three lengths past it, carries on from its own end, and bends as it must to get clear of the branch. If the sketch goes across that branch, or there's no room, it starts from plain track nearby.
 - **Siding:** click a line to spend nine rails on a place where trains can pass.
 - **Lift:** click a line to take it up from there outward. Its rails ride back to the heap, and leave a pale scar. Click it again, before the next order, to bring back all that was given up, with its branches and what was only sketched. After that, a click keeps what's left of that one line.
-- **Watch:** drag open ground to move the map, scroll or pinch to zoom, and click a train's name to ride along. The track that a train has reserved shows in its color. The chief engineer plays until you give an order, and a switch hands the railway back.
+- **Watch:** drag open ground to move the map, scroll or pinch to zoom, and click a train's name to ride along. The view glides to that train, and from two seconds on has all of it at any speed, unless you're holding the map still. The track that a train has reserved shows in its color. The chief engineer plays until you give an order, and a switch hands the railway back.
 - **The whole view** fits the port and all of the plan into the part of the window that the panels leave clear, or into the whole window if they leave no gap of 80 pixels. While a lift can be taken back, it goes on fitting the plan as it was before that lift. You can zoom out by hand until that part has the whole map. The country beyond the map can be seen but not built on.
 - **Names** stand beside their towns, off laid and planned track, the port, the panels, other towns and each other. One that has no such place shrinks, or is left out until you zoom in. They only move when the view or the plan does.
 - **At night** the rails gleam on a dark bed, and scars fade into the grass, so that laid track can be followed at any hour.
@@ -134,6 +134,7 @@ Most of these are checked on the map, by watching random games and four hours of
 - Sidings get a long line built sooner, and each length that's lifted leaves a scar.
 - The whole view leaves out none of the heap or the plan, in a window of any shape, and has land or sea to its corners.
 - A whole view that's at rest holds still after a lift, so a second click on the same pixel takes that back.
+- Riding along has the whole train in the window after two seconds, from any view and at any speed, and the view never jumps.
 - Names hide no track, panel or other name, keep still, and come back as you zoom in. Their widths are estimated, and have only been checked in one of the page's fonts.
 - In the whole view, laid track stands out more than a scar does, and in another color, by night, at dawn and by day.
 - A railway that's saved and opened again goes on exactly as it would have. That's within one browser, since another's sines may differ in their last digits, and so in time may its survey.

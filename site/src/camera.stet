@@ -52,6 +52,12 @@ pub fn Camera.follow(edit self, motion: Motion) {
   @stay_in_bounds()
 }
 
+// Moves with something that would outrun a drift.
+pub fn Camera.carry(edit self, by: Vec2) {
+  @center += by
+  @stay_in_bounds()
+}
+
 // Eases toward showing all of a frame.
 pub fn Camera.drift(edit self, frame: Camera2d, seconds: F32) {
   share = 1 - exp(seconds * -1.8)

@@ -1,6 +1,7 @@
 // What the camera keeps in view, until the player moves it by hand.
 import shading { Camera2d, Vec2, vec2 }
 import ./camera { Camera }
+import ./rules/dispatcher { steps_per_length }
 import ./rules/plan { Plan }
 import ./rules/railway { Railway }
 import ./rules/stock { TrainId }
@@ -18,6 +19,15 @@ pub fn Focus.frame(self, railway: Railway, last_lift: Lift?, camera: Camera) -> 
     :end_of_track => working_end(railway).map(around) else whole(railway, last_lift, camera)
     :train(id) => around(railway.pose_along(id, 2.5).at)
   }
+}
+
+// The middle of the train that's being ridden, if one is. Counting the part of a tick that's owed
+// keeps the land from juddering where frames don't keep step with ticks.
+pub fn Focus.seat(self, railway: Railway, ticks_owed: F64) -> Vec2? {
+  :train(id) = self else return none
+  ahead = F32(ticks_owed) * F32(railway.trains[id].speed) / F32(steps_per_length)
+  outward = if railway.dispatcher.runs[id].is_outbound { ahead } else { -ahead }
+  railway.pose_along(id, 2.5 + outward).at
 }
 
 fn around(point: Vec2) -> Camera2d { Camera2d { top_left: point - close_up / 2, size: close_up } }

@@ -95,6 +95,7 @@ fn opening() -> Railway {
 pub fn Game.advance(edit self, seconds: F64) {
   claim never uses Railway.set_called_home
 
+  seat = @focus.seat(@railway, @ticks_owed)
   @seconds += seconds
   @ticks_owed += seconds * F64(ticks_per_second * @pace.speed)
   while @ticks_owed >= 0.5 {
@@ -105,7 +106,12 @@ pub fn Game.advance(edit self, seconds: F64) {
   @herds.step(min(F32(seconds) * F32(@pace.speed), 0.25), @moving_trains())
 
   // The map holds still under the player's hand.
-  if @pointers.count() == 0 and @focus.frame(@railway, @last_lift, @camera) is some(frame) {
+  if @pointers.count() > 0 { return }
+  if seat is some(from) and @focus.seat(@railway, @ticks_owed) is some(to) {
+    @camera.carry(to - from)
+  }
+
+  if @focus.frame(@railway, @last_lift, @camera) is some(frame) {
     @camera.drift(frame, F32(seconds))
   }
 }
