@@ -12,6 +12,7 @@ A port holds 300 rails beside a wide prairie. You sketch a railway, and a machin
 - **Watch:** drag open ground to move the map, scroll or pinch to zoom, and click a train's name to ride along. The view glides to that train, and from two seconds on has all of it at any speed, unless you're holding the map still. The track that a train has reserved shows in its color. The chief engineer plays until you give an order, and a switch hands the railway back.
 - **The whole view** fits the port and all of the plan into the part of the window that the panels leave clear, or into the whole window if they leave no gap of 80 pixels. While a lift can be taken back, it goes on fitting the plan as it was before that lift. You can zoom out by hand until that part has the whole map. The country beyond the map can be seen but not built on.
 - **Names** stand beside their towns, off laid and planned track, the port, the panels, other towns and each other. One that has no such place shrinks, or is left out until you zoom in. They only move when the view or the plan does.
+- **On a sideways phone,** down to 640 × 280, the controls take one row, notices and news go between the rail counts and the board, and no panel covers another.
 - **At night** the rails gleam on a dark bed, and scars fade into the grass, so that laid track can be followed at any hour.
 - **A double click** on a button never reaches the map. A click or tap does nothing if it's within half a second and 30 pixels of one that closed a dialog, with no other control pressed between them. One on the map does nothing as soon after a toast is dismissed there. Drags and keys work at once.
 - **By keyboard:** Tab to the map, and move it with the arrow keys, + and −. Enter clicks in the ring at its middle.
@@ -125,6 +126,7 @@ Most of these are checked on the map, by watching random games and four hours of
 - A train that's called gets home, and one that's let go takes errands again. Others pick up what it dropped, and one train is enough for all the work that the heap can pay for.
 - With no train called, the engineer's first 15 minutes have the same figures, and each train the same waits, as before there were switches.
 - The board says the right thing of a called train, and its switches work by keyboard and on a phone, where it covers no other panel.
+- In 42 sideways windows from 640 × 280 up, each control is in the window, and no panel, hint or notice covers another. Nor do three toasts of news, in those up to 500 pixels high. That's only been checked in one of the page's fonts.
 - A way is found to every town, however short the main line is. The survey's claims would let it refuse every sketch.
 - A line that's cut at a fork can be carried on from its own end.
 - A second click takes back a lift, a sketch is built as it's shown, and Enter does what a click does.

@@ -129,3 +129,27 @@ dialog.railways { width: min(40rem, 100vw - 1rem); max-width: none; }
   .railways .thumbnail { grid-row: auto; }
   .railways .actions { grid-column: 1 / -1; }
 }
+
+/* On a sideways phone the controls take one row. Notices and toasts go between the ledger and the
+   board, which leave no room for them below. */
+@media (min-width: 601px) and (max-height: 500px) {
+  .ledger, .board { top: 0.375rem; }
+  .ledger { left: 0.375rem; padding-block: 0.4rem; }
+  .board { right: 0.375rem; }
+
+  .toolbar { inset: auto 0.375rem 0.25rem; gap: 0.25rem; }
+  .toolbar .panel { flex-wrap: nowrap; padding: 0.1rem 0.3rem; column-gap: 0.3rem; }
+  .toolbar .panel :is(button, label) { font-size: 13px; gap: 0.25rem; }
+  .toolbar .panel button { flex: none; min-width: 2.1rem; padding-inline: 0.4rem; }
+  .hint { font-size: 12px; }
+
+  .toolbar .unsaved, .toasts { max-width: calc(100vw - 23.5rem); }
+  .toolbar .unsaved { position: fixed; inset: 0.375rem auto auto 18.25rem; gap: 0.4rem; }
+  .toolbar .unsaved, .toolbar .unsaved button, .toast { padding: 0.2rem 0.5rem; font-size: 12px; line-height: 1.2; }
+  .toasts { --toasts-inset: auto 5.25rem 5.1rem auto; }
+  dialog.stopped { width: 36.5rem; max-width: none; }
+}
+
+@media (min-width: 601px) and (max-width: 720px) and (max-height: 500px) {
+  .toolbar [aria-label=Tool] svg { display: none; }
+}
