@@ -1,8 +1,9 @@
 // A railway's news goes when it's left.
-import test_tabs { becomes_true, css, wait }
+import test_tabs { BrowserTab, becomes_true, css, wait }
 import ./game { Game }
 import ./playing { click, play_to }
-import ./visiting { choose, playing_tab }
+import ./saves
+import ./visiting { choose, key_of, playing_tab }
 
 with test_tabs
 
@@ -27,4 +28,41 @@ test "news of a town doesn't show over a new railway on empty prairie" {
   choose(tab, "New on empty prairie")
   wait(250ms)
   expect tab.texts(css(".toast")) == []
+}
+
+// Gives three pieces of news, as many as show at once.
+fn make_news(tab: BrowserTab) {
+  tab.press("l")
+  for _ in 0..9 { tab.press("down") }
+  for _ in 0..3 { tab.press_in(css("canvas"), "enter") }
+  wait(250ms)
+  expect tab.count(css(".toast")) == 3
+}
+
+test "however a railway is left, all of its news goes, and the next one's shows" {
+  set_time_limit(40m)
+  tab = playing_tab([Game(), Game()])
+  tab.add_file("mine.json", "application/json", saves.write("Mine", Game()))
+  ways = ["Take it back", "Open Railway 2", "Copy Railway 1", "New from the opening", "Open a file"]
+  for way in ways {
+    make_news(tab)
+    match way {
+      "Take it back" => {
+        tab.store(:local, key_of("1"), saves.write("Railway 1", Game.on_empty_prairie()))
+        tab.click(way)
+      }
+      "Open a file" => {
+        tab.click("Railways")
+        tab.type(css("input[type=file]"), "mine.json")
+      }
+      else => choose(tab, way)
+    }
+
+    expect tab.count(css("dialog")) == 0 and tab.count(css(".toast")) == 0
+  }
+
+  // Open on the railway that's in play doesn't leave it.
+  make_news(tab)
+  choose(tab, "Open Mine")
+  expect tab.count(css("dialog")) == 0 and tab.count(css(".toast")) == 3
 }
