@@ -31,7 +31,7 @@ Each train on the board has a **Call home** switch, which starts off. You may ca
 
 ## Keeping railways
 
-- **Saving.** The railway in play is saved in the browser after each order, when the speed, the engineer's switch or a train's changes, when the page is hidden or left, and every four seconds of watching. The page opens with the readable railway that was last played, and no time passes while one is put away. The view, the tool, the smoke and the bison start afresh.
+- **Saving.** The railway in play is saved in the browser after each order, when the speed, the engineer's switch or a train's changes, when the page is hidden or left, and every four seconds of watching. The page opens with the readable railway that was last played, and no time passes while one is put away. The view, the tool, the smoke and the bison start afresh, and a railway's news goes when you leave it.
 - **Railways** lists up to eight, last played first, and play stands still while it's open. There you can open, copy, rename, download or delete one, start a new one from the opening or from empty prairie, or open a file. With eight kept, adding another is refused. A new railway or a copy is "Railway N", with the lowest free number. A name has 1 to 30 characters, not all blank, and two railways may share one.
 - **Damage.** A file that's cut short, isn't a railway, or breaks a rule of rails, track or trains is refused. A kept railway like that is marked as damaged, counts among the eight, and can only be downloaded or deleted. If that happens to the save of the railway in play, play stops.
 - **If the browser won't store a save,** the earlier one stays, play goes on, and a notice shows until a save works. It's the same if the page opens with eight damaged railways, until you delete one.
@@ -142,7 +142,7 @@ Most of these are checked on the map, by watching random games and four hours of
 - A railway that's saved and opened again goes on exactly as it would have. That's within one browser, since another's sines may differ in their last digits, and so in time may its survey.
 - The other checks on a save (inspection.stet) refuse no real game, and what gets past them can be played and drawn.
 - With three tabs acting at random, on storage that fills up and is damaged, no kept railway is lost, set back or brought back, and each tab knows of its unsaved play.
-- Saves are made when they should be, the notices show, and the list gives the right figures and works by keyboard and on a phone. In headless Chromium, with nothing drawn, a six-hour railway took 4 to 7 ms to save and 50 ms to open, and a list of eight took 0.2 s.
+- Saves are made when they should be, the notices show, news goes with its railway, and the list gives the right figures and works by keyboard and on a phone. In headless Chromium, with nothing drawn, a six-hour railway took 4 to 7 ms to save and 50 ms to open, and a list of eight took 0.2 s.
 - The picture shows the land, track, trains, reserved places, loads, heap, machines, scars, towns, signals, smoke, bison and lamps in their places, and the panels give the right numbers. It has only been run on a software GPU.
 
 ## The code

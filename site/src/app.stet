@@ -96,6 +96,13 @@ task revive_play {
   if not play.running { play.restart() }
 }
 
+// A railway's news goes when it's left. Toasts can only be taken down by their own buttons.
+task dismiss_old_news {
+  restart on @session.token
+
+  for button in document.query_selector_all(".toast[data-kind=info] button") { await button.click() }
+}
+
 task save_often {
   restart on @session.game.orders_given,
     @session.game.pace,
