@@ -52,11 +52,16 @@ Play from such a file may later reach a state that these checks refuse, and its 
 ## Limits
 
 - Railways are kept in the browser's local storage, so clearing the site's data loses them. Eight of six hours each take about 1.2 million characters. A browser that's killed may lose its last minute of saves, and a phone's may close a page that has unsaved play without asking.
-- A browser has no lock on that storage. If one tab saves within a few milliseconds of another opening or deleting the same railway, it may not notice in time.
+- A browser has no lock on that storage. If one tab saves within a few milliseconds of another opening or deleting the same railway, it may not notice in time. Two that add a railway at the same moment may keep nine.
+- With two windows showing, reloading one may open the other's railway.
 - A file is refused if it's over 10 MB, or has more track than the map has room for. A plan that nearly fills the map plays slowly.
 - The latest 4,000 scars are kept, which is about six hours of the engineer's play at 1×.
 - A lift ends the chance to take back the one before. So after two in a row the whole view may close in, and a click to take back the second has to follow the track.
 - A branch's stump of under four lengths can't be carried on.
+- A Lift click on a line's first six lengths gives up all of it, with its branches.
+- A click may find no way round a butte, or order a long loop.
+- A called train that has begun to move runs on to its place, even from inside the yard.
+- In a small window, Help opens at its end.
 
 ## The rules
 
@@ -103,7 +108,7 @@ The game moves on in *ticks*, sixty to a second, and an *order* is a sketch, a s
 - Whatever a file or the browser holds, a railway that's read from it has 300 rails, all on lines that are joined to the port, and each train holds its own unbroken run of laid track. That's checked on every reading, and it's the check that's proved. No railway that play can reach breaks those rules.
 - A tab only writes the save of the railway that it has in play, and first checks that nothing else has changed that save. It doesn't write if it has stopped, or finds that another tab has opened the railway. It only adds a railway if it has just found room.
 - A save counts as made just if the browser stored it. That it holds the railway as it is now is only tested.
-- If a save fails to keep new play, for whatever reason, that play is marked as unsaved. The mark stays until a save works, or the railway is deleted or left.
+- If a save fails to keep new play, for any reason but that the railway has been deleted, that play is marked as unsaved. The mark stays until a save works, or the railway is deleted or left.
 - A save is tried before you leave a railway for another from the list. If its play is then marked as unsaved, it's only left once you've said yes to a question, and the same goes for taking it back. What the question says, that nothing else asks, and that the browser asks before a reload or closing, are only tested.
 - A railway is only deleted after you confirm, and never by a tab that has it in play. That it's the one you chose is only tested.
 - Only shelf.stet writes to Stet's storage.
