@@ -14,7 +14,7 @@ A port holds 300 rails beside a wide prairie. You sketch a railway, and a machin
 - **Names** stand beside their towns, off laid and planned track, the port, the panels, other towns and each other. One that has no such place shrinks, or is left out until you zoom in. They only move when the view or the plan does.
 - **On a sideways phone,** down to 640 × 280, the controls take one row, notices and news go between the rail counts and the board, and no panel covers another.
 - **At night** the rails gleam on a dark bed, and scars fade into the grass, so that laid track can be followed at any hour.
-- **A double click** on a button never reaches the map. A click or tap does nothing if it's within half a second and 30 pixels of one that closed a dialog, with no other control pressed between them. One on the map does nothing as soon after a toast is dismissed there. Drags and keys work at once.
+- **A double click** on a button never reaches the map. A click or tap doesn't count if it's within half a second and 30 pixels of one that closed a dialog, with no other control pressed between them. Nor does one on the map that's as close to one that dismissed a toast. Drags and keys work at once.
 - **By keyboard:** Tab to the map, and move it with the arrow keys, + and −. Enter clicks in the ring at its middle.
 
 A "rail" is one length of track with its ties. A machine's deck counts as a wagon. Where other track leaves no room for a machine, its gang works by hand, and takes just as long. The yard belongs to the port, and isn't among the 300. You may plan more than the heap can build, and that work then waits until you lift something.
@@ -140,7 +140,7 @@ Most of these are checked on the map, by watching random games and four hours of
 - No line crosses itself or another, with turnouts, sidings and lines that were carried on from a fork included.
 - Sidings get a long line built sooner, and each length that's lifted leaves a scar.
 - The whole view leaves out none of the heap or the plan, in a window of any shape, and has land or sea to its corners.
-- A whole view that's at rest holds still after a lift, so a second click on the same pixel takes that back.
+- A whole view that's at rest holds still after a lift, unless that follows another, so a second click on the same pixel takes that back.
 - Riding along has the whole train in the window after two seconds, from any view and at any speed, and the view never jumps.
 - Names hide no track, panel or other name, keep still, and come back as you zoom in. Their widths are estimated, and have only been checked in one of the page's fonts.
 - In the whole view, laid track stands out more than a scar does, and in another color, by night, at dawn and by day.

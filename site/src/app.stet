@@ -100,7 +100,9 @@ task revive_play {
 task dismiss_old_news {
   restart on @session.token
 
-  for button in document.query_selector_all(".toast[data-kind=info] button") { await button.click() }
+  for button in document.query_selector_all(".toast[data-kind=info] button") {
+    await button.click()
+  }
 }
 
 task save_often {

@@ -32,7 +32,9 @@ pub fn is_stray(release: PointerEvent) -> Bool {
   start = @press else release
   has_uncovered(click, release)
     and start.time_stamp - click.release.time_stamp <= longest_gap_ms
-    and [start, release].all(it => (pixel_of(it) - pixel_of(click.release)).length() <= reach_pixels)
+    and [start, release].all(
+      it => (pixel_of(it) - pixel_of(click.release)).length() <= reach_pixels
+    )
 }
 
 // If no dialog has closed, only the map is guarded, so one toast can be dismissed after another.
