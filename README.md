@@ -4,7 +4,7 @@ A port holds 300 rails beside a wide prairie. You sketch a railway, and a machin
 
     stet run     # serves it at http://127.0.0.1:8080
     stet prove   # proves the claims
-    stet test    # runs the tests, which take a quarter of an hour since they draw in software
+    stet test    # runs the tests, which take twenty minutes since they draw in software
 
 - **Sketch:** drag out from the track, or click where a line should go. It stops short of buttes, lakes, other lines and itself, and bridges the river. A line that ends at a fork, or up to three lengths past it, carries on from its own end, and bends as it must to get clear of the branch. If the sketch goes across that branch, or there's no room, it starts from plain track nearby.
 - **Siding:** click a line to spend nine rails on a place where trains can pass.
