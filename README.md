@@ -35,7 +35,7 @@ Each train on the board has a **Call home** switch, which starts off. You may ca
 - **Railways** lists up to eight, last played first, and play stands still while it's open. There you can open, copy, rename, download or delete one, start a new one from the opening or from empty prairie, or open a file. With eight kept, adding another is refused. A new railway or a copy is "Railway N", with the lowest free number. A name has 1 to 30 characters, not all blank, and two railways may share one.
 - **Damage.** A file that's cut short, isn't a railway, or breaks a rule of rails, track or trains is refused. A kept railway like that is marked as damaged, counts among the eight, and can only be downloaded or deleted. If that happens to the save of the railway in play, play stops.
 - **If the browser won't store a save,** the earlier one stays, play goes on, and a notice shows until a save works. It's the same if the page opens with eight damaged railways, until you delete one.
-- **Unsaved play** is play that a save has failed to keep, or whose save has been damaged. A tab that stops with any says so. You're asked before you leave it for another railway or take its own back, and the browser asks before a reload or closing. A last save is tried first, and nothing asks if that works or the railway has been deleted.
+- **Unsaved play** is play that a save has failed to keep, or whose save has been damaged. A tab whose save is damaged has the only good copy, so it counts even if its last save worked. A tab that stops with any says so. You're asked before you leave it for another railway or take its own back, and the browser asks before a reload or closing. A last save is tried first, and nothing asks if that works or the railway has been deleted.
 - **Two tabs.** A railway belongs to the tab that opened it last. The other stops, and offers to take it back from its latest save. It stops too if the railway is deleted. If its last save worked, it asks nothing about the few seconds of watching since. A tab that has stopped can still download the railway as it had it.
 
 ### What a file edited by hand can get past
@@ -61,6 +61,7 @@ Play from such a file may later reach a state that these checks refuse, and its 
 - A Lift click on a line's first six lengths gives up all of it, with its branches.
 - A click may find no way round a butte, or order a long loop.
 - A called train that has begun to move runs on to its place, even from inside the yard.
+- In a window over 500 pixels high, a toast may cover the hint or the notice of unsaved play for its few seconds.
 - In a small window, Help opens at its end.
 
 ## The rules
