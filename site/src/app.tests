@@ -1,17 +1,16 @@
 import shading { vec2 }
 import test_tabs { css, open_tab }
 import ./game { Game }
-import ./looking {
-  Viewer, difference, is_grass, is_ochre, is_red, is_dark_brown, is_water, is_white, nearest_livery,
-}
-
 import ./picture/machines
 import ./picture/port
-import ./playing { heap_and_plan }
 import ./rules/dispatcher { Spot }
 import ./rules/plan { main_line }
 import ./rules/pose { Span, spans }
 import ./rules/stock { train_count }
+import ./test_helpers/looking {
+  Viewer, difference, is_grass, is_ochre, is_red, is_dark_brown, is_water, is_white, nearest_livery,
+}
+import ./test_helpers/playing { heap_and_plan }
 
 with test_tabs
 

@@ -2,11 +2,11 @@ import random
 import extra/gestures { Motion }
 import ./area { Area }
 import ./game { Game, Pace }
-import ./playing { click, engineers_game, event_at, play_to, without_engineer }
 import ./rules/dispatcher { steps_per_length }
 import ./rules/plan { main_line }
 import ./rules/railway { ticks_per_second, top_speed }
 import ./rules/stock { train_count }
+import ./test_helpers/playing { click, engineers_game, event_at, play_to, without_engineer }
 
 // Watches for about this long, at sixty frames a second.
 fn watch(edit game: Game, seconds: F64) {

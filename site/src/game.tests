@@ -1,8 +1,8 @@
 import ./area { Area }
-import ./playing { click, drag, event_at, heap_and_plan, without_engineer }
-import ./rules/crossings { crossings }
 import ./rules/pose { Span, distance, spans }
-import ./rules/watching { finish, run }
+import ./test_helpers/crossings { crossings }
+import ./test_helpers/playing { click, drag, event_at, heap_and_plan, without_engineer }
+import ./test_helpers/watching { finish, run }
 
 test "a drag from the track sketches a branch, and leaves the map where it is" {
   var game = Game()

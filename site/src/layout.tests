@@ -1,7 +1,7 @@
 // The panels keep off each other on a short, sideways phone.
 import test_tabs { BoundingBox, BrowserTab, css, open_blank_tab, wait }
 import ./liveries { liveries }
-import ./visiting { key_of }
+import ./test_helpers/visiting { key_of }
 
 with test_tabs
 

@@ -1,9 +1,9 @@
 // A railway's news goes when it's left.
 import test_tabs { BrowserTab, becomes_true, css, wait }
 import ./game { Game }
-import ./playing { click, play_to }
 import ./saves
-import ./visiting { choose, key_of, playing_tab }
+import ./test_helpers/playing { click, play_to }
+import ./test_helpers/visiting { choose, key_of, playing_tab }
 
 with test_tabs
 

@@ -1,7 +1,7 @@
 import ./camera { Camera }
-import ./forging { bad_files, coil, spliced, with_trains_at }
-import ./playing { click, engineers_game, numbers, play_to, random_moves }
 import ./rules/plan { main_line }
+import ./test_helpers/forging { bad_files, coil, spliced, with_trains_at }
+import ./test_helpers/playing { click, engineers_game, numbers, play_to, random_moves }
 
 fn reopened(game: Game) -> Game { (read(write("Mine", game)) else panic("it's refused")).game }
 

@@ -1,9 +1,9 @@
 import test_tabs { BrowserTab, css, open_blank_tab, open_tab, wait }
-import ../calling { cardinal, cardinal_alone }
+import ../called_trains { cardinal, cardinal_alone }
 import ../game { Game }
-import ../playing { click, play_to }
 import ../rules/railway { Stage }
-import ../visiting {
+import ../test_helpers/playing { click, play_to }
+import ../test_helpers/visiting {
   choose, click_at, kept_game, playing_tab, shown_numbers, shown_spare, tab_keeping,
 }
 

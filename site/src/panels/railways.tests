@@ -1,7 +1,7 @@
 import test_tabs { BrowserTab, css, open_blank_tab, open_tab, role, wait }
-import ../forging { bad_files }
-import ../playing { engineers_game, numbers, play_to }
-import ../visiting {
+import ../test_helpers/forging { bad_files }
+import ../test_helpers/playing { engineers_game, numbers, play_to }
+import ../test_helpers/visiting {
   all_saves, choose, click_at, give_an_order, keep, kept_game, key_of, last_download, listed,
   playing_tab, shown_numbers, shown_spare, tab_keeping,
 }

@@ -1,6 +1,6 @@
 import extra/gestures { Motion }
-import ../playing { click, without_engineer }
 import ../rules/pose { along_curve, distance }
+import ../test_helpers/playing { click, without_engineer }
 
 const ledger = Area { low: vec2(12, 12), high: vec2(292, 172) }
 

@@ -1,10 +1,10 @@
-import ../playing { click, drag, without_engineer }
 import ../rules/plan { Joint, Order, main_line }
 import ../rules/pose { distance }
 import ../rules/survey
-import ../rules/tangles { Doodle, tangle }
-import ../rules/watching { build_to, finish, run }
 import ../rules/yard
+import ../test_helpers/playing { click, drag, without_engineer }
+import ../test_helpers/tangles { Doodle, tangle }
+import ../test_helpers/watching { build_to, finish, run }
 import ./shapes { Shape }
 
 const branch = main_line + 1

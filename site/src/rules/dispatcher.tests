@@ -1,4 +1,4 @@
-import ./laid_out { branch, laid_out, roll_to_place, siding }
+import ../test_helpers/laid_out { branch, laid_out, roll_to_place, siding }
 import ./plan { main_line }
 
 fn stretch(line: Int, from: Int, to: Int) -> List<Length> {

@@ -1,4 +1,4 @@
-import ./watching { build_to, run, see_called_trains_kept }
+import ../test_helpers/watching { build_to, run, see_called_trains_kept }
 
 fn leave_in_charge(edit railway: Railway, minutes: Int) {
   for _ in 0..minutes * 30 {

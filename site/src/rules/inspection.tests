@@ -1,5 +1,5 @@
-import ./tangles { Doodle, Redraw, redraw, tangle }
-import ./watching { add_siding, build_to }
+import ../test_helpers/tangles { Doodle, Redraw, redraw, tangle }
+import ../test_helpers/watching { add_siding, build_to }
 
 test "any plan that a player can draw passes" (doodles: [Doodle; 8], redraws: [Redraw; 4]) {
   var drawn = tangle(doodles)

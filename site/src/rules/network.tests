@@ -1,4 +1,4 @@
-import ./laid_out { laid_out }
+import ../test_helpers/laid_out { laid_out }
 import ./pose { distance }
 
 test "two lengths are said to meet just when their ends touch on the map" {

@@ -1,10 +1,12 @@
 import random
 import shading { vec2 }
+import ../test_helpers/tangles { Cut, stroke_through }
+import ../test_helpers/watching {
+  add_siding, build_to, finish, run, see_called_trains_kept, see_trains_home,
+}
 import ../tools
 import ./plan { main_line }
 import ./survey
-import ./tangles { Cut, stroke_through }
-import ./watching { add_siding, build_to, finish, run, see_called_trains_kept, see_trains_home }
 
 test "a sketched line and its branch are built from the heap" {
   var railway = Railway()

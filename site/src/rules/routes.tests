@@ -1,8 +1,8 @@
-import ./laid_out { branch, laid_out, roll_to_place }
+import ../test_helpers/laid_out { branch, laid_out, roll_to_place }
+import ../test_helpers/tangles { Doodle, Redraw, redraw, tangle }
 import ./plan { main_line }
 import ./pose { distance }
 import ./stock { train_count }
-import ./tangles { Doodle, Redraw, redraw, tangle }
 
 fn sample() -> Plan { laid_out().0 }
 

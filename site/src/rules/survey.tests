@@ -1,7 +1,7 @@
 import shading { cos, direction, vec2 }
-import ./crossings { crossings }
+import ../test_helpers/crossings { crossings }
+import ../test_helpers/tangles { Cut, Doodle, Redraw, lift_back_to, looped_stroke, redraw, tangle }
 import ./stock { Share }
-import ./tangles { Cut, Doodle, Redraw, lift_back_to, looped_stroke, redraw, tangle }
 
 // The main line runs due east, from (19, 0) to (59, 0).
 fn with_main_line() -> Plan {

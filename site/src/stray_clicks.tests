@@ -2,10 +2,10 @@
 import shading { Vec2, vec2 }
 import test_tabs { BoundingBox, BrowserTab, css, open_blank_tab, open_tab, wait }
 import ./game { Game }
-import ./looking { Viewer }
-import ./playing { click }
 import ./saves
-import ./visiting { choose, keep, kept_game, key_of, playing_tab, shown_spare }
+import ./test_helpers/looking { Viewer }
+import ./test_helpers/playing { click }
+import ./test_helpers/visiting { choose, keep, kept_game, key_of, playing_tab, shown_spare }
 
 with test_tabs
 

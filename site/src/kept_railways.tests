@@ -3,10 +3,10 @@ import shading { vec2 }
 import test_tabs { TestColor, css, open_tab, wait }
 import ./camera { Camera }
 import ./game { Game }
-import ./looking { is_grass }
-import ./playing { click, engineers_game, numbers, play_to }
 import ./saves
-import ./visiting {
+import ./test_helpers/looking { is_grass }
+import ./test_helpers/playing { click, engineers_game, numbers, play_to }
+import ./test_helpers/visiting {
   all_saves, choose, click_at, give_an_order, kept_game, key_of, last_download, playing_tab,
   shown_numbers, shown_spare, tab_keeping,
 }

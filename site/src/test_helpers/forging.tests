@@ -1,12 +1,12 @@
 // Edits a save's text by hand, as a curious player might.
 import json
 import random
-import ./game { Game }
-import ./rules/dispatcher { train_lengths }
-import ./rules/plan { main_line, turnout_lengths }
-import ./rules/pose { Pose }
-import ./rules/yard
-import ./saves
+import ../game { Game }
+import ../rules/dispatcher { train_lengths }
+import ../rules/plan { main_line, turnout_lengths }
+import ../rules/pose { Pose }
+import ../rules/yard
+import ../saves
 
 // Files that have to be refused, all but the picture made from this game's.
 pub fn bad_files(game: Game) -> List<List<u8>> {

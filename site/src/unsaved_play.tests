@@ -1,7 +1,7 @@
 // Play that couldn't be saved isn't given up without a question.
 import test_tabs { BrowserTab, css, open_blank_tab, open_tab, wait }
 import ./saves
-import ./visiting { choose, click_at, last_download, shown_spare }
+import ./test_helpers/visiting { choose, click_at, last_download, shown_spare }
 
 with test_tabs
 

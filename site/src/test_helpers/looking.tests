@@ -2,12 +2,12 @@
 import shading { Vec2, round, vec2, vec3 }
 import test_tabs { BoundingBox, BrowserTab, TestColor, css, open_blank_tab, wait }
 import extra/gestures
-import ./area { Area }
-import ./commands { Command }
-import ./game { Game }
-import ./liveries { liveries }
-import ./rules/pose { Pose, Span }
-import ./rules/railway { ticks_per_second }
+import ../area { Area }
+import ../commands { Command }
+import ../game { Game }
+import ../liveries { liveries }
+import ../rules/pose { Pose, Span }
+import ../rules/railway { ticks_per_second }
 
 const frames_per_second = 4
 

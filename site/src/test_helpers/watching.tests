@@ -1,14 +1,14 @@
 // Runs a railway for a test, and watches for the harm that must never come to it. These checks go
 // by where things are on the map, and not by the dispatcher's own reckoning.
 import shading { Vec2, vec2 }
-import ./dispatcher { steps_per_length, train_lengths }
-import ./inspection
-import ./land { townsites }
-import ./pose { distance }
-import ./railway { Railway, ticks_per_second }
-import ./stock { Stock, TrainId, train_count }
-import ./survey
-import ./works
+import ../rules/dispatcher { steps_per_length, train_lengths }
+import ../rules/inspection
+import ../rules/land { townsites }
+import ../rules/pose { distance }
+import ../rules/railway { Railway, ticks_per_second }
+import ../rules/stock { Stock, TrainId, train_count }
+import ../rules/survey
+import ../rules/works
 
 pub fn build_to(edit railway: Railway, x: F32, y: F32) {
   railway.obey(:build(survey.find_way(railway.plan, vec2(x, y), 2) else panic("there's no way")))

@@ -1,9 +1,9 @@
 // A small railway that's already built, for tests of the dispatcher and the routes.
 import shading { vec2 }
-import ./dispatcher { Dispatcher }
-import ./plan { Joint, Plan, main_line }
-import ./stock { Stock, TrainId }
-import ./survey
+import ../rules/dispatcher { Dispatcher }
+import ../rules/plan { Joint, Plan, main_line }
+import ../rules/stock { Stock, TrainId }
+import ../rules/survey
 
 pub const siding = main_line + 1
 pub const branch = main_line + 2

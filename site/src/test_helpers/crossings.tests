@@ -1,8 +1,8 @@
 // Looks for track that crosses other track. It goes by plain geometry, and uses none of the
 // survey's clearances.
 import shading { Vec2 }
-import ./plan { Plan }
-import ./pose { Span, distance, spans }
+import ../rules/plan { Plan }
+import ../rules/pose { Span, distance, spans }
 
 // A point by each place where a line crosses itself or another.
 pub fn crossings(plan: Plan) -> List<Vec2> {

@@ -1,11 +1,11 @@
 // Helps a test to play a game with the pointer, at places in the world.
 import random
 import shading { Vec2, vec2 }
-import ./game { Game, Pace }
-import ./picture/port
-import ./rules/stock { train_count }
-import ./rules/tangles { stroke_through }
-import ./tools { Tool }
+import ../game { Game, Pace }
+import ../picture/port
+import ../rules/stock { train_count }
+import ../tools { Tool }
+import ./tangles { stroke_through }
 
 // The game as the page opens, but with the engineer switched off.
 pub fn without_engineer() -> Game {

@@ -1,12 +1,12 @@
 // Trains are called home, and let go again.
-import ./forging { spliced }
 import ./game { Game }
-import ./playing { click, numbers, play_to }
 import ./rules/plan { main_line }
 import ./rules/railway { Railway }
 import ./rules/stock { Tally, TrainId, train_count }
-import ./rules/watching { run }
 import ./saves
+import ./test_helpers/forging { spliced }
+import ./test_helpers/playing { click, numbers, play_to }
+import ./test_helpers/watching { run }
 
 pub const cardinal = 0
 pub const teal = 3

@@ -1,11 +1,11 @@
 // Plans that are as crowded and as twisted as a player could make them.
 import math { pi }
 import shading { Vec2, direction, vec2 }
+import ../rules/plan { Joint, Plan, main_line }
+import ../rules/pose { Pose, distance }
+import ../rules/stock { Share }
+import ../rules/survey
 import ../tools
-import ./plan { Joint, Plan, main_line }
-import ./pose { Pose, distance }
-import ./stock { Share }
-import ./survey
 
 // A stroke that runs straight from each corner to the next, with a point about every half length.
 pub fn stroke_through(corners: [Vec2]) -> List<Vec2> {

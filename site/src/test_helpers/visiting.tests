@@ -2,9 +2,9 @@
 import shading { vec2 }
 import test_tabs { BrowserTab, css, open_blank_tab, role }
 import extra/gestures
-import ./camera { Camera }
-import ./game { Game }
-import ./saves { Name, Save }
+import ../camera { Camera }
+import ../game { Game }
+import ../saves { Name, Save }
 
 pub fn key_of(id: Str) -> Text { "railways/save/{id}" }
 
