@@ -8,7 +8,7 @@ import ./test_helpers/looking { is_grass }
 import ./test_helpers/playing { click, engineers_game, numbers, play_to }
 import ./test_helpers/visiting {
   all_saves, choose, click_at, give_an_order, kept_game, key_of, last_download, playing_tab,
-  shown_numbers, shown_spare, tab_keeping,
+  refused, shown_numbers, shown_spare, tab_keeping,
 }
 
 with test_tabs
@@ -125,7 +125,6 @@ test "a damaged railway is passed over for the next, and is never overwritten" {
 }
 
 const taken = "This railway has been opened in another tab, so play has stopped here."
-const refused = "The browser won't store this railway, so it isn't saved."
 
 test "a railway belongs to the tab that opened it last, and the other can take it back" {
   first = open_tab("/")

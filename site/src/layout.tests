@@ -1,7 +1,7 @@
 // The panels keep off each other on a short, sideways phone.
-import test_tabs { BoundingBox, BrowserTab, css, open_blank_tab, wait }
+import test_tabs { BoundingBox, BrowserTab, css, wait }
 import ./liveries { liveries }
-import ./test_helpers/visiting { key_of }
+import ./test_helpers/visiting { open_page }
 
 with test_tabs
 
@@ -14,11 +14,8 @@ fn expect_apart_and_inside(boxes: [BoundingBox], width: Int, height: Int) {
 }
 
 test "on a short sideways phone, the panels are apart and a tap turns on each switch" {
-  tab = open_blank_tab()
-  tab.add_touch_screen()
   (width, height) = each((800, 280), (740, 280), (640, 280), (800, 300))
-  tab.resize(width, height)
-  tab.visit("/")
+  tab = open_page(window: (width, height), has_touch: true)
   expect_apart_and_inside(tab.bounding_boxes(css(".ledger, .board, .toolbar")), width, height)
   for livery in liveries {
     tab.tap("Call home {livery.name}")
@@ -26,27 +23,21 @@ test "on a short sideways phone, the panels are apart and a tap turns on each sw
   }
 }
 
-// A page with as much over its map as it can have: the longest notice, and three long toasts.
-fn crowded_tab(has_touch: Bool) -> BrowserTab {
-  tab = open_blank_tab()
-  tab.add_gpu()
-  if has_touch { tab.add_touch_screen() }
-  tab.set_frame_rate(4)
-  tab.resize(640, 480)
-  for id in 1..=8 { tab.store(:local, key_of("{id}"), "[") }
-  tab.visit("/")
-  tab.set_gpu_drawing(false)
+// Puts as much over the map as there can be: the longest notice, and three long toasts. The browser
+// has to keep eight damaged railways.
+fn crowd(tab: BrowserTab) {
   tab.press("s")
   for _ in 0..9 { tab.press("down") }
   for _ in 0..3 { tab.press_in(css("canvas"), "enter") }
   wait(500ms)
   expect tab.count(css(".toast")) == 3 and tab.is_visible("Download it")
-  tab
 }
 
 test "in any sideways window from 640 × 280 up, no panel or control covers another" {
   set_time_limit(40m)
-  tab = crowded_tab(each(true, false))
+  (damaged, has_touch) = (List<Text>.filled(8, "["), each(true, false))
+  tab = open_page(kept: damaged, window: (640, 480), has_touch: has_touch, has_gpu: true)
+  crowd(tab)
   for width in [640, 667, 720, 721, 800, 932, 1280] {
     for height in [280, 320, 390, 500, 501, 600] {
       tab.resize(width, height)

@@ -3,7 +3,7 @@ import test_tabs { BrowserTab, becomes_true, css, wait }
 import ./game { Game }
 import ./saves
 import ./test_helpers/playing { click, play_to }
-import ./test_helpers/visiting { choose, key_of, playing_tab }
+import ./test_helpers/visiting { choose, key_of, open_file, playing_tab }
 
 with test_tabs
 
@@ -42,7 +42,6 @@ fn make_news(tab: BrowserTab) {
 test "however a railway is left, all of its news goes, and the next one's shows" {
   set_time_limit(40m)
   tab = playing_tab([Game(), Game()])
-  tab.add_file("mine.json", "application/json", saves.write("Mine", Game()))
   ways = ["Take it back", "Open Railway 2", "Copy Railway 1", "New from the opening", "Open a file"]
   for way in ways {
     make_news(tab)
@@ -53,7 +52,7 @@ test "however a railway is left, all of its news goes, and the next one's shows"
       }
       "Open a file" => {
         tab.click("Railways")
-        tab.type(css("input[type=file]"), "mine.json")
+        open_file(tab, saves.write("Mine", Game()))
       }
       else => choose(tab, way)
     }

@@ -5,7 +5,9 @@ import ./game { Game }
 import ./saves
 import ./test_helpers/looking { Viewer }
 import ./test_helpers/playing { click }
-import ./test_helpers/visiting { choose, keep, kept_game, key_of, playing_tab, shown_spare }
+import ./test_helpers/visiting {
+  choose, keep, kept_game, key_of, open_file, playing_tab, saves_of, shown_spare,
+}
 
 with test_tabs
 
@@ -81,7 +83,7 @@ type Screen = map | toast | help | railways | rename | delete | stopped | leave
 // Reloads the page with two railways as they open, and goes to a screen.
 fn show(tab: BrowserTab, screen: Screen) {
   for key in tab.stored_keys(:local) { tab.store(:local, key, none, is_heard: false) }
-  keep(tab, [Game(), Game()])
+  keep(tab, saves_of([Game(), Game()]))
   tab.visit("/")
   if screen is :toast | :railways | :rename | :delete { tab.click("Railways") }
   match screen {
@@ -90,8 +92,7 @@ fn show(tab: BrowserTab, screen: Screen) {
     :rename => tab.click("Rename Railway 2")
     :delete => tab.click("Delete Railway 2")
     :toast => {
-      tab.add_file("bad.json", "application/json", "[")
-      tab.type(css("input[type=file]"), "bad.json")
+      open_file(tab, "[")
       tab.press("escape")
     }
     :stopped => tab.store(:local, key_of("1"), saves.write("Theirs", Game()))

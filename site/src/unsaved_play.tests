@@ -1,12 +1,11 @@
 // Play that couldn't be saved isn't given up without a question.
 import test_tabs { BrowserTab, css, open_blank_tab, open_tab, wait }
 import ./saves
-import ./test_helpers/visiting { choose, click_at, last_download, shown_spare }
+import ./test_helpers/visiting { choose, click_at, last_download, refused, shown_spare }
 
 with test_tabs
 
 const question = "Leave “Railway 2” unsaved?"
-const refused = "The browser won't store this railway, so it isn't saved."
 const has_unsaved_play = "This tab has play that isn't saved."
 
 // Railway 2 is started on empty prairie, and a line is sketched on it.

@@ -1,10 +1,10 @@
-import test_tabs { BrowserTab, css, open_blank_tab, open_tab, wait }
+import test_tabs { BrowserTab, css, open_tab, wait }
 import ../called_trains { cardinal, cardinal_alone }
 import ../game { Game }
 import ../rules/railway { Stage }
 import ../test_helpers/playing { click, play_to }
 import ../test_helpers/visiting {
-  choose, click_at, kept_game, playing_tab, shown_numbers, shown_spare, tab_keeping,
+  choose, click_at, kept_game, open_page, playing_tab, shown_numbers, shown_spare, tab_keeping,
 }
 
 fn shown(tab: BrowserTab) -> List<Text> { tab.texts(css(".board span")) }
@@ -132,11 +132,8 @@ test "on the page, a lift can still be taken back after a switch is thrown" with
 }
 
 test "on a phone held either way, a switch works by a tap and by the keyboard" with test_tabs {
-  tab = open_blank_tab()
-  tab.add_touch_screen()
   (width, height) = each((390, 800), (800, 390), (360, 640))
-  tab.resize(width, height)
-  tab.visit("/")
+  tab = open_page(window: (width, height), has_touch: true)
   tab.tap("Call home Oriole")
   expect switches(tab) == [false, false, false, false, false, true]
   expect tab.attribute("Show the whole railway", "aria-pressed") == "true"

@@ -2,8 +2,8 @@ import test_tabs { BrowserTab, css, open_blank_tab, open_tab, role, wait }
 import ../test_helpers/forging { bad_files }
 import ../test_helpers/playing { engineers_game, numbers, play_to }
 import ../test_helpers/visiting {
-  all_saves, choose, click_at, give_an_order, keep, kept_game, key_of, last_download, listed,
-  playing_tab, shown_numbers, shown_spare, tab_keeping,
+  all_saves, choose, click_at, give_an_order, kept_game, key_of, last_download, listed, open_file,
+  open_page, playing_tab, saves_of, shown_numbers, shown_spare, tab_keeping,
 }
 
 with test_tabs
@@ -176,9 +176,7 @@ test "another tab may rename the railway in play, and if it deletes it, it stays
 }
 
 test "with eight damaged railways, the page plays one that it keeps as soon as there's room" {
-  tab = open_blank_tab()
-  for id in 1..=8 { tab.store(:local, key_of("{id}"), "[{id}") }
-  tab.visit("/")
+  tab = open_page(kept: List<Text>.filled_by(8, at => "[{at + 1}"))
   give_an_order(tab)
   expect tab.has_text(role(:alert), "there's no room") and all_saves(tab).size == 8
 
@@ -198,11 +196,6 @@ test "the list is worked by keyboard alone" {
   expect tab.is_focused("Rename Railway 2b")
   for key in ["shift+tab", "shift+tab", "enter"] { tab.press(key) }
   expect shown_numbers(tab) == numbers(engineers_game(1)) and tab.is_focused("Railways")
-}
-
-fn open_file(tab: BrowserTab, contents: [u8]) {
-  tab.add_file("chosen.json", "application/json", contents)
-  tab.type(css("input[type=file]"), "chosen.json")
 }
 
 test "a download opens under its own name in a browser that has never seen it, and plays on" {
@@ -268,12 +261,9 @@ test "where the browser stores nothing at all, the railway in play can be rename
 }
 
 test "on a phone held either way, the list fits across, and a finger can reach its last row" {
-  tab = open_blank_tab()
-  tab.add_touch_screen()
   (width, height) = each((360, 640), (844, 390))
-  tab.resize(width, height)
-  keep(tab, List.filled(7, Game()) + [engineers_game(1)])
-  tab.visit("/")
+  games = List.filled(7, Game()) + [engineers_game(1)]
+  tab = open_page(kept: saves_of(games), window: (width, height), has_touch: true)
   tab.tap("Railways")
   rename_to(tab, "Railway 1", "W".repeat(30))
   box = tab.bounding_box(css("dialog"))

@@ -1,6 +1,6 @@
 // Helps a test to open the page with a GPU, and look at places in the world.
 import shading { Vec2, round, vec2, vec3 }
-import test_tabs { BoundingBox, BrowserTab, TestColor, css, open_blank_tab, wait }
+import test_tabs { BoundingBox, BrowserTab, TestColor, css, wait }
 import extra/gestures
 import ../area { Area }
 import ../commands { Command }
@@ -8,21 +8,14 @@ import ../game { Game }
 import ../liveries { liveries }
 import ../rules/pose { Pose, Span }
 import ../rules/railway { ticks_per_second }
-
-const frames_per_second = 4
+import ./visiting { frames_per_second, playing_tab }
 
 // `twin` is the test's own game. It's played in step with the page's, to know where things should
 // be.
 pub data Viewer { tab: BrowserTab, twin: Game, pointer: PointerEvent = PointerEvent {} }
 
 pub fn Viewer.new() -> Viewer {
-  tab = open_blank_tab()
-  tab.add_gpu()
-  tab.resize(1024, 640)
-  tab.set_frame_rate(frames_per_second)
-  tab.visit("/")
-
-  var viewer = Viewer { tab, twin: Game() }
+  var viewer = Viewer { tab: playing_tab(), twin: Game() }
   viewer.resize(1024, 640)
   viewer.draw()
 

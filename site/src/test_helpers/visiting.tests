@@ -6,33 +6,53 @@ import ../camera { Camera }
 import ../game { Game }
 import ../saves { Name, Save }
 
+pub const refused = "The browser won't store this railway, so it isn't saved."
+
 pub fn key_of(id: Str) -> Text { "railways/save/{id}" }
 
-// A tab whose browser keeps these games, as "Railway 1" and so on. The first was played last.
-pub fn tab_keeping(games: [Game]) -> BrowserTab {
+// Few frames make a long wait quick.
+pub const frames_per_second = 4
+
+// Opens the page in a browser that already keeps these saves, of which the first was played last.
+// A tab has the same window as `open_tab` gives, unless it's told otherwise. A GPU draws nothing
+// until it's asked to.
+pub fn open_page(
+  kept: [Text] = [],
+  window: (Int, Int)? = none,
+  has_touch: Bool = false,
+  has_gpu: Bool = false,
+) -> BrowserTab {
   tab = open_blank_tab()
-  keep(tab, games)
-  tab.visit("/")
-  tab
-}
-
-pub fn keep(tab: BrowserTab, games: [Game]) {
-  for at, game in games {
-    name = Name.of("Railway {at + 1}") else panic("no name")
-    tab.store(:local, key_of("{at + 1}"), saves.write(name, game))
+  if has_touch { tab.add_touch_screen() }
+  if window is some((width, height)) { tab.resize(width, height) }
+  if has_gpu {
+    tab.add_gpu()
+    tab.set_frame_rate(frames_per_second)
   }
+
+  keep(tab, kept)
+  tab.visit("/")
+  if has_gpu { tab.set_gpu_drawing(false) }
+  tab
 }
 
-// Only a tab that has a GPU moves the game on. It needn't draw.
-pub fn playing_tab(games: [Game] = [], browser: Str = "tab") -> BrowserTab {
-  tab = open_blank_tab(browser: browser)
-  tab.add_gpu()
-  tab.resize(1024, 640)
-  tab.set_frame_rate(4)
-  keep(tab, games)
-  tab.visit("/")
-  tab.set_gpu_drawing(false)
-  tab
+pub fn keep(tab: BrowserTab, kept: [Text]) {
+  for at, text in kept { tab.store(:local, key_of("{at + 1}"), text) }
+}
+
+// They're named "Railway 1" and so on.
+pub fn saves_of(games: [Game]) -> List<Text> {
+  List.filled_by(
+    games.size,
+    at => saves.write(Name.of("Railway {at + 1}") else panic("no name"), games[at]),
+  )
+}
+
+// Only a tab that has a GPU moves the game on, so the first of these stands still.
+pub fn tab_keeping(games: [Game]) -> BrowserTab { open_page(kept: saves_of(games)) }
+
+pub fn playing_tab(games: [Game] = []) -> BrowserTab {
+  open_page(kept: saves_of(games), window: (1024, 640), has_gpu: true)
 }
 
 pub fn all_saves(tab: BrowserTab) -> List<Text> {
@@ -86,4 +106,10 @@ pub fn listed(tab: BrowserTab) -> List<Text> { tab.texts(css(".railways h3")) }
 pub fn choose(tab: BrowserTab, button: Str) {
   tab.click(role(:button, "Railways"))
   tab.click(button)
+}
+
+// The list has to be open.
+pub fn open_file(tab: BrowserTab, contents: [u8]) {
+  tab.add_file("chosen.json", "application/json", contents)
+  tab.type(css("input[type=file]"), "chosen.json")
 }
