@@ -5,24 +5,10 @@ import ./rules/railway { Railway }
 import ./rules/stock { Tally, TrainId, train_count }
 import ./saves
 import ./test_helpers/forging { spliced }
-import ./test_helpers/playing { click, numbers, play_to }
-import ./test_helpers/watching { run }
-
-pub const cardinal = 0
-pub const teal = 3
-pub const martin = 4
-pub const oriole = 5
-
-// Cardinal has built toward Larkspur by itself for this long.
-pub fn cardinal_alone(seconds: F64) -> Game {
-  var game = Game.on_empty_prairie()
-  game.pace = :paused
-  for id in 1..train_count { game.set_called_home(id, true) }
-  click(edit game, :sketch, 50, -7)
-  game.pace = :normal
-  game.advance(seconds)
-  game
+import ./test_helpers/playing {
+  cardinal, cardinal_alone, click, martin, numbers, oriole, teal, two_forks_lifted,
 }
+import ./test_helpers/watching { run }
 
 fn is_kept(railway: Railway, id: TrainId) -> Bool {
   railway.trains[id].stage == :resting and stands_at_buffers(railway, id)
@@ -110,11 +96,7 @@ test "the engineer plays on with four trains, and leaves the switches alone" {
 }
 
 test "a lift can still be taken back after a train is called home" {
-  var game = Game()
-  click(edit game, :sketch, 96, -6)
-  play_to(edit game, 400)
-  click(edit game, :lift, 48, -4)
-  play_to(edit game, 520)
+  var game = two_forks_lifted()
   id = game.railway.trains.find_where(it => it.stage == :resting) else panic("none is resting")
   game.set_called_home(id, true)
   click(edit game, :lift, 96, -6)

@@ -7,20 +7,16 @@ import ./rules/plan { main_line }
 import ./rules/railway { ticks_per_second, top_speed }
 import ./rules/stock { train_count }
 import ./test_helpers/playing { click, engineers_game, event_at, play_to, without_engineer }
+import ./test_helpers/windows { DeviceSide, phone_panels }
 
 // Watches for about this long, at sixty frames a second.
 fn watch(edit game: Game, seconds: F64) {
   for _ in 0..(seconds * 60).round().to_int_clamped() { game.advance(1 / 60.0) }
 }
 
-// Sizes the window, with panels about where the page has them.
 fn resize(edit game: Game, width: Int, height: Int) {
   window = vec2(F32(width), F32(height))
-  game.camera.resize(window, [
-    Area { low: vec2(12, 12), high: vec2(292, 172) },
-    Area { low: vec2(window.x - 83, 12), high: vec2(window.x - 12, 184) },
-    Area { low: vec2(8, window.y - 90), high: window - 8 },
-  ])
+  game.camera.resize(window, phone_panels(window))
 }
 
 test "a second click on the same pixel takes back a lift of track that was only sketched" {
@@ -39,8 +35,6 @@ test "a second click on the same pixel takes back a lift of track that was only 
   expect game.railway.spare_rails() == 222
 }
 
-type Pixels = Int where 280 <= it <= 2600
-
 // What the window shows once the camera has come to rest, with the clock stopped.
 fn view_at_rest(take game: Game) -> Camera2d {
   game.pace = :paused
@@ -53,8 +47,8 @@ fn is_same_view(one: Camera2d, other: Camera2d) -> Bool {
 }
 
 test "whatever is lifted, the whole view holds still for as long as that can be taken back" (
-  width: Pixels,
-  height: Pixels,
+  width: DeviceSide,
+  height: DeviceSide,
   goals: [(u8, u8); 3],
   lifted: u16,
   before: u8,

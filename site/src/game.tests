@@ -3,6 +3,7 @@ import ./rules/pose { Span, distance, spans }
 import ./test_helpers/crossings { crossings }
 import ./test_helpers/playing { click, drag, event_at, heap_and_plan, without_engineer }
 import ./test_helpers/watching { finish, run }
+import ./test_helpers/windows { AnySide, desktop_panels }
 
 test "a drag from the track sketches a branch, and leaves the map where it is" {
   var game = Game()
@@ -283,11 +284,9 @@ test "a drag from a fork and across its branch leaves from that branch, and cros
   expect plan.line(cottonwood_branch + 1).fork == Joint { line: cottonwood_branch, index: 4 }
 }
 
-type Pixels = Int where 100 <= it <= 4000
-
 test "the whole view leaves nothing out, for any plan and any window, and a hand can go as far" (
-  width: Pixels,
-  height: Pixels,
+  width: AnySide,
+  height: AnySide,
   goals: [(u8, u8); 3],
   drag_by: (i16, i16),
 ) {
@@ -298,14 +297,7 @@ test "the whole view leaves nothing out, for any plan and any window, and a hand
   }
 
   window = vec2(F32(width), F32(height))
-  panels: List<Area> = [
-    Area { low: vec2(12, 12), high: vec2(292, 172) },
-    Area { low: vec2(window.x - 268, 12), high: vec2(window.x - 12, 155) },
-    Area {
-      low: vec2(window.x / 2 - 335, window.y - 130),
-      high: vec2(window.x / 2 + 335, window.y),
-    },
-  ]
+  panels = desktop_panels(window)
   game.camera.resize(window, panels)
   game.pan(Motion { x: 0, y: 0, dx: F64(drag_by.0), dy: F64(drag_by.1), scale: 3 })
 

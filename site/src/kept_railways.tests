@@ -5,7 +5,7 @@ import ./camera { Camera }
 import ./game { Game }
 import ./saves
 import ./test_helpers/looking { is_grass }
-import ./test_helpers/playing { click, engineers_game, numbers, play_to }
+import ./test_helpers/playing { click, engineers_game, numbers, play_to, two_forks_lifted }
 import ./test_helpers/visiting {
   all_saves, choose, click_at, give_an_order, kept_game, key_of, last_download, playing_tab,
   refused, shown_numbers, shown_spare, tab_keeping,
@@ -73,12 +73,7 @@ test "paused at 15 minutes and opened an hour later, a railway is as it was, and
 }
 
 test "after a reload, a click still takes back a lift" {
-  var game = Game()
-  click(edit game, :sketch, 96, -6)
-  play_to(edit game, 400)
-  click(edit game, :lift, 48, -4)
-  play_to(edit game, 520)
-  tab = tab_keeping([game])
+  tab = tab_keeping([two_forks_lifted()])
   tab.reload()
   expect shown_numbers(tab)[..3] == [261, 0, 39] and not tab.is_checked("Engineer")
   tab.click("Lift track")

@@ -1,7 +1,9 @@
 import ./camera { Camera }
 import ./rules/plan { main_line }
 import ./test_helpers/forging { bad_files, coil, spliced, with_trains_at }
-import ./test_helpers/playing { click, engineers_game, numbers, play_to, random_moves }
+import ./test_helpers/playing {
+  click, engineers_game, numbers, play_to, random_moves, two_forks_lifted,
+}
 
 fn reopened(game: Game) -> Game { (read(write("Mine", game)) else panic("it's refused")).game }
 
@@ -20,13 +22,7 @@ test "a railway that's put away at 15 minutes has the same 27th as one that neve
 }
 
 test "a lift can still be taken back once its railway is opened again" {
-  var first = Game()
-  click(edit first, :sketch, 96, -6)
-  play_to(edit first, 400)
-  click(edit first, :lift, 48, -4)
-  play_to(edit first, 520)
-
-  var game = reopened(first)
+  var game = reopened(two_forks_lifted())
   expect numbers(game)[..3] == [261, 0, 39] and game.railway.works.scars.size == 50
   expect not game.has_engineer
   click(edit game, :lift, 96, -6)

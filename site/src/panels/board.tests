@@ -1,8 +1,7 @@
 import test_tabs { BrowserTab, css, open_tab, wait }
-import ../called_trains { cardinal, cardinal_alone }
 import ../game { Game }
 import ../rules/railway { Stage }
-import ../test_helpers/playing { click, play_to }
+import ../test_helpers/playing { cardinal, cardinal_alone, click, two_forks_lifted }
 import ../test_helpers/visiting {
   choose, click_at, kept_game, open_page, playing_tab, shown_numbers, shown_spare, tab_keeping,
 }
@@ -118,12 +117,7 @@ test "on the page, six kept trains build nothing until one is let go" with test_
 }
 
 test "on the page, a lift can still be taken back after a switch is thrown" with test_tabs {
-  var game = Game()
-  click(edit game, :sketch, 96, -6)
-  play_to(edit game, 400)
-  click(edit game, :lift, 48, -4)
-  play_to(edit game, 520)
-  tab = tab_keeping([game])
+  tab = tab_keeping([two_forks_lifted()])
   id = shown(tab).find("In the yard") else panic("none is resting")
   tab.click("Call home {liveries[id].name}")
   tab.click("Lift track")

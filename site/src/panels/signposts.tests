@@ -1,8 +1,7 @@
 import extra/gestures { Motion }
 import ../rules/pose { along_curve, distance }
 import ../test_helpers/playing { click, without_engineer }
-
-const ledger = Area { low: vec2(12, 12), high: vec2(292, 172) }
+import ../test_helpers/windows { ledger }
 
 fn box_of(post: Signpost) -> Area {
   around(vec2(F32(post.x), F32(post.y)), size_of(post.name, post.font_size) / 2 - 0.5)

@@ -1,11 +1,10 @@
 import random
 import shading { vec2 }
-import ../called_trains { cardinal, cardinal_alone }
 import ../commands { Command }
 import ../rules/dispatcher { Spot }
 import ../saves
 import ../test_helpers/forging { with_a_slip }
-import ../test_helpers/playing { random_moves }
+import ../test_helpers/playing { cardinal, cardinal_alone, random_moves }
 
 // A panic while a frame is put together would stop the game, so this does that part of drawing for
 // all the odd states that it can reach.

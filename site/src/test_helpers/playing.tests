@@ -7,12 +7,10 @@ import ../rules/stock { train_count }
 import ../tools { Tool }
 import ./tangles { stroke_through }
 
-// The game as the page opens, but with the engineer switched off.
-pub fn without_engineer() -> Game {
-  var game = Game()
-  game.has_engineer = false
-  game
-}
+pub const cardinal = 0
+pub const teal = 3
+pub const martin = 4
+pub const oriole = 5
 
 pub fn event_at(game: Game, x: F32, y: F32, finger: Int = 0) -> PointerEvent {
   pixel = game.camera.pixel_of(vec2(x, y)).to_f64()
@@ -51,17 +49,50 @@ pub fn play_to(edit game: Game, seconds: Int) {
   while game.seconds_played() < seconds { game.advance(0.25) }
 }
 
+// The rails in the heap, on wagons and in the ground, the towns reached, and the loads of grain.
+pub fn numbers(game: Game) -> List<Int> {
+  (railway, tally) = (game.railway, game.railway.stock.tally())
+  [tally.in_heap, tally.on_wagons, tally.in_ground, railway.towns_reached(), railway.grain_shipped]
+}
+
+// ## Games that tests start from
+
+// The game as the page opens, but with the engineer switched off.
+pub fn without_engineer() -> Game {
+  var game = Game()
+  game.has_engineer = false
+  game
+}
+
 pub fn engineers_game(minutes: Int) -> Game {
   var game = Game()
   play_to(edit game, minutes * 60)
   game
 }
 
-// The rails in the heap, on wagons and in the ground, the towns reached, and the loads of grain.
-pub fn numbers(game: Game) -> List<Int> {
-  (railway, tally) = (game.railway, game.railway.stock.tally())
-  [tally.in_heap, tally.on_wagons, tally.in_ground, railway.towns_reached(), railway.grain_shipped]
+// Cardinal has built toward Larkspur by itself for this long.
+pub fn cardinal_alone(seconds: F64) -> Game {
+  var game = Game.on_empty_prairie()
+  game.pace = :paused
+  for id in 1..train_count { game.set_called_home(id, true) }
+  click(edit game, :sketch, 50, -7)
+  game.pace = :normal
+  game.advance(seconds)
+  game
 }
+
+// A line to Two Forks was lifted back to Larkspur at 400 seconds, and by 520 its rails are in the
+// heap. A Lift click at (96, -6) takes that back, and leaves 211 to spare.
+pub fn two_forks_lifted() -> Game {
+  var game = Game()
+  click(edit game, :sketch, 96, -6)
+  play_to(edit game, 400)
+  click(edit game, :lift, 48, -4)
+  play_to(edit game, 520)
+  game
+}
+
+// ## Random play
 
 // Something that a player does, at a point near the port, and how long they then watch for.
 pub type Deed =
