@@ -12,6 +12,8 @@ import ./test_helpers/looking {
 }
 import ./test_helpers/playing { heap_and_plan }
 
+// A test with a GPU takes minutes, and so sets its own limit. test_helpers/visiting.tests says
+// more.
 with test_tabs
 
 test "a browser with no GPU is told so" {

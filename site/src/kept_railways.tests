@@ -11,6 +11,8 @@ import ./test_helpers/visiting {
   refused, shown_numbers, shown_spare, tab_keeping,
 }
 
+// A test with a GPU takes minutes, and so sets its own limit. test_helpers/visiting.tests says
+// more.
 with test_tabs
 
 test "an order, a pause and the engineer's switch are each saved at once, and outlast a reload" {

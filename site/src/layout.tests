@@ -3,6 +3,8 @@ import test_tabs { BoundingBox, BrowserTab, css, wait }
 import ./liveries { liveries }
 import ./test_helpers/visiting { open_page }
 
+// A test with a GPU takes minutes, and so sets its own limit. test_helpers/visiting.tests says
+// more.
 with test_tabs
 
 fn expect_apart_and_inside(boxes: [BoundingBox], width: Int, height: Int) {

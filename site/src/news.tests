@@ -5,6 +5,8 @@ import ./saves
 import ./test_helpers/playing { click, play_to }
 import ./test_helpers/visiting { choose, key_of, open_file, playing_tab }
 
+// A test with a GPU takes minutes, and so sets its own limit. test_helpers/visiting.tests says
+// more.
 with test_tabs
 
 const reached = "The railway has reached Larkspur."

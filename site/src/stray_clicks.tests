@@ -9,6 +9,8 @@ import ./test_helpers/visiting {
   choose, keep, kept_game, key_of, open_file, playing_tab, saves_of, shown_spare,
 }
 
+// A test that has a GPU, or that loads the page again and again, is slow and so sets its own limit.
+// test_helpers/visiting.tests says more.
 with test_tabs
 
 // The selector of the dialog that's on top, or of the whole page if there's none.

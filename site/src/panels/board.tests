@@ -78,6 +78,8 @@ test "each switch starts off, calls its own train, and is saved at once" with te
   expect not kept_game(tab, "Railway 1").railway.trains[5].is_called_home
 }
 
+// A test with a GPU takes minutes, and so sets its own limit. test_helpers/visiting.tests says
+// more.
 test "trains that only move don't have the railway saved at every frame" with test_tabs {
   set_time_limit(40m)
   tab = playing_tab([Game()])

@@ -6,6 +6,8 @@ import ../test_helpers/visiting {
   open_page, playing_tab, saves_of, shown_numbers, shown_spare, tab_keeping,
 }
 
+// A test with a GPU takes minutes, and so sets its own limit. test_helpers/visiting.tests says
+// more.
 with test_tabs
 
 test "each railway is listed with its time, towns, grain, track and scars" {

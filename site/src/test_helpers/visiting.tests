@@ -1,4 +1,9 @@
 // Helps a test to visit the page with railways already kept, and to see what it keeps and shows.
+//
+// A test whose tab has a GPU begins with `set_time_limit(40m)`. That GPU is run in software, and
+// the game is played as JavaScript, so the test can take minutes where Stet allows 30 seconds. The
+// limit is only there to end a hang, and leaves room for a slow, busy machine. No helper can set
+// it, since Stet wants a literal in the test's own block.
 import shading { vec2 }
 import test_tabs { BrowserTab, css, open_blank_tab, role }
 import extra/gestures
