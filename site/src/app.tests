@@ -11,6 +11,7 @@ import ./test_helpers/looking {
   Viewer, difference, is_grass, is_ochre, is_red, is_dark_brown, is_water, is_white, nearest_livery,
 }
 import ./test_helpers/playing { heap_and_plan }
+import ./test_helpers/visiting { playing_tab }
 
 // A test with a GPU takes minutes, and so sets its own limit. test_helpers/visiting.tests says
 // more.
@@ -166,6 +167,46 @@ test "a key picks a tool, and the help opens and closes" {
   expect tab.has_text(css("dialog"), "Call home switch")
   tab.click("Close")
   expect tab.count(css("dialog")) == 0
+}
+
+test "a second click on a train's name chooses the whole view" {
+  tab = open_tab("/")
+  name = css(".board button", showing: "Teal")
+  for (rides, shows_all) in [("true", "false"), ("false", "true")] {
+    tab.click(name)
+    expect tab.attribute(name, "aria-pressed") == rides
+    expect tab.attribute("Show the whole railway", "aria-pressed") == shows_all
+  }
+}
+
+test "a pause is ended at normal speed, whatever the speed was before it" {
+  tab = open_tab("/")
+  for (key, speed) in [("3", "Eight times as fast"), ("p", "Pause"), ("p", "Normal speed")] {
+    tab.press(key)
+    expect tab.attribute(speed, "aria-pressed") == "true"
+  }
+}
+
+test "the rail counts and the hint say how far short the plan is" {
+  set_time_limit(40m)
+  var empty = Game.on_empty_prairie()
+  empty.pace = :paused
+  var viewer = Viewer { tab: playing_tab([empty]), twin: empty }
+  viewer.resize(1280, 800)
+  viewer.settle()
+  viewer.zoom_out()
+  for (goal, counts) in [
+    (vec2(178, -4), "140 to spare once the plan is built"),
+    (vec2(70, -92), "38 to spare once the plan is built"),
+    (vec2(70, 92), "The plan is 52 short. Lift a branch."),
+  ] {
+    viewer.click(goal)
+    expect viewer.tab.texts(css(".spare")) == [counts]
+  }
+
+  viewer.choose(:siding)
+  viewer.point_at(viewer.twin.railway.plan.line(main_line).poses[120].at)
+  expect viewer.tab.texts(css(".hint")) == ["This takes 9 rails, which leaves the plan 61 short."]
 }
 
 test "an arrow key takes over the camera, even after a button was pressed" {

@@ -90,6 +90,25 @@ test "the whole view closes in on what's left once a lift can no longer be taken
   expect game.last_lift is none and is_same_view(view_at_rest(game), empty)
 }
 
+test "the view of the end of track is a close-up while a line is laid, and then the whole view" {
+  var game = Game.on_empty_prairie()
+  resize(edit game, 1280, 800)
+  click(edit game, :sketch, 50, -7)
+  game.focus = :end_of_track
+  play_to(edit game, 20)
+  expect game.railway.stock.tally().in_ground == 11
+  view = view_at_rest(game)
+  middle = view.top_left + view.size / 2
+  expect (middle - game.railway.plan.line(main_line).poses[11].at).length() < 0.01
+  expect (middle - vec2(30, -0.6)).length() < 0.1 and (view.size.y - 17).abs() < 0.01
+
+  play_to(edit game, 120)
+  expect game.railway.stock.tally().in_ground == 32
+  finished = view_at_rest(game)
+  game.focus = :whole_railway
+  expect is_same_view(finished, view_at_rest(game))
+}
+
 // Whether both ends and the middle of a train are in the window, with room for its sides.
 fn is_in_window(game: Game, id: TrainId) -> Bool {
   window = Area { low: Vec2.zero(), high: game.camera.window }

@@ -1,7 +1,9 @@
 import ./area { Area }
 import ./rules/pose { Span, distance, spans }
 import ./test_helpers/crossings { crossings }
-import ./test_helpers/playing { click, drag, event_at, heap_and_plan, without_engineer }
+import ./test_helpers/playing {
+  click, drag, engineers_game, event_at, heap_and_plan, play_to, without_engineer,
+}
 import ./test_helpers/watching { finish, run }
 import ./test_helpers/windows { AnySide, desktop_panels }
 
@@ -325,4 +327,43 @@ test "from as far off as can be, a drag either sketches from the track or moves 
   (south, plan, center) = (each(F32(3), 7, 12, 17), copy game.railway.plan, game.camera.center)
   drag(edit game, [vec2(50, south - 5), vec2(52, 45)])
   expect game.railway.plan != plan or game.camera.center != center
+}
+
+test "the engineer's last town is followed by news that that's all of them, and then by no more" {
+  set_time_limit(2m)
+  var game = engineers_game(27)
+  expect game.take_news().size == 9
+  play_to(edit game, 28 * 60)
+  expect game.take_news()
+    == ["The railway has reached Last Chance.", "That's every town on the prairie!"]
+  play_to(edit game, 88 * 60)
+  expect game.take_news() == []
+}
+
+test "a Sketch click on the track says to drag, and another button's click does nothing" {
+  var game = Game()
+  game.pace = :paused
+  click(edit game, :sketch, 48, -4)
+  expect game.take_news() == ["Drag away from the track to sketch a branch."]
+
+  (middle, right) = (1, 2)
+  for button in [right, middle] {
+    event = PointerEvent { ..event_at(game, 96, -6), button }
+    game.press(event)
+    game.release(event)
+    expect game.take_news() == []
+  }
+
+  expect game.railway.spare_rails() == 234 and game.has_engineer
+}
+
+test "a Lift click gives up all of a siding, and all of a line if it's on the first six lengths" {
+  var game = Game()
+  game.pace = :paused
+  for (x, y, spare) in [
+    (F32(37), F32(2), 243), (37, 2, 234), (25, 0.5, 300), (25, 0.5, 234), (26, 0.5, 293),
+  ] {
+    click(edit game, :lift, x, y)
+    expect game.railway.spare_rails() == spare
+  }
 }

@@ -1,7 +1,7 @@
 // Play that couldn't be saved isn't given up without a question.
 import test_tabs { BrowserTab, css, open_blank_tab, open_tab, wait }
 import ./saves
-import ./test_helpers/visiting { choose, click_at, last_download, refused, shown_spare }
+import ./test_helpers/visiting { choose, click_at, key_of, last_download, refused, shown_spare }
 
 with test_tabs
 
@@ -99,6 +99,19 @@ test "nothing asks about the unsaved play of a railway that's been deleted" {
   wait(1s)
   if each(true, false) { tab.reload() } else { tab.click("Open Railway 1") }
   expect shown_spare(tab) == 234 and tab.browser_messages() == []
+}
+
+test "a tab whose save is damaged has unsaved play, though its last save worked" {
+  tab = open_tab("/")
+  for key in tab.stored_keys(:local) {
+    if key.starts_with(key_of("")) { tab.store(:local, key, "[") }
+  }
+
+  expect tab.is_visible("This railway's save has been damaged, so play has stopped.")
+  expect tab.is_visible(has_unsaved_play)
+  tab.click("Choose a railway")
+  tab.click("New on empty prairie")
+  expect tab.is_visible("Leave “Railway 1” unsaved?")
 }
 
 // Another tab saves Railway 2, and this one doesn't hear of it.

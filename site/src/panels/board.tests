@@ -24,6 +24,36 @@ fn story(take railway: Railway, id: TrainId) -> List<Text> {
   }
 }
 
+// What the board says of Cardinal from now until the railway has run for this many seconds.
+fn watch_cardinal(edit game: Game, seconds: Int) -> List<Text> {
+  var told = List<Text>()
+  while game.seconds_played() < seconds {
+    game.advance(1 / 60.0)
+    doing = reports(game.railway)[cardinal].doing
+    if told.last() != doing { told.push(doing) }
+  }
+
+  told
+}
+
+test "the board follows one train as it builds a line, fetches grain and lifts rails" {
+  var game = cardinal_alone(0)
+  told = watch_cardinal(edit game, 400)
+  for trip, rails in [12, 12, 8] {
+    expect told[trip * 5..trip * 5 + 5].join(", ")
+      == "Loading rails, Out with {rails} rails, At the end of track, Going home empty, In the yard"
+  }
+
+  expect told[15..19] == ["Out to Larkspur", "Loading grain", "Home with grain", "Unloading"]
+  expect game.railway.grain_shipped == 18
+
+  click(edit game, :lift, 45, -5.5)
+  expect game.railway.spare_rails() == 273
+  expect watch_cardinal(edit game, 430)
+    == ["Out for old rails", "Taking up rails", "Home with 5 rails", "Unloading", "In the yard"]
+  expect game.railway.stock.heap == 273
+}
+
 test "a train is called home, then unloading if it has a load, and then kept in the yard" {
   (seconds, told) = each(
     (0.5, "Kept in the yard"),

@@ -148,6 +148,15 @@ test "a name that's blank or too long is refused" {
   expect listed(tab) == ["Railway 1"]
 }
 
+test "a railway keeps its name if the browser won't store the new one" {
+  tab = open_tab("/")
+  tab.set_storage_full(true)
+  tab.click("Railways")
+  rename_to(tab, "Railway 1", "The prairie line")
+  expect tab.has_text(css(".toasts"), "The new name couldn't be stored.")
+  expect listed(tab) == ["Railway 1"]
+}
+
 test "any railway but the one in play is deleted, once that's confirmed" {
   tab = tab_keeping([Game(), Game(), Game()])
   choose(tab, "Delete Railway 2")
@@ -229,6 +238,20 @@ test "a bad file is refused, and changes neither the list nor the railway in pla
   expect tab.has_text(css(".toasts"), bad_file)
   expect all_saves(tab) == before and listed(tab) == ["Railway 1"]
   expect shown_numbers(tab) == numbers(Game())
+}
+
+test "a file of ten million bytes opens, and one of a byte more is refused" {
+  set_time_limit(5m)
+  tab = open_tab("/")
+  choose(tab, "Download Railway 1")
+  (text, before) = (tab.downloads()[0].text(), all_saves(tab))
+  open_file(tab, text + " ".repeat(10_000_001 - text.size))
+  expect tab.has_text(css(".toasts"), bad_file)
+  expect all_saves(tab) == before and listed(tab) == ["Railway 1"]
+
+  open_file(tab, text + " ".repeat(10_000_000 - text.size))
+  tab.click("Railways")
+  expect listed(tab) == ["Railway 1", "Railway 1"]
 }
 
 test "a damaged railway keeps its name, is marked, and can only be downloaded or deleted" {

@@ -130,8 +130,10 @@ pub fn Viewer.zoom_out(edit self) {
   for _ in 0..12 { @turn_wheel(2000) }
 }
 
+// A test's wheel always turns over the middle of its target.
 fn Viewer.turn_wheel(edit self, dy: F64) {
-  turn = PointerEvent { x: 512, y: 320, dy }
+  middle = (@twin.camera.window / 2).to_f64()
+  turn = PointerEvent { x: middle.x, y: middle.y, dy }
   @tab.point_at(css("canvas"), turn.x, turn.y)
   @tab.scroll_by(css("canvas"), 0, turn.dy)
   @twin.pan(gestures.wheel(turn, always_zooms: true))
