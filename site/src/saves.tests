@@ -31,6 +31,18 @@ test "a lift can still be taken back once its railway is opened again" {
   expect game.railway.stock.laid(main_line) == 80
 }
 
+// An earlier version wrote this, in the middle of a lift and with a train called home.
+const earlier_save: [u8] = embed "test_helpers/earlier_save.json"
+
+test "a save from an earlier version opens, is written just as it was, and plays on the same" {
+  text = earlier_save.utf8() else panic("it isn't text")
+  var game = (read(text) else panic("it's refused")).game
+  expect write("Mine", game) == text
+  expect game.railway.trains[4].stage == :finishing and game.last_lift is not none
+  play_to(edit game, 125)
+  expect numbers(game) == [276, 12, 12, 1, 0]
+}
+
 test "empty prairie stays empty until a line is sketched" {
   var game = reopened(Game.on_empty_prairie())
   play_to(edit game, 60)
