@@ -33,18 +33,21 @@ claim never uses shelf.store except [Session.save]
 claim never uses shelf.remove except [Session.delete]
 claim before Session.delete(_, _) { dialog.confirm returned true }
 
-// A railway is only left in these three ways, and play that's at risk only once that's confirmed.
+// A railway is only left in these three ways, and unsaved play only once that's confirmed.
 claim never uses Session.open except [Session.new, Session.take_back, Session.switch_to]
 claim never uses Session.start except [Session.new, Session.add]
-claim before Session.take_back(left) { may_be_lost(left) }
-claim before Session.add(left, _, _) { Session.save called and may_be_lost(left) }
+claim before Session.take_back(left) { may_be_left(left) }
+claim before Session.add(left, _, _) { Session.save called and may_be_left(left) }
 
 claim before Session.switch_to(left, id) {
-  Session.save called and (stays(left, id) or may_be_lost(left))
+  Session.save called and (stays(left, id) or may_be_left(left))
 }
 
-spec fn may_be_lost(left: Session) -> Bool { not is_at_risk(left) or dialog.confirm returned true }
-spec fn is_at_risk(left: Session) -> Bool { left.standing.is_at_risk }
+spec fn may_be_left(left: Session) -> Bool {
+  not has_unsaved_play(left) or dialog.confirm returned true
+}
+
+spec fn has_unsaved_play(left: Session) -> Bool { left.standing.has_unsaved_play }
 spec fn stays(left: Session, id: Str) -> Bool { left.is_playing(id) }
 
 var screen: HTMLCanvasElement? = none
@@ -123,7 +126,7 @@ task save_on_leaving {
   window.on_pagehide(_ => save_if_needed())
   window.on_beforeunload(event => {
     save_if_needed()
-    if @session.standing.is_at_risk { event.prevent_default() }
+    if @session.standing.has_unsaved_play { event.prevent_default() }
   })
 
   await until false

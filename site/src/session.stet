@@ -4,9 +4,10 @@ import ./game { Game }
 import ./saves { Name, Save }
 import ./shelf { Label }
 
-// How a session stands with what the browser keeps. Once it has stopped, it saves nothing more. Its
-// railway is at risk if leaving would lose play that couldn't be saved, or whose save is damaged.
-pub table Standing | has_stopped: Bool | is_at_risk: Bool {
+// How a session stands with what the browser keeps. Once it has stopped, it saves nothing more.
+// Unsaved play is play that a save has failed to keep, or whose save is damaged. The few seconds of
+// watching since a save that worked don't count.
+pub table Standing | has_stopped: Bool | has_unsaved_play: Bool {
   saved            | false             | false
   refused          | false             | true
   no_room          | false             | true
@@ -30,10 +31,10 @@ pub type Session {
   kept: Text? = none,
   opened_by: Text? = none,
 }
-  // Play that's at risk stays so until it's stored, deleted, or left for another railway.
+  // Unsaved play stays so until it's stored, deleted, or left for another railway.
   claim every pub method except [take_back, switch_to, add] {
-    not (old @standing).is_at_risk
-      or @standing.is_at_risk
+    not (old @standing).has_unsaved_play
+      or @standing.has_unsaved_play
       or @standing == :deleted
       or shelf.store returned true
   }
@@ -110,14 +111,12 @@ pub fn Session.save(edit self) {
   // It says that the railway is saved just when the browser has stored it.
   claim (@standing == :saved) == shelf.store returned true
 
-  // Whatever keeps it from storing new play, that play is at risk, unless it's been deleted.
+  // Whatever keeps it from storing new play, that play is unsaved, unless it's been deleted.
   claim if not (old @standing).has_stopped and @text() != @kept {
-    @standing.is_at_risk or @standing == :deleted
+    @standing.has_unsaved_play or @standing == :deleted
   }
 
-  had_stopped = @standing.has_stopped
-  @look_for_changes()
-  if @standing == :taken and not had_stopped and @text() != @kept { @standing = :taken_unsaved }
+  @look_for_changes(is_saving: true)
   if @standing.has_stopped { return }
 
   if @kept is none and not shelf.has_room() {
@@ -136,19 +135,25 @@ pub fn Session.save(edit self) {
 }
 
 // Finds out what's been done to the railway from outside this session.
-pub fn Session.look_for_changes(edit self) {
+pub fn Session.look_for_changes(edit self, is_saving: Bool = false) {
   (found, label) = (shelf.text(@id), shelf.label(@id))
   if label is some(it) { @name = it.name }
-  taken: Standing = if @standing.is_at_risk { :taken_unsaved } else { :taken }
   if found is none and @kept is not none {
     @standing = :deleted
   } else if @standing.has_stopped {
     return
   } else if label?.opened_by is some(opener) and opener != @opened_by {
-    @standing = taken
+    @standing = @once_taken(is_saving)
   } else if found is some(text) and found != @kept {
-    @standing = if saves.read(text) is none { :damaged } else { taken }
+    @standing = if saves.read(text) is none { :damaged } else { @once_taken(is_saving) }
   }
+}
+
+// How the session stands on finding that another tab has its railway. If it's a save that finds
+// out, then that save has failed to keep whatever is new.
+fn Session.once_taken(self, is_saving: Bool) -> Standing {
+  is_unsaved = @standing.has_unsaved_play or (is_saving and @text() != @kept)
+  if is_unsaved { :taken_unsaved } else { :taken }
 }
 
 // ## The other railways

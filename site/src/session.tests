@@ -68,7 +68,7 @@ fn Desk.check_step(edit self, at: Int, step: Step, choice: Int, is_full: Bool) {
   // Play that couldn't be saved is known to be at risk, whatever else has happened since.
   if not @deleted.has(tab.id) and @owed.get(tab.token) is some(owed) {
     stored = stretches_in(tab.kept else "") else 0
-    expect (stored & owed) == owed or tab.standing.is_at_risk
+    expect (stored & owed) == owed or tab.standing.has_unsaved_play
   }
 
   if tab.token != token {

@@ -42,14 +42,14 @@ pub view Stopped(edit session: Session, on.railways) {
   action take_back() {
     skip if running
 
-    if @session.standing.is_at_risk and not await agrees_to_leave(@session.name) { return }
+    if @session.standing.has_unsaved_play and not await agrees_to_leave(@session.name) { return }
     @session.take_back()
   }
 
   <AlertDialog class="stopped" aria-label="Play has stopped" on.close={}>
     <h2 tabindex="-1" autofocus>{@session.name}</h2>
     <p>{trouble(@session.standing)}</p>
-    if @session.standing.is_at_risk { <p>{unsaved_play}</p> }
+    if @session.standing.has_unsaved_play { <p>{unsaved_play}</p> }
     if @session.standing.is_taken() { <p>"You can take it back, from its latest save."</p> }
     <footer>
       <button on.click={download(@session.name, @session.text())}>

@@ -69,7 +69,7 @@ pub view Railways(edit session: Session, on.close) {
 
     // This save may find that the railway is no longer in play here.
     @session.save()
-    would_lose_play = @session.standing.is_at_risk and not @session.is_playing(id)
+    would_lose_play = @session.standing.has_unsaved_play and not @session.is_playing(id)
     if would_lose_play and not await agrees_to_leave(@session.name) { return }
     if @session.switch_to(id) { return await on.close() }
     refuse(unreadable)
@@ -81,7 +81,7 @@ pub view Railways(edit session: Session, on.close) {
 
     if not shelf.has_room() { return refuse(no_room) }
     @session.save()
-    if @session.standing.is_at_risk and not await agrees_to_leave(@session.name) { return }
+    if @session.standing.has_unsaved_play and not await agrees_to_leave(@session.name) { return }
     if @session.add(name, game) { await on.close() } else { refuse(no_room) }
   }
 
@@ -130,7 +130,7 @@ pub view Railways(edit session: Session, on.close) {
     <Unsaved session={@session}/>
     if @session.standing.has_stopped {
       <p class="alert warning" role="alert">{trouble(@session.standing)}</p>
-      if @session.standing.is_at_risk { <p class="alert warning">{unsaved_play}</p> }
+      if @session.standing.has_unsaved_play { <p class="alert warning">{unsaved_play}</p> }
     }
     <div class="row">
       <button on.click={add(none, Game())}><Icon name={icons.plus}/>"New from the opening"</button>
