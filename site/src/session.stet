@@ -160,6 +160,11 @@ fn Session.once_taken(self, is_saving: Bool) -> Standing {
 
 pub fn Session.is_playing(self, id: Str) -> Bool { id == @id and not @standing.has_stopped }
 
+// Whether to ask before leaving. If that's to open a kept railway, `next` may be the one in play.
+pub fn Session.would_lose_play(self, next: Str? = none) -> Bool {
+  @standing.has_unsaved_play and not (next is some(id) and @is_playing(id))
+}
+
 // Last played first. One that's in play and has never been saved is there too, if it has room.
 pub fn Session.railway_ids(self) -> List<Text> {
   others = shelf.ids().filter(id => not @is_playing(id))

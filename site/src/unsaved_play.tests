@@ -1,7 +1,9 @@
 // Play that couldn't be saved isn't given up without a question.
 import test_tabs { BrowserTab, css, open_blank_tab, open_tab, wait }
 import ./saves
-import ./test_helpers/visiting { choose, click_at, key_of, last_download, refused, shown_spare }
+import ./test_helpers/visiting {
+  choose, click_at, kept_game, key_of, last_download, refused, shown_spare,
+}
 
 with test_tabs
 
@@ -87,6 +89,15 @@ test "a reload asks nothing once there's room again" {
 
   tab.reload()
   expect tab.browser_messages() == [] and shown_spare(tab) == 268
+}
+
+test "play is saved as it's left, if the browser has found room while the question was up" {
+  tab = tab_with_a_line(true)
+  choose(tab, each("Open Railway 1", "New from the opening"))
+  expect tab.is_visible(question)
+  tab.set_storage_full(false)
+  tab.click("Leave it")
+  expect shown_spare(tab) == 234 and kept_game(tab, "Railway 2").railway.spare_rails() == 268
 }
 
 test "nothing asks about the unsaved play of a railway that's been deleted" {

@@ -13,6 +13,8 @@ pub table trouble(standing: Standing) -> Str {
 
 pub const unsaved_play = "This tab has play that isn't saved."
 
+// Ask this if `Session.would_lose_play`, in the action that then leaves. That test can't be made in
+// here, since the proof takes it that there may be new unsaved play after any `await`.
 pub fn agrees_to_leave(name: Str) -> Bool {
   await dialog.confirm(
     "Leave “{name}” unsaved?",
@@ -42,7 +44,7 @@ pub view Stopped(edit session: Session, on.railways) {
   action take_back() {
     skip if running
 
-    if @session.standing.has_unsaved_play and not await agrees_to_leave(@session.name) { return }
+    if @session.would_lose_play() and not await agrees_to_leave(@session.name) { return }
     @session.take_back()
   }
 

@@ -16,6 +16,9 @@ import ./thumbnail { Outline, Thumbnail }
 data Entry { key id: Text, name: Text, is_in_play: Bool, summary: Summary? }
 data Summary { figures: Text, outline: Outline }
 
+// What the railway in play can be left for.
+type Destination = kept(id: Text) | added(name: Name?, game: Game)
+
 fn entries(session: Session) -> List<Entry> {
   session.railway_ids().map(id => {
     save = session.railway(id)
@@ -64,25 +67,32 @@ pub view Railways(edit session: Session, on.close) {
     @listed = entries(@session)
   }
 
-  action open(id: Text) {
+  action leave_for(destination: Destination) {
     skip if running
 
-    // This save may find that the railway is no longer in play here.
+    // This save finds out whether there's anything to ask, and whether the railway is still in play
+    // here. The session saves again as it leaves, since the browser may find room while the
+    // question is up.
     @session.save()
-    would_lose_play = @session.standing.has_unsaved_play and not @session.is_playing(id)
-    if would_lose_play and not await agrees_to_leave(@session.name) { return }
-    if @session.switch_to(id) { return await on.close() }
-    refuse(unreadable)
-    refresh()
+    next = if destination is :kept(id) { id } else { none }
+    if @session.would_lose_play(next: next) and not await agrees_to_leave(@session.name) { return }
+    match destination {
+      :kept(id) => {
+        if @session.switch_to(id) { return await on.close() }
+        refuse(unreadable)
+        refresh()
+      }
+      :added(name, game) => if @session.add(name, game) {
+        await on.close()
+      } else {
+        refuse(no_room)
+      }
+    }
   }
 
-  action add(name: Name?, game: Game) {
-    skip if running
-
-    if not shelf.has_room() { return refuse(no_room) }
-    @session.save()
-    if @session.standing.has_unsaved_play and not await agrees_to_leave(@session.name) { return }
-    if @session.add(name, game) { await on.close() } else { refuse(no_room) }
+  // If there's no room, the player is told before they're asked anything.
+  fn add(name: Name?, game: Game) {
+    if shelf.has_room() { leave_for(:added(name, game)) } else { refuse(no_room) }
   }
 
   fn add_copy(id: Str) {
@@ -145,7 +155,7 @@ pub view Railways(edit session: Session, on.close) {
       for entry in @listed {
         <Row
           entry={entry}
-          on.open={open(entry.id)}
+          on.open={leave_for(:kept(entry.id))}
           on.duplicate={add_copy(entry.id)}
           on.rename={@renaming = entry}
           on.download={give_file(entry.id, entry.name)}
