@@ -3,7 +3,7 @@ import shading { Camera2d, Vec2, vec2 }
 import ./camera { Camera }
 import ./rules/dispatcher { steps_per_length }
 import ./rules/plan { Plan }
-import ./rules/railway { Railway }
+import ./rules/railway { Railway, half_train }
 import ./rules/stock { TrainId }
 import ./tools { Lift }
 
@@ -17,7 +17,7 @@ pub fn Focus.frame(self, railway: Railway, last_lift: Lift?, camera: Camera) -> 
     :by_hand => none
     :whole_railway => whole(railway, last_lift, camera)
     :end_of_track => working_end(railway).map(around) else whole(railway, last_lift, camera)
-    :train(id) => around(railway.pose_along(id, 2.5).at)
+    :train(id) => around(railway.middle_of(id))
   }
 }
 
@@ -27,7 +27,7 @@ pub fn Focus.seat(self, railway: Railway, ticks_owed: F64) -> Vec2? {
   :train(id) = self else return none
   ahead = F32(ticks_owed) * F32(railway.trains[id].speed) / F32(steps_per_length)
   outward = if railway.dispatcher.runs[id].is_outbound { ahead } else { -ahead }
-  railway.pose_along(id, 2.5 + outward).at
+  railway.pose_along(id, half_train + outward).at
 }
 
 fn around(point: Vec2) -> Camera2d { Camera2d { top_left: point - close_up / 2, size: close_up } }

@@ -119,7 +119,7 @@ pub fn Game.advance(edit self, seconds: F64) {
 fn Game.moving_trains(self) -> List<Vec2> {
   var places = List<Vec2>()
   for id, train in @railway.trains {
-    if train.speed > 0 { places.push(@railway.pose_along(id, 2.5).at) }
+    if train.speed > 0 { places.push(@railway.middle_of(id)) }
   }
 
   places
@@ -156,7 +156,7 @@ pub fn Game.take_news(edit self) -> List<Text> { replace(edit @news, []) }
 
 // ## The pointer
 
-fn pixel_of(event: PointerEvent) -> Vec2 { vec2(F32(event.x), F32(event.y)) }
+fn pixel_on_map(event: PointerEvent) -> Vec2 { vec2(F32(event.x), F32(event.y)) }
 
 // From far off, a grip that reached past a sketch's slack would take hold of track and build
 // nothing.
@@ -167,20 +167,20 @@ pub fn Game.press(edit self, event: PointerEvent) {
   if event.button != 0 { return }
   @pointers.press(event)
   @last_pressed = event.id
-  point = @camera.point_under(pixel_of(event))
+  point = @camera.point_under(pixel_on_map(event))
   is_on_track = not @railway.plan.joints_near(point, @grip()).is_empty()
   @stroke = if @tool == :sketch and is_on_track and @pointers.count() == 1 { [point] } else { [] }
 }
 
 // A mouse may stray over the map while a finger or a pen is sketching.
-fn Game.is_stray(self, event: PointerEvent) -> Bool {
+fn Game.is_other_pointer(self, event: PointerEvent) -> Bool {
   not @stroke.is_empty() and event.id != @last_pressed
 }
 
 pub fn Game.move(edit self, event: PointerEvent) {
-  if @is_stray(event) { return }
-  @pointer = pixel_of(event)
-  (motion, point) = (@pointers.move(event), @camera.point_under(pixel_of(event)))
+  if @is_other_pointer(event) { return }
+  @pointer = pixel_on_map(event)
+  (motion, point) = (@pointers.move(event), @camera.point_under(pixel_on_map(event)))
   if @stroke.last() is some(last) {
     if (point - last).length() > 0.4 { @stroke.push(point) }
   } else if motion is some(drag) {
@@ -189,13 +189,13 @@ pub fn Game.move(edit self, event: PointerEvent) {
 }
 
 pub fn Game.release(edit self, event: PointerEvent) {
-  if @is_stray(event) { return }
+  if @is_other_pointer(event) { return }
   is_click = @pointers.lift(event)
   stroke = replace(edit @stroke, [])
   if is_click and not stroke.is_empty() {
     @news.push("Drag away from the track to sketch a branch.")
   } else if is_click {
-    @give(@order_at(pixel_of(event)), @tool)
+    @give(@order_at(pixel_on_map(event)), @tool)
   } else if not stroke.is_empty() {
     @give(tools.order_for_stroke(@railway.plan, stroke), :sketch)
   }
@@ -205,7 +205,7 @@ pub fn Game.release(edit self, event: PointerEvent) {
 }
 
 pub fn Game.cancel(edit self, event: PointerEvent) {
-  if @is_stray(event) { return }
+  if @is_other_pointer(event) { return }
   @pointers.cancel(event)
   (@stroke, @pointer) = ([], none)
 }

@@ -25,7 +25,7 @@ test "a drag from open ground moves the map, and builds nothing" {
   game.move(to)
   game.release(to)
   expect game.railway.plan == plan
-  expect (game.camera.point_under(pixel_of(to)) - vec2(30, 10)).length() < 0.01
+  expect (game.camera.point_under(pixel_on_map(to)) - vec2(30, 10)).length() < 0.01
 }
 
 test "a second finger calls off a sketch" {

@@ -33,7 +33,7 @@ pub fn is_stray(release: PointerEvent) -> Bool {
   has_uncovered(click, release)
     and start.time_stamp - click.release.time_stamp <= longest_gap_ms
     and [start, release].all(
-      it => (pixel_of(it) - pixel_of(click.release)).length() <= reach_pixels
+      it => (pixel_in_window(it) - pixel_in_window(click.release)).length() <= reach_pixels
     )
 }
 
@@ -56,7 +56,7 @@ task shield_controls {
 }
 
 fn is_on_map(event: PointerEvent) -> Bool { target_of(event)?.closest("canvas") is not none }
-fn pixel_of(event: PointerEvent) -> Vec2 { vec2(F32(event.client_x), F32(event.client_y)) }
+fn pixel_in_window(event: PointerEvent) -> Vec2 { vec2(F32(event.client_x), F32(event.client_y)) }
 
 fn target_of(event: PointerEvent) -> browser.Element? {
   browser.event_of(event.handle)?.target_element

@@ -134,6 +134,11 @@ fn Railway.turn(edit self, id: TrainId, next: Stage) {
   @trains[id].begin(next)
 }
 
+// How many lengths it is from either end of a train to its middle.
+pub const half_train = F32(train_lengths) / 2
+
+pub fn Railway.middle_of(self, id: TrainId) -> Vec2 { @pose_along(id, half_train).at }
+
 // The place on the track that's under a train, this many lengths from its end that's nearer the
 // port.
 pub fn Railway.pose_along(self, id: TrainId, along: F32) -> Pose {

@@ -1,5 +1,6 @@
 // The whole railway, which moves on one tick at a time. Its parts are errands.stet, which finds
 // work for the trains, driving.stet, which takes them there and back, and saving.stet.
+import shading { Vec2 }
 import ./dispatcher { Dispatcher, Leg, Place, Run, Spot, steps_per_length, train_lengths }
 import ./network { are_trains_on_track, is_joined_to_port }
 import ./plan { Joint, Line, Order, Plan, siding_lengths, taper_lengths }
