@@ -164,7 +164,7 @@ fn press_key_on_map(event: KeyEvent) {
 
 fn release_on_map(event: PointerEvent) {
   if stray_clicks.is_stray(event) {
-    @session.game.cancel(event)
+    @session.game.hand.cancel(event)
   } else {
     @session.game.release(event)
   }
@@ -186,12 +186,12 @@ view Page() {
       aria-label="A railway being built from a port across a wide prairie. Drag out from the track to sketch a branch, or move the map with the arrow keys and press Enter to use the tool at its middle."
       on.mount={@screen = element}
       on.keydown={press_key_on_map(event)}
-      on.blur={@session.game.stop_pointing()}
+      on.blur={@session.game.hand.stop_pointing()}
       on.pointerdown={@session.game.press(event)}
       on.pointermove={@session.game.move(event)}
       on.pointerup={release_on_map(event)}
-      on.pointercancel={@session.game.cancel(event)}
-      on.pointerleave={@session.game.cancel(event)}
+      on.pointercancel={@session.game.hand.cancel(event)}
+      on.pointerleave={@session.game.hand.cancel(event)}
       on.wheel.prevent={@session.game.pan(gestures.wheel(event, always_zooms: true))}
     ></canvas>
     <div class="sight"></div>

@@ -20,9 +20,9 @@ pub fn keys() -> List<shortcuts.Command<Command>> {
 
 pub fn Command.run(self, edit game: Game) {
   match self {
-    :sketch => game.tool = :sketch
-    :siding => game.tool = :siding
-    :lift => game.tool = :lift
+    :sketch => game.hand.tool = :sketch
+    :siding => game.hand.tool = :siding
+    :lift => game.hand.tool = :lift
     :pause => game.pace = if game.pace == :paused { :normal } else { :paused }
     :normal => game.pace = :normal
     :fast => game.pace = :fast
@@ -35,9 +35,9 @@ pub fn Command.run(self, edit game: Game) {
 // Whether what a command asks for is already so.
 pub fn Command.is_on(self, game: Game) -> Bool {
   match self {
-    :sketch => game.tool == :sketch
-    :siding => game.tool == :siding
-    :lift => game.tool == :lift
+    :sketch => game.hand.tool == :sketch
+    :siding => game.hand.tool == :siding
+    :lift => game.hand.tool == :lift
     :pause => game.pace == :paused
     :normal => game.pace == :normal
     :fast => game.pace == :fast

@@ -1,9 +1,10 @@
 // A game in progress: the railway, its clock, the view of it, and what the player's hand is doing.
 import json { Json }
-import shading { Vec2, clamp, vec2 }
+import shading { Vec2, vec2 }
 import extra/gestures { Motion }
 import ./camera { Camera }
 import ./focus { Focus }
+import ./hand { Hand, grip }
 import ./herds { Herds }
 import ./rules/engineer
 import ./rules/inspection
@@ -17,9 +18,6 @@ import ./tools { Lift, Tool }
 // The first line is already under way when the page opens.
 const head_start_seconds = 18
 
-// The pointer touches track that's within this many pixels.
-const grip_pixels: F32 = 24
-
 // How often the chief engineer looks over the railway.
 const engineer_ticks = 2 * ticks_per_second
 
@@ -30,8 +28,7 @@ pub table Pace | speed: Int {
   fastest      | 8
 }
 
-// `seconds` is the time that the viewer has watched for. `stroke` is the sketch that's being drawn,
-// in the world's units, by the pointer whose id is `last_pressed`. `pointer` is in pixels.
+// `seconds` is the time that the viewer has watched for.
 // `last_lift` is the player's, and can be taken back until anyone gives another order.
 // `head_start` is how many of the railway's ticks had passed before the player saw it.
 // `orders_given` counts the player's since the game was opened.
@@ -44,11 +41,7 @@ pub type Game {
   pub pace: Pace = :normal,
   pub has_engineer: Bool = true,
   pub focus: Focus = :whole_railway,
-  pub tool: Tool = :sketch,
-  pub readonly stroke: List<Vec2> = [],
-  pub readonly pointer: Vec2? = none,
-  pointers: gestures.Pointers = gestures.Pointers(),
-  last_pressed: Int = 0,
+  pub hand: Hand = Hand(),
   pub readonly orders_given: Int = 0,
   pub readonly last_lift: Lift? = none,
   news: List<Text> = [],
@@ -56,9 +49,7 @@ pub type Game {
 }
 
 // A save leaves out the view, the player's hand, the bison and the news.
-pub Game is Json {
-  skip herds, camera, focus, tool, stroke, pointer, pointers, last_pressed, orders_given, news
-}
+pub Game is Json { skip herds, camera, focus, hand, orders_given, news }
 
 // Whether a game that's been read from a save is fit to be played.
 pub fn Game.is_sound(self) -> Bool {
@@ -106,7 +97,7 @@ pub fn Game.advance(edit self, seconds: F64) {
   @herds.step(min(F32(seconds) * F32(@pace.speed), 0.25), @moving_trains())
 
   // The map holds still under the player's hand.
-  if @pointers.count() > 0 { return }
+  if @hand.is_down() { return }
   if seat is some(from) and @focus.seat(@railway, @ticks_owed) is some(to) {
     @camera.carry(to - from)
   }
@@ -137,7 +128,8 @@ fn Game.tick(edit self) {
     }
   }
 
-  is_engineers_turn = @has_engineer and @stroke.is_empty() and @railway.ticks % engineer_ticks == 0
+  is_engineers_turn =
+    @has_engineer and not @hand.is_sketching() and @railway.ticks % engineer_ticks == 0
   if is_engineers_turn and engineer.next_order(@railway) is some(order) {
     @last_lift = none
     @railway.obey(order)
@@ -156,67 +148,27 @@ pub fn Game.take_news(edit self) -> List<Text> { replace(edit @news, []) }
 
 // ## The pointer
 
-fn pixel_on_map(event: PointerEvent) -> Vec2 { vec2(F32(event.x), F32(event.y)) }
-
-// From far off, a grip that reached past a sketch's slack would take hold of track and build
-// nothing.
-fn Game.grip(self) -> F32 { clamp(grip_pixels / @camera.scale, 1, tools.slack) }
-
-// A drag from the track is a sketch, and any other drag moves the map, as does a second finger.
-pub fn Game.press(edit self, event: PointerEvent) {
-  if event.button != 0 { return }
-  @pointers.press(event)
-  @last_pressed = event.id
-  point = @camera.point_under(pixel_on_map(event))
-  is_on_track = not @railway.plan.joints_near(point, @grip()).is_empty()
-  @stroke = if @tool == :sketch and is_on_track and @pointers.count() == 1 { [point] } else { [] }
-}
-
-// A mouse may stray over the map while a finger or a pen is sketching.
-fn Game.is_other_pointer(self, event: PointerEvent) -> Bool {
-  not @stroke.is_empty() and event.id != @last_pressed
-}
+pub fn Game.press(edit self, event: PointerEvent) { @hand.press(event, @camera, @railway.plan) }
 
 pub fn Game.move(edit self, event: PointerEvent) {
-  if @is_other_pointer(event) { return }
-  @pointer = pixel_on_map(event)
-  (motion, point) = (@pointers.move(event), @camera.point_under(pixel_on_map(event)))
-  if @stroke.last() is some(last) {
-    if (point - last).length() > 0.4 { @stroke.push(point) }
-  } else if motion is some(drag) {
-    @pan(drag)
-  }
+  if @hand.move(event, @camera) is some(drag) { @pan(drag) }
 }
 
 pub fn Game.release(edit self, event: PointerEvent) {
-  if @is_other_pointer(event) { return }
-  is_click = @pointers.lift(event)
-  stroke = replace(edit @stroke, [])
-  if is_click and not stroke.is_empty() {
-    @news.push("Drag away from the track to sketch a branch.")
-  } else if is_click {
-    @give(@order_at(pixel_on_map(event)), @tool)
-  } else if not stroke.is_empty() {
-    @give(tools.order_for_stroke(@railway.plan, stroke), :sketch)
+  gesture = @hand.release(event) else return
+  match gesture {
+    :click(pixel) => @give(@order_at(pixel), @hand.tool)
+    :sketch(stroke) => @give(tools.order_for_stroke(@railway.plan, stroke), :sketch)
+    :empty_sketch => @news.push("Drag away from the track to sketch a branch.")
   }
-
-  // Nothing more is proposed until the pointer moves, so that the player can see what they did.
-  @pointer = none
-}
-
-pub fn Game.cancel(edit self, event: PointerEvent) {
-  if @is_other_pointer(event) { return }
-  @pointers.cancel(event)
-  (@stroke, @pointer) = ([], none)
 }
 
 // The keyboard points at the middle of the window, and moves the map under that.
-pub fn Game.point_at_middle(edit self) { @pointer = @camera.window / 2 }
-pub fn Game.stop_pointing(edit self) { @pointer = none }
+pub fn Game.point_at_middle(edit self) { @hand.point_at(@camera.window / 2) }
 
 pub fn Game.click_middle(edit self) {
-  @give(@order_at(@camera.window / 2), @tool)
-  @stop_pointing()
+  @give(@order_at(@camera.window / 2), @hand.tool)
+  @hand.stop_pointing()
 }
 
 pub fn Game.pan(edit self, motion: Motion) {
@@ -227,21 +179,21 @@ pub fn Game.pan(edit self, motion: Motion) {
 // The order that the player is about to give. Finding a way to a click is too slow to do for
 // every frame, so that one isn't shown beforehand.
 pub fn Game.proposal(self) -> Order? {
-  if @tool == :sketch or not @stroke.is_empty() {
-    return tools.order_for_stroke(@railway.plan, @stroke)
+  if @hand.tool == :sketch or @hand.is_sketching() {
+    return tools.order_for_stroke(@railway.plan, @hand.stroke)
   }
 
-  @order_at(try @pointer)
+  @order_at(try @hand.pointer)
 }
 
 // The order that a click on this pixel would give.
 fn Game.order_at(self, pixel: Vec2) -> Order? {
   point = @camera.point_under(pixel)
-  if @tool == :lift and @last_lift is some(lift) and lift.is_under(point, @grip()) {
+  if @hand.tool == :lift and @last_lift is some(lift) and lift.is_under(point, grip(@camera)) {
     return :restore(lift.before)
   }
 
-  @tool.order_at(@railway.plan, point, @grip())
+  @hand.tool.order_at(@railway.plan, point, grip(@camera))
 }
 
 fn Game.give(edit self, order: Order?, tool: Tool) {

@@ -25,7 +25,7 @@ test "a drag from open ground moves the map, and builds nothing" {
   game.move(to)
   game.release(to)
   expect game.railway.plan == plan
-  expect (game.camera.point_under(pixel_on_map(to)) - vec2(30, 10)).length() < 0.01
+  expect (game.camera.point_under(vec2(F32(to.x), F32(to.y))) - vec2(30, 10)).length() < 0.01
 }
 
 test "a second finger calls off a sketch" {
@@ -43,7 +43,7 @@ test "a sketch is still what's shown if a key picks another tool halfway through
   game.press(event_at(game, 26, 0.5))
   game.move(event_at(game, 40, -15))
   game.move(event_at(game, 58, -6))
-  game.tool = :lift
+  game.hand.tool = :lift
   proposed = game.railway.plan.after(game.proposal() else panic("nothing's proposed"))
   game.release(event_at(game, 58, -6))
   expect game.railway.plan.rails_wanted() == proposed.rails_wanted()
@@ -55,7 +55,7 @@ test "a mouse that isn't pressed leaves a finger's sketch alone" {
   game.press(event_at(game, 26, 0.5))
   game.move(to)
   proposed = game.railway.plan.after(game.proposal() else panic("nothing's proposed"))
-  if each(true, false) { game.move(mouse) } else { game.cancel(mouse) }
+  if each(true, false) { game.move(mouse) } else { game.hand.cancel(mouse) }
   game.release(to)
   expect game.railway.plan.rails_wanted() == proposed.rails_wanted()
 }
@@ -75,10 +75,10 @@ test "whatever distracts from a sketch, what's shown and built is what was drawn
     game.move(hand)
     undisturbed.move(hand)
     match distraction {
-      :pick(tool) => game.tool = tool
+      :pick(tool) => game.hand.tool = tool
       :move(x) => game.move(event_at(game, F32(x), 0, finger: 1))
       :release => game.release(event_at(game, 30, 0, finger: 1))
-      :leave => game.cancel(event_at(game, 30, 0, finger: 1))
+      :leave => game.hand.cancel(event_at(game, 30, 0, finger: 1))
     }
 
     expect game.proposal() == undisturbed.proposal()

@@ -51,7 +51,7 @@ view Choice(edit game: Game, command: Command, children: view()) {
 
 // What the order under the pointer would cost, or else how to use the tool.
 fn hint(game: Game) -> Text {
-  cost = game.railway.plan.cost_of(game.proposal() else return tools.hint(game.tool))
+  cost = game.railway.plan.cost_of(game.proposal() else return tools.hint(game.hand.tool))
   (rails, spare) = (cost.abs().with_noun("rail", "rails"), game.railway.spare_rails() - cost)
   if cost < 0 { return "This frees {rails}." }
   if spare < 0 {

@@ -56,7 +56,7 @@ pub fn reservations(railway: Railway) -> List<Mark> {
 // What would change if the player let go now: white for track that they'd gain, and red for track
 // that they'd lose or that the heap can't pay for.
 pub fn proposal(game: Game) -> List<Mark> {
-  var marks = pencil_line(game.stroke), spare = game.railway.spare_rails()
+  var marks = pencil_line(game.hand.stroke), spare = game.railway.spare_rails()
   order = game.proposal() else return marks
   for id, line in game.railway.plan.after(order).lines {
     before = game.railway.plan.lines.get(id)?.goal else 0

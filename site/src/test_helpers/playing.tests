@@ -18,7 +18,7 @@ pub fn event_at(game: Game, x: F32, y: F32, finger: Int = 0) -> PointerEvent {
 }
 
 pub fn click(edit game: Game, tool: Tool, x: F32, y: F32) {
-  game.tool = tool
+  game.hand.tool = tool
   event = event_at(game, x, y)
   game.press(event)
   game.release(event)
@@ -26,7 +26,7 @@ pub fn click(edit game: Game, tool: Tool, x: F32, y: F32) {
 
 // Drags with the sketch tool, in a straight stroke from each corner to the next.
 pub fn drag(edit game: Game, corners: [Vec2]) {
-  game.tool = :sketch
+  game.hand.tool = :sketch
   var hand = event_at(game, corners[0].x, corners[0].y)
   game.press(hand)
   for point in stroke_through(corners) {
