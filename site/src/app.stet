@@ -74,21 +74,24 @@ task find_gpu {
 task play {
   run while @has_gpu == true and @screen is some(canvas)
 
-  var picture = Picture(@session.game.railway), pictured = copy @session.token
+  var picture = Picture(@session.world.game.railway), pictured = copy @session.token
   var last_frame = await Window.next_frame()
   loop {
     now = await Window.next_frame()
     if replace(edit pictured, @session.token) != @session.token {
-      picture.start_over(@session.game.railway)
+      picture.start_over(@session.world.game.railway)
     }
 
     // A hidden tab gets no frames, so the gap is limited.
-    if not @stands_still { @session.game.advance(min(now - last_frame, 250) / 1000) }
+    if not @stands_still { @session.world.advance(min(now - last_frame, 250) / 1000) }
     last_frame = now
-    for item in @session.game.take_news() { toasts.show(item) }
+    for item in @session.world.take_news() { toasts.show(item) }
     graphics.resize_to_display(canvas)
-    @session.game.camera.resize(vec2(F32(canvas.client_width), F32(canvas.client_height)), panels())
-    picture.draw(canvas, @session.game)
+    @session.world.camera.resize(
+      vec2(F32(canvas.client_width), F32(canvas.client_height)),
+      panels(),
+    )
+    picture.draw(canvas, @session.world)
   }
 }
 
@@ -109,10 +112,10 @@ task dismiss_old_news {
 }
 
 task save_often {
-  restart on @session.game.orders_given,
-    @session.game.pace,
-    @session.game.has_engineer,
-    @session.game.railway.trains.map(train => train.is_called_home),
+  restart on @session.world.orders_given,
+    @session.world.game.pace,
+    @session.world.game.has_engineer,
+    @session.world.game.railway.trains.map(train => train.is_called_home),
     @stands_still
 
   loop {
@@ -149,24 +152,24 @@ fn panels() -> List<Area> {
 
 fn press_key(event: KeyEvent) {
   if @stands_still { return }
-  if @listener.press(event, commands.keys()) is some(command) { command.run(edit @session.game) }
+  if @listener.press(event, commands.keys()) is some(command) { command.run(edit @session.world) }
 
   // No control here has a use for the arrow keys, so they move the map wherever the focus is.
   (for_map, window) =
-    (KeyEvent { ..event, target_is_self: true }, @session.game.camera.window.to_f64())
-  if gestures.key(for_map, window.x, window.y) is some(motion) { @session.game.pan(motion) }
+    (KeyEvent { ..event, target_is_self: true }, @session.world.camera.window.to_f64())
+  if gestures.key(for_map, window.x, window.y) is some(motion) { @session.world.pan(motion) }
 }
 
 fn press_key_on_map(event: KeyEvent) {
-  if event.key == "Enter" and not event.repeat { @session.game.click_middle() }
-  if event.key.starts_with("Arrow") { @session.game.point_at_middle() }
+  if event.key == "Enter" and not event.repeat { @session.world.click_middle() }
+  if event.key.starts_with("Arrow") { @session.world.point_at_middle() }
 }
 
 fn release_on_map(event: PointerEvent) {
   if stray_clicks.is_stray(event) {
-    @session.game.hand.cancel(event)
+    @session.world.hand.cancel(event)
   } else {
-    @session.game.release(event)
+    @session.world.release(event)
   }
 }
 
@@ -186,37 +189,37 @@ view Page() {
       aria-label="A railway being built from a port across a wide prairie. Drag out from the track to sketch a branch, or move the map with the arrow keys and press Enter to use the tool at its middle."
       on.mount={@screen = element}
       on.keydown={press_key_on_map(event)}
-      on.blur={@session.game.hand.stop_pointing()}
-      on.pointerdown={@session.game.press(event)}
-      on.pointermove={@session.game.move(event)}
+      on.blur={@session.world.hand.stop_pointing()}
+      on.pointerdown={@session.world.press(event)}
+      on.pointermove={@session.world.move(event)}
       on.pointerup={release_on_map(event)}
-      on.pointercancel={@session.game.hand.cancel(event)}
-      on.pointerleave={@session.game.hand.cancel(event)}
-      on.wheel.prevent={@session.game.pan(gestures.wheel(event, always_zooms: true))}
+      on.pointercancel={@session.world.hand.cancel(event)}
+      on.pointerleave={@session.world.hand.cancel(event)}
+      on.wheel.prevent={@session.world.pan(gestures.wheel(event, always_zooms: true))}
     ></canvas>
     <div class="sight"></div>
-    <Signposts shown={signposts.in_view(@session.game.railway, @session.game.camera)}/>
+    <Signposts shown={signposts.in_view(@session.world.game.railway, @session.world.camera)}/>
     <Ledger
-      tally={@session.game.railway.stock.tally()}
-      spare_rails={@session.game.railway.spare_rails()}
-      towns_reached={@session.game.railway.towns_reached()}
-      grain_shipped={@session.game.railway.grain_shipped}
+      tally={@session.world.game.railway.stock.tally()}
+      spare_rails={@session.world.game.railway.spare_rails()}
+      towns_reached={@session.world.game.railway.towns_reached()}
+      grain_shipped={@session.world.game.railway.grain_shipped}
     />
     <Board
-      reports={board.reports(@session.game.railway)}
-      followed={if @session.game.focus is :train(id) { id } else { none }}
+      reports={board.reports(@session.world.game.railway)}
+      followed={if @session.world.focus is :train(id) { id } else { none }}
       on.follow={
-        @session.game.focus = if @session.game.focus == :train(value) {
+        @session.world.focus = if @session.world.focus == :train(value) {
           :whole_railway
         } else {
           :train(value)
         }
       }
-      on.call_home={@session.game.set_called_home(value.0, value.1)}
+      on.call_home={@session.world.game.set_called_home(value.0, value.1)}
     />
     <tooltips.Tooltips/>
     <Toolbar
-      game={edit @session.game}
+      world={edit @session.world}
       on.railways={@shows_railways = true}
       on.help={@shows_help = true}
     >

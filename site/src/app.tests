@@ -12,6 +12,7 @@ import ./test_helpers/looking {
 }
 import ./test_helpers/playing { heap_and_plan }
 import ./test_helpers/visiting { playing_tab }
+import ./world { World }
 
 // A test with a GPU takes minutes, and so sets its own limit. test_helpers/visiting.tests says
 // more.
@@ -34,11 +35,11 @@ test "the land is drawn where the survey takes it to be" {
 test "track has ties and two rails as far as it's laid, and is dashed beyond that" {
   set_time_limit(40m)
   var viewer = Viewer()
-  end = viewer.twin.railway.stock.laid(main_line)
+  end = viewer.twin.game.railway.stock.laid(main_line)
   free_spot = Spot { line: main_line, index: end - 4 }
-  expect not viewer.twin.railway.dispatcher.is_held(free_spot)
-  laid = viewer.twin.railway.plan.pose_on(free_spot, 0.375)
-  planned = viewer.twin.railway.plan.pose_on(Spot { line: main_line, index: end + 6 }, 0.5)
+  expect not viewer.twin.game.railway.dispatcher.is_held(free_spot)
+  laid = viewer.twin.game.railway.plan.pose_on(free_spot, 0.375)
+  planned = viewer.twin.game.railway.plan.pose_on(Spot { line: main_line, index: end + 6 }, 0.5)
   viewer.look_at(laid.at, 90)
   viewer.draw()
   expect is_dark_brown(viewer.color_at(laid.at)) and is_grass(viewer.color_at(laid.offset(0, 0.8)))
@@ -57,7 +58,7 @@ test "each train is drawn in its own color, where the dispatcher has it" {
   for _ in 0..2 {
     viewer.draw()
     for id in 0..train_count {
-      cab = viewer.twin.railway.pose_along(id, 0.94)
+      cab = viewer.twin.game.railway.pose_along(id, 0.94)
       expect nearest_livery(viewer.color_at(cab.at)) == id
     }
 
@@ -71,7 +72,7 @@ test "the machine creeps along just ahead of the end of track" {
   viewer.look_at(vec2(56, -6), 40)
   for _ in 0..2 {
     viewer.draw()
-    railway = copy viewer.twin.railway
+    railway = copy viewer.twin.game.railway
     end = Spot { line: main_line, index: railway.stock.laid(main_line) }
     machine = railway.plan.pose_on(end, F32(railway.works.machine(main_line).progress) / 1000)
     expect is_ochre(viewer.color_at(machine.offset(2.35, 0.33)))
@@ -86,7 +87,7 @@ test "the heap and the wagons show the rails that they have" {
   var viewer = Viewer()
   viewer.look_at(vec2(12, -3.5), 40)
   viewer.draw()
-  railway = viewer.twin.railway
+  railway = viewer.twin.game.railway
   stacks = railway.stock.heap.ceil_div(5)
   expect viewer.sees_rails_at(port.stack_pose(0))
     and viewer.sees_rails_at(port.stack_pose(stacks - 1))
@@ -149,9 +150,9 @@ test "a click on a train's name follows it" {
   viewer.wait(4)
   viewer.draw()
   expect viewer.twin.camera.scale > 35
-  expect nearest_livery(viewer.color_at(viewer.twin.railway.pose_along(2, 0.94).at)) == 2
+  expect nearest_livery(viewer.color_at(viewer.twin.game.railway.pose_along(2, 0.94).at)) == 2
 
-  tally = viewer.twin.railway.stock.tally()
+  tally = viewer.twin.game.railway.stock.tally()
   expect viewer.tab.texts(css(".counts b"))
     == ["{tally.in_heap}", "{tally.on_wagons}", "{tally.in_ground}"]
 }
@@ -191,7 +192,7 @@ test "the rail counts and the hint say how far short the plan is" {
   set_time_limit(40m)
   var empty = Game.on_empty_prairie()
   empty.pace = :paused
-  var viewer = Viewer { tab: playing_tab([empty]), twin: empty }
+  var viewer = Viewer { tab: playing_tab([empty]), twin: World(empty) }
   viewer.resize(1280, 800)
   viewer.settle()
   viewer.zoom_out()
@@ -205,7 +206,7 @@ test "the rail counts and the hint say how far short the plan is" {
   }
 
   viewer.choose(:siding)
-  viewer.point_at(viewer.twin.railway.plan.line(main_line).poses[120].at)
+  viewer.point_at(viewer.twin.game.railway.plan.line(main_line).poses[120].at)
   expect viewer.tab.texts(css(".hint")) == ["This takes 9 rails, which leaves the plan 61 short."]
 }
 
@@ -225,7 +226,7 @@ test "a siding can be added with only the keyboard" {
 
 test "with any tool and view, Enter on the map does what a click on its middle does" {
   tab = open_tab("/")
-  var twin = Game()
+  var twin = World(Game())
   command = each(commands.Command.all)
   tab.press("tab")
   tab.press(command.key)
@@ -240,7 +241,7 @@ test "with any tool and view, Enter on the map does what a click on its middle d
     twin.press(middle)
     twin.release(middle)
     expect tab.texts(css(".spare"))
-      == ["{twin.railway.spare_rails()} to spare once the plan is built"]
+      == ["{twin.game.railway.spare_rails()} to spare once the plan is built"]
   }
 }
 
@@ -266,8 +267,9 @@ test "a town has its name and its silo, and grows as its grain rides to the port
 
   viewer.wait_until(game => game.railway.towns[0].grain_sent >= 3)
   viewer.draw()
-  train = viewer.twin.railway.trains.find_where(it => it.grain == 3) else panic("no grain train")
-  wagon = viewer.color_at(viewer.twin.railway.pose_along(train, 4.5).at)
+  train =
+    viewer.twin.game.railway.trains.find_where(it => it.grain == 3) else panic("no grain train")
+  wagon = viewer.color_at(viewer.twin.game.railway.pose_along(train, 4.5).at)
   expect wagon.r > 190 and wagon.g > 170 and wagon.b < 160
   expect streets.count(point => is_grass(viewer.color_at(point))) < unbuilt - 8
 
@@ -279,7 +281,7 @@ test "bison graze, the machine smokes, and a signal clears for its train" {
   set_time_limit(40m)
   var viewer = Viewer()
   viewer.look_at(vec2(40, 1), 48)
-  signal = viewer.twin.railway.plan.line(main_line + 1).poses[2].offset(0, 0.75)
+  signal = viewer.twin.game.railway.plan.line(main_line + 1).poses[2].offset(0, 0.75)
   past_signal = Spot { line: main_line + 1, index: 1 }
   viewer.wait_until(game => game.railway.stock.laid(main_line + 1) >= 9)
   viewer.draw()
@@ -292,7 +294,8 @@ test "bison graze, the machine smokes, and a signal clears for its train" {
 
   viewer.wait_until(game => game.railway.stock.deck(main_line) >= 4)
   viewer.wait(2)
-  chimney = machines.chimney(viewer.twin.railway, viewer.twin.railway.plan.line(main_line))
+  chimney =
+    machines.chimney(viewer.twin.game.railway, viewer.twin.game.railway.plan.line(main_line))
   viewer.look_at(chimney, 48)
   viewer.draw()
   downwind =
@@ -327,7 +330,7 @@ test "the place that's reserved for a train is tinted with its color" {
   teal = 3
   viewer.wait_until(game => game.railway.dispatcher.runs[teal].place.kind != :yard)
   viewer.draw()
-  railway = viewer.twin.railway
+  railway = viewer.twin.game.railway
   place = railway.plan.pose_on(railway.dispatcher.runs[teal].place.lengths[1].spot, 0.5)
   tint = viewer.color_at(place.offset(0, 0.28))
   expect tint.g > tint.r + 20 and tint.b > tint.r + 10
@@ -375,7 +378,7 @@ test "lines to the map's edges are all in the whole view, with country in every 
   viewer.zoom_out()
   for goal in [vec2(70, -92), vec2(70, 92), vec2(242, -3)] {
     viewer.click(goal)
-    expect not viewer.twin.railway.plan.joints_near(goal, 3).is_empty()
+    expect not viewer.twin.game.railway.plan.joints_near(goal, 3).is_empty()
   }
 
   viewer.choose(:show_all)
@@ -408,7 +411,7 @@ test "by night, at dawn and by day, track stands out at least as much as a scar,
   var viewer = Viewer()
   viewer.resize(1280, 800)
   viewer.hurry_to(27)
-  railway = copy viewer.twin.railway
+  railway = copy viewer.twin.game.railway
   scars = railway.works.scars.filter(it => railway.plan.joints_near(it.from.at, 3).is_empty())
   var track = List<Span>()
   for id, line in railway.plan.lines {

@@ -9,6 +9,7 @@ import ./test_helpers/playing {
   cardinal, cardinal_alone, click, martin, numbers, oriole, teal, two_forks_lifted,
 }
 import ./test_helpers/watching { run }
+import ./world { World }
 
 fn is_kept(railway: Railway, id: TrainId) -> Bool {
   railway.trains[id].stage == :resting and stands_at_buffers(railway, id)
@@ -28,16 +29,17 @@ fn play_without(edit game: Game, ids: [TrainId], seconds: Int) {
 }
 
 test "with all six called home nothing is built, and one that's let go does it all" {
-  var game = Game.on_empty_prairie()
-  for id in 0..train_count { game.set_called_home(id, true) }
-  click(edit game, :sketch, 50, -7)
-  expect game.railway.spare_rails() == 268
-  play_without(edit game, [0, 1, 2, 3, 4, 5], 120)
-  expect game.railway.stock.heap == 300
+  var world = World(Game.on_empty_prairie())
+  for id in 0..train_count { world.game.set_called_home(id, true) }
+  click(edit world, :sketch, 50, -7)
+  expect world.game.railway.spare_rails() == 268
+  play_without(edit world.game, [0, 1, 2, 3, 4, 5], 120)
+  expect world.game.railway.stock.heap == 300
 
-  game.set_called_home(teal, false)
-  play_without(edit game, [0, 1, 2, 4, 5], 60)
-  expect game.railway.stock.tally().in_ground == 32 and game.railway.towns[0].has_been_reached()
+  world.game.set_called_home(teal, false)
+  play_without(edit world.game, [0, 1, 2, 4, 5], 60)
+  expect world.game.railway.stock.tally().in_ground == 32
+    and world.game.railway.towns[0].has_been_reached()
 }
 
 test "a train that's called while it's loading unloads, and never leaves its buffers" {
@@ -96,11 +98,12 @@ test "the engineer plays on with four trains, and leaves the switches alone" {
 }
 
 test "a lift can still be taken back after a train is called home" {
-  var game = two_forks_lifted()
-  id = game.railway.trains.find_where(it => it.stage == :resting) else panic("none is resting")
-  game.set_called_home(id, true)
-  click(edit game, :lift, 96, -6)
-  expect game.railway.spare_rails() == 211
+  var world = two_forks_lifted()
+  id = world.game.railway.trains.find_where(it => it.stage == :resting)
+    else panic("none is resting")
+  world.game.set_called_home(id, true)
+  click(edit world, :lift, 96, -6)
+  expect world.game.railway.spare_rails() == 211
 }
 
 // The waits were counted before trains could be called home.

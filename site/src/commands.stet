@@ -1,6 +1,6 @@
 // What the buttons and the keys do.
 import widgets/shortcuts
-import ./game { Game }
+import ./world { World }
 
 pub table Command | label: Str               | key: Str {
   sketch          | "Sketch a branch"        | "b"
@@ -18,31 +18,31 @@ pub fn keys() -> List<shortcuts.Command<Command>> {
   Command.all.map(it => shortcuts.Command { id: it, label: it.label, keys: it.key })
 }
 
-pub fn Command.run(self, edit game: Game) {
+pub fn Command.run(self, edit world: World) {
   match self {
-    :sketch => game.hand.tool = :sketch
-    :siding => game.hand.tool = :siding
-    :lift => game.hand.tool = :lift
-    :pause => game.pace = if game.pace == :paused { :normal } else { :paused }
-    :normal => game.pace = :normal
-    :fast => game.pace = :fast
-    :fastest => game.pace = :fastest
-    :show_all => game.focus = :whole_railway
-    :watch_end => game.focus = :end_of_track
+    :sketch => world.hand.tool = :sketch
+    :siding => world.hand.tool = :siding
+    :lift => world.hand.tool = :lift
+    :pause => world.game.pace = if world.game.pace == :paused { :normal } else { :paused }
+    :normal => world.game.pace = :normal
+    :fast => world.game.pace = :fast
+    :fastest => world.game.pace = :fastest
+    :show_all => world.focus = :whole_railway
+    :watch_end => world.focus = :end_of_track
   }
 }
 
 // Whether what a command asks for is already so.
-pub fn Command.is_on(self, game: Game) -> Bool {
+pub fn Command.is_on(self, world: World) -> Bool {
   match self {
-    :sketch => game.hand.tool == :sketch
-    :siding => game.hand.tool == :siding
-    :lift => game.hand.tool == :lift
-    :pause => game.pace == :paused
-    :normal => game.pace == :normal
-    :fast => game.pace == :fast
-    :fastest => game.pace == :fastest
-    :show_all => game.focus == :whole_railway
-    :watch_end => game.focus == :end_of_track
+    :sketch => world.hand.tool == :sketch
+    :siding => world.hand.tool == :siding
+    :lift => world.hand.tool == :lift
+    :pause => world.game.pace == :paused
+    :normal => world.game.pace == :normal
+    :fast => world.game.pace == :fast
+    :fastest => world.game.pace == :fastest
+    :show_all => world.focus == :whole_railway
+    :watch_end => world.focus == :end_of_track
   }
 }

@@ -1,31 +1,32 @@
 // What the camera keeps in view, until the player moves it by hand.
 import shading { Camera2d, Vec2, vec2 }
 import ./camera { Camera }
+import ./game { Game }
 import ./rules/dispatcher { steps_per_length }
 import ./rules/plan { Plan }
 import ./rules/railway { Railway, half_train }
 import ./rules/stock { TrainId }
-import ./tools { Lift }
 
 pub type Focus = by_hand | whole_railway | end_of_track | train(TrainId)
 
 const close_up = vec2(26, 17)
 
 // The least that should be in the window, or none if the camera should stay where it is.
-pub fn Focus.frame(self, railway: Railway, last_lift: Lift?, camera: Camera) -> Camera2d? {
+pub fn Focus.frame(self, game: Game, camera: Camera) -> Camera2d? {
   match self {
     :by_hand => none
-    :whole_railway => whole(railway, last_lift, camera)
-    :end_of_track => working_end(railway).map(around) else whole(railway, last_lift, camera)
-    :train(id) => around(railway.middle_of(id))
+    :whole_railway => whole(game, camera)
+    :end_of_track => working_end(game.railway).map(around) else whole(game, camera)
+    :train(id) => around(game.railway.middle_of(id))
   }
 }
 
 // The middle of the train that's being ridden, if one is. Counting the part of a tick that's owed
 // keeps the land from juddering where frames don't keep step with ticks.
-pub fn Focus.seat(self, railway: Railway, ticks_owed: F64) -> Vec2? {
+pub fn Focus.seat(self, game: Game) -> Vec2? {
   :train(id) = self else return none
-  ahead = F32(ticks_owed) * F32(railway.trains[id].speed) / F32(steps_per_length)
+  railway = game.railway
+  ahead = F32(game.ticks_owed) * F32(railway.trains[id].speed) / F32(steps_per_length)
   outward = if railway.dispatcher.runs[id].is_outbound { ahead } else { -ahead }
   railway.pose_along(id, half_train + outward).at
 }
@@ -33,8 +34,9 @@ pub fn Focus.seat(self, railway: Railway, ticks_owed: F64) -> Vec2? {
 fn around(point: Vec2) -> Camera2d { Camera2d { top_left: point - close_up / 2, size: close_up } }
 
 // What's been given up stays in view while a second click on the same pixel could bring it back.
-fn whole(railway: Railway, last_lift: Lift?, camera: Camera) -> Camera2d {
-  if last_lift is some(lift) { all_of(lift.before, camera) } else { all_of(railway.plan, camera) }
+fn whole(game: Game, camera: Camera) -> Camera2d {
+  if game.last_lift is some(lift) { return all_of(lift.before, camera) }
+  all_of(game.railway.plan, camera)
 }
 
 // The port with its ships, and all of the plan, go in the part of the window that's clear of the

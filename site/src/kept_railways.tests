@@ -10,6 +10,7 @@ import ./test_helpers/visiting {
   all_saves, choose, click_at, give_an_order, kept_game, key_of, last_download, playing_tab,
   refused, shown_numbers, shown_spare, tab_keeping,
 }
+import ./world { World }
 
 // A test with a GPU takes minutes, and so sets its own limit. test_helpers/visiting.tests says
 // more.
@@ -75,7 +76,7 @@ test "paused at 15 minutes and opened an hour later, a railway is as it was, and
 }
 
 test "after a reload, a click still takes back a lift" {
-  tab = tab_keeping([two_forks_lifted()])
+  tab = tab_keeping([two_forks_lifted().game])
   tab.reload()
   expect shown_numbers(tab)[..3] == [261, 0, 39] and not tab.is_checked("Engineer")
   tab.click("Lift track")
@@ -85,15 +86,15 @@ test "after a reload, a click still takes back a lift" {
 
 test "a railway that's opened from the list is drawn with its own scars" {
   set_time_limit(40m)
-  var scarred = Game.on_empty_prairie()
+  var scarred = World(Game.on_empty_prairie())
   click(edit scarred, :sketch, 50, 0)
   play_to(edit scarred, 120)
   click(edit scarred, :lift, 20, 0)
   play_to(edit scarred, 300)
-  tab = playing_tab([Game.on_empty_prairie(), scarred])
+  tab = playing_tab([Game.on_empty_prairie(), scarred.game])
   var camera = Camera()
   camera.resize(vec2(1024, 640), [])
-  pixel = camera.pixel_of(scarred.railway.works.scars[10].to.at).to_f64()
+  pixel = camera.pixel_of(scarred.game.railway.works.scars[10].to.at).to_f64()
   var colors = List<TestColor>()
   for name in ["Railway 2", "Railway 1"] {
     choose(tab, "Open {name}")

@@ -4,6 +4,7 @@ import ./game { Game }
 import ./saves
 import ./test_helpers/playing { click, play_to }
 import ./test_helpers/visiting { choose, key_of, open_file, playing_tab }
+import ./world { World }
 
 // A test with a GPU takes minutes, and so sets its own limit. test_helpers/visiting.tests says
 // more.
@@ -13,13 +14,13 @@ const reached = "The railway has reached Larkspur."
 
 // A line on empty prairie is about to reach Larkspur.
 fn near_larkspur() -> Game {
-  var game = Game.on_empty_prairie()
-  click(edit game, :sketch, 50, -7)
+  var world = World(Game.on_empty_prairie())
+  click(edit world, :sketch, 50, -7)
   loop {
-    var later = copy game
-    play_to(edit later, game.seconds_played() + 1)
-    if later.railway.towns_reached() > 0 { return game }
-    game = later
+    var later = copy world
+    play_to(edit later, world.game.seconds_played() + 1)
+    if later.game.railway.towns_reached() > 0 { return world.game }
+    world = later
   }
 }
 

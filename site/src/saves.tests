@@ -2,33 +2,37 @@ import ./camera { Camera }
 import ./rules/plan { main_line }
 import ./test_helpers/forging { bad_files, coil, spliced, with_trains_at }
 import ./test_helpers/playing {
-  click, engineers_game, numbers, play_to, random_moves, two_forks_lifted,
+  click, engineers_game, engineers_world, numbers, play_to, random_moves, two_forks_lifted,
 }
+import ./world { World }
 
-fn reopened(game: Game) -> Game { (read(write("Mine", game)) else panic("it's refused")).game }
+fn opened(text: Str) -> World { World((read(text) else panic("it's refused")).game) }
+fn reopened(game: Game) -> World { opened(write("Mine", game)) }
 
 test "a railway that's put away at 15 minutes has the same 27th as one that never was" {
-  var unbroken = engineers_game(15)
-  unbroken.pace = :paused
-  var game = reopened(unbroken)
-  expect numbers(game) == [19, 27, 254, 7, 60] and game.railway.works.scars.size == 75
-  expect game.pace == :paused and game.seconds == 900 and game.seconds_played() == 900
-  expect game.take_news() == [] and unbroken.take_news().size == 7
+  var unbroken = engineers_world(15)
+  unbroken.game.pace = :paused
+  var world = reopened(unbroken.game)
+  expect numbers(world.game) == [19, 27, 254, 7, 60] and world.game.railway.works.scars.size == 75
+  expect world.game.pace == :paused
+    and world.game.seconds == 900
+    and world.game.seconds_played() == 900
+  expect world.take_news() == [] and unbroken.take_news().size == 7
 
-  play_to(edit game, 27 * 60)
+  play_to(edit world, 27 * 60)
   play_to(edit unbroken, 27 * 60)
-  expect numbers(game) == [41, 29, 230, 9, 96] and game.railway.works.scars.size == 229
-  expect game.railway == unbroken.railway and game.take_news() == unbroken.take_news()
+  expect numbers(world.game) == [41, 29, 230, 9, 96] and world.game.railway.works.scars.size == 229
+  expect world.game.railway == unbroken.game.railway and world.take_news() == unbroken.take_news()
 }
 
 test "a lift can still be taken back once its railway is opened again" {
-  var game = reopened(two_forks_lifted())
-  expect numbers(game)[..3] == [261, 0, 39] and game.railway.works.scars.size == 50
-  expect not game.has_engineer
-  click(edit game, :lift, 96, -6)
-  expect game.railway.spare_rails() == 211
-  play_to(edit game, 900)
-  expect game.railway.stock.laid(main_line) == 80
+  var world = reopened(two_forks_lifted().game)
+  expect numbers(world.game)[..3] == [261, 0, 39] and world.game.railway.works.scars.size == 50
+  expect not world.game.has_engineer
+  click(edit world, :lift, 96, -6)
+  expect world.game.railway.spare_rails() == 211
+  play_to(edit world, 900)
+  expect world.game.railway.stock.laid(main_line) == 80
 }
 
 // An earlier version wrote this, in the middle of a lift and with a train called home.
@@ -36,43 +40,45 @@ const earlier_save: [u8] = embed "test_helpers/earlier_save.json"
 
 test "a save from an earlier version opens, is written just as it was, and plays on the same" {
   text = earlier_save.utf8() else panic("it isn't text")
-  var game = (read(text) else panic("it's refused")).game
-  expect write("Mine", game) == text
-  expect game.railway.trains[4].stage == :finishing and game.last_lift is not none
-  play_to(edit game, 125)
-  expect numbers(game) == [276, 12, 12, 1, 0]
+  var world = opened(text)
+  expect write("Mine", world.game) == text
+  expect world.game.railway.trains[4].stage == :finishing and world.game.last_lift is not none
+  play_to(edit world, 125)
+  expect numbers(world.game) == [276, 12, 12, 1, 0]
 }
 
 test "empty prairie stays empty until a line is sketched" {
-  var game = reopened(Game.on_empty_prairie())
-  play_to(edit game, 60)
-  expect numbers(game) == [300, 0, 0, 0, 0] and game.railway.spare_rails() == 300
-  click(edit game, :sketch, 50, -7)
-  expect game.railway.spare_rails() == 268
-  play_to(edit game, 120)
-  expect game.railway.stock.tally().in_ground == 32 and game.railway.towns[0].has_been_reached()
+  var world = reopened(Game.on_empty_prairie())
+  play_to(edit world, 60)
+  expect numbers(world.game) == [300, 0, 0, 0, 0] and world.game.railway.spare_rails() == 300
+  click(edit world, :sketch, 50, -7)
+  expect world.game.railway.spare_rails() == 268
+  play_to(edit world, 120)
+  expect world.game.railway.stock.tally().in_ground == 32
+    and world.game.railway.towns[0].has_been_reached()
 }
 
 test "a railway that's opened again at every turn goes on exactly as it would have" (seed: u32) {
   set_time_limit(5m)
-  var unbroken = if seed % 2 == 0 { Game() } else { Game.on_empty_prairie() }
-  var game = copy unbroken
+  var unbroken = World(if seed % 2 == 0 { Game() } else { Game.on_empty_prairie() })
+  var world = copy unbroken
   for move in random_moves(seed, 20) {
-    (game.camera, unbroken.camera) = (Camera(), Camera())
-    move.make(edit game)
+    (world.camera, unbroken.camera) = (Camera(), Camera())
+    move.make(edit world)
     move.make(edit unbroken)
-    game = reopened(game)
-    move.watch(edit game)
+    world = reopened(world.game)
+    move.watch(edit world)
     move.watch(edit unbroken)
-    game = reopened(game)
+    world = reopened(world.game)
 
-    expect game.railway == unbroken.railway and game.last_lift == unbroken.last_lift
-    expect (game.seconds, game.pace) == (unbroken.seconds, unbroken.pace)
-    expect game.has_engineer == unbroken.has_engineer
-    expect game.seconds_played() == unbroken.seconds_played()
+    expect world.game.railway == unbroken.game.railway
+      and world.game.last_lift == unbroken.game.last_lift
+    expect (world.game.seconds, world.game.pace) == (unbroken.game.seconds, unbroken.game.pace)
+    expect world.game.has_engineer == unbroken.game.has_engineer
+    expect world.game.seconds_played() == unbroken.game.seconds_played()
 
     // The lines take their turns in the order that they're held in, which `==` ignores.
-    expect game.railway.plan.lines.keys() == unbroken.railway.plan.lines.keys()
+    expect world.game.railway.plan.lines.keys() == unbroken.game.railway.plan.lines.keys()
   }
 }
 
@@ -91,9 +97,9 @@ test "a file that's cut short, isn't a railway, or has a rail or a train out of 
 }
 
 test "a file that would stop or hang the page is refused" {
-  var game = Game()
-  click(edit game, :lift, 60, -6)
-  text = write("Mine", game)
+  var world = World(Game())
+  click(edit world, :lift, 60, -6)
+  text = write("Mine", world.game)
   expect read(text) is not none
 
   (start, end, middle) = each(
@@ -115,9 +121,9 @@ test "a file that would stop or hang the page is refused" {
 
 // The engineer once took half a minute over each turn at this.
 test "a file with as many lines as the map has room for can be played, and a larger one is refused" {
-  var game = (read(coil(4720)) else panic("it's refused")).game
-  play_to(edit game, 4)
-  expect game.railway.plan.lines.size < 4720 + 1
+  var world = opened(coil(4720))
+  play_to(edit world, 4)
+  expect world.game.railway.plan.lines.size < 4720 + 1
   expect read(coil(4730)) is none
 }
 
@@ -137,5 +143,5 @@ test "eight railways of over six hours fit in half of the least that a browser s
 
   // That's five million bytes, of which a character may take two.
   expect 8 * write("Mine", game).size * 2 < 5_000_000 / 2
-  expect reopened(game).railway == game.railway
+  expect reopened(game).game.railway == game.railway
 }

@@ -3,6 +3,7 @@ import uuid
 import ./game { Game }
 import ./saves { Name, Save }
 import ./shelf { Label }
+import ./world { World }
 
 // How a session stands with what the browser keeps. Once it has stopped, it saves nothing more.
 // Unsaved play is play that a save has failed to keep, or whose save is damaged. The few seconds of
@@ -23,7 +24,7 @@ pub fn Standing.is_taken(self) -> Bool { self is :taken | :taken_unsaved }
 // read or wrote it. `opened_by` is the label's in the same way, so it's the token unless the
 // browser has refused that.
 pub type Session {
-  pub game: Game,
+  pub world: World,
   pub readonly id: Text,
   pub readonly token: Text,
   pub readonly name: Name,
@@ -52,19 +53,26 @@ pub fn Session.new() -> Session {
 
 // Takes a kept railway from any tab that has it. It's none if that's damaged or gone.
 fn Session.open(id: Str) -> Session? {
-  claim if result is some(session) { session.game.is_sound() }
+  claim if result is some(session) { session.world.game.is_sound() }
 
   kept = try shelf.text(id)
   save = try shelf.read(id, kept)
   opened_by = shelf.label(id)?.opened_by
-  var session = Session { game: save.game, id, token: new_id(), name: save.name, kept, opened_by }
+  var session = Session {
+    world: World(save.game),
+    id,
+    token: new_id(),
+    name: save.name,
+    kept,
+    opened_by,
+  }
 
   session.sign()
   session
 }
 
 fn Session.start(name: Name, take game: Game) -> Session {
-  var session = Session { game, id: new_id(), token: new_id(), name }
+  var session = Session { world: World(game), id: new_id(), token: new_id(), name }
   session.save()
   session
 }
@@ -89,7 +97,7 @@ fn Session.sign(edit self) {
 }
 
 // The railway as it is now, whether or not that's been saved.
-pub fn Session.text(self) -> Text { saves.write(@name, @game) }
+pub fn Session.text(self) -> Text { saves.write(@name, @world.game) }
 
 pub fn Session.save(edit self) {
   // It only ever replaces its own railway's save, and only if that's just as it last saw it. So it
@@ -171,8 +179,8 @@ pub fn Session.railway_ids(self) -> List<Text> {
   if @standing.has_stopped or @standing == :no_room { others } else { [@id] + others }
 }
 
-// A railway as it is now, or none if it's damaged or gone. Going by its text leaves out all that a
-// save does, so that a copy has no news or half-drawn sketch.
+// A railway as it is now, or none if it's damaged or gone. Going by its text checks it as any other
+// is checked.
 pub fn Session.railway(self, id: Str) -> Save? {
   if @is_playing(id) { saves.read(@text()) } else { shelf.read(id, try shelf.text(id)) }
 }

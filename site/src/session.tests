@@ -28,12 +28,12 @@ fn Desk.take_step(edit self, at: Int, step: Step, chosen: Str) {
   edit tab = @tabs[at]
   match step {
     :watch => if @stretch < 1 << 48 and not tab.standing.has_stopped {
-      tab.game.pace = :paused
-      tab.game.advance(F64(@stretch))
+      tab.world.game.pace = :paused
+      tab.world.game.advance(F64(@stretch))
       @stretch *= 2
     }
     :save => {
-      @owed[tab.token] = tab.game.seconds.to_int_clamped()
+      @owed[tab.token] = tab.world.game.seconds.to_int_clamped()
       tab.save()
     }
     :reload => {

@@ -8,6 +8,7 @@ import ./test_helpers/playing { click }
 import ./test_helpers/visiting {
   choose, keep, kept_game, key_of, open_file, playing_tab, saves_of, shown_spare,
 }
+import ./world { World }
 
 // A test that has a GPU, or that loads the page again and again, is slow and so sets its own limit.
 // test_helpers/visiting.tests says more.
@@ -46,17 +47,17 @@ fn press_twice(tab: BrowserTab, box: BoundingBox, is_touch: Bool = false) {
 
 test "a double click or tap on Open gives no order, so a lift can still be taken back" {
   set_time_limit(40m)
-  var lifted = Game()
+  var lifted = World(Game())
   click(edit lifted, :lift, 48, -4)
   lifted.advance(1)
-  lifted.pace = :paused
+  lifted.game.pace = :paused
   (width, is_touch) = each((1280, false), (390, true))
-  var viewer = Viewer { tab: playing_tab([Game.on_empty_prairie(), lifted]), twin: lifted }
+  var viewer = Viewer { tab: playing_tab([Game.on_empty_prairie(), lifted.game]), twin: lifted }
   viewer.resize(width, 800)
   tab = viewer.tab
   tab.click("Railways")
   press_twice(tab, tab.bounding_box("Open Railway 2"), is_touch: is_touch)
-  expect shown_spare(tab) == 261 and kept_game(tab, "Railway 2").last_lift == lifted.last_lift
+  expect shown_spare(tab) == 261 and kept_game(tab, "Railway 2").last_lift == lifted.game.last_lift
 
   viewer.settle()
   tab.click("Lift track")

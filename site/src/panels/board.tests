@@ -5,6 +5,7 @@ import ../test_helpers/playing { cardinal, cardinal_alone, click, two_forks_lift
 import ../test_helpers/visiting {
   choose, click_at, kept_game, open_page, playing_tab, shown_numbers, shown_spare, tab_keeping,
 }
+import ../world { World }
 
 fn shown(tab: BrowserTab) -> List<Text> { tab.texts(css(".board span")) }
 
@@ -37,21 +38,21 @@ fn watch_cardinal(edit game: Game, seconds: Int) -> List<Text> {
 }
 
 test "the board follows one train as it builds a line, fetches grain and lifts rails" {
-  var game = cardinal_alone(0)
-  told = watch_cardinal(edit game, 400)
+  var world = World(cardinal_alone(0))
+  told = watch_cardinal(edit world.game, 400)
   for trip, rails in [12, 12, 8] {
     expect told[trip * 5..trip * 5 + 5].join(", ")
       == "Loading rails, Out with {rails} rails, At the end of track, Going home empty, In the yard"
   }
 
   expect told[15..19] == ["Out to Larkspur", "Loading grain", "Home with grain", "Unloading"]
-  expect game.railway.grain_shipped == 18
+  expect world.game.railway.grain_shipped == 18
 
-  click(edit game, :lift, 45, -5.5)
-  expect game.railway.spare_rails() == 273
-  expect watch_cardinal(edit game, 430)
+  click(edit world, :lift, 45, -5.5)
+  expect world.game.railway.spare_rails() == 273
+  expect watch_cardinal(edit world.game, 430)
     == ["Out for old rails", "Taking up rails", "Home with 5 rails", "Unloading", "In the yard"]
-  expect game.railway.stock.heap == 273
+  expect world.game.railway.stock.heap == 273
 }
 
 test "a train is called home, then unloading if it has a load, and then kept in the yard" {
@@ -132,10 +133,10 @@ test "another railway has its own switches" with test_tabs {
 
 test "on the page, six kept trains build nothing until one is let go" with test_tabs {
   set_time_limit(40m)
-  var game = Game.on_empty_prairie()
-  game.pace = :paused
-  click(edit game, :sketch, 50, -7)
-  tab = playing_tab([game])
+  var world = World(Game.on_empty_prairie())
+  world.game.pace = :paused
+  click(edit world, :sketch, 50, -7)
+  tab = playing_tab([world.game])
   for livery in liveries { tab.click("Call home {livery.name}") }
   tab.click("Eight times as fast")
   wait(15s)
@@ -149,7 +150,7 @@ test "on the page, six kept trains build nothing until one is let go" with test_
 }
 
 test "on the page, a lift can still be taken back after a switch is thrown" with test_tabs {
-  tab = tab_keeping([two_forks_lifted()])
+  tab = tab_keeping([two_forks_lifted().game])
   id = shown(tab).find("In the yard") else panic("none is resting")
   tab.click("Call home {liveries[id].name}")
   tab.click("Lift track")

@@ -5,6 +5,7 @@ import ../test_helpers/visiting {
   all_saves, choose, click_at, give_an_order, kept_game, key_of, last_download, listed, open_file,
   open_page, playing_tab, saves_of, shown_numbers, shown_spare, tab_keeping,
 }
+import ../world { World }
 
 // A test with a GPU takes minutes, and so sets its own limit. test_helpers/visiting.tests says
 // more.
@@ -224,9 +225,9 @@ test "a download opens under its own name in a browser that has never seen it, a
   away.click("Railways")
   expect listed(away) == ["Prairie line", "Railway 1"]
 
-  var game = kept_game(away, "Prairie line")
-  play_to(edit game, 27 * 60)
-  expect numbers(game) == [41, 29, 230, 9, 96] and game.railway.works.scars.size == 229
+  var world = World(kept_game(away, "Prairie line"))
+  play_to(edit world, 27 * 60)
+  expect numbers(world.game) == [41, 29, 230, 9, 96] and world.game.railway.works.scars.size == 229
 }
 
 test "a bad file is refused, and changes neither the list nor the railway in play" {

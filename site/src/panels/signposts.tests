@@ -16,20 +16,20 @@ test "whatever the plan and the view, a name is by its town and hides no track, 
   is_phone: Bool,
   zoom: u8,
 ) {
-  var game = without_engineer()
+  var world = without_engineer()
   for (town, shift) in goals {
     goal = townsites[town % 10].at + direction(F32(shift)) * F32(shift % 9)
-    click(edit game, :sketch, goal.x, goal.y)
+    click(edit world, :sketch, goal.x, goal.y)
   }
 
-  game.camera.resize(if is_phone { vec2(390, 844) } else { vec2(1280, 800) }, [ledger])
-  game.pan(Motion { x: 0, y: 400, scale: 0.05 + F64(zoom % 40) / 40 })
-  camera = game.camera
-  track = game.railway.plan.lines.values().flat_map(
+  world.camera.resize(if is_phone { vec2(390, 844) } else { vec2(1280, 800) }, [ledger])
+  world.pan(Motion { x: 0, y: 400, scale: 0.05 + F64(zoom % 40) / 40 })
+  camera = world.camera
+  track = world.game.railway.plan.lines.values().flat_map(
     line => List.filled_by(line.size() * 4 + 1, k => along_curve(line.poses, F32(k) / 4).at)
   )
 
-  posts = in_view(game.railway, camera)
+  posts = in_view(world.game.railway, camera)
   for at, post in posts {
     box = box_of(post)
     town = townsites.first_where(it => it.name == post.name) else panic("no such town")
@@ -43,31 +43,31 @@ test "whatever the plan and the view, a name is by its town and hides no track, 
 }
 
 test "names keep their places while the line is laid, and as their towns are reached" {
-  var game = without_engineer()
-  click(edit game, :sketch, 96, -6)
-  game.advance(10)
-  (before, reached) = (places(game.railway, game.camera), game.railway.towns_reached())
+  var world = without_engineer()
+  click(edit world, :sketch, 96, -6)
+  world.advance(10)
+  (before, reached) = (places(world.game.railway, world.camera), world.game.railway.towns_reached())
   for frame in 0..2000 {
-    game.advance(0.05 + F64(frame % 7) * 0.02)
-    expect places(game.railway, game.camera) == before
+    world.advance(0.05 + F64(frame % 7) * 0.02)
+    expect places(world.game.railway, world.camera) == before
   }
 
-  expect before.size >= 2 and game.railway.towns_reached() > reached
+  expect before.size >= 2 and world.game.railway.towns_reached() > reached
 }
 
 test "a name that's left out from far off is shown once the player zooms in on its town" {
-  var game = without_engineer()
+  var world = without_engineer()
   town = townsites[each(0..10)]
-  click(edit game, :sketch, town.at.x, town.at.y - 5)
-  game.camera.resize(vec2(240, 160), [])
-  game.pan(Motion { x: 0, y: 0, scale: 0 })
-  expect in_view(game.railway, game.camera).size < 10
+  click(edit world, :sketch, town.at.x, town.at.y - 5)
+  world.camera.resize(vec2(240, 160), [])
+  world.pan(Motion { x: 0, y: 0, scale: 0 })
+  expect in_view(world.game.railway, world.camera).size < 10
 
-  game.camera.resize(vec2(390, 844), [ledger])
+  world.camera.resize(vec2(390, 844), [ledger])
   for _ in 0..4 {
-    shift = (game.camera.window / 2 - game.camera.pixel_of(town.at)).to_f64()
-    game.pan(Motion { x: 195, y: 422, dx: shift.x, dy: shift.y, scale: 3 })
-    if game.camera.scale < 10 { continue }
-    expect in_view(game.railway, game.camera).any(post => post.name == town.name)
+    shift = (world.camera.window / 2 - world.camera.pixel_of(town.at)).to_f64()
+    world.pan(Motion { x: 195, y: 422, dx: shift.x, dy: shift.y, scale: 3 })
+    if world.camera.scale < 10 { continue }
+    expect in_view(world.game.railway, world.camera).any(post => post.name == town.name)
   }
 }

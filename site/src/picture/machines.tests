@@ -74,11 +74,11 @@ test "a finished line that's clear of any turnout ends in buffers" {
 }
 
 test "the machine of a branch that curls back stays off the main line, as it lays and as it lifts" {
-  var game = without_engineer()
-  click(edit game, :sketch, 96, -6)
-  game.advance(80)
-  drag(edit game, [vec2(43, -1), vec2(52, 10), vec2(62, 12), vec2(68, 6), vec2(68, -14)])
-  var railway = copy game.railway
+  var world = without_engineer()
+  click(edit world, :sketch, 96, -6)
+  world.advance(80)
+  drag(edit world, [vec2(43, -1), vec2(52, 10), vec2(62, 12), vec2(68, 6), vec2(68, -14)])
+  var railway = copy world.game.railway
   curl = copy railway.plan.line(main_line + 2)
   expect curl.goal == 45 and distance(curl.poses[45].at, vec2(68.1, -1.6)) < 0.2
 

@@ -1,12 +1,12 @@
 // What's painted over the map to show the plan, and the dispatcher's work.
 import math { tau }
 import shading { Rgba, Vec2, srgb }
-import ../game { Game }
 import ../rules/dispatcher { train_lengths }
 import ../rules/land { townsites }
 import ../rules/pose { Pose, Span, spans }
 import ../rules/railway { Railway }
 import ../rules/towns
+import ../world { World }
 import ./track { Mark }
 import ./trains { paints }
 
@@ -55,11 +55,11 @@ pub fn reservations(railway: Railway) -> List<Mark> {
 
 // What would change if the player let go now: white for track that they'd gain, and red for track
 // that they'd lose or that the heap can't pay for.
-pub fn proposal(game: Game) -> List<Mark> {
-  var marks = pencil_line(game.hand.stroke), spare = game.railway.spare_rails()
-  order = game.proposal() else return marks
-  for id, line in game.railway.plan.after(order).lines {
-    before = game.railway.plan.lines.get(id)?.goal else 0
+pub fn proposal(world: World) -> List<Mark> {
+  var marks = pencil_line(world.hand.stroke), spare = world.game.railway.spare_rails()
+  order = world.proposal() else return marks
+  for id, line in world.game.railway.plan.after(order).lines {
+    before = world.game.railway.plan.lines.get(id)?.goal else 0
     for span in spans(line.poses[min(before, line.goal)..max(before, line.goal) + 1]) {
       spare -= 1
       color = if line.goal < before or spare < 0 { warning } else { chalk }

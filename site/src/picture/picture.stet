@@ -3,8 +3,8 @@ import browser
 import gpu
 import graphics as g
 import shading { black, rgb, transparent }
-import ../game { Game }
 import ../rules/railway { Railway }
+import ../world { World }
 import ./bison
 import ./ground { Ground }
 import ./lighting { Lighting }
@@ -33,14 +33,14 @@ pub fn Picture.start_over(edit self, railway: Railway) {
   (@scenery, @smoke) = (Scenery(railway, @trees), Smoke())
 }
 
-pub fn Picture.draw(edit self, canvas: HTMLCanvasElement, game: Game) {
-  if not @scenery.suits(game.railway) { @scenery = Scenery(game.railway, @trees) }
-  @smoke.catch_up(game.railway)
+pub fn Picture.draw(edit self, canvas: HTMLCanvasElement, world: World) {
+  if not @scenery.suits(world.game.railway) { @scenery = Scenery(world.game.railway, @trees) }
+  @smoke.catch_up(world.game.railway)
 
   var frame = g.Frame.new(canvas)
-  view = game.camera.view()
-  sky = Sky(F32(game.seconds), view.size.y / F32(frame.height))
-  scene = @moving_things(game, sky)
+  view = world.camera.view()
+  sky = Sky(F32(world.game.seconds), view.size.y / F32(frame.height))
+  scene = @moving_things(world, sky)
   moving = gpu.Buffer.of(scene.shapes)
   map = frame.render_to_texture(frame.width, frame.height, transparent, (edit pass) => {
     pass.camera = view
@@ -49,14 +49,14 @@ pub fn Picture.draw(edit self, canvas: HTMLCanvasElement, game: Game) {
 
   frame.render_to_screen(black, (edit pass) => {
     pass.camera = view
-    @draw_world(edit pass, game, moving, Lighting { sky, map })
+    @draw_world(edit pass, world, moving, Lighting { sky, map })
   })
 }
 
-fn Picture.moving_things(self, game: Game, sky: Sky) -> Scene {
-  railway = game.railway
+fn Picture.moving_things(self, world: World, sky: Sky) -> Scene {
+  railway = world.game.railway
   var scene = Scene {}
-  bison.add_all(edit scene, game.herds, sky.time)
+  bison.add_all(edit scene, world.herds, sky.time)
   signals.add_all(edit scene, railway)
   port.add_ships(edit scene, sky.time)
   port.add_heap(edit scene, railway.stock.heap)
@@ -87,11 +87,11 @@ fn Picture.draw_light(
 fn Picture.draw_world(
   self,
   edit pass: g.RenderPass,
-  game: Game,
+  world: World,
   moving: gpu.Buffer<Shape>,
   lighting: Lighting,
 ) {
-  railway = game.railway
+  railway = world.game.railway
   sky = lighting.sky
   pass.fill(pixel => {
     at = pixel.position_2d()
@@ -110,5 +110,5 @@ fn Picture.draw_world(
   )
   shapes.draw(edit pass, @scenery.standing, lighting)
   shapes.draw(edit pass, moving, lighting)
-  track.draw_marks(edit pass, marks.proposal(game), sky)
+  track.draw_marks(edit pass, marks.proposal(world), sky)
 }

@@ -2,6 +2,7 @@
 // work for the trains, driving.stet, which takes them there and back, and saving.stet.
 import shading { Vec2 }
 import ./dispatcher { Dispatcher, Leg, Place, Run, Spot, steps_per_length, train_lengths }
+import ./land { townsites }
 import ./network { are_trains_on_track, is_joined_to_port }
 import ./plan { Joint, Line, Order, Plan, siding_lengths, taper_lengths }
 import ./pose { Pose, distance }
@@ -9,7 +10,6 @@ import ./routes { Loop }
 import ./stock {
   Stock, TrainId, rails_on, starting_rails, train_count, trainload, wagonload, wagons_per_train,
 }
-import ./land { townsites }
 import ./towns { Town, granary_size }
 import ./works { Works, is_reachable, lengths_needed, shortfall }
 

@@ -8,14 +8,15 @@ import ../game { Game }
 import ../liveries { liveries }
 import ../rules/pose { Pose, Span }
 import ../rules/railway { ticks_per_second }
+import ../world { World }
 import ./visiting { frames_per_second, playing_tab }
 
-// `twin` is the test's own game. It's played in step with the page's, to know where things should
+// `twin` is the test's own world. It's played in step with the page's, to know where things should
 // be.
-pub data Viewer { tab: BrowserTab, twin: Game, pointer: PointerEvent = PointerEvent {} }
+pub data Viewer { tab: BrowserTab, twin: World, pointer: PointerEvent = PointerEvent {} }
 
 pub fn Viewer.new() -> Viewer {
-  var viewer = Viewer { tab: playing_tab(), twin: Game() }
+  var viewer = Viewer { tab: playing_tab(), twin: World(Game()) }
   viewer.resize(1024, 640)
   viewer.draw()
 
@@ -29,7 +30,7 @@ pub fn Viewer.new() -> Viewer {
 // Plays the twin on until something is so, and then lets the page catch up.
 pub fn Viewer.wait_until(edit self, condition: fn(Game) -> Bool) {
   var frames = 0
-  while not condition(@twin) {
+  while not condition(@twin.game) {
     @twin.advance(1 / F64(frames_per_second))
     frames += 1
   }
@@ -38,7 +39,7 @@ pub fn Viewer.wait_until(edit self, condition: fn(Game) -> Bool) {
 }
 
 pub fn Viewer.wait(edit self, seconds: F64) {
-  end = @twin.seconds + seconds
+  end = @twin.game.seconds + seconds
   @wait_until(game => game.seconds >= end)
 }
 
@@ -143,7 +144,8 @@ fn Viewer.turn_wheel(edit self, dy: F64) {
 fn Viewer.drag_map(edit self, pixels: Vec2) {
   camera = @twin.camera
   open_ground = [vec2(512, 170), vec2(512, 460), vec2(400, 320)].first_where(
-    pixel => @twin.railway.plan.joints_near(camera.point_under(pixel), 60 / camera.scale).is_empty()
+    pixel => @twin.game.railway.plan.joints_near(camera.point_under(pixel), 60 / camera.scale)
+      .is_empty()
   )
 
   // The detour keeps a short drag from being taken for a click.
