@@ -1,5 +1,6 @@
 // What the buttons and the keys do.
 import widgets/shortcuts
+import ./rules/stock { TrainId }
 import ./world { World }
 
 pub table Command | label: Str               | key: Str {
@@ -45,4 +46,9 @@ pub fn Command.is_on(self, world: World) -> Bool {
     :show_all => world.focus == :whole_railway
     :watch_end => world.focus == :end_of_track
   }
+}
+
+// A click on a train's name rides along with it, and a second goes back to the whole view.
+pub fn ride_along(edit world: World, id: TrainId) {
+  world.focus = if world.focus == :train(id) { :whole_railway } else { :train(id) }
 }

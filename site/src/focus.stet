@@ -11,6 +11,10 @@ pub type Focus = by_hand | whole_railway | end_of_track | train(TrainId)
 
 const close_up = vec2(26, 17)
 
+pub fn Focus.ridden_train(self) -> TrainId? {
+  if self is :train(id) { id } else { none }
+}
+
 // The least that should be in the window, or none if the camera should stay where it is.
 pub fn Focus.frame(self, game: Game, camera: Camera) -> Camera2d? {
   match self {
@@ -24,7 +28,7 @@ pub fn Focus.frame(self, game: Game, camera: Camera) -> Camera2d? {
 // The middle of the train that's being ridden, if one is. Counting the part of a tick that's owed
 // keeps the land from juddering where frames don't keep step with ticks.
 pub fn Focus.seat(self, game: Game) -> Vec2? {
-  :train(id) = self else return none
+  id = try @ridden_train()
   railway = game.railway
   ahead = F32(game.ticks_owed) * F32(railway.trains[id].speed) / F32(steps_per_length)
   outward = if railway.dispatcher.runs[id].is_outbound { ahead } else { -ahead }

@@ -1,4 +1,8 @@
 // The railway that this tab has in play, from when it's opened until it's left for another.
+//
+// The claims on its callers are in app.stet, since they cover the whole page. They say who may open
+// or start a session, and that the player is asked before a railway is deleted or unsaved play is
+// left.
 import uuid
 import ./game { Game }
 import ./saves { Name, Save }

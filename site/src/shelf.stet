@@ -1,6 +1,10 @@
 // The railways that the browser keeps. Each has keys of its own, so that tabs with different
 // railways never write over each other. It's the kind of storage that needs no waiting, since a
 // page that's being left can't wait.
+//
+// The claims on its callers are in app.stet, since they cover the whole page. They say that nothing
+// else writes to storage, and that only `Session.save` may `store`, and only `Session.delete` may
+// `remove`.
 import json { Json }
 import ./saves { Name, Save }
 
