@@ -2,7 +2,6 @@
 import shading { Vec2 }
 import ./rules/plan { Draft, Joint, Order, Plan, turnout_lengths }
 import ./rules/pose { distance }
-
 import ./rules/survey
 
 pub type Tool = sketch | siding | lift
@@ -59,13 +58,11 @@ pub fn Lift.is_under(self, point: Vec2, reach: F32) -> Bool {
 
 // The order that a stroke from the track would give.
 pub fn order_for_stroke(plan: Plan, stroke: [Vec2]) -> Order? {
-  first = try stroke.first()
-  start = try survey.start_near(plan, first, slack)
-  if draft_from(plan, start, stroke) is some(draft) { return :build(draft) }
+  for start in survey.starts_for_stroke(plan, try stroke.first(), slack) {
+    if draft_from(plan, start, stroke) is some(draft) { return :build(draft) }
+  }
 
-  // A branch may leave no room to carry on the line that ends at its fork.
-  plain = try survey.plain_start_near(plan, first, slack)
-  if plain == start { none } else { :build(try draft_from(plan, plain, stroke)) }
+  none
 }
 
 fn draft_from(plan: Plan, start: Joint, stroke: [Vec2]) -> Draft? {

@@ -1,6 +1,7 @@
 // Turns a sketch into track that can be built: gentle curves, clear of the land's obstacles and of
 // other track. This file says where new track may start. Its parts are in survey/: strokes.stet
-// follows a stroke, ways.stet finds a way to a point, and sidings.stet sites a siding.
+// follows a stroke, ways.stet finds a way to a point, and sidings.stet sites a siding. forks.stet
+// has all that's different about a line that ends at a fork.
 import math { pi }
 import shading { Vec2, clamp, sin, smoothstep }
 import ./land
@@ -9,7 +10,7 @@ import ./plan {
 }
 import ./pose { Pose, distance }
 
-part survey/strokes, survey/ways, survey/sidings
+part survey/strokes, survey/ways, survey/sidings, survey/forks
 
 // Open lines stay `clearance` apart. Sidings and turnouts may come as close as `passing_room`.
 const clearance: F32 = 2
@@ -18,12 +19,6 @@ const passing_room: F32 = 1.2
 // The nearest joint to a point, within `reach`, where new track could start.
 pub fn start_near(plan: Plan, point: Vec2, reach: F32) -> Joint? {
   plan.joints_near(point, reach).first_where(joint => can_start_at(plan, joint))
-}
-
-// The same, but never at a line's end that's beside a turnout.
-pub fn plain_start_near(plan: Plan, point: Vec2, reach: F32) -> Joint? {
-  plan.joints_near(point, reach)
-    .first_where(joint => can_start_at(plan, joint) and branch_at_end(plan, joint) is none)
 }
 
 fn can_start_at(plan: Plan, joint: Joint) -> Bool {
@@ -37,13 +32,6 @@ fn can_start_at(plan: Plan, joint: Joint) -> Bool {
 
   turnout_lengths <= joint.index <= line.size() - turnout_lengths
     and is_plain_track(plan, joint, turnout_lengths)
-}
-
-// If a line ends at this joint, the branch that has left it but hasn't yet got clear.
-fn branch_at_end(plan: Plan, joint: Joint) -> Offshoot? {
-  if joint.index != plan.line(joint.line).size() { return none }
-  plan.offshoots(joint.line)
-    .first_where(it => not it.is_siding and 0 <= joint.index - it.start < turnout_lengths)
 }
 
 // Whether these lengths have no turnout or siding beside them.

@@ -17,47 +17,13 @@ pub fn follow(plan: Plan, start: Joint, stroke: [Vec2]) -> Draft? {
     draft.start == start and is_on_open_land(draft.poses) and keeps_its_distance(plan, draft.poses)
   }
 
-  fork = branch_at_end(plan, start) else return steer(plan, start, stroke, Swerve {})
-  branch = plan.line(fork.id)
-  end = try stroke.last()
-
-  // It swerves no more than it must. If the stroke goes across the branch, and there's no way round
-  // that, a line from here would be no use.
-  is_across = side_taken(branch.poses, stroke, clearance) == branch.side
-  var cut_short: Draft? = none
-  for lengths in [0, 1, 2, 4, 6, 8] {
-    invariant if cut_short is some(draft) {
-      draft.start == start
-        and is_on_open_land(draft.poses)
-        and keeps_its_distance(plan, draft.poses)
-    }
-
-    swerve = swerve_from(branch, start.index - fork.start, lengths)
-    draft = steer(plan, start, stroke, swerve) else continue
-    if distance(draft.end(), end) <= clearance { return draft }
-    if is_across { continue }
-    if is_clear_of(branch.poses, draft.end(), clearance + 1) { return draft }
-    if cut_short is none { cut_short = draft }
-  }
-
-  cut_short
+  if branch_at_end(plan, start) is some(branch) { return carry_on(plan, start, stroke, branch) }
+  steer(plan, start, stroke, Swerve {})
 }
 
-// The most that each of a line's first lengths may turn toward one side.
-data Swerve { side: F32 = 1, limits: List<F32> = [] }
-
-// For a line that ends this far `past` a fork. It turns hard away from the branch for some
-// `lengths`, and parts from the rest of the turnout at least as fast as it did when that was built.
-fn swerve_from(branch: Line, past: Int, lengths: Int) -> Swerve {
-  var limits = List.filled(lengths, -sharpest_turn)
-  for k in past + lengths..min(turnout_lengths, branch.size()) {
-    limits.push(
-      branch.side * (branch.poses[k + 1].heading - branch.poses[k].heading) - turnout_turn
-    )
-  }
-
-  Swerve { side: branch.side, limits }
-}
+// The most that each of a line's first lengths may turn toward one side. `beside` is a branch on
+// that side, whose turnout they can't help being near.
+data Swerve { side: F32 = 1, limits: List<F32> = [], beside: Int? = none }
 
 fn Swerve.limit(self, length: Int, turn: F32) -> F32 {
   most = @limits.get(length) else return turn
@@ -76,7 +42,7 @@ fn steer(plan: Plan, start: Joint, stroke: [Vec2], swerve: Swerve) -> Draft? {
     try turnout(plan, start, stroke)
   }
 
-  if not poses[1..].all(pose => is_clear_of_neighbors(plan, start, pose.at)) { return none }
+  if not poses[1..].all(pose => is_clear_of_neighbors(plan, start, swerve, pose.at)) { return none }
 
   var aim = 0
   loop {
@@ -90,7 +56,7 @@ fn steer(plan: Plan, start: Joint, stroke: [Vec2], swerve: Swerve) -> Draft? {
     turn =
       clamp(2 * sin(bearing) / min(distance(here.at, target), 9), -sharpest_turn, sharpest_turn)
     next = here.after_length(swerve.limit(poses.size - 1, turn))
-    if not has_room_for(plan, start, poses, next.at) { break }
+    if not has_room_for(plan, start, swerve, poses, next.at) { break }
     poses.push(next)
   }
 
@@ -155,24 +121,24 @@ fn side_taken(line: [Pose], stroke: [Vec2], gap: F32) -> F32? {
   if beside.bearing_to(away) < 0 { -1 } else { 1 }
 }
 
-fn has_room_for(plan: Plan, start: Joint, poses: [Pose], point: Vec2) -> Bool {
+fn has_room_for(plan: Plan, start: Joint, swerve: Swerve, poses: [Pose], point: Vec2) -> Bool {
   claim if result { land.is_open(point) }
   claim if result and poses.size > turnout_lengths {
     is_two_lengths_from(point, poses[..poses.size - 3]) and is_two_lengths_from_lines(point, plan)
   }
 
-  if poses.size <= turnout_lengths { return is_clear_of_neighbors(plan, start, point) }
+  if poses.size <= turnout_lengths { return is_clear_of_neighbors(plan, start, swerve, point) }
   land.is_open(point)
     and is_clear_of(poses[..poses.size - 3], point, clearance)
     and plan.lines.all((_, line) => is_clear_of(line.poses, point, clearance))
 }
 
 // New track can't help being near the track that it starts from, so only the rest counts.
-fn is_clear_of_neighbors(plan: Plan, start: Joint, point: Vec2) -> Bool {
+fn is_clear_of_neighbors(plan: Plan, start: Joint, swerve: Swerve, point: Vec2) -> Bool {
   land.is_open(point) and plan.joints_near(point, passing_room).all(joint => {
     is_at_start =
       joint.line == start.line and (joint.index - start.index).abs() <= 2 * turnout_lengths
-    is_in_turnout = branch_at_end(plan, start)?.id == joint.line and joint.index < turnout_lengths
+    is_in_turnout = swerve.beside == joint.line and joint.index < turnout_lengths
     line = plan.line(joint.line)
     is_at_start or is_in_turnout or (line.is_siding and line.anchor() == start)
   })
