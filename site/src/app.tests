@@ -6,7 +6,7 @@ import ./picture/port
 import ./rules/dispatcher { Spot }
 import ./rules/plan { main_line }
 import ./rules/pose { Span, spans }
-import ./rules/stock { train_count }
+import ./rules/stock { every_train, train_count }
 import ./test_helpers/looking {
   Viewer, difference, is_grass, is_ochre, is_red, is_dark_brown, is_water, is_white, nearest_livery,
 }
@@ -93,7 +93,7 @@ test "the heap and the wagons show the rails that they have" {
     and viewer.sees_rails_at(port.stack_pose(stacks - 1))
   expect not viewer.sees_rails_at(port.stack_pose(stacks))
 
-  in_yard = [0, 1, 2, 3, 4, 5].filter(id => railway.pose_along(id, 0).at.x == 5)
+  in_yard = every_train().filter(id => railway.pose_along(id, 0).at.x == 5)
   loaded = in_yard.filter(id => viewer.sees_rails_at(railway.pose_along(id, 2.5)))
   expect 0 < loaded.size < in_yard.size
   expect loaded == in_yard.filter(id => railway.stock.loads[id] > 0)

@@ -2,7 +2,7 @@
 import ./game { Game }
 import ./rules/plan { main_line }
 import ./rules/railway { Railway }
-import ./rules/stock { Tally, TrainId, train_count }
+import ./rules/stock { Tally, TrainId, every_train, train_count }
 import ./saves
 import ./test_helpers/forging { spliced }
 import ./test_helpers/playing {
@@ -33,7 +33,7 @@ test "with all six called home nothing is built, and one that's let go does it a
   for id in 0..train_count { world.game.set_called_home(id, true) }
   click(edit world, :sketch, 50, -7)
   expect world.game.railway.spare_rails() == 268
-  play_without(edit world.game, [0, 1, 2, 3, 4, 5], 120)
+  play_without(edit world.game, every_train(), 120)
   expect world.game.railway.stock.heap == 300
 
   world.game.set_called_home(teal, false)

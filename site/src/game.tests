@@ -1,5 +1,6 @@
 import shading { Vec2 }
 import ./rules/pose { distance }
+import ./rules/stock { every_train }
 import ./test_helpers/crossings { crossings }
 import ./test_helpers/playing { click, drag, without_engineer }
 import ./test_helpers/watching { finish, run }
@@ -34,7 +35,7 @@ test "a line can be sketched from a main line that was kept at the last moment" 
 }
 
 fn cleared_for_two_forks(railway: Railway) -> Int? {
-  [0, 1, 2, 3, 4, 5].first_where(
+  every_train().first_where(
     id => railway.trains[id].errand == :harvest(3)
       and railway.trains[id].stage == :outbound
       and railway.dispatcher.runs[id].place.kind != :yard

@@ -91,9 +91,7 @@ pub fn add_stack(edit scene: Scene, pose: Pose, rails: Int, base: F32 = 0) {
 }
 
 fn add_headlamp(edit scene: Scene, railway: Railway, id: TrainId) {
-  train = railway.trains[id]
-  is_running_on = train.stage == :finishing and train.is_called_home
-  if train.stage is not :outbound | :homeward and not is_running_on { return }
+  if not railway.trains[id].is_traveling() { return }
   is_outbound = railway.dispatcher.runs[id].is_outbound
   nose = railway.pose_along(id, if is_outbound { 4.93 } else { 0.07 })
   scene.add(:light, nose, vec2(0.08, 0.16), lamp_glass)

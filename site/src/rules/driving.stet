@@ -102,7 +102,12 @@ fn Railway.end_trip_if_over(edit self, id: TrainId) {
     (:homeward, :yard) => @turn(id, :unloading)
     (:finishing, _) => @turn(id, :homeward)
     (:outbound, :works) => @trains[id].begin(:working)
+
+    // Its errand is off, or its stop is now behind it. `work` looks again when a load is next due,
+    // and sends it home unless there's something to do by then.
     (:outbound, :siding) if not @has_stop_ahead(id) => @trains[id].begin(:working)
+
+    // The same, before it has left its buffers.
     (:outbound, :yard) if not @has_stop_ahead(id) => @trains[id].begin(:unloading)
     else => {}
   }

@@ -37,8 +37,6 @@ fn Railway.give_up_errand(edit self, id: TrainId) {
   )
 }
 
-fn every_train() -> List<TrainId> { List.filled_by(train_count, id => id) }
-
 // The errands that need another train. Sidings come first, since they speed up all the rest.
 fn Railway.building_errands(self) -> List<Errand> {
   var errands = List<Errand>()
@@ -204,7 +202,7 @@ fn Railway.has_place_in_town(self, id: TrainId, town: Int) -> Bool {
   distance(@plan.pose_on(@dispatcher.runs[id].far_end(), 1).at, townsites[town].at) <= towns.reach
 }
 
-// A train whose errand was called off, and then put back on, is at work before it has got there.
+// A train may be `working` in a siding that's far short of its town, as Stage says.
 fn Railway.is_in_town(self, id: TrainId, town: Int) -> Bool {
   distance(@pose_along(id, F32(train_lengths)).at, townsites[town].at) <= towns.reach
 }

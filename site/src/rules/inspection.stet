@@ -6,7 +6,7 @@ import ./plan { Joint, Line, Plan, main_line, siding_lengths, turnout_lengths }
 import ./pose { Pose, Span, distance }
 import ./railway { Railway, Train, crane_ticks, top_speed }
 import ./routes
-import ./stock { train_count, wagons_per_train }
+import ./stock { every_train, wagons_per_train }
 import ./survey
 import ./towns { Town, granary_size }
 import ./works { Machine, most_scars, work_per_length }
@@ -33,7 +33,7 @@ pub fn passes(railway: Railway) -> Bool {
     and scars.size <= most_scars
     and scars.all(is_sound_scar)
     and railway.trains.all(is_sound_train)
-    and List.filled_by(train_count, id => id).all(id => is_sound_run(railway, id))
+    and every_train().all(id => is_sound_run(railway, id))
     and railway.towns.size == townsites.size
     and railway.towns.all(town => is_sound_town(railway, town))
     and is_count(railway.grain_shipped)

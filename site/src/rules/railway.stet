@@ -1,5 +1,9 @@
-// The whole railway, which moves on one tick at a time. Its parts are errands.stet, which finds
-// work for the trains, driving.stet, which takes them there and back, and saving.stet.
+// The whole railway, which moves on one tick at a time. It has five parts:
+// - errands.stet finds work for the trains, and does it at each end of the trip.
+// - driving.stet takes them there and back.
+// - haulage.stet has the rule that rails have to travel, for the claims here.
+// - homecoming.stet has the rule for a train that's called home, likewise.
+// - saving.stet takes a railway apart for a save, and checks one that's put together again.
 import shading { Vec2 }
 import ./dispatcher { Dispatcher, Leg, Place, Run, Spot, steps_per_length, train_lengths }
 import ./land { townsites }
@@ -8,7 +12,8 @@ import ./plan { Joint, Line, Order, Plan, siding_lengths, taper_lengths }
 import ./pose { Pose, distance }
 import ./routes { Loop }
 import ./stock {
-  Stock, TrainId, rails_on, starting_rails, train_count, trainload, wagonload, wagons_per_train,
+  Stock, TrainId, every_train, rails_on, starting_rails, train_count, trainload, wagonload,
+  wagons_per_train,
 }
 import ./towns { Town, granary_size }
 import ./works { Works, is_reachable, lengths_needed, shortfall }
@@ -25,8 +30,24 @@ const growing_ticks = 30 * ticks_per_second
 
 pub type Errand = supply(line: Int) | salvage(line: Int) | harvest(town: Int)
 
-// A train that's `finishing` has done its work, and is coming to a stand so that it can turn.
-pub type Stage = resting | loading | outbound | working | finishing | homeward | unloading
+// The stages of a trip, in order. Saves have these names in them.
+pub type Stage =
+  // At its buffers, with no errand.
+  | resting
+  // At its buffers, taking on rails.
+  | loading
+  // Sent out, and either moving or waiting for the dispatcher.
+  | outbound
+  // Gone as far as its errand takes it for now. That's its work, unless the errand is off and it
+  // has stopped in a siding. It moves up as its work moves on, or if the errand is put back on.
+  | working
+  // Doing no more work, and finishing the leg that's reserved for it so that it can turn. One that
+  // was called home may have done no work at all, and have that whole leg still to run.
+  | finishing
+  // Facing the port, and either moving or waiting for the dispatcher.
+  | homeward
+  // At its buffers, giving up whatever it carries.
+  | unloading
 
 // `ticks` counts from the start of the stage, or from the last load that was moved. `waited` is
 // how long the train has stood waiting for the dispatcher. A train that `is_called_home` keeps the
@@ -47,6 +68,12 @@ fn Train.begin(edit self, stage: Stage) {
 }
 
 pub fn Train.has_errand_to_do(self) -> Bool { @stage is :loading | :outbound | :working }
+
+// Whether it's making a journey, rather than standing or creeping along at either end of one. A
+// called train that's let go as it runs on doesn't count, since nothing then says that it was called.
+pub fn Train.is_traveling(self) -> Bool {
+  @stage is :outbound | :homeward or (@stage == :finishing and @is_called_home)
+}
 
 pub type Railway {
   pub readonly plan: Plan,

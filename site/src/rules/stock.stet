@@ -11,6 +11,8 @@ pub const trainload = wagonload * wagons_per_train
 pub type TrainId = Int where 0 <= it < train_count
 pub type Load = Int where 0 <= it <= trainload
 
+pub fn every_train() -> List<TrainId> { List.filled_by(train_count, id => id) }
+
 // A line's rails are either in the ground, or on the deck of the wagon that lays them.
 pub data Share { laid: Size = 0, deck: Load = 0 }
 

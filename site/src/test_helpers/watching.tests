@@ -6,7 +6,7 @@ import ../rules/inspection
 import ../rules/land { townsites }
 import ../rules/pose { distance }
 import ../rules/railway { Railway, ticks_per_second }
-import ../rules/stock { Stock, TrainId, train_count }
+import ../rules/stock { Stock, TrainId, every_train, train_count }
 import ../rules/survey
 import ../rules/works
 
@@ -81,7 +81,7 @@ pub fn finish(edit railway: Railway) -> ignorable Int {
 // Runs until each train has been back under the crane. One that has no rails on it could be stuck
 // for good, though all the work is done.
 pub fn see_trains_home(edit railway: Railway) {
-  var away = List<TrainId>.filled_by(train_count, id => id)
+  var away = every_train()
   for _ in 0..600 {
     away.retain(id => not is_under_crane(railway, id))
     if away.is_empty() { return }
@@ -92,7 +92,7 @@ pub fn see_trains_home(edit railway: Railway) {
 }
 
 pub fn called_trains(railway: Railway) -> List<TrainId> {
-  List<TrainId>.filled_by(train_count, id => id).filter(id => railway.trains[id].is_called_home)
+  every_train().filter(id => railway.trains[id].is_called_home)
 }
 
 // Runs until each train that's been called stands empty under the crane.
