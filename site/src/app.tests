@@ -1,5 +1,5 @@
 import shading { vec2 }
-import test_tabs { css, open_tab }
+import test_tabs { css, open_tab, wait }
 import ./game { Game }
 import ./picture/machines
 import ./picture/port
@@ -11,7 +11,7 @@ import ./test_helpers/looking {
   Viewer, difference, is_grass, is_ochre, is_red, is_dark_brown, is_water, is_white, nearest_livery,
 }
 import ./test_helpers/playing { heap_and_plan }
-import ./test_helpers/visiting { playing_tab }
+import ./test_helpers/visiting { choose, open_page, playing_tab, shown_numbers, shown_spare }
 import ./world { World }
 
 // A test with a GPU takes minutes, and so sets its own limit. test_helpers/visiting.tests says
@@ -20,6 +20,29 @@ with test_tabs
 
 test "a browser with no GPU is told so" {
   expect open_tab("/").is_visible("This page needs WebGPU.")
+}
+
+test "README.md's first line is built as it says" {
+  set_time_limit(40m)
+  tab = open_page(window: (1280, 800), has_gpu: true)
+  expect shown_spare(tab) == 234
+  choose(tab, "New on empty prairie")
+  wait(5s)
+  expect shown_numbers(tab) == [300, 0, 0, 0, 0]
+
+  // This is the middle of Larkspur.
+  tab.point_at(css("canvas"), 1045, 256)
+  tab.pointer_down()
+  tab.pointer_up()
+  expect tab.is_visible("267 to spare once the plan is built")
+  wait(20s)
+  expect shown_numbers(tab) == [267, 22, 11, 0, 0]
+  wait(25s)
+  expect tab.is_visible("The railway has reached Larkspur.")
+  wait(15s)
+  expect shown_numbers(tab) == [267, 0, 33, 1, 0]
+  wait(25s)
+  expect tab.is_visible("1 of 10 towns reached · 3 loads of grain")
 }
 
 test "the land is drawn where the survey takes it to be" {
