@@ -65,7 +65,7 @@ fn Desk.check_step(edit self, at: Int, step: Step, choice: Int, is_full: Bool) {
     expect id == played and (earlier & later) == earlier and (@owners[id] else at) == at
   }
 
-  // Play that couldn't be saved is known to be at risk, whatever else has happened since.
+  // Play that couldn't be saved is known to be unsaved, whatever else has happened since.
   if not @deleted.has(tab.id) and @owed.get(tab.token) is some(owed) {
     stored = stretches_in(tab.kept else "") else 0
     expect (stored & owed) == owed or tab.standing.has_unsaved_play

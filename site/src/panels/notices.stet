@@ -30,7 +30,7 @@ pub fn download(name: Str, text: Str) {
 
 // Play goes on meanwhile.
 pub view Unsaved(session: Session) {
-  if session.standing != :saved and not session.standing.has_stopped {
+  if session.standing.has_unsaved_play and not session.standing.has_stopped {
     <div class="alert warning unsaved" role="alert">
       <span>{trouble(session.standing)}</span>
       <button class="small" on.click={download(session.name, session.text())}>"Download it"</button>

@@ -70,7 +70,8 @@ fn Train.begin(edit self, stage: Stage) {
 pub fn Train.has_errand_to_do(self) -> Bool { @stage is :loading | :outbound | :working }
 
 // Whether it's making a journey, rather than standing or creeping along at either end of one. A
-// called train that's let go as it runs on doesn't count, since nothing then says that it was called.
+// called train that's let go as it runs on doesn't count, since nothing then says that it was
+// called.
 pub fn Train.is_traveling(self) -> Bool {
   @stage is :outbound | :homeward or (@stage == :finishing and @is_called_home)
 }
