@@ -31,7 +31,7 @@ Stet's prover shows that these hold in every game:
 The rest is only tested. That includes that the work gets done and trains don't get stuck, that trains keep apart on the map as well as in the dispatcher's reckoning, that a saved railway goes on as it would have, and all that the page draws and says. The rules below mark exactly what's proved.
 
     stet prove   # proves the claims
-    stet test    # runs the tests, which take twenty minutes since they draw in software
+    stet test    # runs the tests, which take 15 to 20 minutes since they draw in software
 
 ## The rules
 
